@@ -1,0 +1,15 @@
+// The island's settlements.
+
+pub const max_settlements = 500
+
+// Settlements and languages are matched by how they're spelled, so there's one way to spell each.
+fn is_code(text: Str) -> Bool {
+  1 <= text.size <= 40 and text.bytes.all(byte => byte is 'a'..='z' | '0'..='9' | '-')
+}
+
+pub type SettlementId = Text where is_code(it), "must be 1 to 40 of a-z, 0-9 and -"
+pub type Language = Text where is_code(it), "must be 1 to 40 of a-z, 0-9 and -"
+pub type Languages = List<Language> where 1 <= it.size <= 8, "must have 1 to 8 languages"
+pub type Name = Text where not it.is_blank() and it.size <= 200, "must be 1 to 200 bytes, not blank"
+
+pub data Settlement { name: Name, languages: Languages, has_power: Bool }

@@ -1,0 +1,28 @@
+// Helpers for the tests that run the real server on a simulated network, disk and clock.
+import json
+import server/scenarios { Reply, TestClient, anonymous, as_user }
+import ./main
+
+// Starts a new server, and gives the scene its chief officer.
+pub fn with_office(scene: fn(TestClient)) { with_server(() => scene(log_in("chief"))) }
+
+pub fn with_server(scene: fn()) {
+  scenarios.run(main.main, settings: ["CHIEF_NAME=chief", "CHIEF_PASSWORD=chief password"], scene)
+}
+
+pub fn sign_up(name: Str) -> TestClient { as_user(name).with_login(send_login("/join", name)) }
+pub fn log_in(name: Str) -> TestClient { as_user(name).with_login(send_login("/login", name)) }
+
+pub fn send_login(path: Str, name: Str) -> Reply {
+  anonymous().post(path, "name={name}&password={name}+password", :form)
+}
+
+pub fn save_settlement(
+  officer: TestClient,
+  id: Str,
+  languages: [Str] = ["en"],
+  has_power: Bool = true,
+) {
+  body = json.object().put("name", id).put("languages", languages).put("has_power", has_power)
+  expect officer.put("/settlements/{id}", body.finish()).status() == 200
+}
