@@ -1,6 +1,8 @@
-// The island's settlements.
+// The island's settlements, and the relays that carry news to them.
+import json { Json }
 
 pub const max_settlements = 500
+pub const max_approved_relays = 1_000
 
 // Settlements and languages are matched by how they're spelled, so there's one way to spell each.
 fn is_code(text: Str) -> Bool {
@@ -13,3 +15,25 @@ pub type Languages = List<Language> where 1 <= it.size <= 8, "must have 1 to 8 l
 pub type Name = Text where not it.is_blank() and it.size <= 200, "must be 1 to 200 bytes, not blank"
 
 pub data Settlement { name: Name, languages: Languages, has_power: Bool }
+
+pub type SettlementIds = Set<SettlementId>
+  where 1 <= it.size <= max_settlements, "must have 1 to 500 settlements"
+
+pub type Kind = radio | church | noticeboard
+
+// What a relay says about itself. If it needs electricity, that comes from the place it's based in.
+pub data Listing is Json {
+  name: Name,
+  kind: Kind,
+  based_in: SettlementId,
+  reaches: SettlementIds,
+  languages: Languages,
+  daily_capacity: Size,
+  needs_electricity: Bool,
+  is_available: Bool = true,
+}
+
+// What the office says about a relay.
+pub type Standing = applied | approved | suspended
+
+pub data Relay { listing: Listing, standing: Standing }

@@ -10,12 +10,14 @@ import server/http
 import server/members
 import server/saved_state
 import ./routes/accounts
+import ./routes/relays
 import ./routes/settlements
 import ./state { database }
 
 fn add_routes(edit router: http.Router<Text>) {
   accounts.add_routes(edit router)
   settlements.add_routes(edit router)
+  relays.add_routes(edit router)
   router.health("/healthz", () => true)
 }
 

@@ -1,11 +1,23 @@
 // The stored data, and the rules that every change to it has to follow.
 import server/saved_state { Tx }
 import server/store
-import ./island { Settlement }
+import ./island { Relay, Settlement, Standing }
 
 pub const officer_role = 1
 
-pub type State { pub settlements: store.Table<Text, Settlement> = store.Table() }
+pub data RelayIndexes { standing: store.Index<Text> }
+
+pub RelayIndexes is store.Indexes<Text, Relay> {
+  fn add_keys(edit self, _id: Text, relay: Relay) { @standing.add(relay.standing.name) }
+}
+
+pub type State {
+  pub settlements: store.Table<Text, Settlement> = store.Table(),
+
+  // A relay's id is that of the member who speaks for it, so two relays are two accounts.
+  pub relays: store.Table<Text, Relay, store.InMemory, RelayIndexes> = store.Table(),
+}
+
 pub State is store.Tables
 
 pub const database = saved_state.Database<State>.new()
@@ -14,7 +26,7 @@ pub State is saved_state.Stored {
   keeps_members = true
 
   fn rules(before: State, after: State, edit tx: Tx) {
-    State { settlements } = after
+    State { settlements, relays } = after
     is_officer = tx.role >= officer_role
 
     kept_officers = tx.keeps_rule(
@@ -23,10 +35,28 @@ pub State is saved_state.Stored {
     )
     proved require kept_officers
 
-    tx.guard_rule(
-      "the island has at most 500 settlements",
-      settlements.size() <= island.max_settlements,
-      message: "There are too many settlements.",
-    )
+    relays_are_vetted = relays.all_changes(before.relays, (id, earlier, later) => {
+      (id == tx.user_id or earlier?.listing == later?.listing)
+        and (is_officer or (earlier?.standing else :applied) == (later?.standing else :applied))
+    })
+
+    kept_vetting =
+      tx.keeps_rule("a relay sets its listing, and an officer its standing", relays_are_vetted)
+    proved require kept_vetting
+
+    after.guard_quotas(edit tx)
   }
+}
+
+fn State.guard_quotas(self, edit tx: Tx) {
+  tx.guard_rule(
+    "settlements are within their quota",
+    @settlements.size() <= island.max_settlements,
+    message: "There are too many settlements.",
+  )
+  tx.guard_rule(
+    "approved relays are within their quota",
+    @relays.count_by(it => it.standing, Standing.approved.name) <= island.max_approved_relays,
+    message: "There are too many approved relays.",
+  )
 }

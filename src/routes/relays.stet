@@ -1,0 +1,60 @@
+// A member lists their own relay at /relay, and officers vet all of them at /relays.
+import error
+import format { Flat }
+import json { Json }
+import server/http { Request, Response, SignedIn, Staff }
+import server/verbs { Verbs }
+import /src/island { Listing, Relay, Standing }
+import /src/state { database }
+import ./paging { Paging }
+
+pub fn add_routes(edit router: http.Router<Text>) {
+  router.read("GET /relay", show_own)
+  router.write("PUT /relay", save_own)
+  router.read("GET /relays", list)
+  router.write("PUT /relays/:id/standing", set_standing)
+}
+
+data RelayView is Json { id: Text, standing: Standing, listing: Flat<Listing> }
+
+fn view(id: Str, relay: Relay) -> RelayView {
+  RelayView { id, standing: relay.standing, listing: Flat(relay.listing) }
+}
+
+fn show_own(caller: SignedIn<Text>, request: Request) -> RelayView {
+  database.read(request, state => view(caller.id, error.found(state.relays.get(caller.id))))
+}
+
+fn save_own(caller: SignedIn<Text>, request: Request, listing: Listing) -> Response {
+  database.write(request, caller, (state, tx) => {
+    error.check(
+      state.settlements.has(listing.based_in)
+        and listing.reaches.all(id => state.settlements.has(id)),
+      "based_in and reaches have to name known settlements",
+      code: "unknown_settlement",
+    )
+    relay = Relay { listing, standing: state.relays.get(tx.user_id)?.standing else :applied }
+    state.relays.put(tx.user_id, relay)
+    http.json_of(200, view(tx.user_id, relay))
+  })
+}
+
+data RelayPage is Json { relays: List<RelayView>, next: Text? }
+
+fn list(_: Staff<Text>, request: Request, wanted: Paging) -> RelayPage {
+  database.read(request, state => {
+    page = state.relays.all().page(wanted.from, wanted.limit, (id, relay) => view(id, relay))
+    RelayPage { relays: page.items, next: page.next }
+  })
+}
+
+data StandingForm is Json { standing: Standing }
+
+fn set_standing(officer: Staff<Text>, request: Request, id: Str, form: StandingForm) -> Response {
+  database.write(request, officer, (state, _) => {
+    var relay = error.found(state.relays.get(id))
+    relay.standing = form.standing
+    state.relays.put(id, relay)
+    http.json_of(200, view(id, relay))
+  })
+}
