@@ -38,7 +38,7 @@ pub fn main() {
   // Check the settings first, since opening the data may upgrade it, and that can't be undone.
   http_config.validate(host)
   with saved_state.Store = database.open() {
-    members.add_admin_from_env("CHIEF_NAME", "CHIEF_PASSWORD", database, role: state.officer_role)
+    members.add_admin_from_env("CHIEF_NAME", "CHIEF_PASSWORD", database, role: state.chief_role)
     cores.each(config.core_count(port), _ => {
       http.serve(
         host,

@@ -4,6 +4,7 @@ import server/store
 import ./island { Relay, Settlement, Standing }
 
 pub const officer_role = 1
+pub const chief_role = 2  // an officer who appoints the others
 
 pub data RelayIndexes { standing: store.Index<Text> }
 

@@ -1,11 +1,14 @@
-// Signing up, logging in and logging out.
-import server/http { Anyone, NoLimit, Request, Response, SignedIn }
+// Signing up, logging in and out, and appointing officers.
+import error
+import server/http { Anyone, NoLimit, Request, Response, SignedIn, Staff }
 import server/members
 import server/verbs { Verbs }
-import /src/state { database }
+import /src/state { chief_role, database, officer_role }
 
 pub fn add_routes(edit router: http.Router<Text>) {
   router.write("POST /logout", log_out)
+  router.write("PUT /officers/:id", appoint)
+  router.write("DELETE /officers/:id", dismiss)
 
   // These hash a password, so they get a longer time limit.
   router.with(members.slow, group => {
@@ -25,4 +28,20 @@ fn log_in(_: Anyone<NoLimit>, request: Request) -> Response {
 
 fn log_out(caller: SignedIn<Text>, request: Request) -> Response {
   members.log_out(request, caller, database)
+}
+
+fn appoint(officer: Staff<Text>, request: Request, id: Str) -> Response {
+  set_role(officer, request, id, officer_role)
+}
+
+fn dismiss(officer: Staff<Text>, request: Request, id: Str) -> Response {
+  set_role(officer, request, id, 0)
+}
+
+fn set_role(officer: Staff<Text>, request: Request, id: Str, role: Int) -> Response {
+  if officer.role < chief_role { fail error.forbidden("only the chief officer can do this") }
+  database.write(request, officer, (_, tx) => {
+    members.set_role(edit tx, id, role, members.as_staff(officer), database)
+    http.empty(204)
+  })
 }
