@@ -16,6 +16,9 @@ pub type Name = Text where not it.is_blank() and it.size <= 200, "must be 1 to 2
 
 pub data Settlement { name: Name, languages: Languages, has_power: Bool }
 
+// What it takes to tell whether a relay can be understood in a settlement.
+pub data Place { id: Text, languages: Languages }
+
 pub type SettlementIds = Set<SettlementId>
   where 1 <= it.size <= max_settlements, "must have 1 to 500 settlements"
 
@@ -31,6 +34,22 @@ pub data Listing is Json {
   daily_capacity: Size,
   needs_electricity: Bool,
   is_available: Bool = true,
+}
+
+// The ids of the places that the relay reaches and shares a language with.
+pub fn Listing.tells(self, places: [Place]) -> Set<Text> {
+  claim every id: Text {
+    result.has(id) == any place in places {
+      place.id == id
+        and @reaches.has(id)
+        and any language in @languages { place.languages.has(language) }
+    }
+  }
+
+  told = places.filter(
+    place => @reaches.has(place.id) and @languages.any(language => place.languages.has(language))
+  )
+  Set.of(told.map(place => place.id))
 }
 
 // What the office says about a relay.

@@ -1,7 +1,6 @@
 // Helpers for the tests that run the real server on a simulated network, disk and clock.
 import json
 import server/scenarios { Reply, TestClient, anonymous, as_user }
-import ./island { Languages, Listing, SettlementId }
 import ./main
 
 // Starts a new server, and gives the scene its chief officer.
@@ -26,21 +25,4 @@ pub fn save_settlement(
 ) {
   body = json.object().put("name", id).put("languages", languages).put("has_power", has_power)
   expect officer.put("/settlements/{id}", body.finish()).status() == 200
-}
-
-// A relay that's based in the first place it reaches, and needs no electricity.
-pub fn church(
-  reaches: List<SettlementId>,
-  languages: Languages = ["en"],
-  daily_capacity: Size = 9,
-) -> Listing {
-  Listing {
-    name: "St Anne's",
-    kind: :church,
-    based_in: reaches[0],
-    reaches: Set.of(reaches),
-    languages,
-    daily_capacity,
-    needs_electricity: false,
-  }
 }

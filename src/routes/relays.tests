@@ -1,5 +1,6 @@
 import server/scenarios
-import /src/scene { church, save_settlement, sign_up, with_office }
+import /src/sample { church }
+import /src/scene { save_settlement, sign_up, with_office }
 
 with scenarios
 

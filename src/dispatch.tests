@@ -1,0 +1,52 @@
+import ./island { Listing }
+import ./sample { asked, church, island_with, monday_morning, notice_for, radio }
+
+test "a notice goes to one relay for each settlement, and an urgent one to two" {
+  var state =
+    island_with([("a", church(["bay"])), ("b", church(["town"])), ("fm", radio(["town", "bay"]))])
+  post(edit state, "plain", notice_for(["bay", "town"]), monday_morning())
+  post(edit state, "urgent", notice_for(["bay", "town"], is_urgent: true), monday_morning())
+  expect asked(state, "plain") == ["fm"]
+  expect asked(state, "urgent") == ["a", "b", "fm"]
+}
+
+test "a relay has to reach the settlement, and share a language with it" {
+  var state = island_with([("a", church(["hill"])), ("b", church(["town"], ["kweyol"]))])
+  post(edit state, "n", notice_for(["hill"]), monday_morning())
+  expect asked(state, "n").is_empty()
+}
+
+test "a radio needs power where it's based, and not where it's heard" {
+  var state = island_with([
+    ("dark", radio(["hill"], ["kweyol"])),
+    ("lit", radio(["town", "hill"], ["kweyol"])),
+  ])
+  post(edit state, "n", notice_for(["hill"], is_urgent: true), monday_morning())
+  expect asked(state, "n") == ["lit"]
+}
+
+test "a relay that's unapproved, unavailable or has no capacity isn't asked" {
+  var state = island_with([
+    ("a", church(["bay"])),
+    ("b", Listing { ..church(["bay"]), is_available: false }),
+    ("c", church(["bay"], daily_capacity: 0)),
+  ])
+  standing = each(Standing.applied, Standing.suspended)
+  expect state.relays.update("a", relay => { relay.standing = standing })
+  post(edit state, "n", notice_for(["bay"]), monday_morning())
+  expect asked(state, "n").is_empty()
+}
+
+test "a full relay is passed over until midnight" {
+  var state = island_with([("a", church(["bay"], daily_capacity: 2))])
+  midnight = monday_morning() + 15h
+  for id in ["1", "2", "3"] { post(edit state, id, notice_for(["bay"]), midnight - 1ms) }
+  post(edit state, "4", notice_for(["bay"]), midnight)
+  expect ["1", "2", "3", "4"].map(id => asked(state, id).size) == [1, 1, 0, 1]
+}
+
+test "equal relays share the work" {
+  var state = island_with([("a", church(["bay"])), ("b", church(["bay"]))])
+  for id in ["1", "2"] { post(edit state, id, notice_for(["bay"]), monday_morning()) }
+  expect asked(state, "1") == ["a"] and asked(state, "2") == ["b"]
+}

@@ -1,0 +1,28 @@
+// A notice, and what each relay has been asked to do with it.
+import time
+import ./island { SettlementIds }
+
+pub type NoticeText = Text
+  where not it.is_blank() and it.size <= 8_000, "must be 1 to 8000 bytes, not blank"
+
+pub data Notice { text: NoticeText, audience: SettlementIds, deadline: Moment, is_urgent: Bool }
+
+// How many different relays each settlement should get.
+pub fn Notice.relays_needed(self) -> Size {
+  if @is_urgent { 2 } else { 1 }
+}
+
+// When a relay that's asked now is replaced if it stays silent. It gets half of the time that's
+// left, so that a replacement has time too. The floor keeps a notice from using up every relay's
+// capacity in its last minutes.
+pub fn Notice.answer_by(self, now: Moment) -> Moment {
+  claim result <= @deadline
+  claim if now < @deadline { now < result }
+
+  longest = if @is_urgent { 1h } else { 6h }
+  wait = max(10m, min((@deadline - now) / 2, longest))
+  min(now + wait, @deadline)
+}
+
+// A notice that has been given to a relay. It counts against the relay's capacity on `day`.
+pub data Assignment { day: time.Date, answer_by: Moment }
