@@ -1,4 +1,5 @@
 // Gives notices to relays.
+import time
 import ./cover { Gap, Offer }
 import ./island { Standing }
 import ./notice { Assignment, Notice }
@@ -11,9 +12,31 @@ pub fn post(edit state: State, id: Str, notice: Notice, now: Moment) {
 }
 
 fn fill_gaps(edit state: State, id: Str, notice: Notice, gaps: [Gap], now: Moment) {
-  assignment = Assignment { day: state.today(now), answer_by: notice.answer_by(now) }
-  chosen = cover.choose(gaps, find_offers(state, id, gaps, now))
-  for offer in chosen { state.assignments.insert((id, offer.relay), assignment) }
+  for offer in cover.choose(gaps, find_offers(state, id, gaps, now)) {
+    // A load goes up by the assignments that are added to it.
+    invariant every key: (Text, time.Date) {
+      added = state.assignments.sum_change((old state).assignments, given => {
+        if (given.relay, given.day) == key { 1 } else { 0 }
+      })
+
+      added == (state.loads.row(key) else 0) - ((old state).loads.row(key) else 0)
+    }
+
+    // Only a relay that gets this notice has more to do, and that's within its capacity.
+    invariant every key: (Text, time.Date) {
+      if state.loads.row(key) != (old state).loads.row(key) {
+        state.assignments.row((id, key.0)) is not none
+          and state.relays.row(key.0) is some(relay)
+          and (state.loads.row(key) else 0) <= relay.listing.daily_capacity
+      }
+    }
+
+    state.give(id, Assignment {
+      relay: offer.relay,
+      day: state.today(now),
+      answer_by: notice.answer_by(now),
+    })
+  }
 }
 
 // The relays that may be asked. Those with the most capacity to spare come first, and so win ties.

@@ -25,4 +25,4 @@ pub fn Notice.answer_by(self, now: Moment) -> Moment {
 }
 
 // A notice that has been given to a relay. It counts against the relay's capacity on `day`.
-pub data Assignment { day: time.Date, answer_by: Moment }
+pub data Assignment { relay: Text, day: time.Date, answer_by: Moment }

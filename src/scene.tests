@@ -26,3 +26,22 @@ pub fn save_settlement(
   body = json.object().put("name", id).put("languages", languages).put("has_power", has_power)
   expect officer.put("/settlements/{id}", body.finish()).status() == 200
 }
+
+// A scene starts on 1 March 2027, just after 09:00 UTC.
+pub fn notice_body(
+  audience: [Str],
+  is_urgent: Bool = false,
+  deadline: Str = "2027-03-03T09:00:00Z",
+) -> Text {
+  json.object()
+    .put("text", "Boil water")
+    .put("audience", audience)
+    .put("deadline", deadline)
+    .put("is_urgent", is_urgent)
+    .finish()
+}
+
+// Returns the notice's id.
+pub fn post_notice(officer: TestClient, audience: [Str], is_urgent: Bool = false) -> Text {
+  officer.post("/notices", notice_body(audience, is_urgent)).text_at("id")
+}

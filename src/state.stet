@@ -14,14 +14,6 @@ pub RelayIndexes is store.Indexes<Text, Relay> {
   fn add_keys(edit self, _id: Text, relay: Relay) { @standing.add(relay.standing.name) }
 }
 
-pub data AssignmentIndexes { relay_and_day: store.Index<(Text, time.Date)> }
-
-pub AssignmentIndexes is store.Indexes<(Text, Text), Assignment> {
-  fn add_keys(edit self, key: (Text, Text), assignment: Assignment) {
-    @relay_and_day.add((key.1, assignment.day))
-  }
-}
-
 pub type State {
   pub settlements: store.Table<Text, Settlement> = store.Table(),
 
@@ -30,8 +22,10 @@ pub type State {
   pub notices: store.Table<Text, Notice> = store.Table(),
 
   // The key is the notice and the relay, so a relay can't be counted twice for one notice.
-  pub assignments: store.Table<(Text, Text), Assignment, store.InMemory, AssignmentIndexes> =
-    store.Table(),
+  pub assignments: store.Table<(Text, Text), Assignment> = store.Table(),
+
+  // How many notices each relay has been given on each day.
+  pub loads: store.Table<(Text, time.Date), Size> = store.Table(),
 }
 
 pub State is store.Tables
@@ -57,20 +51,28 @@ pub fn State.can_work(self, relay_id: Str) -> Bool {
 
 pub fn State.today(self, now: Moment) -> time.Date { time.date(now) }
 
-pub fn State.given_today(self, relay_id: Str, now: Moment) -> Int {
-  @assignments.count_by(it => it.relay_and_day, (relay_id, @today(now)))
+pub fn State.given_today(self, relay_id: Str, now: Moment) -> Size {
+  @loads.get((relay_id, @today(now))) else 0
+}
+
+pub fn State.give(edit self, notice_id: Str, assignment: Assignment) {
+  @assignments.insert((notice_id, assignment.relay), assignment)
+  key = (assignment.relay, assignment.day)
+  @loads.put(key, (@loads.get(key) else 0) + 1)
 }
 
 pub State is saved_state.Stored {
   keeps_members = true
 
   fn rules(before: State, after: State, edit tx: Tx) {
-    State { settlements, relays, notices: _, assignments: _ } = after
+    State { settlements, relays, notices, assignments, loads } = after
     is_officer = tx.role >= officer_role
 
+    leaves_office_rows = settlements.all_changes(before.settlements, (_, _, _) => false)
+      and notices.all_changes(before.notices, (_, _, _) => false)
     kept_officers = tx.keeps_rule(
-      "only an officer changes the settlements",
-      is_officer or settlements.all_changes(before.settlements, (_, _, _) => false),
+      "only an officer changes the settlements and the notices",
+      is_officer or leaves_office_rows,
     )
     proved require kept_officers
 
@@ -82,6 +84,50 @@ pub State is saved_state.Stored {
     kept_vetting =
       tx.keeps_rule("a relay sets its listing, and an officer its standing", relays_are_vetted)
     proved require kept_vetting
+
+    // The limit on a relay's day takes three rules: every notice that it's given is put down to
+    // that day, the day's load counts them all, and the load is within its capacity.
+    truly_dated = assignments.all_changes(before.assignments, ((_, id), earlier, later) => {
+      given = later else return false
+      first = earlier else return given.relay == id and given.day == after.today(tx.now)
+      given.relay == first.relay and given.day == first.day
+    })
+
+    kept_dates = tx.keeps_rule("an assignment keeps its relay and the day it was made", truly_dated)
+    proved require kept_dates
+
+    loads_add_up = assignments.totals_match(
+      before.assignments,
+      key: given => (given.relay, given.day),
+      amount: _ => 1,
+      totals: loads,
+      totals_before: before.loads,
+      total: load => load,
+    )
+    kept_loads = tx.keeps_rule("a relay's load counts its assignments", loads_add_up)
+    proved require kept_loads
+
+    within_capacity = loads.all_changes(before.loads, ((id, _), _, load) => {
+      relays.get(id) is some(relay) and (load else 0) <= relay.listing.daily_capacity
+    })
+
+    kept_capacity = tx.keeps_rule("no relay is given more than its daily capacity", within_capacity)
+    proved require kept_capacity
+
+    // This doesn't call `can_work`, so that it would notice a mistake there.
+    only_working_relays = assignments.all_changes(before.assignments, ((_, id), earlier, _) => {
+      if earlier is not none { return true }
+      Relay { listing, standing } = relays.get(id) else return false
+      if listing.needs_electricity and settlements.get(listing.based_in)?.has_power != true {
+        return false
+      }
+
+      standing is :approved and listing.is_available
+    })
+
+    kept_working =
+      tx.keeps_rule("no notice is given to a relay that can't work", only_working_relays)
+    proved require kept_working
 
     after.guard_quotas(edit tx)
   }

@@ -1,0 +1,63 @@
+// Officers post notices, and follow how far each has got.
+import error
+import json { Json }
+import server/http { Created, Reply, Request, Response, Staff }
+import server/verbs { Verbs }
+import /src/dispatch
+import /src/island { SettlementIds }
+import /src/notice { Notice, NoticeText }
+import /src/state { database }
+import ./paging { Paging }
+
+pub fn add_routes(edit router: http.Router<Text>) {
+  router.write("POST /notices", post)
+  router.read("GET /notices", list)
+}
+
+data NoticeView is Json {
+  id: Text,
+  text: Text,
+  audience: SettlementIds,
+  deadline: Moment,
+  is_urgent: Bool,
+}
+
+fn view(id: Str, notice: Notice) -> NoticeView {
+  Notice { text, audience, deadline, is_urgent } = notice
+  NoticeView { id, text, audience, deadline, is_urgent }
+}
+
+data NoticeForm is Json {
+  text: NoticeText,
+  audience: SettlementIds,
+  deadline: Moment,
+  is_urgent: Bool = false,
+}
+
+fn post(officer: Staff<Text>, request: Request, form: NoticeForm) -> Response {
+  NoticeForm { text, audience, deadline, is_urgent } = form
+  notice = Notice { text, audience, deadline, is_urgent }
+  database.write(request, officer, (state, tx) => {
+    error.check(tx.now < deadline, "the deadline has to be in the future", code: "past_deadline")
+    error.check(
+      audience.all(settlement => state.settlements.has(settlement)),
+      "the audience has to name known settlements",
+      code: "unknown_settlement",
+    )
+    id = tx.new_id()
+    dispatch.post(edit state, id, notice, tx.now)
+    Created(view(id, notice)).respond()
+  })
+}
+
+data NoticePage is Json { notices: List<NoticeView>, next: Text? }
+
+// The newest come first.
+fn list(_: Staff<Text>, request: Request, wanted: Paging) -> NoticePage {
+  database.read(request, state => {
+    page = state.notices.all()
+      .reversed()
+      .page(wanted.from, wanted.limit, (id, notice) => view(id, notice))
+    NoticePage { notices: page.items, next: page.next }
+  })
+}

@@ -1,0 +1,68 @@
+// These tests break each rule in `State.rules` on purpose. The routes never do, so nothing else
+// would notice if a rule were weakened or removed.
+import ./sample { church, island_with, monday_morning, notice_for, radio }
+
+// Whether the rules let this user make the edit. Ann's church takes two notices a day, and has been
+// given "first". Bo's radio has no power.
+fn is_allowed(user: Str, make_edit: fn(edit State)) -> Bool {
+  var before =
+    island_with([("ann", church(["bay", "hill"], daily_capacity: 2)), ("bo", radio(["hill"]))])
+  before.notices.put("first", notice_for(["bay", "hill", "town"]))
+  give(edit before, "first", "ann")
+  role = if user == "officer" { officer_role } else { 0 }
+  var after = copy before, tx = saved_state.fake_tx(user, monday_morning(), role)
+  make_edit(edit after)
+  saved_state.run_rules(before, after, edit tx)
+  tx.broken_rule is none
+}
+
+fn give(edit state: State, id: Str, relay: Str, later_by: Duration = 0s) {
+  now = monday_morning() + later_by
+  state.give(id, Assignment { relay, day: time.date(now), answer_by: now + 1h })
+}
+
+test "only an officer changes the settlements and the notices" {
+  user = each("officer", "ann")
+  expect is_allowed(user, state => {
+    _ = state.settlements.update("hill", hill => { hill.has_power = true })
+  }) == (user == "officer")
+
+  expect is_allowed(user, state => state.notices.put("second", notice_for(["bay"])))
+    == (user == "officer")
+}
+
+test "a relay sets its listing, and an officer its standing" {
+  user = each("officer", "ann", "bo")
+  expect is_allowed(user, state => {
+    _ = state.relays.update("ann", ann => { ann.listing.daily_capacity = 5 })
+  }) == (user == "ann")
+
+  expect is_allowed(user, state => {
+    _ = state.relays.update("ann", ann => { ann.standing = :suspended })
+  }) == (user == "officer")
+}
+
+test "no relay is given more than its daily capacity" {
+  expect is_allowed("officer", state => give(edit state, "second", "ann"))
+  expect not is_allowed(
+    "officer",
+    state => for id in ["second", "third"] { give(edit state, id, "ann") },
+  )
+}
+
+test "capacity can't be won back by removing, misdating or not counting an assignment" {
+  expect not is_allowed("officer", state => {
+    state.assignments.remove(("first", "ann"))
+    state.loads.put(("ann", time.date(monday_morning())), 0)
+  })
+
+  expect not is_allowed("officer", state => give(edit state, "second", "ann", later_by: 24h))
+  expect not is_allowed(
+    "officer",
+    state => state.loads.put(("ann", time.date(monday_morning())), 0),
+  )
+}
+
+test "no notice is given to a relay that can't work" {
+  expect not is_allowed("officer", state => give(edit state, "first", "bo"))
+}
