@@ -1,19 +1,19 @@
 import ./island { Listing }
-import ./sample { asked, church, island_with, monday_morning, notice_for, radio }
+import ./sample { church, island_with, monday_morning, notice_for, radio }
 
 test "a notice goes to one relay for each settlement, and an urgent one to two" {
   var state =
     island_with([("a", church(["bay"])), ("b", church(["town"])), ("fm", radio(["town", "bay"]))])
   post(edit state, "plain", notice_for(["bay", "town"]), monday_morning())
   post(edit state, "urgent", notice_for(["bay", "town"], is_urgent: true), monday_morning())
-  expect asked(state, "plain") == ["fm"]
-  expect asked(state, "urgent") == ["a", "b", "fm"]
+  expect state.relays_given("plain") == ["fm"]
+  expect state.relays_given("urgent") == ["a", "b", "fm"]
 }
 
 test "a relay has to reach the settlement, and share a language with it" {
   var state = island_with([("a", church(["hill"])), ("b", church(["town"], ["kweyol"]))])
   post(edit state, "n", notice_for(["hill"]), monday_morning())
-  expect asked(state, "n").is_empty()
+  expect state.relays_given("n").is_empty()
 }
 
 test "a radio needs power where it's based, and not where it's heard" {
@@ -22,7 +22,7 @@ test "a radio needs power where it's based, and not where it's heard" {
     ("lit", radio(["town", "hill"], ["kweyol"])),
   ])
   post(edit state, "n", notice_for(["hill"], is_urgent: true), monday_morning())
-  expect asked(state, "n") == ["lit"]
+  expect state.relays_given("n") == ["lit"]
 }
 
 test "a relay that's unapproved, unavailable or has no capacity isn't asked" {
@@ -34,7 +34,7 @@ test "a relay that's unapproved, unavailable or has no capacity isn't asked" {
   standing = each(Standing.applied, Standing.suspended)
   expect state.relays.update("a", relay => { relay.standing = standing })
   post(edit state, "n", notice_for(["bay"]), monday_morning())
-  expect asked(state, "n").is_empty()
+  expect state.relays_given("n").is_empty()
 }
 
 test "a full relay is passed over until midnight" {
@@ -42,11 +42,11 @@ test "a full relay is passed over until midnight" {
   midnight = monday_morning() + 15h
   for id in ["1", "2", "3"] { post(edit state, id, notice_for(["bay"]), midnight - 1ms) }
   post(edit state, "4", notice_for(["bay"]), midnight)
-  expect ["1", "2", "3", "4"].map(id => asked(state, id).size) == [1, 1, 0, 1]
+  expect ["1", "2", "3", "4"].map(id => state.relays_given(id).size) == [1, 1, 0, 1]
 }
 
 test "equal relays share the work" {
   var state = island_with([("a", church(["bay"])), ("b", church(["bay"]))])
   for id in ["1", "2"] { post(edit state, id, notice_for(["bay"]), monday_morning()) }
-  expect asked(state, "1") == ["a"] and asked(state, "2") == ["b"]
+  expect state.relays_given("1") == ["a"] and state.relays_given("2") == ["b"]
 }

@@ -7,6 +7,16 @@ pub type NoticeText = Text
 
 pub data Notice { text: NoticeText, audience: SettlementIds, deadline: Moment, is_urgent: Bool }
 
+pub fn Notice.audience_list(self) -> List<Text> {
+  claim every place in result {
+    any id in @audience { id == place }
+  }
+
+  claim every place in @audience { result.has(place) }
+
+  @audience.keys().map(place => place)
+}
+
 // How many different relays each settlement should get.
 pub fn Notice.relays_needed(self) -> Size {
   if @is_urgent { 2 } else { 1 }
@@ -24,5 +34,11 @@ pub fn Notice.answer_by(self, now: Moment) -> Moment {
   min(now + wait, @deadline)
 }
 
+pub type Reason = Text where it.size <= 500, "must be at most 500 bytes"
+
+// A confirmation has each settlement that heard the notice, and the language that it heard it in.
+// That's fixed when the relay confirms, so a later edit of a listing can't rewrite who was reached.
+pub type Answer = pending | confirmed(Map<Text, Text>) | failed(Reason)
+
 // A notice that has been given to a relay. It counts against the relay's capacity on `day`.
-pub data Assignment { relay: Text, day: time.Date, answer_by: Moment }
+pub data Assignment { relay: Text, day: time.Date, answer_by: Moment, answer: Answer = :pending }

@@ -37,11 +37,6 @@ pub fn notice_for(audience: List<SettlementId>, is_urgent: Bool = false) -> Noti
   }
 }
 
-// The relays that a notice has been given to.
-pub fn asked(state: State, id: Str) -> List<Text> {
-  state.assignments.all().under(id).keys().map(key => key.1)
-}
-
 // A relay that's based in the first place it reaches, and needs no electricity.
 pub fn church(
   reaches: List<SettlementId>,

@@ -37,6 +37,12 @@ pub fn State.relay(self, id: Str) -> Relay {
 }
 
 pub fn State.places(self, ids: [Text]) -> List<Place> {
+  claim every id in ids {
+    any place in result { place.id == id }
+  }
+
+  claim every place in result { @settlements.row(place.id)?.languages == place.languages }
+
   ids.map(id => {
     settlement = @settlements.get(id) else panic("settlements are never removed")
     Place { id, languages: settlement.languages }
@@ -53,6 +59,16 @@ pub fn State.today(self, now: Moment) -> time.Date { time.date(now) }
 
 pub fn State.given_today(self, relay_id: Str, now: Moment) -> Size {
   @loads.get((relay_id, @today(now))) else 0
+}
+
+pub fn State.relays_given(self, notice_id: Str) -> List<Text> {
+  claim every relay: Text {
+    result.has(relay) == (@assignments.row((notice_id, relay)) is not none)
+  }
+
+  claim every i in 0..result.size, j in 0..i { result[i] != result[j] }
+
+  @assignments.keys_in(:under(notice_id)).map(key => key.1)
 }
 
 pub fn State.give(edit self, notice_id: Str, assignment: Assignment) {

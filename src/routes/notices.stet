@@ -1,17 +1,20 @@
 // Officers post notices, and follow how far each has got.
 import error
+import format { Flat }
 import json { Json }
 import server/http { Created, Reply, Request, Response, Staff }
 import server/verbs { Verbs }
 import /src/dispatch
 import /src/island { SettlementIds }
 import /src/notice { Notice, NoticeText }
-import /src/state { database }
+import /src/report { Report }
+import /src/state { State, database }
 import ./paging { Paging }
 
 pub fn add_routes(edit router: http.Router<Text>) {
   router.write("POST /notices", post)
   router.read("GET /notices", list)
+  router.read("GET /notices/:id", show)
 }
 
 data NoticeView is Json {
@@ -25,6 +28,18 @@ data NoticeView is Json {
 fn view(id: Str, notice: Notice) -> NoticeView {
   Notice { text, audience, deadline, is_urgent } = notice
   NoticeView { id, text, audience, deadline, is_urgent }
+}
+
+data ReportView is Json { notice: Flat<NoticeView>, report: Flat<Report> }
+
+fn with_report(state: State, id: Str, now: Moment) -> ReportView {
+  notice = error.found(state.notices.get(id))
+  ReportView { notice: Flat(view(id, notice)), report: Flat(report.on(state, id, notice, now)) }
+}
+
+fn show(_: Staff<Text>, request: Request, id: Str) -> ReportView {
+  now = Clock.now()
+  database.read(request, state => with_report(state, id, now))
 }
 
 data NoticeForm is Json {
@@ -46,7 +61,7 @@ fn post(officer: Staff<Text>, request: Request, form: NoticeForm) -> Response {
     )
     id = tx.new_id()
     dispatch.post(edit state, id, notice, tx.now)
-    Created(view(id, notice)).respond()
+    Created(with_report(state, id, tx.now)).respond()
   })
 }
 

@@ -18,10 +18,25 @@ test "a notice needs an officer, a known audience and a deadline that's still to
     save_settlement(chief, "bay")
     expect sign_up("ann").post("/notices", notice_body(["bay"])).status() == 403
     expect chief.post("/notices", notice_body([])).text_at("field") == "audience"
+    expect chief.post("/notices", notice_body(["bay", "bay"])).text_at("field") == "audience[1]"
     expect chief.post("/notices", notice_body(["bay", "atlantis"])).text_at("error")
       == "unknown_settlement"
     late = notice_body(["bay"], deadline: "2027-03-01T08:00:00Z")
     expect chief.post("/notices", late).text_at("error") == "past_deadline"
     expect chief.get("/notices").int_at("notices.size") == 0
+  })
+}
+
+test "an officer is told at once of a place that no relay covers" {
+  with_office(chief => {
+    save_settlement(chief, "bay")
+    posted = chief.post("/notices", notice_body(["bay"], is_urgent: true))
+    expect posted.status() == 201 and posted.json_at("uncovered") == `["bay"]`
+    expect posted.json_at("shortfalls") == `[{"settlement":"bay","missing":2}]`
+
+    path = "/notices/{posted.text_at("id")}"
+    expect chief.get(path).body == posted.body
+    expect sign_up("ann").get(path).status() == 403
+    expect chief.get("/notices/other").status() == 404
   })
 }

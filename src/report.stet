@@ -1,0 +1,167 @@
+// How far a notice has got. It's worked out from the relays' answers each time, so it can't go
+// stale.
+import json { Json }
+import ./cover { Gap }
+import ./island { Place }
+import ./notice { Notice }
+import ./state { State }
+
+// A relay is `unable` if it can't work at present, and `overdue` if it has been silent for too
+// long.
+pub type Stage = waiting | confirmed | failed | unable | overdue
+
+// `settlements` are those that the relay is counted for: the ones that it has confirmed, or while
+// it's waiting, the ones that it could tell.
+pub data Progress { relay: Text, name: Text, stage: Stage, settlements: Set<Text>, reason: Text? }
+
+pub data Report is Json {
+  reached: List<Text>,
+  unreached: List<Text>,
+  uncovered: List<Text>,  // unreached, with no relay waiting to tell them
+  shortfalls: List<Gap>,
+  relays: List<Progress>,
+}
+
+pub fn on(state: State, id: Str, notice: Notice, now: Moment) -> Report {
+  claim every place in result.reached {
+    any wanted in notice.audience { wanted == place }
+  }
+
+  claim every place in notice.audience {
+    result.reached.has(place) == any relay: Text { has_confirmed(state, id, relay, place) }
+  }
+
+  claim every place in notice.audience { result.unreached.has(place) != result.reached.has(place) }
+
+  claim every place in notice.audience {
+    result.uncovered.has(place) == (cover_of(state, id, place, now) == 0)
+  }
+
+  // Every shortfall is reported, with its true size.
+  claim every place in notice.audience {
+    needed = if notice.is_urgent { 2 } else { 1 }
+    result.shortfalls.any(gap => gap.settlement == place)
+      == (cover_of(state, id, place, now) < needed)
+  }
+
+  claim every gap in result.shortfalls {
+    gap.missing == notice.relays_needed() - cover_of(state, id, gap.settlement, now)
+  }
+
+  audience = notice.audience_list()
+  relays = progress_of_all(state, id, audience, now)
+  Report {
+    reached: audience.filter(place => is_reached(relays, place)),
+    unreached: audience.filter(place => not is_reached(relays, place)),
+    uncovered: audience.filter(place => count_for(relays, place) == 0),
+    shortfalls: shortfalls(audience, relays, notice.relays_needed()),
+    relays,
+  }
+}
+
+fn shortfalls(audience: [Text], relays: [Progress], needed: Size) -> List<Gap> {
+  claim every place in audience {
+    result.any(gap => gap.settlement == place) == (count_for(relays, place) < needed)
+  }
+
+  claim every gap in result {
+    audience.has(gap.settlement) and gap.missing == needed - count_for(relays, gap.settlement)
+  }
+
+  audience
+    .filter(place => count_for(relays, place) < needed)
+    .map(place => Gap { settlement: place, missing: needed - count_for(relays, place) })
+}
+
+fn is_reached(relays: [Progress], place: Str) -> Bool {
+  relays.any(relay => relay.stage is :confirmed and relay.settlements.has(place))
+}
+
+// How many relays are counted for the place. It stops at two, since no notice needs more.
+fn count_for(relays: [Progress], place: Str) -> Int {
+  first = relays.find_where(relay => relay.settlements.has(place)) else return 0
+  if relays.find_last_where(relay => relay.settlements.has(place)) == first { 1 } else { 2 }
+}
+
+fn progress_of_all(state: State, id: Str, audience: [Text], now: Moment) -> List<Progress> {
+  claim every place in audience {
+    is_reached(result, place) == any relay: Text { has_confirmed(state, id, relay, place) }
+  }
+
+  claim every place in audience { count_for(result, place) == cover_of(state, id, place, now) }
+
+  places = state.places(audience)
+  state.relays_given(id).map(relay => progress(state, id, relay, places, now))
+}
+
+fn progress(state: State, id: Str, relay: Str, places: [Place], now: Moment) -> Progress {
+  proved require every place in places {
+    state.settlements.row(place.id)?.languages == place.languages
+  }
+
+  claim every place in places {
+    result.settlements.has(place.id) == is_relied_on(state, id, relay, place.id, now)
+  }
+
+  claim every place: Text {
+    (result.stage is :confirmed and result.settlements.has(place))
+      == has_confirmed(state, id, relay, place)
+  }
+
+  assignment = state.assignments.get((id, relay)) else panic("the relay was given this notice")
+  listing = state.relay(relay).listing
+  var progress = Progress {
+    relay,
+    name: listing.name,
+    stage: :waiting,
+    settlements: Set(),
+    reason: none,
+  }
+
+  match assignment.answer {
+    :confirmed(heard) => {
+      progress.stage = :confirmed
+      progress.settlements = Set.of(heard.keys())
+    }
+    :failed(reason) => {
+      progress.stage = :failed
+      progress.reason = reason
+    }
+    :pending if now >= assignment.answer_by => progress.stage = :overdue
+    :pending if not state.can_work(relay) => progress.stage = :unable
+    :pending => progress.settlements = listing.tells(places)
+  }
+
+  progress
+}
+
+spec fn has_confirmed(state: State, id: Str, relay: Str, place: Str) -> Bool {
+  state.assignments.row((id, relay)) is some(given)
+    and given.answer is :confirmed(heard)
+    and heard.has(place)
+}
+
+// The relay has told the place, or has the notice and can still be expected to.
+spec fn is_relied_on(state: State, id: Str, relay: Str, place: Str, now: Moment) -> Bool {
+  if has_confirmed(state, id, relay, place) { return true }
+  given = state.assignments.row((id, relay)) else return false
+  listing = state.relays.row(relay)?.listing else return false
+  settlement = state.settlements.row(place) else return false
+  given.answer is :pending
+    and now < given.answer_by
+    and state.can_work(relay)
+    and listing.reaches.has(place)
+    and any language in listing.languages { settlement.languages.has(language) }
+}
+
+// Whether two different relays are relied on for the place, or one, or none.
+spec fn cover_of(state: State, id: Str, place: Str, now: Moment) -> Int {
+  has_two = any first: Text, second: Text {
+    first != second
+      and is_relied_on(state, id, first, place, now)
+      and is_relied_on(state, id, second, place, now)
+  }
+
+  has_one = any relay: Text { is_relied_on(state, id, relay, place, now) }
+  if has_two { 2 } else if has_one { 1 } else { 0 }
+}
