@@ -1,42 +1,91 @@
-// Gives notices to relays.
+// Gives notices to relays, and finds replacements for as long as a notice is open.
 import time
 import ./cover { Gap, Offer }
 import ./island { Standing }
 import ./notice { Assignment, Notice }
-import ./state { State }
+import ./report
+import ./state { Review, State }
 
 pub fn post(edit state: State, id: Str, notice: Notice, now: Moment) {
   state.notices.insert(id, notice)
-  gaps = notice.audience.map(settlement => Gap { settlement, missing: notice.relays_needed() })
-  fill_gaps(edit state, id, notice, gaps, now)
+  review(edit state, id, now)
+}
+
+// Asks more relays wherever the notice is short, and says when to look again. That's when time
+// alone could change something: a relay falls overdue, capacity comes back, or the notice closes.
+pub fn review(edit state: State, id: Str, now: Moment) {
+  notice = state.notice(id)
+  if not notice.is_open(now) { return state.reviews.remove(id) }
+
+  gaps = report.on(state, id, notice, now).shortfalls
+  if not gaps.is_empty() { fill_gaps(edit state, id, notice, gaps, now) }
+
+  var at = min(state.next_midnight(now), notice.deadline)
+  for given in state.assignments.all().under(id).values() {
+    if given.answer is :pending and now < given.answer_by { at = min(at, given.answer_by) }
+  }
+
+  state.reviews.put(id, Review { at, is_urgent: notice.is_urgent, deadline: notice.deadline })
+}
+
+// Call this when a settlement or a relay has changed, since that can open a gap or offer a way to
+// fill one. Each review is then a change of its own, so that other writers needn't wait for them
+// all.
+pub fn review_all_soon(edit state: State, now: Moment) {
+  for id in state.reviews.all().keys() {
+    _ = state.reviews.update(id, planned => { planned.at = min(planned.at, now) })
+  }
+}
+
+// The background step for a review that's due. Notices compete for capacity, so this takes the most
+// pressing of all that are due, which may not be `id`.
+pub fn review_next(edit state: State, id: Str, now: Moment) {
+  due = state.reviews
+    .all_by(it => it.priority)
+    .to_list()
+    .filter(((other, planned)) => other == id or planned.at <= now)
+  first = due[0].0
+  review(edit state, first, now)
+
+  // A step has to change its own row's time. An earlier one keeps it due.
+  if first != id {
+    _ = state.reviews.update(id, planned => { planned.at -= 1ms })
+  }
 }
 
 fn fill_gaps(edit state: State, id: Str, notice: Notice, gaps: [Gap], now: Moment) {
+  today = state.today(now)
   for offer in cover.choose(gaps, find_offers(state, id, gaps, now)) {
-    // A load goes up by the assignments that are added to it.
-    invariant every key: (Text, time.Date) {
-      added = state.assignments.sum_change((old state).assignments, given => {
-        if (given.relay, given.day) == key { 1 } else { 0 }
-      })
-
-      added == (state.loads.row(key) else 0) - ((old state).loads.row(key) else 0)
+    // Only a relay that gets this notice has more to do today, and only by one.
+    invariant every relay: Text {
+      extra = load(state, relay, today) - load(old state, relay, today)
+      extra == 0 or (extra == 1 and state.assignments.row((id, relay)) is not none)
     }
 
-    // Only a relay that gets this notice has more to do, and that's within its capacity.
-    invariant every key: (Text, time.Date) {
-      if state.loads.row(key) != (old state).loads.row(key) {
-        state.assignments.row((id, key.0)) is not none
-          and state.relays.row(key.0) is some(relay)
-          and (state.loads.row(key) else 0) <= relay.listing.daily_capacity
+    // The new workload rows are just those of the new assignments, and each relay had room.
+    invariant every key: (Text, time.Date, Text) {
+      (relay, day, other) = key
+      is_new = day == today
+        and other == id
+        and state.assignments.row((id, relay)) is not none
+        and (old state).assignments.row((id, relay)) is none
+      if is_new {
+        state.workloads.row(key) is not none
+          and (old state).workloads.row(key) is none
+          and state.relays.row(relay) is some(found)
+          and load(old state, relay, today) < found.listing.daily_capacity
+      } else {
+        state.workloads.row(key) == (old state).workloads.row(key)
       }
     }
 
-    state.give(id, Assignment {
-      relay: offer.relay,
-      day: state.today(now),
-      answer_by: notice.answer_by(now),
-    })
+    state.assignments.insert((id, offer.relay), Assignment { answer_by: notice.answer_by(now) })
+    state.workloads.insert((offer.relay, today, id), now)
   }
+}
+
+spec fn load(state: State, relay: Text, day: time.Date) -> Int {
+  state.workloads.count_in(:under((relay, day)))
 }
 
 // The relays that may be asked. Those with the most capacity to spare come first, and so win ties.

@@ -7,8 +7,10 @@ import system
 import server/auth
 import server/config
 import server/http
+import server/jobs
 import server/members
 import server/saved_state
+import ./dispatch
 import ./routes/accounts
 import ./routes/relays
 import ./routes/notices
@@ -21,6 +23,13 @@ fn add_routes(edit router: http.Router<Text>) {
   relays.add_routes(edit router)
   notices.add_routes(edit router)
   router.health("/healthz", () => true)
+  router.background(
+    () => jobs.when_due(
+      database,
+      saved => saved.reviews.times(it => it.due),
+      (saved, tx, id) => dispatch.review_next(edit saved, id, tx.now),
+    )
+  )
 }
 
 fn sign_in(request: http.SignInRequest) -> auth.SignIn<Text> {

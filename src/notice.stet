@@ -1,11 +1,12 @@
 // A notice, and what each relay has been asked to do with it.
-import time
 import ./island { SettlementIds }
 
 pub type NoticeText = Text
   where not it.is_blank() and it.size <= 8_000, "must be 1 to 8000 bytes, not blank"
 
 pub data Notice { text: NoticeText, audience: SettlementIds, deadline: Moment, is_urgent: Bool }
+
+pub fn Notice.is_open(self, now: Moment) -> Bool { now < @deadline }
 
 pub fn Notice.audience_list(self) -> List<Text> {
   claim every place in result {
@@ -40,5 +41,5 @@ pub type Reason = Text where it.size <= 500, "must be at most 500 bytes"
 // That's fixed when the relay confirms, so a later edit of a listing can't rewrite who was reached.
 pub type Answer = pending | confirmed(Map<Text, Text>) | failed(Reason)
 
-// A notice that has been given to a relay. It counts against the relay's capacity on `day`.
-pub data Assignment { relay: Text, day: time.Date, answer_by: Moment, answer: Answer = :pending }
+// A notice that has been given to a relay.
+pub data Assignment { answer_by: Moment, answer: Answer = :pending }

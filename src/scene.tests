@@ -1,6 +1,7 @@
 // Helpers for the tests that run the real server on a simulated network, disk and clock.
 import json
 import server/scenarios { Reply, TestClient, anonymous, as_user }
+import ./island { Listing }
 import ./main
 
 // Starts a new server, and gives the scene its chief officer.
@@ -27,6 +28,14 @@ pub fn save_settlement(
   expect officer.put("/settlements/{id}", body.finish()).status() == 200
 }
 
+// Signs up a relay, and has the officer approve it. The relay has the same name as its account.
+pub fn enlist(officer: TestClient, name: Str, listing: Listing) -> TestClient {
+  relay = sign_up(name)
+  id = relay.put("/relay", json.encode(Listing { ..listing, name })).text_at("id")
+  expect officer.put("/relays/{id}/standing", `{"standing":"approved"}`).status() == 200
+  relay
+}
+
 // A scene starts on 1 March 2027, just after 09:00 UTC.
 pub fn notice_body(
   audience: [Str],
@@ -44,4 +53,15 @@ pub fn notice_body(
 // Returns the notice's id.
 pub fn post_notice(officer: TestClient, audience: [Str], is_urgent: Bool = false) -> Text {
   officer.post("/notices", notice_body(audience, is_urgent)).text_at("id")
+}
+
+// The relays that have been given a notice, as in "ann failed, bo waiting".
+pub fn stages(officer: TestClient, id: Str) -> Text {
+  report = officer.get("/notices/{id}")
+  List
+    .filled_by(report.int_at("relays.size"), at => {
+      "{report.text_at("relays.{at}.name")} {report.text_at("relays.{at}.stage")}"
+    })
+    .sorted()
+    .join(", ")
 }

@@ -14,18 +14,34 @@ pub RelayIndexes is store.Indexes<Text, Relay> {
   fn add_keys(edit self, _id: Text, relay: Relay) { @standing.add(relay.standing.name) }
 }
 
+const max_open_notices = 500
+
+// When an open notice is next checked for gaps, and what decides its turn.
+pub data Review { at: Moment, is_urgent: Bool, deadline: Moment }
+
+// By priority, urgent notices come first, and then those with the nearest deadlines.
+pub data ReviewIndexes { due: store.Due, priority: store.Index<(Int, Moment)> }
+
+pub ReviewIndexes is store.Indexes<Text, Review> {
+  fn add_keys(edit self, _id: Text, review: Review) {
+    @due.add(review.at)
+    @priority.add((if review.is_urgent { 0 } else { 1 }, review.deadline))
+  }
+}
+
 pub type State {
   pub settlements: store.Table<Text, Settlement> = store.Table(),
 
   // A relay's id is that of the member who speaks for it, so two relays are two accounts.
   pub relays: store.Table<Text, Relay, store.InMemory, RelayIndexes> = store.Table(),
   pub notices: store.Table<Text, Notice> = store.Table(),
+  pub reviews: store.Table<Text, Review, store.InMemory, ReviewIndexes> = store.Table(),
 
   // The key is the notice and the relay, so a relay can't be counted twice for one notice.
   pub assignments: store.Table<(Text, Text), Assignment> = store.Table(),
 
-  // How many notices each relay has been given on each day.
-  pub loads: store.Table<(Text, time.Date), Size> = store.Table(),
+  // When each assignment was made, by relay, day and notice.
+  pub workloads: store.Table<(Text, time.Date, Text), Moment> = store.Table(),
 }
 
 pub State is store.Tables
@@ -34,6 +50,10 @@ pub const database = saved_state.Database<State>.new()
 
 pub fn State.relay(self, id: Str) -> Relay {
   @relays.get(id) else panic("relays are never removed")
+}
+
+pub fn State.notice(self, id: Str) -> Notice {
+  @notices.get(id) else panic("notices are never removed")
 }
 
 pub fn State.places(self, ids: [Text]) -> List<Place> {
@@ -57,8 +77,10 @@ pub fn State.can_work(self, relay_id: Str) -> Bool {
 
 pub fn State.today(self, now: Moment) -> time.Date { time.date(now) }
 
-pub fn State.given_today(self, relay_id: Str, now: Moment) -> Size {
-  @loads.get((relay_id, @today(now))) else 0
+pub fn State.next_midnight(self, now: Moment) -> Moment { @today(now).start_of_day() + 24h }
+
+pub fn State.given_today(self, relay_id: Str, now: Moment) -> Int {
+  @workloads.count_under((relay_id, @today(now)))
 }
 
 pub fn State.relays_given(self, notice_id: Str) -> List<Text> {
@@ -71,17 +93,11 @@ pub fn State.relays_given(self, notice_id: Str) -> List<Text> {
   @assignments.keys_in(:under(notice_id)).map(key => key.1)
 }
 
-pub fn State.give(edit self, notice_id: Str, assignment: Assignment) {
-  @assignments.insert((notice_id, assignment.relay), assignment)
-  key = (assignment.relay, assignment.day)
-  @loads.put(key, (@loads.get(key) else 0) + 1)
-}
-
 pub State is saved_state.Stored {
   keeps_members = true
 
   fn rules(before: State, after: State, edit tx: Tx) {
-    State { settlements, relays, notices, assignments, loads } = after
+    State { settlements, relays, notices, reviews: _, assignments, workloads } = after
     is_officer = tx.role >= officer_role
 
     leaves_office_rows = settlements.all_changes(before.settlements, (_, _, _) => false)
@@ -101,30 +117,18 @@ pub State is saved_state.Stored {
       tx.keeps_rule("a relay sets its listing, and an officer its standing", relays_are_vetted)
     proved require kept_vetting
 
-    // The limit on a relay's day takes three rules: every notice that it's given is put down to
-    // that day, the day's load counts them all, and the load is within its capacity.
-    truly_dated = assignments.all_changes(before.assignments, ((_, id), earlier, later) => {
-      given = later else return false
-      first = earlier else return given.relay == id and given.day == after.today(tx.now)
-      given.relay == first.relay and given.day == first.day
-    })
+    all_counted = workloads.all_old_rows(before.workloads, _ => false)
+      and assignments.all_changes(before.assignments, ((notice_id, relay_id), earlier, later) => {
+        later is not none
+          and (earlier is not none or workloads.has((relay_id, after.today(tx.now), notice_id)))
+      })
 
-    kept_dates = tx.keeps_rule("an assignment keeps its relay and the day it was made", truly_dated)
-    proved require kept_dates
+    kept_counting = tx.keeps_rule("an assignment counts for good on the day it's made", all_counted)
+    proved require kept_counting
 
-    loads_add_up = assignments.totals_match(
-      before.assignments,
-      key: given => (given.relay, given.day),
-      amount: _ => 1,
-      totals: loads,
-      totals_before: before.loads,
-      total: load => load,
-    )
-    kept_loads = tx.keeps_rule("a relay's load counts its assignments", loads_add_up)
-    proved require kept_loads
-
-    within_capacity = loads.all_changes(before.loads, ((id, _), _, load) => {
-      relays.get(id) is some(relay) and (load else 0) <= relay.listing.daily_capacity
+    within_capacity = workloads.all_changes(before.workloads, ((id, day, _), _, _) => {
+      relays.get(id) is some(relay)
+        and workloads.count_under((id, day)) <= relay.listing.daily_capacity
     })
 
     kept_capacity = tx.keeps_rule("no relay is given more than its daily capacity", within_capacity)
@@ -159,5 +163,10 @@ fn State.guard_quotas(self, edit tx: Tx) {
     "approved relays are within their quota",
     @relays.count_by(it => it.standing, Standing.approved.name) <= island.max_approved_relays,
     message: "There are too many approved relays.",
+  )
+  tx.guard_rule(
+    "open notices are within their quota",
+    @reviews.size() <= max_open_notices,
+    message: "There are too many open notices.",
   )
 }

@@ -18,7 +18,8 @@ fn is_allowed(user: Str, make_edit: fn(edit State)) -> Bool {
 
 fn give(edit state: State, id: Str, relay: Str, later_by: Duration = 0s) {
   now = monday_morning() + later_by
-  state.give(id, Assignment { relay, day: time.date(now), answer_by: now + 1h })
+  state.assignments.put((id, relay), Assignment { answer_by: now + 1h })
+  state.workloads.put((relay, time.date(now), id), now)
 }
 
 test "only an officer changes the settlements and the notices" {
@@ -51,16 +52,11 @@ test "no relay is given more than its daily capacity" {
 }
 
 test "capacity can't be won back by removing, misdating or not counting an assignment" {
-  expect not is_allowed("officer", state => {
-    state.assignments.remove(("first", "ann"))
-    state.loads.put(("ann", time.date(monday_morning())), 0)
-  })
-
+  expect not is_allowed("officer", state => state.assignments.remove(("first", "ann")))
   expect not is_allowed("officer", state => give(edit state, "second", "ann", later_by: 24h))
-  expect not is_allowed(
-    "officer",
-    state => state.loads.put(("ann", time.date(monday_morning())), 0),
-  )
+  expect not is_allowed("officer", state => {
+    state.workloads.remove(("ann", time.date(monday_morning()), "first"))
+  })
 }
 
 test "no notice is given to a relay that can't work" {

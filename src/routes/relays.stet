@@ -4,6 +4,7 @@ import format { Flat }
 import json { Json }
 import server/http { Request, Response, SignedIn, Staff }
 import server/verbs { Verbs }
+import /src/dispatch
 import /src/island { Listing, Relay, Standing }
 import /src/state { database }
 import ./paging { Paging }
@@ -35,6 +36,7 @@ fn save_own(caller: SignedIn<Text>, request: Request, listing: Listing) -> Respo
     )
     relay = Relay { listing, standing: state.relays.get(tx.user_id)?.standing else :applied }
     state.relays.put(tx.user_id, relay)
+    if relay.standing is :approved { dispatch.review_all_soon(edit state, tx.now) }
     http.json_of(200, view(tx.user_id, relay))
   })
 }
@@ -51,10 +53,11 @@ fn list(_: Staff<Text>, request: Request, wanted: Paging) -> RelayPage {
 data StandingForm is Json { standing: Standing }
 
 fn set_standing(officer: Staff<Text>, request: Request, id: Str, form: StandingForm) -> Response {
-  database.write(request, officer, (state, _) => {
+  database.write(request, officer, (state, tx) => {
     var relay = error.found(state.relays.get(id))
     relay.standing = form.standing
     state.relays.put(id, relay)
+    dispatch.review_all_soon(edit state, tx.now)
     http.json_of(200, view(id, relay))
   })
 }

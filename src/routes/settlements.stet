@@ -2,6 +2,7 @@
 import json { Json }
 import server/http { Request, Response, SignedIn, Staff }
 import server/verbs { Verbs }
+import /src/dispatch
 import /src/island { Languages, Name, Settlement, SettlementId }
 import /src/state { database }
 
@@ -33,8 +34,9 @@ fn save(
   form: SettlementForm,
 ) -> Response {
   settlement = Settlement { name: form.name, languages: form.languages, has_power: form.has_power }
-  database.write(request, officer, (state, _) => {
+  database.write(request, officer, (state, tx) => {
     state.settlements.put(id, settlement)
+    dispatch.review_all_soon(edit state, tx.now)
     http.json_of(200, view(id, settlement))
   })
 }
