@@ -41,5 +41,9 @@ pub type Reason = Text where it.size <= 500, "must be at most 500 bytes"
 // That's fixed when the relay confirms, so a later edit of a listing can't rewrite who was reached.
 pub type Answer = pending | confirmed(Map<Text, Text>) | failed(Reason)
 
+pub fn Answer.heard(self) -> Map<Text, Text> {
+  if self is :confirmed(heard) { heard } else { Map() }
+}
+
 // A notice that has been given to a relay.
 pub data Assignment { answer_by: Moment, answer: Answer = :pending }

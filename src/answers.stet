@@ -1,0 +1,88 @@
+// A relay confirms a notice, or says that it couldn't relay it.
+import error
+import ./dispatch
+import ./island { Language, Listing, Place }
+import ./notice { Answer, Assignment, Reason }
+import ./state { State }
+
+// `missed` is any settlements that the relay covers but didn't get to. A relay may confirm again,
+// to add to what it has confirmed.
+pub fn confirm(
+  edit state: State,
+  id: Str,
+  relay: Str,
+  languages: [Language],
+  missed: [Text],
+  now: Moment,
+) {
+  listing = approved_listing(state, relay)
+  var assignment = open_assignment(state, id, relay, now)
+  error.check(
+    languages.all(language => listing.languages.has(language)),
+    "each language has to be one that the relay lists",
+    code: "unlisted_language",
+  )
+  error.check(
+    missed.all(place => listing.reaches.has(place)),
+    "each missed settlement has to be one that the relay lists",
+    code: "unlisted_settlement",
+  )
+
+  places = state.places(state.notice(id).audience_list())
+  visited = places.filter(place => listing.reaches.has(place.id) and not missed.has(place.id))
+  assignment.answer = :confirmed(add_hearers(assignment.answer.heard(), visited, languages))
+  state.assignments.put((id, relay), assignment)
+  dispatch.review(edit state, id, now)
+}
+
+// Adds each visited place that uses one of the languages that were spoken.
+fn add_hearers(earlier: Map<Text, Text>, visited: [Place], spoken: [Language]) -> Map<Text, Text> {
+  claim every id, language in earlier { result.get(id) == language }
+  claim every place in visited {
+    if spoken.any(language => place.languages.has(language)) { result.has(place.id) }
+  }
+
+  claim every id, language in result {
+    earlier.has(id) or any place in visited, used in spoken {
+      place.id == id and used == language and place.languages.has(used)
+    }
+  }
+
+  var heard = copy earlier
+  for place in visited {
+    language = spoken.first_where(language => place.languages.has(language)) else continue
+    if not heard.has(place.id) { heard.put(place.id, language) }
+  }
+
+  heard
+}
+
+pub fn report_failure(edit state: State, id: Str, relay: Str, reason: Reason, now: Moment) {
+  _ = approved_listing(state, relay)
+  var assignment = open_assignment(state, id, relay, now)
+  if assignment.answer is :confirmed(_) {
+    fail error.conflict("the relay has already confirmed this notice", code: "already_confirmed")
+  }
+
+  assignment.answer = :failed(reason)
+  state.assignments.put((id, relay), assignment)
+  dispatch.review(edit state, id, now)
+}
+
+pub fn approved_listing(state: State, relay_id: Str) -> Listing {
+  if state.relays.get(relay_id) is some(relay) and relay.standing is :approved {
+    return relay.listing
+  }
+
+  fail error.forbidden("only an approved relay has an inbox", code: "not_approved")
+}
+
+// A notice that wasn't given to this relay gets 404, as if it didn't exist.
+fn open_assignment(state: State, id: Str, relay: Str, now: Moment) -> Assignment {
+  assignment = error.found(state.assignments.get((id, relay)))
+  if not state.notice(id).is_open(now) {
+    fail error.conflict("the notice has closed", code: "closed")
+  }
+
+  assignment
+}
