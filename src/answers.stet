@@ -28,11 +28,31 @@ pub fn confirm(
     code: "unlisted_settlement",
   )
 
-  places = state.places(state.notice(id).audience_list())
-  visited = places.filter(place => listing.reaches.has(place.id) and not missed.has(place.id))
-  assignment.answer = :confirmed(add_hearers(assignment.answer.heard(), visited, languages))
+  assignment.answer = :confirmed(hearers(state, id, relay, assignment.answer, languages, missed))
   state.assignments.put((id, relay), assignment)
   dispatch.review(edit state, id, now)
+}
+
+// Who has heard the notice from this relay, counting its earlier answer.
+fn hearers(
+  state: State,
+  id: Str,
+  relay: Str,
+  earlier: Answer,
+  spoken: [Language],
+  missed: [Text],
+) -> Map<Text, Text> {
+  claim every place, language in result {
+    earlier.has_reached(place)
+      or (state.can_reach(relay, place, language)
+        and spoken.any(used => used == language)
+        and not missed.has(place))
+  }
+
+  reaches = state.relay(relay).listing.reaches
+  places = state.places(state.notice(id).audience_list())
+  visited = places.filter(place => reaches.has(place.id) and not missed.has(place.id))
+  add_hearers(earlier.heard(), visited, spoken)
 }
 
 // Adds each visited place that uses one of the languages that were spoken.

@@ -14,6 +14,9 @@ pub fn post(edit state: State, id: Str, notice: Notice, now: Moment) {
 // Asks more relays wherever the notice is short, and says when to look again. That's when time
 // alone could change something: a relay falls overdue, capacity comes back, or the notice closes.
 pub fn review(edit state: State, id: Str, now: Moment) {
+  claim keeps_capacity(old state, state)
+  claim keeps_answers(old state, state)
+
   notice = state.notice(id)
   if not notice.is_open(now) { return state.reviews.remove(id) }
 
@@ -54,8 +57,13 @@ pub fn review_next(edit state: State, id: Str, now: Moment) {
 }
 
 fn fill_gaps(edit state: State, id: Str, notice: Notice, gaps: [Gap], now: Moment) {
+  claim keeps_capacity(old state, state)
+  claim keeps_answers(old state, state)
+
   today = state.today(now)
   for offer in cover.choose(gaps, find_offers(state, id, gaps, now)) {
+    invariant keeps_answers(old state, state)
+
     // Only a relay that gets this notice has more to do today, and only by one.
     invariant every relay: Text {
       extra = load(state, relay, today) - load(old state, relay, today)
@@ -81,6 +89,25 @@ fn fill_gaps(edit state: State, id: Str, notice: Notice, gaps: [Gap], now: Momen
 
     state.assignments.insert((id, offer.relay), Assignment { answer_by: notice.answer_by(now) })
     state.workloads.insert((offer.relay, today, id), now)
+  }
+}
+
+// Every relay that has been given more is within its capacity.
+spec fn keeps_capacity(before: State, after: State) -> Bool {
+  every key: (Text, time.Date, Text) {
+    if after.workloads.row(key) != before.workloads.row(key) {
+      after.relays.row(key.0) is some(relay)
+        and load(after, key.0, key.1) <= relay.listing.daily_capacity
+    }
+  }
+}
+
+// The old assignments are as they were, and the new ones have no answer yet.
+spec fn keeps_answers(before: State, after: State) -> Bool {
+  every key: (Text, Text) {
+    identical(after.assignments.row(key), before.assignments.row(key))
+      or (before.assignments.row(key) is none
+        and after.assignments.row(key)?.answer is some(:pending))
   }
 }
 

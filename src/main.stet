@@ -14,6 +14,7 @@ import ./dispatch
 import ./routes/accounts
 import ./routes/relays
 import ./routes/notices
+import ./routes/inbox
 import ./routes/settlements
 import ./state { database }
 
@@ -22,6 +23,7 @@ fn add_routes(edit router: http.Router<Text>) {
   settlements.add_routes(edit router)
   relays.add_routes(edit router)
   notices.add_routes(edit router)
+  inbox.add_routes(edit router)
   router.health("/healthz", () => true)
   router.background(
     () => jobs.when_due(

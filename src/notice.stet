@@ -41,6 +41,10 @@ pub type Reason = Text where it.size <= 500, "must be at most 500 bytes"
 // That's fixed when the relay confirms, so a later edit of a listing can't rewrite who was reached.
 pub type Answer = pending | confirmed(Map<Text, Text>) | failed(Reason)
 
+pub fn Answer.has_reached(self, place: Str) -> Bool {
+  self is :confirmed(heard) and heard.has(place)
+}
+
 pub fn Answer.heard(self) -> Map<Text, Text> {
   if self is :confirmed(heard) { heard } else { Map() }
 }

@@ -94,7 +94,7 @@ fn progress_of_all(state: State, id: Str, audience: [Text], now: Moment) -> List
   state.relays_given(id).map(relay => progress(state, id, relay, places, now))
 }
 
-fn progress(state: State, id: Str, relay: Str, places: [Place], now: Moment) -> Progress {
+pub fn progress(state: State, id: Str, relay: Str, places: [Place], now: Moment) -> Progress {
   proved require every place in places {
     state.settlements.row(place.id)?.languages == place.languages
   }

@@ -75,6 +75,14 @@ pub fn State.can_work(self, relay_id: Str) -> Bool {
   standing is :approved and listing.is_available and (has_power or not listing.needs_electricity)
 }
 
+// Whether the relay covers the settlement, and the language is used there.
+pub fn State.can_reach(self, relay_id: Str, place: Str, language: Str) -> Bool {
+  @relays.get(relay_id) is some(relay)
+    and relay.listing.reaches.has(place)
+    and @settlements.get(place) is some(settlement)
+    and settlement.languages.any(used => used == language)
+}
+
 pub fn State.today(self, now: Moment) -> time.Date { time.date(now) }
 
 pub fn State.next_midnight(self, now: Moment) -> Moment { @today(now).start_of_day() + 24h }
@@ -148,6 +156,26 @@ pub State is saved_state.Stored {
     kept_working =
       tx.keeps_rule("no notice is given to a relay that can't work", only_working_relays)
     proved require kept_working
+
+    own_answers = assignments.all_changes(before.assignments, ((_, id), earlier, later) => {
+      if earlier is none { later?.answer is some(:pending) } else { id == tx.user_id }
+    })
+
+    kept_answers = tx.keeps_rule("only a relay answers for itself", own_answers)
+    proved require kept_answers
+
+    truly_heard = assignments.all_changes(before.assignments, ((_, id), earlier, later) => {
+      (some(was), some(given)) = (earlier, later) else return true
+      :confirmed(heard) = given.answer else return true
+      was == given
+        or heard.entry_list().all(
+          entry => was.answer.has_reached(entry.key) or after.can_reach(id, entry.key, entry.value)
+        )
+    })
+
+    kept_hearing =
+      tx.keeps_rule("a relay reaches only what it covers, in a language used there", truly_heard)
+    proved require kept_hearing
 
     after.guard_quotas(edit tx)
   }

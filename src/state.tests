@@ -62,3 +62,18 @@ test "capacity can't be won back by removing, misdating or not counting an assig
 test "no notice is given to a relay that can't work" {
   expect not is_allowed("officer", state => give(edit state, "first", "bo"))
 }
+
+fn confirm_first(edit state: State, place: Text, language: Text) {
+  heard = Map.of_pairs([(place, language)])
+  expect state.assignments.update(("first", "ann"), given => { given.answer = :confirmed(heard) })
+}
+
+test "only a relay answers for itself" {
+  user = each("officer", "ann", "bo", "")
+  expect is_allowed(user, state => confirm_first(edit state, "bay", "en")) == (user == "ann")
+}
+
+test "a relay reaches only what it covers, in a language used there" {
+  expect not is_allowed("ann", state => confirm_first(edit state, "town", "en"))
+  expect not is_allowed("ann", state => confirm_first(edit state, "hill", "en"))
+}

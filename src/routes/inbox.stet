@@ -1,0 +1,92 @@
+// A relay reads the notices that it has been given, and answers them.
+import json { Json }
+import server/http { Request, Response, SignedIn }
+import server/verbs { Verbs }
+import /src/answers
+import /src/island { Language, Languages }
+import /src/notice { Reason }
+import /src/report { Stage }
+import /src/state { State, database }
+import ./paging { Paging }
+
+pub fn add_routes(edit router: http.Router<Text>) {
+  router.read("GET /inbox", list)
+  router.write("POST /inbox/:id/confirm", confirm)
+  router.write("POST /inbox/:id/fail", report_failure)
+}
+
+// A settlement that the relay could still tell, in any of these languages.
+data Stop { settlement: Text, languages: List<Language> }
+
+data Item is Json {
+  id: Text,
+  text: Text,
+  is_urgent: Bool,
+  deadline: Moment,
+  answer_by: Moment,
+  stage: Stage,
+  to_tell: List<Stop>,
+  told: Map<Text, Text>,
+}
+
+// Returns none if the relay wasn't given this notice.
+fn find_item(state: State, id: Str, relay: Str, now: Moment) -> Item? {
+  assignment = try state.assignments.get((id, relay))
+  (notice, listing) = (state.notice(id), state.relay(relay).listing)
+  places = state.places(notice.audience_list())
+  (covered, told) = (listing.tells(places), assignment.answer.heard())
+  to_tell = places
+    .filter(place => covered.has(place.id) and not told.has(place.id))
+    .map(place => Stop {
+      settlement: place.id,
+      languages: place.languages.filter(language => listing.languages.has(language)),
+    })
+
+  Item {
+    id,
+    text: notice.text,
+    is_urgent: notice.is_urgent,
+    deadline: notice.deadline,
+    answer_by: assignment.answer_by,
+    stage: report.progress(state, id, relay, places, now).stage,
+    to_tell,
+    told,
+  }
+}
+
+data InboxPage is Json { notices: List<Item>, next: Text? }
+
+// The open notices, with the most pressing first.
+fn list(caller: SignedIn<Text>, request: Request, wanted: Paging) -> InboxPage {
+  now = Clock.now()
+  database.read(request, state => {
+    _ = answers.approved_listing(state, caller.id)
+    page = state.reviews.all_by(it => it.priority).page(wanted.from, wanted.limit, (id, review) => {
+      if now < review.deadline { find_item(state, id, caller.id, now) } else { none }
+    })
+
+    InboxPage { notices: page.items, next: page.next }
+  })
+}
+
+data Confirmation is Json { languages: Languages, missed: List<Text> = [] }
+
+fn confirm(caller: SignedIn<Text>, request: Request, id: Str, form: Confirmation) -> Response {
+  database.write(request, caller, (state, tx) => {
+    answers.confirm(edit state, id, tx.user_id, form.languages, form.missed, tx.now)
+    answered(state, id, tx.user_id, tx.now)
+  })
+}
+
+data Failure is Json { reason: Reason = "" }
+
+fn report_failure(caller: SignedIn<Text>, request: Request, id: Str, form: Failure) -> Response {
+  database.write(request, caller, (state, tx) => {
+    answers.report_failure(edit state, id, tx.user_id, form.reason, tx.now)
+    answered(state, id, tx.user_id, tx.now)
+  })
+}
+
+fn answered(state: State, id: Str, relay: Str, now: Moment) -> Response {
+  http.json_of(200, find_item(state, id, relay, now) else panic("the relay has just answered it"))
+}
