@@ -11,6 +11,11 @@ pub fn post(edit state: State, id: Str, notice: Notice, now: Moment) {
   review(edit state, id, now)
 }
 
+pub fn withdraw(edit state: State, id: Str) {
+  state.notices.put(id, Notice { ..state.notice(id), is_withdrawn: true })
+  state.reviews.remove(id)
+}
+
 // Asks more relays wherever the notice is short, and says when to look again. That's when time
 // alone could change something: a relay falls overdue, capacity comes back, or the notice closes.
 pub fn review(edit state: State, id: Str, now: Moment) {

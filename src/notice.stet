@@ -4,9 +4,15 @@ import ./island { SettlementIds }
 pub type NoticeText = Text
   where not it.is_blank() and it.size <= 8_000, "must be 1 to 8000 bytes, not blank"
 
-pub data Notice { text: NoticeText, audience: SettlementIds, deadline: Moment, is_urgent: Bool }
+pub data Notice {
+  text: NoticeText,
+  audience: SettlementIds,
+  deadline: Moment,
+  is_urgent: Bool,
+  is_withdrawn: Bool = false,
+}
 
-pub fn Notice.is_open(self, now: Moment) -> Bool { now < @deadline }
+pub fn Notice.is_open(self, now: Moment) -> Bool { now < @deadline and not @is_withdrawn }
 
 pub fn Notice.audience_list(self) -> List<Text> {
   claim every place in result {

@@ -8,7 +8,7 @@ import ./state { State }
 
 // A relay is `unable` if it can't work at present, and `overdue` if it has been silent for too
 // long.
-pub type Stage = waiting | confirmed | failed | unable | overdue
+pub type Stage = waiting | confirmed | failed | unable | overdue | withdrawn
 
 // `settlements` are those that the relay is counted for: the ones that it has confirmed, or while
 // it's waiting, the ones that it could tell.
@@ -127,6 +127,7 @@ pub fn progress(state: State, id: Str, relay: Str, places: [Place], now: Moment)
       progress.stage = :failed
       progress.reason = reason
     }
+    :pending if state.is_withdrawn(id) => progress.stage = :withdrawn
     :pending if now >= assignment.answer_by => progress.stage = :overdue
     :pending if not state.can_work(relay) => progress.stage = :unable
     :pending => progress.settlements = listing.tells(places)
@@ -148,6 +149,7 @@ spec fn is_relied_on(state: State, id: Str, relay: Str, place: Str, now: Moment)
   listing = state.relays.row(relay)?.listing else return false
   settlement = state.settlements.row(place) else return false
   given.answer is :pending
+    and not state.is_withdrawn(id)
     and now < given.answer_by
     and state.can_work(relay)
     and listing.reaches.has(place)

@@ -56,6 +56,10 @@ pub fn State.notice(self, id: Str) -> Notice {
   @notices.get(id) else panic("notices are never removed")
 }
 
+pub fn State.is_withdrawn(self, id: Str) -> Bool {
+  @notices.read(id, notice => notice.is_withdrawn) == true
+}
+
 pub fn State.places(self, ids: [Text]) -> List<Place> {
   claim every id in ids {
     any place in result { place.id == id }

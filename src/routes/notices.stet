@@ -15,6 +15,7 @@ pub fn add_routes(edit router: http.Router<Text>) {
   router.write("POST /notices", post)
   router.read("GET /notices", list)
   router.read("GET /notices/:id", show)
+  router.write("POST /notices/:id/withdraw", withdraw)
 }
 
 data NoticeView is Json {
@@ -23,11 +24,12 @@ data NoticeView is Json {
   audience: SettlementIds,
   deadline: Moment,
   is_urgent: Bool,
+  is_withdrawn: Bool,
 }
 
 fn view(id: Str, notice: Notice) -> NoticeView {
-  Notice { text, audience, deadline, is_urgent } = notice
-  NoticeView { id, text, audience, deadline, is_urgent }
+  Notice { text, audience, deadline, is_urgent, is_withdrawn } = notice
+  NoticeView { id, text, audience, deadline, is_urgent, is_withdrawn }
 }
 
 data ReportView is Json { notice: Flat<NoticeView>, report: Flat<Report> }
@@ -62,6 +64,17 @@ fn post(officer: Staff<Text>, request: Request, form: NoticeForm) -> Response {
     id = tx.new_id()
     dispatch.post(edit state, id, notice, tx.now)
     Created(with_report(state, id, tx.now)).respond()
+  })
+}
+
+fn withdraw(officer: Staff<Text>, request: Request, id: Str) -> Response {
+  database.write(request, officer, (state, tx) => {
+    if not error.found(state.notices.get(id)).is_open(tx.now) {
+      fail error.conflict("the notice has closed", code: "closed")
+    }
+
+    dispatch.withdraw(edit state, id)
+    http.json_of(200, with_report(state, id, tx.now))
   })
 }
 

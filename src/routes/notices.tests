@@ -1,5 +1,8 @@
-import server/scenarios
-import /src/scene { notice_body, post_notice, save_settlement, sign_up, with_office }
+import server/scenarios { wait }
+import /src/sample { church }
+import /src/scene {
+  enlist, stages, notice_body, post_notice, save_settlement, sign_up, with_office,
+}
 
 with scenarios
 
@@ -38,5 +41,21 @@ test "an officer is told at once of a place that no relay covers" {
     expect chief.get(path).body == posted.body
     expect sign_up("ann").get(path).status() == 403
     expect chief.get("/notices/other").status() == 404
+  })
+}
+
+test "a withdrawn notice leaves the inboxes, and is given to nobody else" {
+  with_office(chief => {
+    save_settlement(chief, "bay")
+    (ann, _) = (enlist(chief, "ann", church(["bay"])), enlist(chief, "bo", church(["bay"])))
+    id = post_notice(chief, ["bay"])
+    expect ann.post("/notices/{id}/withdraw", "").status() == 403
+    expect chief.post("/notices/{id}/withdraw", "").json_at("is_withdrawn") == "true"
+    expect chief.post("/notices/{id}/withdraw", "").text_at("error") == "closed"
+
+    expect ann.get("/inbox").int_at("notices.size") == 0
+    expect ann.post("/inbox/{id}/confirm", `{"languages":["en"]}`).text_at("error") == "closed"
+    wait(24h)
+    expect stages(chief, id) == "ann withdrawn"
   })
 }
