@@ -4,6 +4,9 @@ import json { Json }
 pub const max_settlements = 500
 pub const max_approved_relays = 1_000
 
+// In minutes, from the westernmost time zone to the easternmost.
+pub type UtcOffset = Int where -720 <= it <= 840
+
 // Settlements and languages are matched by how they're spelled, so there's one way to spell each.
 fn is_code(text: Str) -> Bool {
   1 <= text.size <= 40 and text.bytes.all(byte => byte is 'a'..='z' | '0'..='9' | '-')

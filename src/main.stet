@@ -15,6 +15,7 @@ import ./routes/accounts
 import ./routes/relays
 import ./routes/notices
 import ./routes/inbox
+import ./routes/clock
 import ./routes/settlements
 import ./state { database }
 
@@ -24,6 +25,7 @@ fn add_routes(edit router: http.Router<Text>) {
   relays.add_routes(edit router)
   notices.add_routes(edit router)
   inbox.add_routes(edit router)
+  clock.add_routes(edit router)
   router.health("/healthz", () => true)
   router.background(
     () => jobs.when_due(

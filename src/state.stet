@@ -2,7 +2,7 @@
 import time
 import server/saved_state { Tx }
 import server/store
-import ./island { Place, Relay, Settlement, Standing }
+import ./island { Place, Relay, Settlement, Standing, UtcOffset }
 import ./notice { Assignment, Notice }
 
 pub const officer_role = 1
@@ -30,6 +30,7 @@ pub ReviewIndexes is store.Indexes<Text, Review> {
 }
 
 pub type State {
+  pub utc_offset_minutes: UtcOffset = 0,
   pub settlements: store.Table<Text, Settlement> = store.Table(),
 
   // A relay's id is that of the member who speaks for it, so two relays are two accounts.
@@ -87,9 +88,11 @@ pub fn State.can_reach(self, relay_id: Str, place: Str, language: Str) -> Bool {
     and settlement.languages.any(used => used == language)
 }
 
-pub fn State.today(self, now: Moment) -> time.Date { time.date(now) }
+pub fn State.today(self, now: Moment) -> time.Date { time.date(now + 1m * @utc_offset_minutes) }
 
-pub fn State.next_midnight(self, now: Moment) -> Moment { @today(now).start_of_day() + 24h }
+pub fn State.next_midnight(self, now: Moment) -> Moment {
+  @today(now).start_of_day() + 24h - 1m * @utc_offset_minutes
+}
 
 pub fn State.given_today(self, relay_id: Str, now: Moment) -> Int {
   @workloads.count_under((relay_id, @today(now)))
@@ -109,13 +112,15 @@ pub State is saved_state.Stored {
   keeps_members = true
 
   fn rules(before: State, after: State, edit tx: Tx) {
-    State { settlements, relays, notices, reviews: _, assignments, workloads } = after
+    State { utc_offset_minutes, settlements, relays, notices, reviews: _, assignments, workloads } =
+      after
     is_officer = tx.role >= officer_role
 
-    leaves_office_rows = settlements.all_changes(before.settlements, (_, _, _) => false)
+    leaves_office_rows = utc_offset_minutes == before.utc_offset_minutes
+      and settlements.all_changes(before.settlements, (_, _, _) => false)
       and notices.all_changes(before.notices, (_, _, _) => false)
     kept_officers = tx.keeps_rule(
-      "only an officer changes the settlements and the notices",
+      "only an officer changes the clock, the settlements and the notices",
       is_officer or leaves_office_rows,
     )
     proved require kept_officers

@@ -22,8 +22,9 @@ fn give(edit state: State, id: Str, relay: Str, later_by: Duration = 0s) {
   state.workloads.put((relay, time.date(now), id), now)
 }
 
-test "only an officer changes the settlements and the notices" {
+test "only an officer changes the clock, the settlements and the notices" {
   user = each("officer", "ann")
+  expect is_allowed(user, state => { state.utc_offset_minutes = 60 }) == (user == "officer")
   expect is_allowed(user, state => {
     _ = state.settlements.update("hill", hill => { hill.has_power = true })
   }) == (user == "officer")
