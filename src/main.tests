@@ -1,6 +1,9 @@
 // What the whole server does as time passes and things go wrong.
 import json
-import server/scenarios { kill, start, wait }
+import tasks
+import server/access_test { Customer }
+import server/request_search
+import server/scenarios { Reply, TestClient, kill, start, wait }
 import ./island { Listing }
 import ./sample { church, radio }
 import ./scene { enlist, notice_body, post_notice, save_settlement, stages, with_office }
@@ -71,4 +74,90 @@ test "scarce capacity goes to urgent notices, then to near deadlines, and never 
       wait(20h)
     }
   })
+}
+
+test "notices posted at the same time don't overload a relay" {
+  with_office(chief => {
+    save_settlement(chief, "bay")
+    ann = enlist(chief, "ann", church(["bay"], daily_capacity: 2))
+    replies = simulate(only: [], () => tasks.map_index(4, _ => chief.post("/notices", notice_body([
+      "bay",
+    ]))))
+    expect replies.count(reply => reply.int_at("uncovered.size") == 1) == 2
+    expect ann.get("/inbox").int_at("notices.size") == 2
+  })
+}
+
+test "two relays that fail at the same time get two different replacements" {
+  with_office(chief => {
+    save_settlement(chief, "bay")
+    relays = ["ann", "bo", "cy", "di", "ed"].map(name => enlist(chief, name, church(["bay"])))
+    id = post_notice(chief, ["bay"], is_urgent: true)
+    _ = simulate(
+      only: [],
+      () => tasks.map_index(2, at => relays[at].post("/inbox/{id}/fail", `{}`)),
+    )
+    expect stages(chief, id) == "ann failed, bo failed, cy waiting, di waiting"
+  })
+}
+
+fn post_once(client: TestClient, path: Str, body: Str) -> Reply {
+  client.with_header("idempotency-key", "once").post(path, body)
+}
+
+test "whatever crashes, a failure is saved with its replacement, and a retry posts nothing twice" {
+  set_time_limit(5m)
+  with_office(chief => {
+    save_settlement(chief, "bay")
+    (ann, _) = (enlist(chief, "ann", church(["bay"])), enlist(chief, "bo", church(["bay"])))
+    id = post_notice(chief, ["bay"])
+    (failed, posted) = simulate(() => {
+      (ann.post("/inbox/{id}/fail", `{}`), post_once(chief, "/notices", notice_body(["bay"])))
+    })
+
+    outcome = stages(chief, id)
+    expect outcome == "ann failed, bo waiting"
+      or (outcome == "ann waiting" and failed.end is not :status(200))
+
+    retried = post_once(chief, "/notices", notice_body(["bay"]))
+    if posted.end is :status(201) { expect retried.text_at("id") == posted.text_at("id") }
+    expect chief.get("/notices").int_at("notices.size") == 2
+  })
+}
+
+// Settlements belong to no one relay, so they're there before any is set up.
+fn with_island(steps: fn()) {
+  with_office(chief => {
+    for number in 0..3 { save_settlement(chief, "place-{number}") }
+    steps()
+  })
+}
+
+// A customer is one relay, with notices that go to no other.
+fn set_up_relay(name: Str) -> Customer {
+  chief = scene.log_in("chief")
+  place = "place-{chief.get("/relays").int_at("relays.size")}"
+  relay = enlist(chief, name, church([place], daily_capacity: 3))
+  body = notice_body([place]).replace("Boil water", "For {name}")
+  ids = List.filled_by(3, _ => chief.post("/notices", body).text_at("id"))
+  _ = relay.post("/inbox/{ids[0]}/confirm", `{"languages":["en"]}`)
+  _ = relay.post("/inbox/{ids[1]}/fail", `{}`)
+  spare = scene.log_in(name)
+  Customer {
+    people: [relay],
+    leavers: [(spare, spare.new_request("POST", "/logout", ""))],
+    staff: [chief],
+    staff_only: ["/notices/*", "/relays/*", "/officers/*", "PUT /settlements/:id", "PUT /clock"],
+  }
+}
+
+test "no relay can see or change what's another's, or act as an officer" {
+  set_time_limit(5m)
+
+  // Reviews are the office's schedule, which any relay's new listing brings forward.
+  access_test.run(with_island, set_up_relay, [:shared_table("reviews")])
+}
+
+test "no sequence of requests breaks a rule or gets a 500" (seed: request_search.Seed) {
+  request_search.run(with_island, seed, set_up_relay)
 }

@@ -78,3 +78,31 @@ test "a relay reaches only what it covers, in a language used there" {
   expect not is_allowed("ann", state => confirm_first(edit state, "town", "en"))
   expect not is_allowed("ann", state => confirm_first(edit state, "hill", "en"))
 }
+
+test "each quota can be filled, but not exceeded" {
+  extra = each(0, 1)
+  expect is_allowed(
+    "officer",
+    state => for n in state.settlements.size()..500 + extra {
+      state.settlements.put("{n}", Settlement { name: "Cove", languages: ["en"], has_power: true })
+    },
+  ) == (extra == 0)
+  expect is_allowed(
+    "officer",
+    state => for n in 0..500 + extra {
+      state.reviews.put("{n}", Review {
+        at: monday_morning(),
+        is_urgent: false,
+        deadline: monday_morning(),
+      })
+    },
+  ) == (extra == 0)
+
+  var state = State {}, tx = saved_state.fake_tx("officer", monday_morning())
+  for n in 0..1_000 + extra {
+    state.relays.put("{n}", Relay { listing: church(["bay"]), standing: :approved })
+  }
+
+  state.guard_quotas(edit tx)
+  expect (tx.broken_rule is none) == (extra == 0)
+}
