@@ -11,6 +11,7 @@ import server/jobs
 import server/members
 import server/saved_state
 import ./dispatch
+import ./island
 import ./routes/accounts
 import ./routes/relays
 import ./routes/notices
@@ -19,14 +20,24 @@ import ./routes/clock
 import ./routes/settlements
 import ./state { database }
 
+// A whole island may be behind one satellite link, so every relay can sign up from one address.
+const store_options: saved_state.Options = saved_state.Options {
+  members: members.Options { max_hourly_sign_ups_per_ip: 2 * island.max_approved_relays },
+}
+
 fn add_routes(edit router: http.Router<Text>) {
   accounts.add_routes(edit router)
   settlements.add_routes(edit router)
   relays.add_routes(edit router)
-  notices.add_routes(edit router)
-  inbox.add_routes(edit router)
   clock.add_routes(edit router)
   router.health("/healthz", () => true)
+
+  // These choose relays, which takes over half a second when every quota is full.
+  router.with(http.Options { cpu: 5s }, group => {
+    notices.add_routes(edit group)
+    inbox.add_routes(edit group)
+  })
+
   router.background(
     () => jobs.when_due(
       database,
@@ -52,7 +63,7 @@ pub fn main() {
 
   // Check the settings first, since opening the data may upgrade it, and that can't be undone.
   http_config.validate(host)
-  with saved_state.Store = database.open() {
+  with saved_state.Store = database.open(store_options) {
     members.add_admin_from_env("CHIEF_NAME", "CHIEF_PASSWORD", database, role: state.chief_role)
     cores.each(config.core_count(port), _ => {
       http.serve(

@@ -1,10 +1,13 @@
-// Runs the built server, with real sockets and files.
+// Runs the built server, with real sockets and files, on the largest island that it allows.
 import exec
 import json { Json }
 import settings
+import tasks
 import web
 
-data Session is Json { token: Text }
+data Session is Json { id: Text, token: Text }
+data Progress is Json { relay: Text }
+data Report is Json { id: Text, reached: List<Text>, uncovered: List<Text>, relays: List<Progress> }
 
 // Starts the server, and waits until it says that it's ready.
 fn start() -> exec.Child {
@@ -24,16 +27,72 @@ fn start() -> exec.Child {
   server
 }
 
+fn open_session(url: Url, path: Url, name: Str) -> (Text, web.Client) {
+  var client = web.Client { site: web.site(url) }
+  login = json.object().put("name", name).put("password", "{name} password").finish()
+  session = client.post_json<Session>(path, login)
+  client.auth = web.bearer_from_secret(copy session.token, url)
+  (session.id, client)
+}
+
+fn put(client: web.Client, path: Url, body: json.Whole) {
+  _ = client.request(path, web.Request { method: "PUT", body: :json(body) })
+}
+
+// The longest ids and languages, which differ only at their ends.
+fn codes(first: Int, count: Size) -> List<Text> {
+  List.filled_by(count, at => (first + at).zero_pad(40))
+}
+
 fn main() {
   url = settings.url("URL") else panic("URL isn't set")
-  var chief = web.Client { site: web.site(url) }, server = start()
-  token = chief.post_json<Session>("/login", `{"name":"chief","password":"chief password"}`).token
-  chief.auth = web.bearer_from_secret(copy token, url)
-  bay = `{"name":"Grand Bay","languages":["en"],"has_power":true}`
-  _ = chief.request("/settlements/bay", web.Request { method: "PUT", body: :json(bay) })
+  var server = start()
+  (_, chief) = open_session(url, "/login", "chief")
+
+  places = codes(0, 500)
+  settlement =
+    json.object().put("name", "Cove").put("languages", codes(0, 8)).put("has_power", true).finish()
+  for place in places { put(chief, "/settlements/{place}", settlement) }
+
+  // Every relay reaches everywhere, and only its last language is understood.
+  listing = json.object()
+    .put("name", "Island FM")
+    .put("kind", "radio")
+    .put("based_in", places[0])
+    .put("reaches", places)
+    .put("languages", codes(7, 8).reversed())
+    .put("daily_capacity", 1)
+    .put("needs_electricity", true)
+    .finish()
+  relays = Map.of_pairs(tasks.map_index(1_000, max_tasks: 4, number => {
+    (id, relay) = open_session(url, "/join", "relay{number}")
+    put(relay, "/relay", listing)
+    put(chief, "/relays/{id}/standing", `{"standing":"approved"}`)
+    (id, relay)
+  }))
+
+  notice = json.object()
+    .put("text", "a".repeat(8_000))
+    .put("audience", places)
+    .put("deadline", "9999-12-31T23:59:59Z")
+    .put("is_urgent", true)
+    .finish()
+  posted = chief.post_json<Report>("/notices", notice)
+  [first, second] = posted.relays.filter_map(asked => relays.get(asked.relay))
+    else panic("two relays weren't asked")
+  _ = first.post("/inbox/{posted.id}/fail", :json(`{}`))
+  _ = second.post(
+    "/inbox/{posted.id}/confirm",
+    :json(json.object().put("languages", codes(7, 1)).finish()),
+  )
 
   _ = exec.stop(server, :kill, 0s)
   server = start()
-  if not chief.get("/settlements").body.contains("Grand Bay") { panic("the settlement is lost") }
+  report = chief.get_json<Report>("/notices/{posted.id}")
+  if report.reached != places or not report.uncovered.is_empty() {
+    panic("the confirmation is lost")
+  }
+
+  if report.relays.size != 3 { panic("the failed relay didn't get one replacement") }
   if exec.stop(server, :term, 10s) is not :exited(0) { panic("the server didn't stop cleanly") }
 }
