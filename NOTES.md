@@ -20,3 +20,25 @@ The spec is silent on these. Each has the answer that the program gives today.
 4. No settlement is left short while a relay that could cover it hasn't been asked, even after a failure.
 5. No notice is given to a relay that can't work: unapproved, unavailable, or without the power it needs.
 6. Only an officer posts a notice or approves a relay, and only a relay answers for itself.
+
+## Other rules
+- One account speaks for one relay. An approved relay may change its listing without a new approval.
+- A relay that needs electricity depends on the power where it's based, and not where it's heard.
+- A relay has half of the time to the deadline to answer, but at least 10 minutes (or until the
+  deadline), and at most 6 hours, or 1 hour if the notice is urgent. Then it's overdue, and replaced.
+- A relay is given each notice once at most. If it's replaced it keeps the notice, and may still
+  confirm while that's open, unless it's no longer approved.
+- A confirmation can be added to, but not taken back, and later edits don't change what it reached.
+  It's refused if it names a language or a missed settlement that the relay doesn't list.
+- The settlements that a confirmation leaves out get replacements at once.
+- Of two equally useful relays, the one with more capacity to spare is picked, and then the older account.
+- When capacity comes free, urgent notices get it first, and then those with the nearest deadlines.
+  None is held back for urgent notices, or taken back from others.
+- A relay that lowers its capacity keeps what it was already given that day.
+- The clock doesn't follow daylight saving. If changing it changes the date, that date's count applies.
+- Settlement ids and languages are 1 to 40 of `a-z`, `0-9` and `-`. An audience or a listing that
+  names a settlement twice is refused.
+- Settlements, relays, accounts and notices are never deleted, and a notice's text can't be edited.
+- The quotas are 500 settlements, 1,000 approved relays and 500 open notices, past which a write gets
+  409. A settlement or a relay has up to 8 languages. A name takes up to 200 bytes, a notice 8,000
+  and a failure's reason 500.
