@@ -76,6 +76,7 @@ These are proved of the report, and of the step that picks relays:
 ## What's only tested
 - That every relay which could help is offered to the picker, so that failures get replacements, and
   that this happens on time and with urgent notices first.
+- That the report never takes a working relay for one that's `unable`.
 - That a confirmation is saved with the languages that were sent, and for every place that it should be.
 - Where a day begins, who may read what, the quotas, and what survives races, crashes and a full disk.
 

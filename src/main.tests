@@ -76,6 +76,25 @@ test "scarce capacity goes to urgent notices, then to near deadlines, and never 
   })
 }
 
+test "a long backlog is handed out promptly, though its most pressing notices are the newest" {
+  with_office(chief => {
+    save_settlement(chief, "bay")
+    for minute in reverse 0..60 {
+      body = notice_body(["bay"], deadline: "2027-03-02T09:{minute.zero_pad(2)}:00.0005Z")
+      expect chief.post("/notices", body).status() == 201
+    }
+
+    ann = enlist(chief, "ann", church(["bay"], daily_capacity: 50))
+    wait(2s)
+    inbox = ann.get("/inbox?limit=100")
+    expect inbox.int_at("notices.size") == 50
+    expect inbox.text_at("notices.49.deadline").starts_with("2027-03-02T09:49")
+
+    wait(25h)
+    expect scenarios.stored_rows("reviews").is_empty()
+  })
+}
+
 test "notices posted at the same time don't overload a relay" {
   with_office(chief => {
     save_settlement(chief, "bay")
