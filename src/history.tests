@@ -1,22 +1,30 @@
 // Plays generated histories, and checks the rules of NOTES.md after each event. The checks use
 // their own log of who was asked and what they said, and call none of the program's helpers.
+import error
+import server/saved_state
 import ./answers
 import ./dispatch
-import ./island { Language, Listing, Relay, SettlementId }
+import ./island { Language, Listing, Relay, SettlementId, Standing }
+import ./notice { Notice }
 import ./report
 import ./sample { church, island_with, monday_morning, notice_for }
-import ./state { State }
+import ./state { State, officer_role }
 
 type Few = Int where 0 <= it <= 3
 type PlaceMask = Int where 1 <= it <= 7
 type LanguageMask = Int where 1 <= it <= 3
 type Hours = Int where 1 <= it <= 16
 
+// A notice that's posted with no `lasts` stays open to the end of the history.
 type Event =
-  | post(PlaceMask, is_urgent: Bool)
+  | post(PlaceMask, is_urgent: Bool, lasts: Hours?)
+  | withdraw(notice: u8)
   | list(relay: Few, Shape)
+  | pause(relay: Few, is_paused: Bool)
+  | vet(relay: Few, Standing)
   | power(place: Few, is_on: Bool)
-  | confirm(request: u8, LanguageMask)
+  | speak(place: Few, LanguageMask)
+  | confirm(request: u8, LanguageMask, missed: PlaceMask?)
   | give_up(request: u8)
   | pass(Hours)
 
@@ -29,73 +37,103 @@ fn pick<T: Copy>(all: [T], mask: Int) -> List<T> {
   List.filled_by(all.size, at => at).filter(at => ((mask >> at) & 1) == 1).map(at => all[at])
 }
 
-fn Shape.relay(self) -> Relay {
+fn Shape.listing(self) -> Listing {
   listing = church(pick(places, @reaches), pick(languages, @languages), @capacity)
-  Relay {
-    listing: Listing { ..listing, needs_electricity: @needs_electricity },
-    standing: :approved,
-  }
+  Listing { ..listing, needs_electricity: @needs_electricity }
 }
 
 data Request {
   notice: Text,
   relay: Text,
   at: Moment,
-  is_answered: Bool = false,
+  answer_by: Moment,
+  has_failed: Bool = false,
+  has_confirmed: Bool = false,
   told: List<Text> = [],
 }
 
 data World { state: State, now: Moment, requests: List<Request> = [] }
 
-fn World.could_tell(self, relay: Str, place: Str, spoken: [Language]) -> Bool {
-  used = @state.settlements.get(place)?.languages else panic("it's one of the three")
-  @listing(relay).reaches.has(place) and spoken.any(language => used.has(language))
+fn World.relay(self, id: Str) -> Relay { @state.relays.get(id) else panic("it's listed") }
+fn World.notice(self, id: Str) -> Notice { @state.notices.get(id) else panic("it's posted") }
+
+fn World.is_open(self, id: Str) -> Bool {
+  not @notice(id).is_withdrawn and @now < @notice(id).deadline
 }
 
-fn World.listing(self, relay: Str) -> Listing {
-  @state.relays.get(relay)?.listing else panic("it's listed")
+fn World.could_tell(self, relay: Str, place: Str, spoken: [Language]) -> Bool {
+  used = @state.settlements.get(place)?.languages else panic("it's one of the three")
+  @relay(relay).listing.reaches.has(place) and spoken.any(language => used.has(language))
 }
 
 fn World.is_of_use(self, relay: Str, place: Str) -> Bool {
-  listing = @listing(relay)
+  Relay { listing, standing } = @relay(relay)
   is_dark =
     listing.needs_electricity and @state.settlements.get(listing.based_in)?.has_power == false
-  not is_dark and @could_tell(relay, place, listing.languages)
+  standing is :approved
+    and listing.is_available
+    and not is_dark
+    and @could_tell(relay, place, listing.languages)
+}
+
+// Makes a change for the user, and returns the status that a route would. Every change in a history
+// is a fair one, so the rules on the saved data have to let it through.
+fn World.change(edit self, user: Str, make_edit: fn(edit State, Moment) fails error.Error) -> Int {
+  var after = copy @state
+  make_edit(edit after, @now) catch refusal { return refusal.status }
+  var tx = saved_state.fake_tx(user, @now, if user == "officer" { officer_role } else { 0 })
+  saved_state.run_rules(@state, after, edit tx)
+  expect tx.broken_rule is none
+  @state = after
+  200
+}
+
+// Changes a relay or a settlement, which brings every review forward.
+fn World.change_island(edit self, user: Str, make_edit: fn(edit State) -> Bool) {
+  _ = @change(user, (state, now) => {
+    expect make_edit(edit state)
+    dispatch.review_all_soon(edit state, now)
+  })
 }
 
 fn World.play(edit self, event: Event) {
   match event {
-    :post(audience, is_urgent) => {
+    :post(audience, is_urgent, lasts) => {
       var notice = notice_for(pick(places, audience), is_urgent)
-      notice.deadline = @now + 100_000h
-      dispatch.post(edit @state, "{@state.notices.size()}", notice, @now)
+      notice.deadline = @now + 1h * (lasts.map(hours => Int(hours)) else 100_000)
+      _ = @change(
+        "officer",
+        (state, now) => dispatch.post(edit state, "{state.notices.size()}", notice, now),
+      )
     }
-    :list(relay, shape) => {
-      @state.relays.put("{relay}", shape.relay())
-      dispatch.review_all_soon(edit @state, @now)
+    :withdraw(number) => {
+      id = "{Int(number) % @state.notices.size()}"
+      if @is_open(id) {
+        _ = @change("officer", (state, _) => dispatch.withdraw(edit state, id))
+      }
     }
-    :power(place, is_on) => {
-      expect @state.settlements.update(places[place % 3], found => { found.has_power = is_on })
-      dispatch.review_all_soon(edit @state, @now)
+    :list(id, shape) => @change_island("{id}", state => state.relays.update("{id}", relay => {
+      relay.listing = shape.listing()
+    }))
+    :pause(id, is_paused) => @change_island("{id}", state => state.relays.update("{id}", relay => {
+      relay.listing.is_available = not is_paused
+    }))
+    :vet(id, standing) => @change_island("officer", state => state.relays.update("{id}", relay => {
+      relay.standing = standing
+    }))
+    :power(place, is_on) => @change_island(
+      "officer",
+      state => state.settlements.update(places[place % 3], found => { found.has_power = is_on }),
+    )
+    :speak(place, mask) => @change_island("officer", state => {
+      state.settlements.update(places[place % 3], found => {
+        found.languages = pick(languages, mask)
+      })
+    })
+    :confirm(number, mask, missed) => if not @requests.is_empty() {
+      @confirm(Int(number) % @requests.size, pick(languages, mask), pick(places, missed else 0))
     }
-    :confirm(number, mask) => {
-      if @requests.is_empty() { return }
-      at = Int(number) % @requests.size
-      Request { notice, relay, .. } = copy @requests[at]
-      spoken = pick(languages, mask).filter(language => @listing(relay).languages.has(language))
-      told: List<Text> =
-        places.filter(place => @could_tell(relay, place, spoken)).map(place => place)
-      answers.confirm(edit @state, notice, relay, spoken, [], @now)
-      @requests[at].is_answered = true
-      @requests[at].told.append(told)
-    }
-    :give_up(number) => {
-      if @requests.is_empty() { return }
-      edit request = @requests[Int(number) % @requests.size]
-      if request.is_answered { return }
-      answers.report_failure(edit @state, request.notice, request.relay, "", @now)
-      request.is_answered = true
-    }
+    :give_up(number) => if not @requests.is_empty() { @give_up(Int(number) % @requests.size) }
     :pass(hours) => for _ in 0..hours {
       @now += 1h
       @settle()
@@ -105,46 +143,103 @@ fn World.play(edit self, event: Event) {
   @settle()
 }
 
-// Does what the background job would, logs the new requests, and checks every notice.
-fn World.settle(edit self) {
-  while @state.reviews.all().to_list().filter(((_, review)) => review.at <= @now) is [(id, _), ..] {
-    dispatch.review_next(edit @state, id, @now)
-  }
+// The status that any answer to the request gets.
+fn World.answer_status(self, request: Request) -> Int {
+  if @relay(request.relay).standing is not :approved { return 403 }
+  if @is_open(request.notice) { 200 } else { 409 }
+}
 
-  for (notice, relay) in @state.assignments.all().keys() {
-    if @requests.any(request => request.notice == notice and request.relay == relay) { continue }
-    @requests.push(Request { notice, relay, at: @now })
-    expect @given_today(relay) <= @listing(relay).daily_capacity
-    expect places.any(place => @is_of_use(relay, place))
-  }
+fn World.confirm(edit self, at: Int, tried: [Language], skipped: [SettlementId]) {
+  request = copy @requests[at]
+  Request { notice, relay, .. } = request
+  listing = @relay(relay).listing
+  spoken = tried.filter(language => listing.languages.has(language))
+  missed: List<Text> = skipped.filter(place => listing.reaches.has(place)).map(place => place)
+  status =
+    @change(relay, (state, now) => answers.confirm(edit state, notice, relay, spoken, missed, now))
+  expect status == @answer_status(request)
+  if status != 200 { return }
 
-  for (id, notice) in @state.notices.all().to_list() {
-    found = report.on(@state, id, notice, @now)
-    asked = @requests.filter(request => request.notice == id)
-    (needed, patience) = if notice.is_urgent { (2, 1h) } else { (1, 6h) }
-    for place in notice.audience {
-      cover = asked.count(request => {
-        request.told.has(place)
-          or (not request.is_answered
-            and @now < request.at + patience
-            and @is_of_use(request.relay, place))
-      })
-
-      missing = found.shortfalls.filter(gap => gap.settlement == place).sum(gap => gap.missing)
-      expect found.reached.has(place) == asked.any(request => request.told.has(place))
-      expect found.uncovered.has(place) == (cover == 0)
-      expect missing == max(needed - cover, 0)
-      if missing > 0 { expect not @has_idle_relay(asked, place) }
+  @requests[at].has_confirmed = true
+  for place in places {
+    if @could_tell(relay, place, spoken) and not missed.has(place) {
+      @requests[at].told.push(place)
     }
   }
 }
 
-fn World.has_idle_relay(self, asked: [Request], place: Str) -> Bool {
-  @state.relays.all().keys().any(relay => {
-    @is_of_use(relay, place)
-      and asked.all(request => request.relay != relay)
-      and @given_today(relay) < @listing(relay).daily_capacity
+fn World.give_up(edit self, at: Int) {
+  request = copy @requests[at]
+  Request { notice, relay, .. } = request
+  status =
+    @change(relay, (state, now) => answers.report_failure(edit state, notice, relay, "", now))
+  usual = @answer_status(request)
+  expect status == if usual == 200 and request.has_confirmed { 409 } else { usual }
+  if status == 200 { @requests[at].has_failed = true }
+}
+
+// Does what the background job would, logs the new requests, and checks every notice.
+fn World.settle(edit self) {
+  while @state.reviews.all().to_list().filter(((_, review)) => review.at <= @now) is [(id, _), ..] {
+    _ = @change("", (state, now) => dispatch.review_next(edit state, id, now))
+  }
+
+  @log_requests()
+  for id in @state.notices.all().keys() { @check_report(id) }
+}
+
+fn World.log_requests(edit self) {
+  for (id, relay) in @state.assignments.all().keys() {
+    if @requests.any(request => request.notice == id and request.relay == relay) { continue }
+    notice = @notice(id)
+    time_left = notice.deadline - @now
+    patience = max(min(time_left / 2, if notice.is_urgent { 1h } else { 6h }), min(10m, time_left))
+    @requests.push(Request { notice: id, relay, at: @now, answer_by: @now + patience })
+    expect @is_open(id)
+    expect @given_today(relay) <= @relay(relay).listing.daily_capacity
+    expect notice.audience.any(place => @is_of_use(relay, place))
+  }
+}
+
+// How many relays have told the place, or can still be expected to.
+fn World.cover(self, id: Str, place: Str) -> Int {
+  @requests.filter(request => request.notice == id).count(request => {
+    is_awaited = @is_open(id)
+      and not request.has_failed
+      and not request.has_confirmed
+      and @now < request.answer_by
+    request.told.has(place) or (is_awaited and @is_of_use(request.relay, place))
   })
+}
+
+fn World.missing(self, id: Str, place: Str) -> Int {
+  max((if @notice(id).is_urgent { 2 } else { 1 }) - @cover(id, place), 0)
+}
+
+fn World.check_report(self, id: Str) {
+  notice = @notice(id)
+  found = report.on(@state, id, notice, @now)
+  expect @state.reviews.has(id) == @is_open(id)
+  for place in notice.audience {
+    is_told = @requests.any(request => request.notice == id and request.told.has(place))
+    missing = found.shortfalls.filter(gap => gap.settlement == place).sum(gap => gap.missing)
+    expect found.reached.has(place) == is_told
+    expect found.uncovered.has(place) == (@cover(id, place) == 0)
+    expect missing == @missing(id, place)
+  }
+
+  for relay in @state.relays.all().keys() {
+    if @wants(id, relay) {
+      expect @given_today(relay) >= @relay(relay).listing.daily_capacity
+    }
+  }
+}
+
+// Whether the notice is short somewhere that the relay could tell, and hasn't been given to it.
+fn World.wants(self, id: Str, relay: Str) -> Bool {
+  @is_open(id)
+    and not @requests.any(request => request.notice == id and request.relay == relay)
+    and @notice(id).audience.any(place => @missing(id, place) > 0 and @is_of_use(relay, place))
 }
 
 fn World.given_today(self, relay: Str) -> Int {
@@ -156,7 +251,10 @@ fn World.given_today(self, relay: Str) -> Int {
 test "the rules hold after every event" (shapes: [Shape; 4], events: List<Event>) {
   set_time_limit(120s)
   var world = World { state: island_with([]), now: monday_morning() }
-  for relay, shape in shapes { world.play(:list(relay, shape)) }
-  for is_urgent in [false, true] { world.play(:post(7, is_urgent)) }
+  for id, shape in shapes {
+    world.state.relays.put("{id}", Relay { listing: shape.listing(), standing: :approved })
+  }
+
+  for is_urgent in [false, true] { world.play(:post(7, is_urgent, none)) }
   for event in events { world.play(event) }
 }
