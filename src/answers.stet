@@ -42,9 +42,14 @@ fn hearers(
   spoken: [Language],
   missed: [Text],
 ) -> Map<Text, Text> {
+  claim if earlier is :confirmed(heard) {
+    every place, language in heard { result.get(place) == language }
+  }
+
   claim every place, language in result {
     earlier.has_reached(place)
-      or (state.can_reach(relay, place, language)
+      or (state.notices.row(id)?.audience.has(place) == true
+        and state.can_reach(relay, place, language)
         and spoken.any(used => used == language)
         and not missed.has(place))
   }

@@ -66,7 +66,9 @@ pub fn State.places(self, ids: [Text]) -> List<Place> {
     any place in result { place.id == id }
   }
 
-  claim every place in result { @settlements.row(place.id)?.languages == place.languages }
+  claim every place in result {
+    ids.has(place.id) and @settlements.row(place.id)?.languages == place.languages
+  }
 
   ids.map(id => {
     settlement = @settlements.get(id) else panic("settlements are never removed")
@@ -173,18 +175,32 @@ pub State is saved_state.Stored {
     kept_answers = tx.keeps_rule("only a relay answers for itself", own_answers)
     proved require kept_answers
 
-    truly_heard = assignments.all_changes(before.assignments, ((_, id), earlier, later) => {
+    truly_heard = assignments.all_changes(before.assignments, ((notice_id, id), earlier, later) => {
       (some(was), some(given)) = (earlier, later) else return true
       :confirmed(heard) = given.answer else return true
-      was == given
-        or heard.entry_list().all(
-          entry => was.answer.has_reached(entry.key) or after.can_reach(id, entry.key, entry.value)
-        )
+      if was == given { return true }
+      notice = notices.get(notice_id) else return false
+      heard.entry_list().all(entry => {
+        was.answer.has_reached(entry.key)
+          or (notice.audience.has(entry.key) and after.can_reach(id, entry.key, entry.value))
+      })
     })
 
-    kept_hearing =
-      tx.keeps_rule("a relay reaches only what it covers, in a language used there", truly_heard)
+    kept_hearing = tx.keeps_rule(
+      "a relay reaches only what it covers of the audience, in a language used there",
+      truly_heard,
+    )
     proved require kept_hearing
+
+    confirmations_stand = assignments.all_changes(before.assignments, (_, earlier, later) => {
+      (some(was), some(given)) = (earlier, later) else return true
+      :confirmed(had_heard) = was.answer else return true
+      :confirmed(heard) = given.answer else return false
+      had_heard.entry_list().all(entry => heard.get(entry.key) == entry.value)
+    })
+
+    kept_confirmations = tx.keeps_rule("a confirmation can only be added to", confirmations_stand)
+    proved require kept_confirmations
 
     after.guard_quotas(edit tx)
   }

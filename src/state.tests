@@ -1,19 +1,28 @@
 // These tests break each rule in `State.rules` on purpose. The routes never do, so nothing else
 // would notice if a rule were weakened or removed.
+import ./notice { Answer }
 import ./sample { church, island_with, monday_morning, notice_for, radio }
 
-// Whether the rules let this user make the edit. Ann's church takes two notices a day, and has been
-// given "first". Bo's radio has no power.
-fn is_allowed(user: Str, make_edit: fn(edit State)) -> Bool {
-  var before =
+// Ann's church takes two notices a day, and has been given "first". Bo's radio has no power.
+fn usual_state() -> State {
+  var state =
     island_with([("ann", church(["bay", "hill"], daily_capacity: 2)), ("bo", radio(["hill"]))])
-  before.notices.put("first", notice_for(["bay", "hill", "town"]))
-  give(edit before, "first", "ann")
+  state.notices.put("first", notice_for(["bay", "hill", "town"]))
+  give(edit state, "first", "ann")
+  state
+}
+
+// Whether the rules let this user make the edit.
+fn State.allows(self, user: Str, make_edit: fn(edit State)) -> Bool {
   role = if user == "officer" { officer_role } else { 0 }
-  var after = copy before, tx = saved_state.fake_tx(user, monday_morning(), role)
+  var after = copy self, tx = saved_state.fake_tx(user, monday_morning(), role)
   make_edit(edit after)
-  saved_state.run_rules(before, after, edit tx)
+  saved_state.run_rules(self, after, edit tx)
   tx.broken_rule is none
+}
+
+fn is_allowed(user: Str, make_edit: fn(edit State)) -> Bool {
+  usual_state().allows(user, make_edit)
 }
 
 fn give(edit state: State, id: Str, relay: Str, later_by: Duration = 0s) {
@@ -64,9 +73,12 @@ test "no notice is given to a relay that can't work" {
   expect not is_allowed("officer", state => give(edit state, "first", "bo"))
 }
 
+fn answer_first(edit state: State, answer: Answer) {
+  expect state.assignments.update(("first", "ann"), given => { given.answer = answer })
+}
+
 fn confirm_first(edit state: State, place: Text, language: Text) {
-  heard = Map.of_pairs([(place, language)])
-  expect state.assignments.update(("first", "ann"), given => { given.answer = :confirmed(heard) })
+  answer_first(edit state, :confirmed(Map.of_pairs([(place, language)])))
 }
 
 test "only a relay answers for itself" {
@@ -77,6 +89,25 @@ test "only a relay answers for itself" {
 test "a relay reaches only what it covers, in a language used there" {
   expect not is_allowed("ann", state => confirm_first(edit state, "town", "en"))
   expect not is_allowed("ann", state => confirm_first(edit state, "hill", "en"))
+}
+
+test "a confirmation can't name a settlement outside the audience" {
+  var before = usual_state()
+  expect before.notices.update("first", notice => { notice.audience = Set.of(["hill", "town"]) })
+  expect not before.allows("ann", state => confirm_first(edit state, "bay", "en"))
+}
+
+test "a confirmation can be added to, but not shrunk, reworded or taken back" {
+  var before = usual_state()
+  expect before.relays.update("ann", ann => { ann.listing = church(["bay", "town"]) })
+  confirm_first(edit before, "town", "en")
+  more = Answer.confirmed(Map.of_pairs([("bay", "en"), ("town", "en")]))
+  expect before.allows("ann", state => answer_first(edit state, more))
+
+  expect not before.allows("ann", state => confirm_first(edit state, "bay", "en"))
+  expect not before.allows("ann", state => confirm_first(edit state, "town", "kweyol"))
+  undone = each(Answer.pending, Answer.failed(""), Answer.confirmed(Map()))
+  expect not before.allows("ann", state => answer_first(edit state, undone))
 }
 
 test "each quota can be filled, but not exceeded" {
