@@ -114,7 +114,7 @@ pub State is saved_state.Stored {
   keeps_members = true
 
   fn rules(before: State, after: State, edit tx: Tx) {
-    State { utc_offset_minutes, settlements, relays, notices, reviews: _, assignments, workloads } =
+    State { utc_offset_minutes, settlements, relays, notices, reviews, assignments, workloads } =
       after
     is_officer = tx.role >= officer_role
 
@@ -202,8 +202,28 @@ pub State is saved_state.Stored {
     kept_confirmations = tx.keeps_rule("a confirmation can only be added to", confirmations_stand)
     proved require kept_confirmations
 
+    // Inboxes and the background job find a notice by its review.
+    all_planned = notices.all_changes(before.notices, (id, _, _) => after.is_planned(id, tx.now))
+      and reviews.all_changes(
+        before.reviews,
+        (id, _, _) => after.is_planned(id, tx.now) or not before.is_planned(id, tx.now),
+      )
+
+    kept_planning = tx.keeps_rule("every open notice has a review planned", all_planned)
+    proved require kept_planning
+
     after.guard_quotas(edit tx)
   }
+}
+
+// The notice has a review by its deadline, with its own priority, or else it has closed.
+fn State.is_planned(self, id: Str, now: Moment) -> Bool {
+  notice = @notices.get(id) else return not @reviews.has(id)
+  review = @reviews.get(id) else return notice.is_withdrawn or notice.deadline <= now
+  not notice.is_withdrawn
+    and review.at <= notice.deadline
+    and review.deadline == notice.deadline
+    and review.is_urgent == notice.is_urgent
 }
 
 fn State.guard_quotas(self, edit tx: Tx) {

@@ -7,7 +7,7 @@ import ./sample { church, island_with, monday_morning, notice_for, radio }
 fn usual_state() -> State {
   var state =
     island_with([("ann", church(["bay", "hill"], daily_capacity: 2)), ("bo", radio(["hill"]))])
-  state.notices.put("first", notice_for(["bay", "hill", "town"]))
+  post(edit state, "first")
   give(edit state, "first", "ann")
   state
 }
@@ -25,6 +25,17 @@ fn is_allowed(user: Str, make_edit: fn(edit State)) -> Bool {
   usual_state().allows(user, make_edit)
 }
 
+fn post(edit state: State, id: Str) {
+  notice = notice_for(["bay", "hill", "town"])
+  state.reviews.put(id, Review {
+    at: monday_morning(),
+    is_urgent: false,
+    deadline: notice.deadline,
+  })
+
+  state.notices.put(id, notice)
+}
+
 fn give(edit state: State, id: Str, relay: Str, later_by: Duration = 0s) {
   now = monday_morning() + later_by
   state.assignments.put((id, relay), Assignment { answer_by: now + 1h })
@@ -38,8 +49,7 @@ test "only an officer changes the clock, the settlements and the notices" {
     _ = state.settlements.update("hill", hill => { hill.has_power = true })
   }) == (user == "officer")
 
-  expect is_allowed(user, state => state.notices.put("second", notice_for(["bay"])))
-    == (user == "officer")
+  expect is_allowed(user, state => post(edit state, "second")) == (user == "officer")
 }
 
 test "a relay sets its listing, and an officer its standing" {
@@ -110,6 +120,37 @@ test "a confirmation can be added to, but not shrunk, reworded or taken back" {
   expect not before.allows("ann", state => answer_first(edit state, undone))
 }
 
+test "an open notice can't be posted without a review, or lose it" {
+  expect not is_allowed("officer", state => state.notices.put("second", notice_for(["bay"])))
+  expect not is_allowed(each("officer", ""), state => state.reviews.remove("first"))
+
+  var closed = usual_state()
+  expect closed.notices.update("first", notice => { notice.deadline = monday_morning() })
+  expect closed.allows("", state => state.reviews.remove("first"))
+}
+
+test "a review comes by its notice's deadline, and has its notice's priority" {
+  usual = usual_state().reviews.get("first") else panic("it was posted")
+  last = Review { ..usual, at: usual.deadline }
+  expect is_allowed("", state => state.reviews.put("first", last))
+  expect not is_allowed("", state => state.reviews.put("unposted", usual))
+
+  wrong = each(
+    Review { ..usual, at: usual.deadline + 1ms },
+    Review { ..usual, is_urgent: true },
+    Review { ..usual, deadline: usual.deadline + 1h },
+  )
+  expect not is_allowed("", state => state.reviews.put("first", wrong))
+}
+
+test "a withdrawn notice can't keep its review, which would leave it in the inboxes" {
+  is_removed = each(true, false)
+  expect is_allowed("officer", state => {
+    expect state.notices.update("first", notice => { notice.is_withdrawn = true })
+    if is_removed { state.reviews.remove("first") }
+  }) == is_removed
+}
+
 test "each quota can be filled, but not exceeded" {
   extra = each(0, 1)
   expect is_allowed(
@@ -120,13 +161,7 @@ test "each quota can be filled, but not exceeded" {
   ) == (extra == 0)
   expect is_allowed(
     "officer",
-    state => for n in 0..500 + extra {
-      state.reviews.put("{n}", Review {
-        at: monday_morning(),
-        is_urgent: false,
-        deadline: monday_morning(),
-      })
-    },
+    state => for n in state.reviews.size()..500 + extra { post(edit state, "{n}") },
   ) == (extra == 0)
 
   var state = State {}, tx = saved_state.fake_tx("officer", monday_morning())
