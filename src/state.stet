@@ -136,6 +136,17 @@ pub State is saved_state.Stored {
       tx.keeps_rule("a relay sets its listing, and an officer its standing", relays_are_vetted)
     proved require kept_vetting
 
+    records_stay = settlements.all_changes(before.settlements, (_, _, later) => later is not none)
+      and relays.all_changes(before.relays, (_, _, later) => later is not none)
+      and notices.all_changes(before.notices, (_, earlier, later) => {
+        was = earlier else return true
+        later == Notice { ..was, is_withdrawn: true }
+      })
+
+    kept_records =
+      tx.keeps_rule("nothing is removed, and a posted notice can only be withdrawn", records_stay)
+    proved require kept_records
+
     all_counted = workloads.all_old_rows(before.workloads, _ => false)
       and assignments.all_changes(before.assignments, ((notice_id, relay_id), earlier, later) => {
         later is not none
@@ -169,11 +180,28 @@ pub State is saved_state.Stored {
     proved require kept_working
 
     own_answers = assignments.all_changes(before.assignments, ((_, id), earlier, later) => {
-      if earlier is none { later?.answer is some(:pending) } else { id == tx.user_id }
+      was = earlier else return later?.answer is some(:pending)
+      id == tx.user_id and later?.answer_by == was.answer_by
     })
 
-    kept_answers = tx.keeps_rule("only a relay answers for itself", own_answers)
+    kept_answers = tx.keeps_rule(
+      "only a relay answers for itself, and it can't give itself more time",
+      own_answers,
+    )
     proved require kept_answers
+
+    in_time = assignments.all_changes(before.assignments, ((notice_id, id), _, _) => {
+      notice = notices.get(notice_id) else return false
+      not notice.is_withdrawn
+        and tx.now < notice.deadline
+        and relays.get(id)?.standing is some(:approved)
+    })
+
+    kept_time = tx.keeps_rule(
+      "only an approved relay is asked or answers, and only while the notice is open",
+      in_time,
+    )
+    proved require kept_time
 
     truly_heard = assignments.all_changes(before.assignments, ((notice_id, id), earlier, later) => {
       (some(was), some(given)) = (earlier, later) else return true

@@ -7,7 +7,6 @@ import ./sample { church, island_with, monday_morning, notice_for, radio }
 fn usual_state() -> State {
   var state =
     island_with([("ann", church(["bay", "hill"], daily_capacity: 2)), ("bo", radio(["hill"]))])
-  post(edit state, "first")
   give(edit state, "first", "ann")
   state
 }
@@ -38,6 +37,7 @@ fn post(edit state: State, id: Str) {
 
 fn give(edit state: State, id: Str, relay: Str, later_by: Duration = 0s) {
   now = monday_morning() + later_by
+  if not state.notices.has(id) { post(edit state, id) }
   state.assignments.put((id, relay), Assignment { answer_by: now + 1h })
   state.workloads.put((relay, time.date(now), id), now)
 }
@@ -61,6 +61,25 @@ test "a relay sets its listing, and an officer its standing" {
   expect is_allowed(user, state => {
     _ = state.relays.update("ann", ann => { ann.standing = :suspended })
   }) == (user == "officer")
+}
+
+test "nothing is removed, and a posted notice can only be withdrawn" {
+  var before = usual_state()
+  before.relays.put("cy", Relay { listing: church(["bay"]), standing: :applied })
+  expect not before.allows("cy", state => state.relays.remove("cy"))
+  expect not before.allows("officer", state => state.settlements.remove("town"))
+  expect not before.allows("officer", state => {
+    state.notices.remove("first")
+    state.reviews.remove("first")
+  })
+
+  first = before.notice("first")
+  edited = each(Notice { ..first, text: "Don't" }, Notice { ..first, audience: Set.of(["bay"]) })
+  expect not before.allows("officer", state => state.notices.put("first", edited))
+
+  var withdrawn = copy before
+  withdrawn.notices.put("first", Notice { ..first, is_withdrawn: true })
+  expect not withdrawn.allows("officer", state => post(edit state, "first"))
 }
 
 test "no relay is given more than its daily capacity" {
@@ -94,6 +113,31 @@ fn confirm_first(edit state: State, place: Text, language: Text) {
 test "only a relay answers for itself" {
   user = each("officer", "ann", "bo", "")
   expect is_allowed(user, state => confirm_first(edit state, "bay", "en")) == (user == "ann")
+}
+
+test "a relay can't give itself more time" {
+  expect not is_allowed("ann", state => {
+    expect state.assignments.update(("first", "ann"), given => { given.answer_by += 1h })
+  })
+}
+
+test "a suspended relay can't answer" {
+  var before = usual_state()
+  expect before.relays.update("ann", ann => { ann.standing = :suspended })
+  expect not before.allows("ann", state => confirm_first(edit state, "bay", "en"))
+}
+
+test "a closed notice can't be answered, or given to another relay" {
+  var before = usual_state()
+  before.relays.put("cy", Relay { listing: church(["bay"]), standing: :approved })
+  expect before.allows("", state => give(edit state, "first", "cy"))
+
+  first = before.notice("first")
+  closed =
+    each(Notice { ..first, is_withdrawn: true }, Notice { ..first, deadline: monday_morning() })
+  before.notices.put("first", closed)
+  expect not before.allows("ann", state => confirm_first(edit state, "bay", "en"))
+  expect not before.allows("", state => give(edit state, "first", "cy"))
 }
 
 test "a relay reaches only what it covers, in a language used there" {
