@@ -33,7 +33,9 @@ The spec is silent on these. Each has the answer that the program gives today.
 - The settlements that a confirmation leaves out get replacements at once.
 - Of two equally useful relays, the one with more capacity to spare is picked, and then the older account.
 - When capacity comes free, urgent notices get it first, and then those with the nearest deadlines.
-  None is held back for urgent notices, or taken back from others.
+  So after a change to the island, or at midnight, a notice or a replacement that could use up what a
+  more pressing one needs waits its turn, usually for seconds, and its report shows the gap meanwhile.
+  No capacity is held back for notices that are yet to be posted, or taken back from others.
 - A relay that lowers its capacity keeps what it was already given that day.
 - The clock doesn't follow daylight saving. If changing it changes the date, that date's count applies.
 - Settlement ids and languages are 1 to 40 of `a-z`, `0-9` and `-`. An audience or a listing that

@@ -16,8 +16,7 @@ pub fn withdraw(edit state: State, id: Str) {
   state.reviews.remove(id)
 }
 
-// Asks more relays wherever the notice is short, and says when to look again. That's when time
-// alone could change something: a relay falls overdue, capacity comes back, or the notice closes.
+// Asks more relays wherever the notice is short, and says when to look again.
 pub fn review(edit state: State, id: Str, now: Moment) {
   claim keeps_capacity(old state, state)
   claim keeps_answers(old state, state)
@@ -26,14 +25,37 @@ pub fn review(edit state: State, id: Str, now: Moment) {
   if not notice.is_open(now) { return state.reviews.remove(id) }
 
   gaps = report.on(state, id, notice, now).shortfalls
-  if not gaps.is_empty() { fill_gaps(edit state, id, notice, gaps, now) }
+  picked = if gaps.is_empty() {
+    List<Offer>()
+  } else {
+    cover.choose(gaps, find_offers(state, id, gaps, now))
+  }
 
+  // It stays due if it has to wait, so the background job comes to it after its rivals.
+  var at = now
+  if leaves_room(state, notice, picked, now) {
+    assign(edit state, id, notice, picked, now)
+    at = next_change(state, id, notice, now)
+  }
+
+  state.reviews.put(id, Review { at, is_urgent: notice.is_urgent, deadline: notice.deadline })
+}
+
+// Whether each of the relays could take this notice and then all of its rivals.
+fn leaves_room(state: State, notice: Notice, picked: [Offer], now: Moment) -> Bool {
+  rivals = state.rivals_of(notice, now)
+  picked.all(offer => spare_capacity(state, offer.relay, now) > rivals)
+}
+
+// When time alone could next change something: a relay falls overdue, capacity comes back, or the
+// notice closes.
+fn next_change(state: State, id: Str, notice: Notice, now: Moment) -> Moment {
   var at = min(state.next_midnight(now), notice.deadline)
   for given in state.assignments.all().under(id).values() {
     if given.answer is :pending and now < given.answer_by { at = min(at, given.answer_by) }
   }
 
-  state.reviews.put(id, Review { at, is_urgent: notice.is_urgent, deadline: notice.deadline })
+  at
 }
 
 // Call this when a settlement or a relay has changed, since that can open a gap or offer a way to
@@ -61,12 +83,14 @@ pub fn review_next(edit state: State, id: Str, now: Moment) {
   }
 }
 
-fn fill_gaps(edit state: State, id: Str, notice: Notice, gaps: [Gap], now: Moment) {
+fn assign(edit state: State, id: Str, notice: Notice, picked: [Offer], now: Moment) {
+  proved require every offer in picked { may_ask(state, id, offer.relay, now) }
+
   claim keeps_capacity(old state, state)
   claim keeps_answers(old state, state)
 
   today = state.today(now)
-  for offer in cover.choose(gaps, find_offers(state, id, gaps, now)) {
+  for offer in picked {
     invariant keeps_answers(old state, state)
 
     // Only a relay that gets this notice has more to do today, and only by one.

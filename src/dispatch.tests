@@ -50,3 +50,16 @@ test "equal relays share the work" {
   for id in ["1", "2"] { post(edit state, id, notice_for(["bay"]), monday_morning()) }
   expect state.relays_given("1") == ["a"] and state.relays_given("2") == ["b"]
 }
+
+test "a notice waits for the reviews of more pressing ones, unless there's room for them all" {
+  (capacity, now) = (each(1, 2), monday_morning())
+  var state = island_with([("a", church(["town"], daily_capacity: capacity))])
+  post(edit state, "urgent", notice_for(["bay"], is_urgent: true), now)
+  review_all_soon(edit state, now)
+  post(edit state, "routine", notice_for(["town"]), now)
+  expect state.relays_given("routine").size == capacity - 1
+
+  // The urgent notice has no use for the relay, so nothing is held back for it.
+  for _ in 0..2 { review_next(edit state, "routine", now) }
+  expect state.relays_given("routine") == ["a"]
+}

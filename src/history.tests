@@ -27,6 +27,7 @@ type Event =
   | confirm(request: u8, LanguageMask, missed: PlaceMask?)
   | give_up(request: u8)
   | pass(Hours)
+  | stall_job(events: Few)
 
 data Shape { reaches: PlaceMask, languages: LanguageMask, capacity: Few, needs_electricity: Bool }
 
@@ -52,7 +53,7 @@ data Request {
   told: List<Text> = [],
 }
 
-data World { state: State, now: Moment, requests: List<Request> = [] }
+data World { state: State, now: Moment, requests: List<Request> = [], job_stalled_for: Size = 0 }
 
 fn World.relay(self, id: Str) -> Relay { @state.relays.get(id) else panic("it's listed") }
 fn World.notice(self, id: Str) -> Notice { @state.notices.get(id) else panic("it's posted") }
@@ -85,6 +86,7 @@ fn World.change(edit self, user: Str, make_edit: fn(edit State, Moment) fails er
   saved_state.run_rules(@state, after, edit tx)
   expect tx.broken_rule is none
   @state = after
+  @log_requests()
   200
 }
 
@@ -138,9 +140,14 @@ fn World.play(edit self, event: Event) {
       @now += 1h
       @settle()
     }
+    :stall_job(events) => {
+      @job_stalled_for = events + 1
+      return
+    }
   }
 
   @settle()
+  @job_stalled_for = max(@job_stalled_for - 1, 0)
 }
 
 // The status that any answer to the request gets.
@@ -178,13 +185,16 @@ fn World.give_up(edit self, at: Int) {
   if status == 200 { @requests[at].has_failed = true }
 }
 
-// Does what the background job would, logs the new requests, and checks every notice.
+// Does what the background job would, unless it's stalled, and checks every notice.
 fn World.settle(edit self) {
-  while @state.reviews.all().to_list().filter(((_, review)) => review.at <= @now) is [(id, _), ..] {
-    _ = @change("", (state, now) => dispatch.review_next(edit state, id, now))
+  if @job_stalled_for == 0 {
+    while @state.reviews.all().to_list().filter(((_, due)) => due.at <= @now) is [(id, _), ..] {
+      _ = @change("", (state, now) => dispatch.review_next(edit state, id, now))
+    }
+
+    for id in @state.notices.all().keys() { @check_served(id) }
   }
 
-  @log_requests()
   for id in @state.notices.all().keys() { @check_report(id) }
 }
 
@@ -196,8 +206,15 @@ fn World.log_requests(edit self) {
     patience = max(min(time_left / 2, if notice.is_urgent { 1h } else { 6h }), min(10m, time_left))
     @requests.push(Request { notice: id, relay, at: @now, answer_by: @now + patience })
     expect @is_open(id)
-    expect @given_today(relay) <= @relay(relay).listing.daily_capacity
     expect notice.audience.any(place => @is_of_use(relay, place))
+
+    // The relay isn't overloaded, and still has room for each more pressing notice that needs it.
+    rivals = @state.notices.all().to_list().count(((other_id, other)) => {
+      (not other.is_urgent, other.deadline) < (not notice.is_urgent, notice.deadline)
+        and @wants(other_id, relay)
+    })
+
+    expect @given_today(relay) + rivals <= @relay(relay).listing.daily_capacity
   }
 }
 
@@ -219,7 +236,6 @@ fn World.missing(self, id: Str, place: Str) -> Int {
 fn World.check_report(self, id: Str) {
   notice = @notice(id)
   found = report.on(@state, id, notice, @now)
-  expect @state.reviews.has(id) == @is_open(id)
   for place in notice.audience {
     is_told = @requests.any(request => request.notice == id and request.told.has(place))
     missing = found.shortfalls.filter(gap => gap.settlement == place).sum(gap => gap.missing)
@@ -227,7 +243,10 @@ fn World.check_report(self, id: Str) {
     expect found.uncovered.has(place) == (@cover(id, place) == 0)
     expect missing == @missing(id, place)
   }
+}
 
+fn World.check_served(self, id: Str) {
+  expect @state.reviews.has(id) == @is_open(id)
   for relay in @state.relays.all().keys() {
     if @wants(id, relay) {
       expect @given_today(relay) >= @relay(relay).listing.daily_capacity

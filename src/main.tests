@@ -95,6 +95,44 @@ test "a long backlog is handed out promptly, though its most pressing notices ar
   })
 }
 
+// Posts ten urgent notices, each with an earlier deadline than the one before.
+fn post_urgent_backlog(chief: TestClient) -> List<Text> {
+  List.filled_by(10, at => {
+    body = notice_body(["bay"], is_urgent: true, deadline: "2027-03-03T09:{59 - at}:00Z")
+    chief.post("/notices", body).text_at("id")
+  })
+}
+
+test "a routine notice can't take new capacity while urgent ones wait for their reviews" {
+  delay = each(0s, 1s, 2s)
+  with_office(chief => {
+    save_settlement(chief, "bay")
+    urgent = post_urgent_backlog(chief)
+    _ = enlist(chief, "ann", church(["bay"], daily_capacity: 10))
+    wait(delay)
+    routine = post_notice(chief, ["bay"])
+    wait(10s)
+    expect urgent.all(id => stages(chief, id) == "ann waiting")
+    expect stages(chief, routine) == ""
+  })
+}
+
+test "nor can a routine notice's replacement, though it gets whatever they leave" {
+  left_over = each(0, 1)
+  with_office(chief => {
+    save_settlement(chief, "bay")
+    bo = enlist(chief, "bo", church(["bay"], daily_capacity: 1))
+    routine = post_notice(chief, ["bay"])
+    urgent = post_urgent_backlog(chief)
+    _ = enlist(chief, "ann", church(["bay"], daily_capacity: 10 + left_over))
+    expect bo.post("/inbox/{routine}/fail", `{}`).status() == 200
+    wait(10s)
+    expect urgent.all(id => stages(chief, id) == "ann waiting")
+    expect stages(chief, routine)
+      == if left_over == 0 { "bo failed" } else { "ann waiting, bo failed" }
+  })
+}
+
 test "notices posted at the same time don't overload a relay" {
   with_office(chief => {
     save_settlement(chief, "bay")

@@ -100,6 +100,19 @@ pub fn State.given_today(self, relay_id: Str, now: Moment) -> Int {
   @workloads.count_under((relay_id, @today(now)))
 }
 
+// How many more pressing notices are due for a review, and so may yet need any relay's capacity.
+pub fn State.rivals_of(self, notice: Notice, now: Moment) -> Size {
+  @reviews.all().values().count(other => {
+    is_more_pressing = if other.is_urgent == notice.is_urgent {
+      other.deadline < notice.deadline
+    } else {
+      other.is_urgent
+    }
+
+    other.at <= now and is_more_pressing
+  })
+}
+
 pub fn State.relays_given(self, notice_id: Str) -> List<Text> {
   claim every relay: Text {
     result.has(relay) == (@assignments.row((notice_id, relay)) is not none)
@@ -163,6 +176,17 @@ pub State is saved_state.Stored {
 
     kept_capacity = tx.keeps_rule("no relay is given more than its daily capacity", within_capacity)
     proved require kept_capacity
+
+    room_is_left = assignments.all_changes(before.assignments, ((notice_id, id), earlier, _) => {
+      if earlier is not none { return true }
+      (some(notice), some(relay)) = (notices.get(notice_id), relays.get(id)) else return false
+      before.rivals_of(notice, tx.now)
+        <= relay.listing.daily_capacity - after.given_today(id, tx.now)
+    })
+
+    kept_room =
+      tx.keeps_rule("no notice takes capacity that a more pressing one may need", room_is_left)
+    proved require kept_room
 
     // This doesn't call `can_work`, so that it would notice a mistake there.
     only_working_relays = assignments.all_changes(before.assignments, ((_, id), earlier, _) => {

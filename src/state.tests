@@ -98,6 +98,16 @@ test "capacity can't be won back by removing, misdating or not counting an assig
   })
 }
 
+test "no notice takes capacity that a more pressing one may need" {
+  (is_urgent, sooner_by, is_due) = (each(true, false), each(-1h, 0s, 1h), each(true, false))
+  var before = usual_state()
+  deadline = before.notice("first").deadline - sooner_by
+  at = monday_morning() + if is_due { 0s } else { 1ms }
+  before.reviews.put("rival", Review { at, is_urgent, deadline })
+  is_rival = is_due and (is_urgent or sooner_by > 0s)
+  expect before.allows("officer", state => give(edit state, "second", "ann")) == not is_rival
+}
+
 test "no notice is given to a relay that can't work" {
   expect not is_allowed("officer", state => give(edit state, "first", "bo"))
 }
