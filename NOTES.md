@@ -37,7 +37,8 @@ The spec is silent on these. Each has the answer that the program gives today.
   more pressing one needs waits its turn, usually for seconds, and its report shows the gap meanwhile.
   No capacity is held back for notices that are yet to be posted, or taken back from others.
 - A relay that lowers its capacity keeps what it was already given that day.
-- The clock doesn't follow daylight saving. If changing it changes the date, that date's count applies.
+- The clock doesn't follow daylight saving. If setting it changes the date, each relay keeps its count
+  until the next midnight, or takes that date's if it's higher. A date that comes again keeps its count.
 - Settlement ids and languages are 1 to 40 of `a-z`, `0-9` and `-`. An audience or a listing that
   names a settlement twice is refused.
 - Settlements, relays, accounts and notices are never deleted, and a notice's text can't be edited.

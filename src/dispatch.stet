@@ -1,10 +1,10 @@
 // Gives notices to relays, and finds replacements for as long as a notice is open.
 import time
 import ./cover { Gap, Offer }
-import ./island { Standing }
+import ./island { Standing, UtcOffset }
 import ./notice { Assignment, Notice }
 import ./report
-import ./state { Review, State }
+import ./state { Carryover, Review, State }
 
 pub fn post(edit state: State, id: Str, notice: Notice, now: Moment) {
   state.notices.insert(id, notice)
@@ -14,6 +14,23 @@ pub fn post(edit state: State, id: Str, notice: Notice, now: Moment) {
 pub fn withdraw(edit state: State, id: Str) {
   state.notices.put(id, Notice { ..state.notice(id), is_withdrawn: true })
   state.reviews.remove(id)
+}
+
+// If this changes the date, each relay takes its count for the day along to the new one.
+pub fn set_clock(edit state: State, offset: UtcOffset, now: Moment) {
+  old_day = state.today(now)
+  state.utc_offset_minutes = offset
+  day = state.today(now)
+  for relay in state.relays.all().keys() {
+    count = state.given_on(relay, old_day) - state.workloads.count_under((relay, day))
+    if count > 0 {
+      state.carryovers.put(relay, Carryover { day, count })
+    } else {
+      state.carryovers.remove(relay)
+    }
+  }
+
+  review_all_soon(edit state, now)
 }
 
 // Asks more relays wherever the notice is short, and says when to look again.

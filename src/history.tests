@@ -4,7 +4,7 @@ import error
 import server/saved_state
 import ./answers
 import ./dispatch
-import ./island { Language, Listing, Relay, SettlementId, Standing }
+import ./island { Language, Listing, Relay, SettlementId, Standing, UtcOffset }
 import ./notice { Notice }
 import ./report
 import ./sample { church, island_with, monday_morning, notice_for }
@@ -27,6 +27,7 @@ type Event =
   | confirm(request: u8, LanguageMask, missed: PlaceMask?)
   | give_up(request: u8)
   | pass(Hours)
+  | set_clock(UtcOffset)
   | stall_job(events: Few)
 
 data Shape { reaches: PlaceMask, languages: LanguageMask, capacity: Few, needs_electricity: Bool }
@@ -46,14 +47,21 @@ fn Shape.listing(self) -> Listing {
 data Request {
   notice: Text,
   relay: Text,
-  at: Moment,
+  day: Int,
   answer_by: Moment,
   has_failed: Bool = false,
   has_confirmed: Bool = false,
   told: List<Text> = [],
 }
 
-data World { state: State, now: Moment, requests: List<Request> = [], job_stalled_for: Size = 0 }
+data World {
+  state: State,
+  now: Moment,
+  offset: UtcOffset = 0,
+  requests: List<Request> = [],
+  counts: Map<Text, Int> = Map(),  // each relay's count for the day
+  job_stalled_for: Size = 0,
+}
 
 fn World.relay(self, id: Str) -> Relay { @state.relays.get(id) else panic("it's listed") }
 fn World.notice(self, id: Str) -> Notice { @state.notices.get(id) else panic("it's posted") }
@@ -137,8 +145,16 @@ fn World.play(edit self, event: Event) {
     }
     :give_up(number) => if not @requests.is_empty() { @give_up(Int(number) % @requests.size) }
     :pass(hours) => for _ in 0..hours {
+      yesterday = @day()
       @now += 1h
+      if @day() != yesterday { @counts.clear() }
+      @count_date()
       @settle()
+    }
+    :set_clock(offset) => {
+      @offset = offset
+      @count_date()
+      _ = @change("officer", (state, now) => dispatch.set_clock(edit state, offset, now))
     }
     :stall_job(events) => {
       @job_stalled_for = events + 1
@@ -204,7 +220,8 @@ fn World.log_requests(edit self) {
     notice = @notice(id)
     time_left = notice.deadline - @now
     patience = max(min(time_left / 2, if notice.is_urgent { 1h } else { 6h }), min(10m, time_left))
-    @requests.push(Request { notice: id, relay, at: @now, answer_by: @now + patience })
+    @requests.push(Request { notice: id, relay, day: @day(), answer_by: @now + patience })
+    @counts.put(relay, @given_today(relay) + 1)
     expect @is_open(id)
     expect notice.audience.any(place => @is_of_use(relay, place))
 
@@ -261,10 +278,15 @@ fn World.wants(self, id: Str, relay: Str) -> Bool {
     and @notice(id).audience.any(place => @missing(id, place) > 0 and @is_of_use(relay, place))
 }
 
-fn World.given_today(self, relay: Str) -> Int {
-  @requests.count(
-    request => request.relay == relay and request.at.seconds() / 86_400 == @now.seconds() / 86_400
-  )
+fn World.day(self) -> Int { (@now.seconds() + 60 * @offset) / 86_400 }
+fn World.given_today(self, relay: Str) -> Int { @counts.get(relay) else 0 }
+
+// Only midnight lowers a count, and it's never less than what was given under today's date.
+fn World.count_date(edit self) {
+  for relay in @state.relays.all().keys() {
+    dated = @requests.count(request => request.relay == relay and request.day == @day())
+    @counts.put(relay, max(@given_today(relay), dated))
+  }
 }
 
 test "the rules hold after every event" (shapes: [Shape; 4], events: List<Event>) {

@@ -29,6 +29,9 @@ pub ReviewIndexes is store.Indexes<Text, Review> {
   }
 }
 
+// Notices that were given under another date, but count on `day` because the clock was set to it.
+pub data Carryover { day: time.Date, count: Size }
+
 pub type State {
   pub utc_offset_minutes: UtcOffset = 0,
   pub settlements: store.Table<Text, Settlement> = store.Table(),
@@ -43,6 +46,7 @@ pub type State {
 
   // When each assignment was made, by relay, day and notice.
   pub workloads: store.Table<(Text, time.Date, Text), Moment> = store.Table(),
+  pub carryovers: store.Table<Text, Carryover> = store.Table(),  // by relay
 }
 
 pub State is store.Tables
@@ -97,7 +101,17 @@ pub fn State.next_midnight(self, now: Moment) -> Moment {
 }
 
 pub fn State.given_today(self, relay_id: Str, now: Moment) -> Int {
-  @workloads.count_under((relay_id, @today(now)))
+  @given_on(relay_id, @today(now))
+}
+
+pub fn State.given_on(self, relay_id: Str, day: time.Date) -> Int {
+  carried = if @carryovers.get(relay_id) is some(found) and found.day == day {
+    found.count
+  } else {
+    0
+  }
+
+  @workloads.count_under((relay_id, day)) + carried
 }
 
 // How many more pressing notices are due for a review, and so may yet need any relay's capacity.
@@ -127,11 +141,22 @@ pub State is saved_state.Stored {
   keeps_members = true
 
   fn rules(before: State, after: State, edit tx: Tx) {
-    State { utc_offset_minutes, settlements, relays, notices, reviews, assignments, workloads } =
-      after
+    State {
+      utc_offset_minutes,
+      settlements,
+      relays,
+      notices,
+      reviews,
+      assignments,
+      workloads,
+      carryovers,
+    } = after
+
     is_officer = tx.role >= officer_role
 
-    leaves_office_rows = utc_offset_minutes == before.utc_offset_minutes
+    leaves_clock = utc_offset_minutes == before.utc_offset_minutes
+      and carryovers.all_changes(before.carryovers, (_, _, _) => false)
+    leaves_office_rows = leaves_clock
       and settlements.all_changes(before.settlements, (_, _, _) => false)
       and notices.all_changes(before.notices, (_, _, _) => false)
     kept_officers = tx.keeps_rule(
@@ -170,12 +195,19 @@ pub State is saved_state.Stored {
     proved require kept_counting
 
     within_capacity = workloads.all_changes(before.workloads, ((id, day, _), _, _) => {
-      relays.get(id) is some(relay)
-        and workloads.count_under((id, day)) <= relay.listing.daily_capacity
+      relays.get(id) is some(relay) and after.given_on(id, day) <= relay.listing.daily_capacity
     })
 
     kept_capacity = tx.keeps_rule("no relay is given more than its daily capacity", within_capacity)
     proved require kept_capacity
+
+    counts_stand = leaves_clock
+      or relays.all()
+        .keys()
+        .all(id => after.given_today(id, tx.now) >= before.given_today(id, tx.now))
+
+    kept_counts = tx.keeps_rule("setting the clock gives no capacity back", counts_stand)
+    proved require kept_counts
 
     room_is_left = assignments.all_changes(before.assignments, ((notice_id, id), earlier, _) => {
       if earlier is not none { return true }

@@ -98,6 +98,26 @@ test "capacity can't be won back by removing, misdating or not counting an assig
   })
 }
 
+// It's still Sunday in this time zone.
+fn turn_back(edit state: State, count: Size) {
+  state.utc_offset_minutes = -720
+  state.carryovers.put("ann", Carryover { day: time.date(monday_morning() - 24h), count })
+}
+
+test "capacity can't be won back by setting the clock" {
+  expect not is_allowed("officer", state => { state.utc_offset_minutes = -720 })
+  expect not is_allowed("officer", state => turn_back(edit state, 0))
+  expect is_allowed("officer", state => turn_back(edit state, 1))
+
+  count = each(1, 2)
+  var before = usual_state()
+  turn_back(edit before, count)
+  expect not before.allows("officer", state => state.carryovers.remove("ann"))
+  expect not before.allows("bo", state => turn_back(edit state, 3))
+  expect before.allows("officer", state => give(edit state, "second", "ann", later_by: -24h))
+    == (count == 1)
+}
+
 test "no notice takes capacity that a more pressing one may need" {
   (is_urgent, sooner_by, is_due) = (each(true, false), each(-1h, 0s, 1h), each(true, false))
   var before = usual_state()

@@ -19,8 +19,7 @@ fn show(_: SignedIn<Text>) -> Zone {
 
 fn save(officer: Staff<Text>, request: Request, zone: Zone) -> Response {
   database.write(request, officer, (state, tx) => {
-    state.utc_offset_minutes = zone.utc_offset_minutes
-    dispatch.review_all_soon(edit state, tx.now)
+    dispatch.set_clock(edit state, zone.utc_offset_minutes, tx.now)
     http.json_of(200, zone)
   })
 }

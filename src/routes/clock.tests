@@ -1,4 +1,4 @@
-import server/scenarios { kill, start, wait }
+import server/scenarios { TestClient, kill, start, wait }
 import /src/sample { church }
 import /src/scene { enlist, post_notice, save_settlement, stages, with_office }
 
@@ -19,5 +19,45 @@ test "capacity comes back at the island's midnight" with scenarios {
     expect stages(chief, second) == ""
     wait(2m)
     expect stages(chief, second) == "ann waiting"
+  })
+}
+
+fn set_clock(chief: TestClient, minutes: Int) {
+  expect chief.put("/clock", json.object().put("utc_offset_minutes", minutes).finish()).status()
+    == 200
+}
+
+test "setting the clock to another date gives no capacity back" with scenarios {
+  // From 11:00 on Monday, these go back to 23:00 on Sunday, and on to 01:00 on Tuesday.
+  (minutes, until_room) = each((-720, 25h), (840, 23h))
+  with_office(chief => {
+    save_settlement(chief, "bay")
+    _ = enlist(chief, "ann", church(["bay"], daily_capacity: 2))
+    wait(2h)
+    for _ in 0..2 { _ = post_notice(chief, ["bay"]) }
+    set_clock(chief, minutes)
+    kill()
+    start([])
+
+    // Going back, Monday comes again, and is still full.
+    third = post_notice(chief, ["bay"])
+    wait(until_room - 2m)
+    expect stages(chief, third) == ""
+    wait(4m)
+    expect stages(chief, third) == "ann waiting"
+  })
+}
+
+test "a wrong date that's put right costs no capacity, on that day or the next" with scenarios {
+  with_office(chief => {
+    save_settlement(chief, "bay")
+    ann = enlist(chief, "ann", church(["bay"], daily_capacity: 2))
+    wait(2h)
+    _ = post_notice(chief, ["bay"])
+    for minutes in [840, -720, 840, 0] { set_clock(chief, minutes) }
+    for _ in 0..4 { _ = post_notice(chief, ["bay"]) }
+    expect ann.get("/inbox").int_at("notices.size") == 2
+    wait(13h + 1m)
+    expect ann.get("/inbox").int_at("notices.size") == 4
   })
 }
