@@ -4,6 +4,7 @@ import ./cover { Gap, Offer }
 import ./island { Standing, UtcOffset }
 import ./notice { Assignment, Notice }
 import ./report
+import ./terms { is_working, load, rivals, room }
 import ./state { Carryover, Review, State }
 
 pub fn post(edit state: State, id: Str, notice: Notice, now: Moment) {
@@ -18,10 +19,41 @@ pub fn withdraw(edit state: State, id: Str) {
 
 // If this changes the date, each relay takes its count for the day along to the new one.
 pub fn set_clock(edit state: State, offset: UtcOffset, now: Moment) {
+  claim identical(state, State {
+    ..old state,
+    utc_offset_minutes: offset,
+    carryovers: state.carryovers,
+    reviews: state.reviews,
+  })
+
+  claim only_hastens(old state, state, now)
+
+  // No count falls, and none is made up.
+  claim every relay: Text {
+    if state.relays.row(relay) is not none {
+      load(state, relay, state.today(now)) == max(
+        load(old state, relay, (old state).today(now)),
+        state.workloads.count_in(:under((relay, state.today(now)))),
+      )
+    }
+  }
+
   old_day = state.today(now)
   state.utc_offset_minutes = offset
   day = state.today(now)
-  for relay in state.relays.all().keys() {
+  relays = state.relays.all().keys()
+  for done, relay in relays {
+    invariant every i in done..relays.size {
+      state.carryovers.row(relays[i]) == (old state).carryovers.row(relays[i])
+    }
+
+    invariant every i in 0..done {
+      load(state, relays[i], day) == max(
+        load(old state, relays[i], old_day),
+        state.workloads.count_in(:under((relays[i], day))),
+      )
+    }
+
     count = state.given_on(relay, old_day) - state.workloads.count_under((relay, day))
     if count > 0 {
       state.carryovers.put(relay, Carryover { day, count })
@@ -35,8 +67,25 @@ pub fn set_clock(edit state: State, offset: UtcOffset, now: Moment) {
 
 // Asks more relays wherever the notice is short, and says when to look again.
 pub fn review(edit state: State, id: Str, now: Moment) {
+  claim identical(state, State {
+    ..old state,
+    assignments: state.assignments,
+    workloads: state.workloads,
+    reviews: state.reviews,
+  })
+
   claim keeps_capacity(old state, state)
-  claim keeps_answers(old state, state)
+  claim only_assigns(old state, state, id, now)
+  claim state.reviews.differs_only_at((old state).reviews, id)
+  claim state.notices.row(id) is some(notice)
+    and if notice.is_open(now) {
+      state.reviews.row(id) is some(planned)
+        and planned.at <= notice.deadline
+        and planned.deadline == notice.deadline
+        and planned.is_urgent == notice.is_urgent
+    } else {
+      state.reviews.row(id) is none
+    }
 
   notice = state.notice(id)
   if not notice.is_open(now) { return state.reviews.remove(id) }
@@ -60,13 +109,18 @@ pub fn review(edit state: State, id: Str, now: Moment) {
 
 // Whether each of the relays could take this notice and then all of its rivals.
 fn leaves_room(state: State, notice: Notice, picked: [Offer], now: Moment) -> Bool {
-  rivals = state.rivals_of(notice, now)
-  picked.all(offer => spare_capacity(state, offer.relay, now) > rivals)
+  claim result
+    == every offer in picked { room(state, offer.relay, now) > rivals(state, notice, now) }
+
+  ahead = state.rivals_of(notice, now)
+  picked.all(offer => spare_capacity(state, offer.relay, now) > ahead)
 }
 
 // When time alone could next change something: a relay falls overdue, capacity comes back, or the
 // notice closes.
 fn next_change(state: State, id: Str, notice: Notice, now: Moment) -> Moment {
+  claim result <= notice.deadline
+
   var at = min(state.next_midnight(now), notice.deadline)
   for given in state.assignments.all().under(id).values() {
     if given.answer is :pending and now < given.answer_by { at = min(at, given.answer_by) }
@@ -79,6 +133,9 @@ fn next_change(state: State, id: Str, notice: Notice, now: Moment) -> Moment {
 // fill one. Each review is then a change of its own, so that other writers needn't wait for them
 // all.
 pub fn review_all_soon(edit state: State, now: Moment) {
+  claim identical(state, State { ..old state, reviews: state.reviews })
+  claim only_hastens(old state, state, now)
+
   for id in state.reviews.all().keys() {
     _ = state.reviews.update(id, planned => { planned.at = min(planned.at, now) })
   }
@@ -101,22 +158,40 @@ pub fn review_next(edit state: State, id: Str, now: Moment) {
 }
 
 fn assign(edit state: State, id: Str, notice: Notice, picked: [Offer], now: Moment) {
-  proved require every offer in picked { may_ask(state, id, offer.relay, now) }
+  proved require state.notices.row(id) is some(saved) and identical(saved, notice)
+  proved require notice.is_open(now)
+  proved require every offer in picked {
+    is_working(state, offer.relay) and room(state, offer.relay, now) > rivals(state, notice, now)
+  }
+
+  claim identical(state, State {
+    ..old state,
+    assignments: state.assignments,
+    workloads: state.workloads,
+  })
 
   claim keeps_capacity(old state, state)
-  claim keeps_answers(old state, state)
+  claim only_assigns(old state, state, id, now)
 
   today = state.today(now)
   for offer in picked {
-    invariant keeps_answers(old state, state)
+    invariant every key: (Text, Text) {
+      identical(state.assignments.row(key), (old state).assignments.row(key))
+        or ((old state).assignments.row(key) is none
+          and state.assignments.row(key)?.answer is some(:pending)
+          and key.0 == id
+          and picked.any(other => other.relay == key.1))
+    }
 
     // Only a relay that gets this notice has more to do today, and only by one.
     invariant every relay: Text {
       extra = load(state, relay, today) - load(old state, relay, today)
-      extra == 0 or (extra == 1 and state.assignments.row((id, relay)) is not none)
+      is_new = state.assignments.row((id, relay)) is not none
+        and (old state).assignments.row((id, relay)) is none
+      extra == if is_new { 1 } else { 0 }
     }
 
-    // The new workload rows are just those of the new assignments, and each relay had room.
+    // The new workload rows are just those of the new assignments.
     invariant every key: (Text, time.Date, Text) {
       (relay, day, other) = key
       is_new = day == today
@@ -124,10 +199,7 @@ fn assign(edit state: State, id: Str, notice: Notice, picked: [Offer], now: Mome
         and state.assignments.row((id, relay)) is not none
         and (old state).assignments.row((id, relay)) is none
       if is_new {
-        state.workloads.row(key) is not none
-          and (old state).workloads.row(key) is none
-          and state.relays.row(relay) is some(found)
-          and load(old state, relay, today) < found.listing.daily_capacity
+        state.workloads.row(key) is not none and (old state).workloads.row(key) is none
       } else {
         state.workloads.row(key) == (old state).workloads.row(key)
       }
@@ -138,32 +210,49 @@ fn assign(edit state: State, id: Str, notice: Notice, picked: [Offer], now: Mome
   }
 }
 
-// Every relay that has been given more is within its capacity.
+// No workload is edited or removed, and every relay that has been given more is within its
+// capacity.
 spec fn keeps_capacity(before: State, after: State) -> Bool {
   every key: (Text, time.Date, Text) {
     if after.workloads.row(key) != before.workloads.row(key) {
-      after.relays.row(key.0) is some(relay)
+      before.workloads.row(key) is none
+        and after.relays.row(key.0) is some(relay)
         and load(after, key.0, key.1) <= relay.listing.daily_capacity
     }
   }
 }
 
-// The old assignments are as they were, and the new ones have no answer yet.
-spec fn keeps_answers(before: State, after: State) -> Bool {
+// The old assignments are as they were. The new ones are for this notice, have no answer yet, and
+// went to working relays, which still have room for the notice's rivals.
+spec fn only_assigns(before: State, after: State, id: Str, now: Moment) -> Bool {
   every key: (Text, Text) {
     identical(after.assignments.row(key), before.assignments.row(key))
       or (before.assignments.row(key) is none
-        and after.assignments.row(key)?.answer is some(:pending))
+        and key.0 == id
+        and after.assignments.row(key)?.answer is some(:pending)
+        and after.workloads.row((key.1, after.today(now), key.0)) is not none
+        and is_working(after, key.1)
+        and after.notices.row(id) is some(notice)
+        and notice.is_open(now)
+        and room(after, key.1, now) >= rivals(before, notice, now))
   }
 }
 
-spec fn load(state: State, relay: Text, day: time.Date) -> Int {
-  state.workloads.count_in(:under((relay, day)))
+// Every review is now due, and that's all that has changed about them.
+spec fn only_hastens(before: State, after: State, now: Moment) -> Bool {
+  every id: Text {
+    after.reviews.row(id)
+      == if before.reviews.row(id) is some(was) {
+        some(Review { ..was, at: min(was.at, now) })
+      } else {
+        none
+      }
+  }
 }
 
 // The relays that may be asked. Those with the most capacity to spare come first, and so win ties.
 fn find_offers(state: State, id: Str, gaps: [Gap], now: Moment) -> List<Offer> {
-  claim every offer in result { may_ask(state, id, offer.relay, now) }
+  claim every offer in result { is_working(state, offer.relay) }
 
   places = state.places(gaps.map(gap => gap.settlement))
   state.relays

@@ -4,6 +4,7 @@ import server/saved_state { Tx }
 import server/store
 import ./island { Place, Relay, Settlement, Standing, UtcOffset }
 import ./notice { Assignment, Notice }
+import ./terms
 
 pub const officer_role = 1
 pub const chief_role = 2  // an officer who appoints the others
@@ -116,7 +117,9 @@ pub fn State.given_on(self, relay_id: Str, day: time.Date) -> Int {
 
 // How many more pressing notices are due for a review, and so may yet need any relay's capacity.
 pub fn State.rivals_of(self, notice: Notice, now: Moment) -> Size {
-  @reviews.all().values().count(other => {
+  claim result == terms.rivals(self, notice, now)
+
+  @reviews.all().to_list().count(((_, other)) => {
     is_more_pressing = if other.is_urgent == notice.is_urgent {
       other.deadline < notice.deadline
     } else {
