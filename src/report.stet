@@ -5,6 +5,7 @@ import ./cover { Gap }
 import ./island { Place }
 import ./notice { Notice }
 import ./state { State }
+import ./terms { cover_of, has_confirmed, is_relied_on }
 
 // A relay is `unable` if it can't work at present, and `overdue` if it has been silent for too
 // long.
@@ -134,36 +135,4 @@ pub fn progress(state: State, id: Str, relay: Str, places: [Place], now: Moment)
   }
 
   progress
-}
-
-spec fn has_confirmed(state: State, id: Str, relay: Str, place: Str) -> Bool {
-  state.assignments.row((id, relay)) is some(given)
-    and given.answer is :confirmed(heard)
-    and heard.has(place)
-}
-
-// The relay has told the place, or has the notice and can still be expected to.
-spec fn is_relied_on(state: State, id: Str, relay: Str, place: Str, now: Moment) -> Bool {
-  if has_confirmed(state, id, relay, place) { return true }
-  given = state.assignments.row((id, relay)) else return false
-  listing = state.relays.row(relay)?.listing else return false
-  settlement = state.settlements.row(place) else return false
-  given.answer is :pending
-    and not state.is_withdrawn(id)
-    and now < given.answer_by
-    and state.can_work(relay)
-    and listing.reaches.has(place)
-    and any language in listing.languages { settlement.languages.has(language) }
-}
-
-// Whether two different relays are relied on for the place, or one, or none.
-spec fn cover_of(state: State, id: Str, place: Str, now: Moment) -> Int {
-  has_two = any first: Text, second: Text {
-    first != second
-      and is_relied_on(state, id, first, place, now)
-      and is_relied_on(state, id, second, place, now)
-  }
-
-  has_one = any relay: Text { is_relied_on(state, id, relay, place, now) }
-  if has_two { 2 } else if has_one { 1 } else { 0 }
 }

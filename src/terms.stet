@@ -33,3 +33,40 @@ pub spec fn rivals(state: State, notice: Notice, now: Moment) -> Int {
     other.at <= now and ((other.is_urgent and not notice.is_urgent) or is_sooner)
   })
 }
+
+// The relay covers the place, and shares a language with it.
+pub spec fn can_tell(state: State, relay: Str, place: Str) -> Bool {
+  listing = state.relays.row(relay)?.listing else return false
+  settlement = state.settlements.row(place) else return false
+  listing.reaches.has(place)
+    and any language in listing.languages { settlement.languages.has(language) }
+}
+
+pub spec fn has_confirmed(state: State, id: Str, relay: Str, place: Str) -> Bool {
+  state.assignments.row((id, relay)) is some(given)
+    and given.answer is :confirmed(heard)
+    and heard.has(place)
+}
+
+// The relay has told the place, or has the notice and can still be expected to.
+pub spec fn is_relied_on(state: State, id: Str, relay: Str, place: Str, now: Moment) -> Bool {
+  if has_confirmed(state, id, relay, place) { return true }
+  given = state.assignments.row((id, relay)) else return false
+  given.answer is :pending
+    and state.notices.row(id)?.is_withdrawn != true
+    and now < given.answer_by
+    and is_working(state, relay)
+    and can_tell(state, relay, place)
+}
+
+// Whether two different relays are relied on for the place, or one, or none.
+pub spec fn cover_of(state: State, id: Str, place: Str, now: Moment) -> Int {
+  has_two = any first: Text, second: Text {
+    first != second
+      and is_relied_on(state, id, first, place, now)
+      and is_relied_on(state, id, second, place, now)
+  }
+
+  has_one = any relay: Text { is_relied_on(state, id, relay, place, now) }
+  if has_two { 2 } else if has_one { 1 } else { 0 }
+}
