@@ -19,6 +19,13 @@ pub fn choose(gaps: [Gap], offers: [Offer]) -> List<Offer> {
     coverage(result, gap) >= min(gap.missing, coverage(offers, gap))
   }
 
+  // So an offer is passed over only if every gap that it could help with is filled.
+  claim every offer in offers, gap in gaps {
+    result.has(offer)
+      or not offer.settlements.has(gap.settlement)
+      or coverage(result, gap) >= gap.missing
+  }
+
   // No offer is made up, or taken twice.
   claim every offer in result { offers.has(offer) }
   claim every relay: Text {
@@ -49,6 +56,12 @@ fn drop_needless(gaps: [Gap], offers: [Offer]) -> List<Offer> {
 
     invariant every i in 0..gaps.size {
       supply[i] >= min(gaps[i].missing, coverage(offers, gaps[i]))
+    }
+
+    invariant every other in offers[..at], i in 0..gaps.size {
+      kept.has(other)
+        or not other.settlements.has(gaps[i].settlement)
+        or supply[i] >= gaps[i].missing
     }
 
     invariant every other in kept { offers.has(other) and is_needed(other, gaps, supply) }

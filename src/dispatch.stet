@@ -1,10 +1,15 @@
 // Gives notices to relays, and finds replacements for as long as a notice is open.
+part proofs/dispatch
+
 import time
 import ./cover { Gap, Offer }
 import ./island { Standing, UtcOffset }
 import ./notice { Assignment, Notice }
 import ./report
-import ./terms { is_working, load, rivals, room }
+import ./terms {
+  can_tell, could_help, cover_of, is_free, is_relied_on, is_served, is_working, load, needed,
+  rivals, room,
+}
 import ./state { Carryover, Review, State }
 
 pub fn post(edit state: State, id: Str, notice: Notice, now: Moment) {
@@ -90,21 +95,39 @@ pub fn review(edit state: State, id: Str, now: Moment) {
   notice = state.notice(id)
   if not notice.is_open(now) { return state.reviews.remove(id) }
 
-  gaps = report.on(state, id, notice, now).shortfalls
-  picked = if gaps.is_empty() {
-    List<Offer>()
-  } else {
-    cover.choose(gaps, find_offers(state, id, gaps, now))
-  }
+  picked = pick(state, id, notice, now)
 
   // It stays due if it has to wait, so the background job comes to it after its rivals.
   var at = now
   if leaves_room(state, notice, picked, now) {
     assign(edit state, id, notice, picked, now)
+    proof picks_serve(old state, state, id, notice, picked, now)
     at = next_change(state, id, notice, now)
   }
 
   state.reviews.put(id, Review { at, is_urgent: notice.is_urgent, deadline: notice.deadline })
+}
+
+// The relays to ask, for wherever the notice is short.
+fn pick(state: State, id: Str, notice: Notice, now: Moment) -> List<Offer> {
+  claim fills_gaps(state, id, notice, result, now)
+  claim every offer in result { is_free(state, id, offer.relay, now) }
+
+  gaps = report.on(state, id, notice, now).shortfalls
+  if gaps.is_empty() { return [] }
+  offers = find_offers(state, id, gaps, now)
+  picked = cover.choose(gaps, offers)
+  prove every gap in gaps {
+    cover.coverage(picked, gap) == tellers(state, picked, gap.settlement)
+  } by {
+    count_same(
+      picked,
+      offer => offer.settlements.has(gap.settlement),
+      offer => can_tell(state, offer.relay, gap.settlement),
+    )
+  }
+
+  picked
 }
 
 // Whether each of the relays could take this notice and then all of its rivals.
@@ -172,9 +195,13 @@ fn assign(edit state: State, id: Str, notice: Notice, picked: [Offer], now: Mome
 
   claim keeps_capacity(old state, state)
   claim only_assigns(old state, state, id, now)
+  claim only_adds(old state, state)
+  claim are_asked(old state, state, id, picked, now)
 
   today = state.today(now)
-  for offer in picked {
+  for done, offer in picked {
+    invariant are_asked(old state, state, id, picked[..done], now)
+    invariant only_adds(old state, state)
     invariant every key: (Text, Text) {
       identical(state.assignments.row(key), (old state).assignments.row(key))
         or ((old state).assignments.row(key) is none
@@ -210,61 +237,46 @@ fn assign(edit state: State, id: Str, notice: Notice, picked: [Offer], now: Mome
   }
 }
 
-// No workload is edited or removed, and every relay that has been given more is within its
-// capacity.
-spec fn keeps_capacity(before: State, after: State) -> Bool {
-  every key: (Text, time.Date, Text) {
-    if after.workloads.row(key) != before.workloads.row(key) {
-      before.workloads.row(key) is none
-        and after.relays.row(key.0) is some(relay)
-        and load(after, key.0, key.1) <= relay.listing.daily_capacity
-    }
-  }
-}
-
-// The old assignments are as they were. The new ones are for this notice, have no answer yet, and
-// went to working relays, which still have room for the notice's rivals.
-spec fn only_assigns(before: State, after: State, id: Str, now: Moment) -> Bool {
-  every key: (Text, Text) {
-    identical(after.assignments.row(key), before.assignments.row(key))
-      or (before.assignments.row(key) is none
-        and key.0 == id
-        and after.assignments.row(key)?.answer is some(:pending)
-        and after.workloads.row((key.1, after.today(now), key.0)) is not none
-        and is_working(after, key.1)
-        and after.notices.row(id) is some(notice)
-        and notice.is_open(now)
-        and room(after, key.1, now) >= rivals(before, notice, now))
-  }
-}
-
-// Every review is now due, and that's all that has changed about them.
-spec fn only_hastens(before: State, after: State, now: Moment) -> Bool {
-  every id: Text {
-    after.reviews.row(id)
-      == if before.reviews.row(id) is some(was) {
-        some(Review { ..was, at: min(was.at, now) })
-      } else {
-        none
-      }
-  }
-}
-
 // The relays that may be asked. Those with the most capacity to spare come first, and so win ties.
 fn find_offers(state: State, id: Str, gaps: [Gap], now: Moment) -> List<Offer> {
-  claim every offer in result { is_working(state, offer.relay) }
+  claim every relay: Text {
+    result.any(offer => offer.relay == relay) == is_free(state, id, relay, now)
+  }
+
+  claim every offer in result, gap in gaps {
+    offer.settlements.has(gap.settlement) == can_tell(state, offer.relay, gap.settlement)
+  }
 
   places = state.places(gaps.map(gap => gap.settlement))
-  state.relays
-    .all_with_key(it => it.standing, Standing.approved.name)
-    .keys()
+  approved = state.relays.all_with_key(it => it.standing, Standing.approved.name).keys()
+  prove every relay: Text {
+    if is_working(state, relay) { approved.has(relay) }
+  }
+
+  free = approved
     .filter(relay => may_ask(state, id, relay, now))
     .sorted_by(relay => -spare_capacity(state, relay, now))
-    .map(relay => Offer { relay, settlements: state.relay(relay).listing.tells(places) })
+  prove every relay: Text {
+    if is_free(state, id, relay, now) { free.has(relay) }
+  }
+
+  var offers = List<Offer>()
+  for done, relay in free {
+    invariant offers.size == done and every i in 0..done { offers[i].relay == free[i] }
+    invariant every offer in offers, gap in gaps {
+      offer.settlements.has(gap.settlement) == can_tell(state, offer.relay, gap.settlement)
+    }
+
+    offers.push(Offer { relay, settlements: state.relay(relay).listing.tells(places) })
+  }
+
+  offers
 }
 
 // A relay is given each notice once at most, whatever came of it.
 fn may_ask(state: State, id: Str, relay: Str, now: Moment) -> Bool {
+  claim result == is_free(state, id, relay, now)
+
   not state.assignments.has((id, relay))
     and state.can_work(relay)
     and spare_capacity(state, relay, now) > 0

@@ -70,3 +70,28 @@ pub spec fn cover_of(state: State, id: Str, place: Str, now: Moment) -> Int {
   has_one = any relay: Text { is_relied_on(state, id, relay, place, now) }
   if has_two { 2 } else if has_one { 1 } else { 0 }
 }
+
+// The relay hasn't been given the notice, and could take it now.
+pub spec fn is_free(state: State, id: Str, relay: Str, now: Moment) -> Bool {
+  state.assignments.row((id, relay)) is none
+    and is_working(state, relay)
+    and room(state, relay, now) > 0
+}
+
+pub spec fn could_help(state: State, id: Str, relay: Str, place: Str, now: Moment) -> Bool {
+  is_free(state, id, relay, now) and can_tell(state, relay, place)
+}
+
+pub spec fn needed(notice: Notice) -> Int {
+  if notice.is_urgent { 2 } else { 1 }
+}
+
+// No settlement is short of relays while one that could help hasn't been asked.
+pub spec fn is_served(state: State, id: Str, now: Moment) -> Bool {
+  notice = state.notices.row(id) else return true
+  every place in notice.audience, relay: Text {
+    if could_help(state, id, relay, place, now) {
+      cover_of(state, id, place, now) >= needed(notice)
+    }
+  }
+}
