@@ -3,6 +3,7 @@ import error
 import ./dispatch
 import ./island { Language, Listing, Place }
 import ./notice { Answer, Assignment, Reason }
+import ./served { all_stay_served }
 import ./state { State }
 
 // `missed` is any settlements that the relay covers but didn't get to. A relay may confirm again,
@@ -15,6 +16,8 @@ pub fn confirm(
   missed: [Text],
   now: Moment,
 ) {
+  claim if all_stay_served(old state, now) { all_stay_served(state, now) }
+
   listing = approved_listing(state, relay)
   var assignment = open_assignment(state, id, relay, now)
   error.check(
@@ -31,6 +34,7 @@ pub fn confirm(
   assignment.answer = :confirmed(hearers(state, id, relay, assignment.answer, languages, missed))
   state.assignments.put((id, relay), assignment)
   dispatch.review(edit state, id, now)
+  proof served.others_stay_served(old state, state, now)
 }
 
 // Who has heard the notice from this relay, counting its earlier answer.
@@ -83,6 +87,8 @@ fn add_hearers(earlier: Map<Text, Text>, visited: [Place], spoken: [Language]) -
 }
 
 pub fn report_failure(edit state: State, id: Str, relay: Str, reason: Reason, now: Moment) {
+  claim if all_stay_served(old state, now) { all_stay_served(state, now) }
+
   _ = approved_listing(state, relay)
   var assignment = open_assignment(state, id, relay, now)
   if assignment.answer is :confirmed(_) {
@@ -92,6 +98,7 @@ pub fn report_failure(edit state: State, id: Str, relay: Str, reason: Reason, no
   assignment.answer = :failed(reason)
   state.assignments.put((id, relay), assignment)
   dispatch.review(edit state, id, now)
+  proof served.others_stay_served(old state, state, now)
 }
 
 pub fn approved_listing(state: State, relay_id: Str) -> Listing {

@@ -10,14 +10,24 @@ import ./terms {
   can_tell, could_help, cover_of, is_free, is_relied_on, is_served, is_working, load, needed,
   rivals, room,
 }
+import ./served { all_stay_served, stays_served }
 import ./state { Carryover, Review, State }
 
 pub fn post(edit state: State, id: Str, notice: Notice, now: Moment) {
+  claim if all_stay_served(old state, now) { all_stay_served(state, now) }
+
   state.notices.insert(id, notice)
   review(edit state, id, now)
+  proof served.others_stay_served(old state, state, now)
 }
 
 pub fn withdraw(edit state: State, id: Str) {
+  claim every now: Moment {
+    if all_stay_served(old state, now) { all_stay_served(state, now) }
+  } by {
+    served.others_stay_served(old state, state, now)
+  }
+
   state.notices.put(id, Notice { ..state.notice(id), is_withdrawn: true })
   state.reviews.remove(id)
 }
@@ -32,6 +42,7 @@ pub fn set_clock(edit state: State, offset: UtcOffset, now: Moment) {
   })
 
   claim only_hastens(old state, state, now)
+  claim every id: Text { stays_served(state, id, now) }
 
   // No count falls, and none is made up.
   claim every relay: Text {
@@ -81,6 +92,7 @@ pub fn review(edit state: State, id: Str, now: Moment) {
 
   claim keeps_capacity(old state, state)
   claim only_assigns(old state, state, id, now)
+  claim only_adds(old state, state)
   claim state.reviews.differs_only_at((old state).reviews, id)
   claim state.notices.row(id) is some(notice)
     and if notice.is_open(now) {
@@ -91,6 +103,13 @@ pub fn review(edit state: State, id: Str, now: Moment) {
     } else {
       state.reviews.row(id) is none
     }
+
+  // If it has no rivals, the review is over, and the next is still to come.
+  claim if state.notices.row(id) is some(notice) and state.reviews.row(id) is some(planned) {
+    if rivals(old state, notice, now) == 0 and now < state.next_midnight(now) { now < planned.at }
+  }
+
+  claim stays_served(state, id, now)
 
   notice = state.notice(id)
   if not notice.is_open(now) { return state.reviews.remove(id) }
@@ -105,7 +124,14 @@ pub fn review(edit state: State, id: Str, now: Moment) {
     at = next_change(state, id, notice, now)
   }
 
+  spec assigned = state
   state.reviews.put(id, Review { at, is_urgent: notice.is_urgent, deadline: notice.deadline })
+  prove every later: Moment {
+    if now <= later < at { is_served(state, id, later) }
+  } by {
+    served.lasts(assigned, id, now, later)
+    served.still_served(assigned, state, id, later)
+  }
 }
 
 // The relays to ask, for wherever the notice is short.
@@ -143,6 +169,18 @@ fn leaves_room(state: State, notice: Notice, picked: [Offer], now: Moment) -> Bo
 // notice closes.
 fn next_change(state: State, id: Str, notice: Notice, now: Moment) -> Moment {
   claim result <= notice.deadline
+  claim if now < notice.deadline and now < state.next_midnight(now) { now < result }
+  claim every later: Moment {
+    if now <= later < result { state.today(later) == state.today(now) }
+  }
+
+  claim every relay: Text {
+    if state.assignments.row((id, relay)) is some(given)
+        and given.answer is :pending
+        and now < given.answer_by {
+      result <= given.answer_by
+    }
+  }
 
   var at = min(state.next_midnight(now), notice.deadline)
   for given in state.assignments.all().under(id).values() {
@@ -158,6 +196,7 @@ fn next_change(state: State, id: Str, notice: Notice, now: Moment) -> Moment {
 pub fn review_all_soon(edit state: State, now: Moment) {
   claim identical(state, State { ..old state, reviews: state.reviews })
   claim only_hastens(old state, state, now)
+  claim every id: Text { stays_served(state, id, now) }
 
   for id in state.reviews.all().keys() {
     _ = state.reviews.update(id, planned => { planned.at = min(planned.at, now) })
@@ -167,17 +206,23 @@ pub fn review_all_soon(edit state: State, now: Moment) {
 // The background step for a review that's due. Notices compete for capacity, so this takes the most
 // pressing of all that are due, which may not be `id`.
 pub fn review_next(edit state: State, id: Str, now: Moment) {
+  claim if all_stay_served(old state, now) { all_stay_served(state, now) }
+
   due = state.reviews
     .all_by(it => it.priority)
     .to_list()
     .filter(((other, planned)) => other == id or planned.at <= now)
   first = due[0].0
   review(edit state, first, now)
+  spec reviewed = state
 
   // A step has to change its own row's time. An earlier one keeps it due.
   if first != id {
     _ = state.reviews.update(id, planned => { planned.at -= 1ms })
   }
+
+  proof served.others_stay_served(old state, reviewed, now)
+  proof served.others_stay_served(reviewed, state, now)
 }
 
 fn assign(edit state: State, id: Str, notice: Notice, picked: [Offer], now: Moment) {

@@ -4,6 +4,7 @@ import server/saved_state { Tx }
 import server/store
 import ./island { Place, Relay, Settlement, Standing, UtcOffset }
 import ./notice { Assignment, Notice }
+import ./served { all_stay_served }
 import ./terms
 
 pub const officer_role = 1
@@ -98,6 +99,10 @@ pub fn State.can_reach(self, relay_id: Str, place: Str, language: Str) -> Bool {
 pub fn State.today(self, now: Moment) -> time.Date { time.date(now + 1m * @utc_offset_minutes) }
 
 pub fn State.next_midnight(self, now: Moment) -> Moment {
+  claim every later: Moment {
+    if now <= later < result { @today(later) == @today(now) }
+  }
+
   @today(now).start_of_day() + 24h - 1m * @utc_offset_minutes
 }
 
@@ -300,6 +305,12 @@ pub State is saved_state.Stored {
     proved require kept_planning
 
     after.guard_quotas(edit tx)
+
+    // No settlement is left short while a relay that could cover it hasn't been asked. This would
+    // be too slow to check on each change, so it's only proved.
+    if not tx.skips_proof {
+      proved require if all_stay_served(before, tx.now) { all_stay_served(after, tx.now) }
+    }
   }
 }
 

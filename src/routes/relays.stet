@@ -6,6 +6,7 @@ import server/http { Request, Response, SignedIn, Staff }
 import server/verbs { Verbs }
 import /src/dispatch
 import /src/island { Listing, Relay, Standing }
+import /src/served
 import /src/state { database }
 import ./paging { Paging }
 
@@ -35,7 +36,9 @@ fn save_own(caller: SignedIn<Text>, request: Request, listing: Listing) -> Respo
       code: "unknown_settlement",
     )
     relay = Relay { listing, standing: state.relays.get(tx.user_id)?.standing else :applied }
+    spec before = state
     state.relays.put(tx.user_id, relay)
+    proof served.others_stay_served(before, state, tx.now)
     if relay.standing is :approved { dispatch.review_all_soon(edit state, tx.now) }
     http.json_of(200, view(tx.user_id, relay))
   })
