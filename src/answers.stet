@@ -5,6 +5,7 @@ import ./island { Language, Listing, Place }
 import ./notice { Answer, Assignment, Reason }
 import ./served { all_stay_served }
 import ./state { State }
+import ./terms { has_confirmed }
 
 // `missed` is any settlements that the relay covers but didn't get to. A relay may confirm again,
 // to add to what it has confirmed.
@@ -16,6 +17,21 @@ pub fn confirm(
   missed: [Text],
   now: Moment,
 ) {
+  claim succeeds
+    == (may_answer(old state, id, relay, now)
+      and (old state).relays.row(relay) is some(found)
+      and (every language in languages { found.listing.languages.has(language) })
+      and every place in missed { found.listing.reaches.has(place) })
+
+  // It adds each settlement that heard the notice, and no other.
+  claim if succeeds {
+    every place: Text {
+      has_confirmed(state, id, relay, place)
+        == (has_confirmed(old state, id, relay, place)
+          or hears(old state, id, relay, place, languages, missed))
+    }
+  }
+
   claim if all_stay_served(old state, now) { all_stay_served(state, now) }
 
   listing = approved_listing(state, relay)
@@ -37,6 +53,31 @@ pub fn confirm(
   proof served.others_stay_served(old state, state, now)
 }
 
+// The relay is approved and has been given the notice, which is still open.
+spec fn may_answer(state: State, id: Str, relay: Str, now: Moment) -> Bool {
+  notice = state.notices.row(id) else return false
+  state.relays.row(relay)?.standing is some(:approved)
+    and state.assignments.row((id, relay)) is not none
+    and not notice.is_withdrawn
+    and now < notice.deadline
+}
+
+// The place is in the audience, the relay got to it, and it uses a language that was spoken.
+spec fn hears(
+  state: State,
+  id: Str,
+  relay: Str,
+  place: Str,
+  spoken: [Language],
+  missed: [Text],
+) -> Bool {
+  settlement = state.settlements.row(place) else return false
+  state.notices.row(id)?.audience.has(place) == true
+    and state.relays.row(relay)?.listing.reaches.has(place) == true
+    and not missed.has(place)
+    and any language in spoken { settlement.languages.has(language) }
+}
+
 // Who has heard the notice from this relay, counting its earlier answer.
 fn hearers(
   state: State,
@@ -46,6 +87,11 @@ fn hearers(
   spoken: [Language],
   missed: [Text],
 ) -> Map<Text, Text> {
+  claim every place: Text {
+    result.has(place)
+      == (earlier.has_reached(place) or hears(state, id, relay, place, spoken, missed))
+  }
+
   claim if earlier is :confirmed(heard) {
     every place, language in heard { result.get(place) == language }
   }
@@ -87,6 +133,13 @@ fn add_hearers(earlier: Map<Text, Text>, visited: [Place], spoken: [Language]) -
 }
 
 pub fn report_failure(edit state: State, id: Str, relay: Str, reason: Reason, now: Moment) {
+  claim succeeds
+    == (may_answer(old state, id, relay, now)
+      and (old state).assignments.row((id, relay))?.answer is not some(:confirmed(_)))
+  claim if succeeds {
+    state.assignments.row((id, relay))?.answer is some(:failed(_))
+  }
+
   claim if all_stay_served(old state, now) { all_stay_served(state, now) }
 
   _ = approved_listing(state, relay)
