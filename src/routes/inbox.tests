@@ -1,6 +1,10 @@
-import server/scenarios { wait }
+import server/scenarios { anonymous, wait }
+import server/two_worlds
 import /src/sample { church }
-import /src/scene { enlist, post_notice, save_settlement, sign_up, stages, with_office }
+import /src/scene {
+  enlist, post_notice, save_settlement, sign_up, stages, with_office, with_server, log_in,
+  notice_body,
+}
 
 with scenarios
 
@@ -52,5 +56,49 @@ test "urgent notices come first, and an overdue one can be confirmed until its d
     wait(1h)
     expect ann.get("/inbox").int_at("notices.size") == 0
     expect ann.post("/inbox/{plain}/confirm", `{"languages":["en"]}`).text_at("error") == "closed"
+  })
+}
+
+test "an inbox is read a page at a time, past the notices of other relays" {
+  with_office(chief => {
+    for place in ["bay", "hill"] { save_settlement(chief, place) }
+    ann = enlist(chief, "ann", church(["bay"]))
+    ids = ["hill", "bay", "hill", "hill", "bay"].map(place => post_notice(chief, [place]))
+    first = ann.get("/inbox?limit=1")
+    second = ann.get("/inbox?limit=1&from={first.text_at("next")}")
+    expect [first, second].map(page => page.text_at("notices.0.id")) == [ids[1], ids[4]]
+  })
+}
+
+test "a relay can't tell what's in another's inbox, even from its own pages" {
+  two_worlds.run(with_server, worlds => {
+    chief = log_in("chief")
+    for place in ["bay", "hill"] { save_settlement(chief, place) }
+    (ann, bo) = (enlist(chief, "ann", church(["hill"])), enlist(chief, "bo", church(["bay"])))
+    for day in [2, 4] {
+      _ = chief.post("/notices", notice_body(["bay"], deadline: "2027-03-0{day}T09:00:00Z"))
+    }
+
+    _ = worlds.secretly(
+      owner: ann,
+      outsiders: [bo, sign_up("cy"), anonymous()],
+      () => chief.post("/notices", notice_body(["hill"], deadline: "2027-03-03T09:00:00Z")),
+    )
+    worlds.also_get(["/inbox?limit=1", "/inbox?limit=2"])
+  })
+}
+
+test "a replacement can't tell why the relay before it failed" {
+  two_worlds.run(with_server, worlds => {
+    chief = log_in("chief")
+    save_settlement(chief, "bay")
+    (ann, bo) = (enlist(chief, "ann", church(["bay"])), enlist(chief, "bo", church(["bay"])))
+    path = "/inbox/{post_notice(chief, ["bay"])}/fail"
+    _ = worlds.secretly_either(
+      owner: chief,
+      outsiders: [bo, anonymous()],
+      () => ann.post(path, `{"reason":"The roof is gone"}`),
+      () => ann.post(path, `{"reason":"I'm in hospital"}`),
+    )
   })
 }
