@@ -4,7 +4,7 @@ import server/http { Request, Response, SignedIn }
 import server/verbs { Verbs }
 import /src/answers
 import /src/island { Language, Languages }
-import /src/notice { Reason }
+import /src/notice { Assignment, Reason }
 import /src/report { Stage }
 import /src/state { State, database }
 import ./paging { Paging }
@@ -52,6 +52,24 @@ fn find_item(state: State, id: Str, relay: Str, now: Moment) -> Item? {
     to_tell,
     told,
   }
+}
+
+// Whatever another relay is given or answers, this relay's view of any notice stays the same.
+pub fn hides_other_relays(
+  edit state: State,
+  relay: Str,
+  id: Str,
+  other: (Text, Text),
+  given: Assignment,
+  now: Moment,
+) -> ProofOnly<Bool> fails nothing {
+  claim result
+
+  if other.1 == relay { return proof_only(true) }
+  before = find_item(state, id, relay, now)
+  state.assignments.put(other, given)
+  after = find_item(state, id, relay, now)
+  proof_only(identical(before, after))
 }
 
 data InboxPage is Json { notices: List<Item>, next: Text? }
