@@ -145,6 +145,27 @@ test "notices posted at the same time don't overload a relay" {
   })
 }
 
+test "new capacity goes to an urgent notice, though a post and a new date race with it" {
+  with_office(chief => {
+    save_settlement(chief, "bay")
+    ann = enlist(chief, "ann", church(["bay"], daily_capacity: 1))
+    (_, urgent) = (post_notice(chief, ["bay"]), post_notice(chief, ["bay"], is_urgent: true))
+    replies = simulate(only: [], () => tasks.map_index(3, at => match at {
+      0 => ann.put("/relay", json.encode(Listing {
+        ..church(["bay"], daily_capacity: 2),
+        name: "ann",
+      }))
+      1 => chief.post("/notices", notice_body(["bay"]))
+      else => chief.put("/clock", `{"utc_offset_minutes":-720}`)
+    }))
+
+    wait(10s)
+    expect replies.map(reply => reply.status()) == [200, 201, 200]
+    expect stages(chief, urgent) == "ann waiting"
+    expect ann.get("/inbox").int_at("notices.size") == 2
+  })
+}
+
 test "two relays that fail at the same time get two different replacements" {
   with_office(chief => {
     save_settlement(chief, "bay")
