@@ -41,7 +41,7 @@ pub fn set_clock(edit state: State, offset: UtcOffset, now: Moment) {
     reviews: state.reviews,
   })
 
-  claim only_hastens(old state, state, now)
+  claim only_makes_due(old state, state, now)
   claim every id: Text { stays_served(state, id, now) }
 
   // No count falls, and none is made up.
@@ -195,11 +195,30 @@ fn next_change(state: State, id: Str, notice: Notice, now: Moment) -> Moment {
 // all.
 pub fn review_all_soon(edit state: State, now: Moment) {
   claim identical(state, State { ..old state, reviews: state.reviews })
-  claim only_hastens(old state, state, now)
+  claim only_makes_due(old state, state, now)
   claim every id: Text { stays_served(state, id, now) }
 
-  for id in state.reviews.all().keys() {
-    _ = state.reviews.update(id, planned => { planned.at = min(planned.at, now) })
+  // The job goes through them by time, and pauses for a second if it has to come back to one. So
+  // their times are put in order of priority, or frequent changes would starve the least pressing.
+  ids = state.reviews.all_by(it => it.priority).keys()
+  prove every id: Text {
+    if state.reviews.row(id) is not none { ids.has(id) }
+  }
+
+  for rank, id in ids {
+    invariant every other: Text {
+      match ((old state).reviews.row(other), state.reviews.row(other)) {
+        (some(was), some(planned)) => planned == Review { ..was, at: planned.at }
+        (was, planned) => was is none and planned is none
+      }
+    }
+
+    invariant every i in 0..rank {
+      if state.reviews.row(ids[i]) is some(planned) { planned.at <= min(now, planned.deadline) }
+    }
+
+    at = now - 1ms * (ids.size - rank)
+    _ = state.reviews.update(id, planned => { planned.at = min(at, planned.deadline) })
   }
 }
 

@@ -133,6 +133,22 @@ test "nor can a routine notice's replacement, though it gets whatever they leave
   })
 }
 
+test "a notice that waits its turn gets it, though the island changes every second" {
+  with_office(chief => {
+    save_settlement(chief, "bay")
+    _ = post_urgent_backlog(chief)
+    save_settlement(chief, "hill")
+    _ = enlist(chief, "ann", church(["hill"], daily_capacity: 1))
+    routine = post_notice(chief, ["hill"])
+    for _ in 0..4 {
+      save_settlement(chief, "bay")
+      wait(900ms)
+    }
+
+    expect stages(chief, routine) == "ann waiting"
+  })
+}
+
 test "notices posted at the same time don't overload a relay" {
   with_office(chief => {
     save_settlement(chief, "bay")

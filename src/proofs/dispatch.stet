@@ -30,14 +30,14 @@ spec fn only_assigns(before: State, after: State, id: Str, now: Moment) -> Bool 
 }
 
 // Every review is now due, and that's all that has changed about them.
-spec fn only_hastens(before: State, after: State, now: Moment) -> Bool {
+spec fn only_makes_due(before: State, after: State, now: Moment) -> Bool {
   every id: Text {
-    after.reviews.row(id)
-      == if before.reviews.row(id) is some(was) {
-        some(Review { ..was, at: min(was.at, now) })
-      } else {
-        none
+    match (before.reviews.row(id), after.reviews.row(id)) {
+      (some(was), some(planned)) => {
+        planned == Review { ..was, at: planned.at } and planned.at <= min(now, was.deadline)
       }
+      (was, planned) => was is none and planned is none
+    }
   }
 }
 
