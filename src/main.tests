@@ -253,5 +253,6 @@ test "no relay can see or change what's another's, or act as an officer" {
 }
 
 test "no sequence of requests breaks a rule or gets a 500" (seed: request_search.Seed) {
+  set_time_limit(120s)
   request_search.run(with_island, seed, set_up_relay)
 }

@@ -86,6 +86,10 @@ fn main() {
     :json(json.object().put("languages", codes(7, 1)).finish()),
   )
 
+  // These are 26 hours apart, so the date changes, and every relay's count is carried over.
+  put(chief, "/clock", `{"utc_offset_minutes":-720}`)
+  put(chief, "/clock", `{"utc_offset_minutes":840}`)
+
   _ = exec.stop(server, :kill, 0s)
   server = start()
   report = chief.get_json<Report>("/notices/{posted.id}")

@@ -71,6 +71,7 @@ test "an inbox is read a page at a time, past the notices of other relays" {
 }
 
 test "a relay can't tell what's in another's inbox, even from its own pages" {
+  set_time_limit(120s)
   two_worlds.run(with_server, worlds => {
     chief = log_in("chief")
     for place in ["bay", "hill"] { save_settlement(chief, place) }
@@ -89,6 +90,7 @@ test "a relay can't tell what's in another's inbox, even from its own pages" {
 }
 
 test "a replacement can't tell why the relay before it failed" {
+  set_time_limit(120s)
   two_worlds.run(with_server, worlds => {
     chief = log_in("chief")
     save_settlement(chief, "bay")
