@@ -96,11 +96,21 @@ pub fn State.can_reach(self, relay_id: Str, place: Str, language: Str) -> Bool {
     and settlement.languages.any(used => used == language)
 }
 
-pub fn State.today(self, now: Moment) -> time.Date { time.date(now + 1m * @utc_offset_minutes) }
+pub fn State.today(self, now: Moment) -> time.Date {
+  claim if terms.has_date(now) {
+    0 <= terms.on_clock(self, now) - result.start_of_day().micros() < terms.micros_per_day
+  }
+
+  time.date(now + 1m * @utc_offset_minutes)
+}
 
 pub fn State.next_midnight(self, now: Moment) -> Moment {
   claim every later: Moment {
     if now <= later < result { @today(later) == @today(now) }
+  }
+
+  claim if terms.has_date(now) {
+    now < result <= now + 24h and terms.on_clock(self, result) % terms.micros_per_day == 0
   }
 
   @today(now).start_of_day() + 24h - 1m * @utc_offset_minutes
@@ -111,6 +121,8 @@ pub fn State.given_today(self, relay_id: Str, now: Moment) -> Int {
 }
 
 pub fn State.given_on(self, relay_id: Str, day: time.Date) -> Int {
+  claim result == terms.load(self, relay_id, day)
+
   carried = if @carryovers.get(relay_id) is some(found) and found.day == day {
     found.count
   } else {

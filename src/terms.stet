@@ -4,6 +4,16 @@ import time
 import ./notice { Notice }
 import ./state { State }
 
+pub const micros_per_day = 86_400_000_000
+
+// The time is between 1970 and 9999, which is as far as dates go.
+pub spec fn has_date(now: Moment) -> Bool { 86_400 <= now.seconds() < 253_402_000_000 }
+
+// What the island's clock shows, in microseconds since 1970.
+pub spec fn on_clock(state: State, now: Moment) -> Int {
+  now.micros() + 60_000_000 * state.utc_offset_minutes
+}
+
 // The relay is approved, available, and has any power that it needs.
 pub spec fn is_working(state: State, relay: Str) -> Bool {
   found = state.relays.row(relay) else return false
