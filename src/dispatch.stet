@@ -104,9 +104,12 @@ pub fn review(edit state: State, id: Str, now: Moment) {
       state.reviews.row(id) is none
     }
 
-  // If it has no rivals, the review is over, and the next is still to come.
+  // Only rivals can make it wait. Otherwise every relay that could help has been asked, and the
+  // next review is still to come.
   claim if state.notices.row(id) is some(notice) and state.reviews.row(id) is some(planned) {
-    if rivals(old state, notice, now) == 0 and now < state.next_midnight(now) { now < planned.at }
+    if rivals(old state, notice, now) == 0 and terms.has_date(now) {
+      is_served(state, id, now) and now < planned.at
+    }
   }
 
   claim stays_served(state, id, now)
@@ -139,6 +142,15 @@ fn pick(state: State, id: Str, notice: Notice, now: Moment) -> List<Offer> {
   claim fills_gaps(state, id, notice, result, now)
   claim every offer in result { is_free(state, id, offer.relay, now) }
 
+  // Nobody's capacity is spent for nothing: without any one of them, some settlement would be
+  // short.
+  claim every offer in result {
+    any place in notice.audience {
+      can_tell(state, offer.relay, place)
+        and cover_of(state, id, place, now) + tellers(state, result, place) <= needed(notice)
+    }
+  }
+
   gaps = report.on(state, id, notice, now).shortfalls
   if gaps.is_empty() { return [] }
   offers = find_offers(state, id, gaps, now)
@@ -169,7 +181,7 @@ fn leaves_room(state: State, notice: Notice, picked: [Offer], now: Moment) -> Bo
 // notice closes.
 fn next_change(state: State, id: Str, notice: Notice, now: Moment) -> Moment {
   claim result <= notice.deadline
-  claim if now < notice.deadline and now < state.next_midnight(now) { now < result }
+  claim if now < notice.deadline and terms.has_date(now) { now < result }
   claim every later: Moment {
     if now <= later < result { state.today(later) == state.today(now) }
   }

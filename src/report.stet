@@ -46,6 +46,10 @@ pub fn on(state: State, id: Str, notice: Notice, now: Moment) -> Report {
   }
 
   claim every gap in result.shortfalls {
+    any wanted in notice.audience { wanted == gap.settlement }
+  }
+
+  claim every gap in result.shortfalls {
     gap.missing == notice.relays_needed() - cover_of(state, id, gap.settlement, now)
   }
 
