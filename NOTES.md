@@ -4,6 +4,9 @@
 The spec is silent on these. Each has the answer that the program gives today.
 - **What does daily capacity count?** Notices given to a relay on one calendar day of the island,
   however many settlements and languages each takes. One that fails still counts.
+- **Does setting the clock start a new day?** No. If it changes the date, each relay keeps its count
+  until the next midnight, or takes that date's if it's higher. What it was given under a date still
+  counts if that date comes again.
 - **Who may be a relay?** Anyone can sign up and list one, but it's given nothing until an officer
   approves it. Otherwise a stranger could mark the whole island as reached.
 - **Is one language enough where several are used?** Yes, as the spec says "a language used there".
@@ -16,10 +19,14 @@ The spec is silent on these. Each has the answer that the program gives today.
 1. A settlement counts as reached only after a relay that covers it confirms in a language used there.
 2. An urgent notice gets two different relays for each settlement, and any other notice gets one, or
    the shortfall is reported.
-3. No relay is given more than its daily capacity.
-4. No settlement is left short while a relay that could cover it hasn't been asked, even after a failure.
+3. No relay is given more than its daily capacity, and setting the clock gives none back.
+4. No settlement is left short while a relay that could cover it hasn't been asked, even after a failure,
+   except while the notice's review is due. Every open notice has a review planned.
 5. No notice is given to a relay that can't work: unapproved, unavailable, or without the power it needs.
 6. Only an officer posts a notice or approves a relay, and only a relay answers for itself.
+7. A confirmation names only settlements of the audience, and can be added to but not taken back.
+8. No notice takes capacity that a more pressing one is waiting for. Urgent notices come first, and
+   then those with the nearest deadlines.
 
 ## Other rules
 - One account speaks for one relay. An approved relay may change its listing without a new approval.
@@ -28,17 +35,16 @@ The spec is silent on these. Each has the answer that the program gives today.
   deadline), and at most 6 hours, or 1 hour if the notice is urgent. Then it's overdue, and replaced.
 - A relay is given each notice once at most. If it's replaced it keeps the notice, and may still
   confirm while that's open, unless it's no longer approved.
-- A confirmation can be added to, but not taken back, and later edits don't change what it reached.
-  It's refused if it names a language or a missed settlement that the relay doesn't list.
-- The settlements that a confirmation leaves out get replacements at once.
+- Later edits don't change what a confirmation reached. It's refused if it names a language or a
+  missed settlement that the relay doesn't list.
+- The settlements that a confirmation leaves out get replacements, as after a failure.
 - Of two equally useful relays, the one with more capacity to spare is picked, and then the older account.
-- When capacity comes free, urgent notices get it first, and then those with the nearest deadlines.
-  So after a change to the island, or at midnight, a notice or a replacement that could use up what a
-  more pressing one needs waits its turn, usually for seconds, and its report shows the gap meanwhile.
+- A post or an answer gets its relays at once, unless more pressing notices are due for a review and
+  could need them, as just after a change to the island or at midnight. Then it waits its turn,
+  usually for seconds at most, and its report shows the gap meanwhile.
   No capacity is held back for notices that are yet to be posted, or taken back from others.
 - A relay that lowers its capacity keeps what it was already given that day.
-- The clock doesn't follow daylight saving. If setting it changes the date, each relay keeps its count
-  until the next midnight, or takes that date's if it's higher. A date that comes again keeps its count.
+- The clock doesn't follow daylight saving.
 - Settlement ids and languages are 1 to 40 of `a-z`, `0-9` and `-`. An audience or a listing that
   names a settlement twice is refused.
 - Settlements, relays, accounts and notices are never deleted, and a notice's text can't be edited.

@@ -58,26 +58,46 @@ reply's `next` as `from`. A notice's report has:
   The others are `failed`, `overdue`, `unable` (no power, paused or suspended) and `withdrawn`.
 
 ## What's proved
-These hold for every route and the background job, and are checked again before each change is
-saved. The proofs trust the library's store and sign-in.
-- No relay is given a notice that would take its count for the day over its capacity.
+The proofs are about calls that return, and trust the library's store and sign-in. These hold for
+every route and the background job, and are checked again before each change is saved:
+- No relay is given a notice that would take its count for the day over its capacity, and setting
+  the clock never lowers that count. This is for each date on the island's clock, and not for any
+  24 hours: an officer who sets the clock to 23:59 brings the next day's capacity a minute later.
 - No notice is given to a relay that's unapproved, paused or without the power that it needs.
-- Only a relay answers for itself, and its answer adds only settlements that it covers, each with a
-  language used there.
-- Only an officer changes a notice, a settlement, the clock or a relay's standing.
+- A notice is given to a relay only if that leaves it room for every more pressing notice that's due
+  for a review.
+- Every open notice has a review planned, by its deadline.
+- Only an approved relay answers, for itself, while the notice is open. Its answer adds only
+  settlements of the audience that it covers, each with a language used there.
+- A confirmation never shrinks, or turns into a failure.
+- Only an officer changes a notice, a settlement, the clock or a relay's standing. No notice,
+  settlement or relay is removed, and a posted notice can only be withdrawn.
 
-These are proved of the report, and of the step that picks relays:
+This is proved for every route and the job too, but isn't checked as the server runs:
+- At any time, an open notice is either due for a review, or has no settlement that's short while a
+  working relay with capacity could tell it and hasn't been asked. The proof starts from an empty
+  store, and assumes that the machine's own time never goes back.
+
+These are proved of the functions that the routes call:
+- A review asks every such relay that's needed, unless a more pressing notice is still due for its own.
+  It asks none that could be left out, though the set isn't always the smallest possible.
+- A valid answer is never refused, and a confirmation reaches every settlement of the audience that
+  the relay covers and didn't miss, and that uses a language that it named.
 - A settlement is reported as reached exactly when some relay's saved confirmation has it.
 - A shortfall is reported exactly when fewer than two different relays (one, if it isn't urgent)
   have confirmed or are still expected to, and a settlement is uncovered exactly when none are.
-- From the relays that it's offered, the picker gives each settlement all that it needs, or all that
-  there are, and picks none that could be left out. The set isn't always the smallest possible.
+- A day runs from midnight to midnight on the island's clock, for dates from 1970 to 9999.
+- A relay's view of one notice doesn't depend on what any other relay was given or has answered.
 
 ## What's only tested
-- That every relay which could help is offered to the picker, so that failures get replacements, and
-  that this happens on time and with urgent notices first.
-- That the report never takes a working relay for one that's `unable`.
-- That a confirmation is saved with the languages that were sent, and for every place that it should be.
-- Where a day begins, who may read what, the quotas, and what survives races, crashes and a full disk.
+- That the background job runs each review that's due, promptly and with the most pressing first.
+  The proofs say when a review is due and what it does, but not that it ever runs.
+- How long a relay has to answer, and which of two equally useful relays is picked.
+- That each route passes on what it was sent, accepts a valid request, and replies with what those
+  functions return. That includes each `stage`, and which notices an inbox lists.
+- Who may read what, and that no reply to a relay gives away another's notices or reasons.
+- What survives races, crashes and a full disk.
+
+The quotas aren't proved. They're checked before each change is saved.
 
 At the quotas, with 1,000 relays that each reach all 500 settlements, picking relays took about 0.6 s.
