@@ -80,7 +80,7 @@ This is proved for every route and the job too, but isn't checked as the server 
 
 These are proved of the functions that the routes call:
 - A review asks every such relay that's needed, unless a more pressing notice is still due for its own.
-  It asks none that could be left out, though the set isn't always the smallest possible.
+  The picker chooses none that could be left out, though its set isn't always the smallest possible.
 - A valid answer is never refused, and a confirmation reaches every settlement of the audience that
   the relay covers and didn't miss, and that uses a language that it named.
 - A settlement is reported as reached exactly when some relay's saved confirmation has it.

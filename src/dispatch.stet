@@ -133,7 +133,6 @@ pub fn review(edit state: State, id: Str, now: Moment) {
     if now <= later < at { is_served(state, id, later) }
   } by {
     served.lasts(assigned, id, now, later)
-    served.still_served(assigned, state, id, later)
   }
 }
 

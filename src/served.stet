@@ -3,7 +3,7 @@
 // alone or makes its review due, and `State.rules` proves that of every route.
 import time
 import ./state { State }
-import ./terms { could_help, cover_of, is_relied_on, is_served, is_working, load }
+import ./terms { is_served, is_working, load }
 
 // From now on, the notice is served whenever its review isn't due.
 pub spec fn stays_served(state: State, id: Str, now: Moment) -> Bool {
@@ -51,14 +51,6 @@ pub proof fn lasts(state: State, id: Str, now: Moment, later: Moment) {
   }
 
   claim is_served(state, id, later)
-
-  prove every place: Text {
-    cover_of(state, id, place, later) == cover_of(state, id, place, now)
-  } by {
-    prove every relay: Text {
-      is_relied_on(state, id, relay, place, later) == is_relied_on(state, id, relay, place, now)
-    }
-  }
 }
 
 // The change takes no cover from the notice, and frees no relay for it.
@@ -80,18 +72,6 @@ pub proof fn still_served(before: State, after: State, id: Str, now: Moment) {
   require leaves_alone(before, after, id), is_served(before, id, now)
 
   claim is_served(after, id, now)
-
-  prove every place: Text {
-    cover_of(after, id, place, now) == cover_of(before, id, place, now)
-  } by {
-    prove every relay: Text {
-      is_relied_on(after, id, relay, place, now) == is_relied_on(before, id, relay, place, now)
-    }
-  }
-
-  prove every place: Text, relay: Text {
-    if could_help(after, id, relay, place, now) { could_help(before, id, relay, place, now) }
-  }
 }
 
 // Each notice that a change leaves alone stays served, unless its review is put off.

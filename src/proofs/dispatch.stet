@@ -128,6 +128,7 @@ proof fn picks_add_cover(
     if is_relied_on(before, id, relay, place, now) { is_relied_on(after, id, relay, place, now) }
   }
 
+  // None of them was counted before, since none had the notice.
   prove every offer in picked {
     if can_tell(before, offer.relay, place) {
       is_relied_on(after, id, offer.relay, place, now)
