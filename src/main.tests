@@ -149,6 +149,32 @@ test "a notice that waits its turn gets it, though the island changes every seco
   })
 }
 
+test "a post and a replacement get their relays, though another relay never stops editing" {
+  set_time_limit(120s)
+  with_office(chief => {
+    for place in ["bay", "hill", "town"] { save_settlement(chief, place) }
+    for _ in 0..10 { _ = post_urgent_backlog(chief) }
+    (ann, _) = (enlist(chief, "ann", church(["hill"])), enlist(chief, "bo", church(["hill"])))
+    cy = enlist(chief, "cy", church(["town"]))
+    wait(2s)
+    routine = post_notice(chief, ["hill"])
+
+    var urgent = ""
+    for turn in 0..60 {
+      listing = Listing { ..church(["town"]), is_available: turn % 2 == 0 }
+      expect cy.put("/relay", json.encode(listing)).status() == 200
+      if turn == 2 {
+        expect ann.post("/inbox/{routine}/fail", `{}`).status() == 200
+        body = notice_body(["hill"], is_urgent: true, deadline: "2027-03-04T09:00:00Z")
+        urgent = chief.post("/notices", body).text_at("id")
+      }
+    }
+
+    expect stages(chief, urgent) == "ann waiting, bo waiting"
+    expect stages(chief, routine) == "ann failed, bo waiting"
+  })
+}
+
 test "notices posted at the same time don't overload a relay" {
   with_office(chief => {
     save_settlement(chief, "bay")
