@@ -7,8 +7,8 @@ import ./island { Standing, UtcOffset }
 import ./notice { Assignment, Notice }
 import ./report
 import ./terms {
-  can_tell, could_help, cover_of, is_free, is_relied_on, is_served, is_working, load, needed,
-  rivals, room,
+  can_tell, could_help, cover_of, has_true_priorities, is_due, is_free, is_relied_on, is_served,
+  is_working, load, needed, rivals, room,
 }
 import ./served { all_stay_served, stays_served }
 import ./state { Carryover, Review, State }
@@ -114,6 +114,11 @@ pub fn review(edit state: State, id: Str, now: Moment) {
 
   claim stays_served(state, id, now)
 
+  // If it has to wait, it keeps its turn.
+  claim if (old state).reviews.row(id) is some(was) and state.reviews.row(id) is some(planned) {
+    planned.at <= was.at or is_served(state, id, now)
+  }
+
   notice = state.notice(id)
   if not notice.is_open(now) { return state.reviews.remove(id) }
 
@@ -209,6 +214,13 @@ pub fn review_all_soon(edit state: State, now: Moment) {
   claim only_makes_due(old state, state, now)
   claim every id: Text { stays_served(state, id, now) }
 
+  // No review is put off, so one that's already waiting keeps its turn.
+  claim every id: Text {
+    if (old state).reviews.row(id) is some(was) and state.reviews.row(id) is some(planned) {
+      planned.at <= was.at
+    }
+  }
+
   // The job goes through them by time, and pauses for a second if it has to come back to one. So
   // their times are put in order of priority, or frequent changes would starve the least pressing.
   ids = state.reviews.all_by(it => it.priority).keys()
@@ -237,6 +249,14 @@ pub fn review_all_soon(edit state: State, now: Moment) {
 // pressing of all that are due, which may not be `id`.
 pub fn review_next(edit state: State, id: Str, now: Moment) {
   claim if all_stay_served(old state, now) { all_stay_served(state, now) }
+
+  // No step is wasted: it finishes this review, or else serves a notice that was short. That takes
+  // a relay that the notice hasn't had, so it can't go on for ever, however the island changes.
+  claim if terms.has_date(now) and has_true_priorities(old state) and is_due(state, id, now) {
+    any other: Text {
+      is_served(state, other, now) and not is_served(old state, other, now)
+    }
+  }
 
   due = state.reviews
     .all_by(it => it.priority)

@@ -204,14 +204,19 @@ fn World.give_up(edit self, at: Int) {
 // Does what the background job would, unless it's stalled, and checks every notice.
 fn World.settle(edit self) {
   if @job_stalled_for == 0 {
-    while @state.reviews.all().to_list().filter(((_, due)) => due.at <= @now) is [(id, _), ..] {
-      _ = @change("", (state, now) => dispatch.review_next(edit state, id, now))
-    }
-
+    while @step_job() {}
     for id in @state.notices.all().keys() { @check_served(id) }
   }
 
   for id in @state.notices.all().keys() { @check_report(id) }
+}
+
+// Runs the job's step for the review with the earliest time. Returns false if none is due.
+fn World.step_job(edit self) -> Bool {
+  due = @state.reviews.all().to_list().filter(((_, review)) => review.at <= @now)
+  (id, _) = due.min_by(((_, review)) => review.at) else return false
+  _ = @change("", (state, now) => dispatch.review_next(edit state, id, now))
+  true
 }
 
 fn World.log_requests(edit self) {
@@ -264,11 +269,14 @@ fn World.check_report(self, id: Str) {
 
 fn World.check_served(self, id: Str) {
   expect @state.reviews.has(id) == @is_open(id)
-  for relay in @state.relays.all().keys() {
-    if @wants(id, relay) {
-      expect @given_today(relay) >= @relay(relay).listing.daily_capacity
-    }
-  }
+  expect not @is_neglected(id)
+}
+
+// Whether a relay that the notice wants has capacity to spare.
+fn World.is_neglected(self, id: Str) -> Bool {
+  @state.relays.all().keys().any(relay => {
+    @wants(id, relay) and @given_today(relay) < @relay(relay).listing.daily_capacity
+  })
 }
 
 // Whether the notice is short somewhere that the relay could tell, and hasn't been given to it.
@@ -289,13 +297,53 @@ fn World.count_date(edit self) {
   }
 }
 
-test "the rules hold after every event" (shapes: [Shape; 4], events: List<Event>) {
-  set_time_limit(120s)
+// An island with four relays, and two notices for everyone.
+fn new_world(shapes: [Shape]) -> World {
   var world = World { state: island_with([]), now: monday_morning() }
   for id, shape in shapes {
     world.state.relays.put("{id}", Relay { listing: shape.listing(), standing: :approved })
   }
 
   for is_urgent in [false, true] { world.play(:post(7, is_urgent, none)) }
+  world
+}
+
+test "the rules hold after every event" (shapes: [Shape; 4], events: List<Event>) {
+  set_time_limit(120s)
+  var world = new_world(shapes)
   for event in events { world.play(event) }
+}
+
+fn World.play_without_job(edit self, event: Event) {
+  if event is :stall_job(_) { return }
+  @job_stalled_for = 1
+  @play(event)
+}
+
+test "no notice is neglected for good, though the island changes after each step of the job" (
+  shapes: [Shape; 4],
+  events: [Event; 12],
+) {
+  set_time_limit(120s)
+  var world = new_world(shapes)
+  for event in events { world.play_without_job(event) }
+
+  // The rest would make notices come and go.
+  changes = events.filter(event => event is not :post(_, _, _) | :withdraw(_) | :pass(_))
+
+  // That's enough steps to give every notice to every relay, and to look at it once more.
+  var neglected = world.state.notices.all().keys()
+  for _ in 0..neglected.size * (shapes.size + 1) {
+    if neglected.is_empty() { break }
+    world.now += 1s
+    for change in changes {
+      world.play_without_job(change)
+      neglected.retain(id => world.is_neglected(id))
+    }
+
+    _ = world.step_job()
+    neglected.retain(id => world.is_neglected(id))
+  }
+
+  expect neglected.is_empty()
 }

@@ -36,6 +36,19 @@ pub spec fn room(state: State, relay: Str, now: Moment) -> Int {
   found.listing.daily_capacity - load(state, relay, state.today(now))
 }
 
+pub spec fn is_due(state: State, id: Str, now: Moment) -> Bool {
+  state.reviews.row(id) is some(review) and review.at <= now
+}
+
+// Each review has its notice's priority, as `State.rules` requires of any that's saved.
+pub spec fn has_true_priorities(state: State) -> Bool {
+  every id: Text {
+    if state.reviews.row(id) is some(review) and state.notices.row(id) is some(notice) {
+      review.is_urgent == notice.is_urgent and review.deadline == notice.deadline
+    }
+  }
+}
+
 // How many more pressing notices are due for a review.
 pub spec fn rivals(state: State, notice: Notice, now: Moment) -> Int {
   state.reviews.entries().count(((_, other)) => {
