@@ -3,7 +3,7 @@ part proofs/dispatch
 
 import time
 import ./cover { Gap, Offer }
-import ./island { Standing, UtcOffset }
+import ./island { Relay, Standing, UtcOffset }
 import ./notice { Assignment, Notice }
 import ./report
 import ./terms {
@@ -119,25 +119,56 @@ pub fn review(edit state: State, id: Str, now: Moment) {
     planned.at <= was.at or is_served(state, id, now)
   }
 
-  notice = state.notice(id)
-  if not notice.is_open(now) { return state.reviews.remove(id) }
+  if try_review(edit state, id, now) { return }
 
-  picked = pick(state, id, notice, now)
+  // It stays due, so the background job comes to it after its rivals.
+  at = min(now, state.reviews.get(id)?.at else now)
+  state.reviews.put(id, Review.of(state.notice(id), at))
+}
 
-  // It stays due if it has to wait, so the background job comes to it after its rivals.
-  var at = now
-  if leaves_room(state, notice, picked, now) {
-    assign(edit state, id, notice, picked, now)
-    proof picks_serve(old state, state, id, notice, picked, now)
-    at = next_change(state, id, notice, now)
+// Returns false, and changes nothing, if the notice has to wait for more pressing ones.
+fn try_review(edit state: State, id: Str, now: Moment) -> Bool {
+  claim if not result {
+    identical(state, old state)
+      and state.notices.row(id) is some(notice)
+      and notice.is_open(now)
+      and rivals(state, notice, now) > 0
   }
 
-  spec assigned = state
-  state.reviews.put(id, Review { at, is_urgent: notice.is_urgent, deadline: notice.deadline })
+  claim if result { is_reviewed(old state, state, id, now) }
+
+  notice = state.notice(id)
+  if not notice.is_open(now) {
+    state.reviews.remove(id)
+    return true
+  }
+
+  picked = pick(state, id, notice, now)
+  if not leaves_room(state, notice, picked, now) { return false }
+  assign(edit state, id, notice, picked, now)
+  proof picks_serve(old state, state, id, notice, picked, now)
+  plan_next(edit state, id, notice, now)
+  true
+}
+
+// Puts off the review of a notice that's served, for as long as it's sure to stay so.
+fn plan_next(edit state: State, id: Str, notice: Notice, now: Moment) {
+  proved require is_served(state, id, now)
+
+  claim identical(state, State { ..old state, reviews: state.reviews })
+  claim state.reviews.differs_only_at((old state).reviews, id)
+  claim state.reviews.row(id) is some(planned)
+    and planned == Review.of(notice, planned.at)
+    and planned.at <= notice.deadline
+    and if now < notice.deadline and terms.has_date(now) { now < planned.at }
+  claim stays_served(state, id, now)
+
+  at = next_change(state, id, notice, now)
+  state.reviews.put(id, Review.of(notice, at))
   prove every later: Moment {
     if now <= later < at { is_served(state, id, later) }
   } by {
-    served.lasts(assigned, id, now, later)
+    served.lasts(old state, id, now, later)
   }
 }
 
@@ -157,7 +188,7 @@ fn pick(state: State, id: Str, notice: Notice, now: Moment) -> List<Offer> {
 
   gaps = report.on(state, id, notice, now).shortfalls
   if gaps.is_empty() { return [] }
-  offers = find_offers(state, id, gaps, now)
+  offers = find_offers(state, id, gaps, on_call(state, now), now)
   picked = cover.choose(gaps, offers)
   prove every gap in gaps {
     cover.coverage(picked, gap) == tellers(state, picked, gap.settlement)
@@ -221,8 +252,7 @@ pub fn review_all_soon(edit state: State, now: Moment) {
     }
   }
 
-  // The job goes through them by time, and pauses for a second if it has to come back to one. So
-  // their times are put in order of priority, or frequent changes would starve the least pressing.
+  // The job goes through them by time, so those that weren't yet due join in order of priority.
   ids = state.reviews.all_by(it => it.priority).keys()
   prove every id: Text {
     if state.reviews.row(id) is not none { ids.has(id) }
@@ -231,7 +261,7 @@ pub fn review_all_soon(edit state: State, now: Moment) {
   for rank, id in ids {
     invariant every other: Text {
       match ((old state).reviews.row(other), state.reviews.row(other)) {
-        (some(was), some(planned)) => planned == Review { ..was, at: planned.at }
+        (some(was), some(planned)) => planned == Review { ..was, at: min(planned.at, was.at) }
         (was, planned) => was is none and planned is none
       }
     }
@@ -241,14 +271,16 @@ pub fn review_all_soon(edit state: State, now: Moment) {
     }
 
     at = now - 1ms * (ids.size - rank)
-    _ = state.reviews.update(id, planned => { planned.at = min(at, planned.deadline) })
+    _ = state.reviews.update(id, planned => {
+      planned.at = min(planned.at, min(at, planned.deadline))
+    })
   }
 }
 
-// The background step for a review that's due. Notices compete for capacity, so this takes the most
-// pressing of all that are due, which may not be `id`.
+// The background step for a review that's due.
 pub fn review_next(edit state: State, id: Str, now: Moment) {
   claim if all_stay_served(old state, now) { all_stay_served(state, now) }
+  claim terms.passes_over_none(old state, state, now)
 
   // No step is wasted: it finishes this review, or else serves a notice that was short. That takes
   // a relay that the notice hasn't had, so it can't go on for ever, however the island changes.
@@ -258,21 +290,104 @@ pub fn review_next(edit state: State, id: Str, now: Moment) {
     }
   }
 
-  due = state.reviews
-    .all_by(it => it.priority)
-    .to_list()
-    .filter(((other, planned)) => other == id or planned.at <= now)
-  first = due[0].0
-  review(edit state, first, now)
-  spec reviewed = state
-
-  // A step has to change its own row's time. An earlier one keeps it due.
-  if first != id {
-    _ = state.reviews.update(id, planned => { planned.at -= 1ms })
+  if try_review(edit state, id, now) {
+    proof served.others_stay_served(old state, state, now)
+    return
   }
 
-  proof served.others_stay_served(old state, reviewed, now)
-  proof served.others_stay_served(reviewed, state, now)
+  // A step has to change its own row's time. An earlier one keeps its turn.
+  _ = state.reviews.update(id, planned => { planned.at -= 1ms })
+  proof served.others_stay_served(old state, state, now)
+  prove every other: Text {
+    is_served(state, other, now) == is_served(old state, other, now)
+  }
+
+  // This is all one change, or an edit of the island could make the rivals due again partway.
+  first = clear_to_first_in_need(edit state, now) else return
+  spec cleared = state
+  review(edit state, first, now)
+  proof served.others_stay_served(cleared, state, now)
+}
+
+// Finds the most pressing notice that's due and that a relay could help, and finishes the reviews
+// that are due ahead of it, which have nobody to ask.
+fn clear_to_first_in_need(edit state: State, now: Moment) -> Text? {
+  claim only_clears(old state, state, now)
+  claim if all_stay_served(old state, now) { all_stay_served(state, now) }
+  claim if terms.has_date(now) and has_true_priorities(old state) {
+    match result {
+      some(id) => state.notices.row(id) is some(notice)
+        and notice.is_open(now)
+        and not is_served(state, id, now)
+        and rivals(state, notice, now) == 0
+      none => every id: Text { not is_due(state, id, now) }
+    }
+  }
+
+  relays = on_call(state, now)
+  ids = state.reviews.all_by(it => it.priority).keys()
+  prove every id: Text { ids.has(id) == (state.reviews.row(id) is not none) }
+  prove every i in 0..ids.size, j in i..ids.size { not outranks(old state, ids[j], ids[i]) }
+
+  for done, id in ids {
+    invariant only_clears(old state, state, now)
+    invariant if all_stay_served(old state, now) { all_stay_served(state, now) }
+    invariant if terms.has_date(now) {
+      every i in 0..done { not is_due(state, ids[i], now) }
+    }
+
+    if not state.is_review_due(id, now) { continue }
+    spec before = state
+    notice = state.notice(id)
+    if not notice.is_open(now) {
+      state.reviews.remove(id)
+    } else if could_be_helped(state, id, notice, relays, now) {
+      prove if terms.has_date(now) {
+        every other: Text {
+          if is_due(state, other, now) { not outranks(old state, other, id) }
+        }
+      }
+
+      prove if terms.has_date(now) and has_true_priorities(old state) {
+        has_true_priorities(state) and is_due(state, id, now)
+      }
+
+      prove if terms.has_date(now) and has_true_priorities(old state) {
+        every other: Text {
+          if is_due(state, other, now) { not outranks(state, other, id) }
+        }
+      }
+
+      prove if terms.has_date(now) and has_true_priorities(old state) {
+        rivals(state, notice, now) == 0
+      }
+
+      return id
+    } else {
+      plan_next(edit state, id, notice, now)
+    }
+
+    proof served.others_stay_served(before, state, now)
+  }
+
+  none
+}
+
+fn could_be_helped(
+  state: State,
+  id: Str,
+  notice: Notice,
+  relays: [(Text, Relay)],
+  now: Moment,
+) -> Bool {
+  proved require state.notices.row(id) is some(saved) and identical(saved, notice)
+  proved require are_on_call(state, relays, now)
+
+  claim result == not is_served(state, id, now)
+
+  gaps = report.on(state, id, notice, now).shortfalls
+  find_offers(state, id, gaps, relays, now)
+    .any(offer => gaps.any(gap => offer.settlements.has(gap.settlement)))
 }
 
 fn assign(edit state: State, id: Str, notice: Notice, picked: [Offer], now: Moment) {
@@ -332,8 +447,36 @@ fn assign(edit state: State, id: Str, notice: Notice, picked: [Offer], now: Mome
   }
 }
 
-// The relays that may be asked. Those with the most capacity to spare come first, and so win ties.
-fn find_offers(state: State, id: Str, gaps: [Gap], now: Moment) -> List<Offer> {
+// The working relays with capacity to spare. Those with the most come first, and so win ties.
+fn on_call(state: State, now: Moment) -> List<(Text, Relay)> {
+  claim are_on_call(state, result, now)
+
+  approved = state.relays.all_with_key(it => it.standing, Standing.approved.name).keys()
+  prove every relay: Text {
+    if is_working(state, relay) { approved.has(relay) }
+  }
+
+  free = approved
+    .filter(relay => state.can_work(relay) and spare_capacity(state, relay, now) > 0)
+    .sorted_by(relay => -spare_capacity(state, relay, now))
+  prove every relay: Text {
+    if is_working(state, relay) and room(state, relay, now) > 0 { free.has(relay) }
+  }
+
+  free.map(relay => (relay, state.relay(relay)))
+}
+
+// What each of the relays could do for the gaps. One that has had the notice isn't asked again,
+// whatever came of it.
+fn find_offers(
+  state: State,
+  id: Str,
+  gaps: [Gap],
+  relays: [(Text, Relay)],
+  now: Moment,
+) -> List<Offer> {
+  proved require are_on_call(state, relays, now)
+
   claim every relay: Text {
     result.any(offer => offer.relay == relay) == is_free(state, id, relay, now)
   }
@@ -343,38 +486,22 @@ fn find_offers(state: State, id: Str, gaps: [Gap], now: Moment) -> List<Offer> {
   }
 
   places = state.places(gaps.map(gap => gap.settlement))
-  approved = state.relays.all_with_key(it => it.standing, Standing.approved.name).keys()
-  prove every relay: Text {
-    if is_working(state, relay) { approved.has(relay) }
-  }
-
-  free = approved
-    .filter(relay => may_ask(state, id, relay, now))
-    .sorted_by(relay => -spare_capacity(state, relay, now))
-  prove every relay: Text {
-    if is_free(state, id, relay, now) { free.has(relay) }
-  }
-
   var offers = List<Offer>()
-  for done, relay in free {
-    invariant offers.size == done and every i in 0..done { offers[i].relay == free[i] }
+  for done, (relay, found) in relays {
+    invariant every offer in offers { is_free(state, id, offer.relay, now) }
+    invariant every i in 0..done {
+      if is_free(state, id, relays[i].0, now) { offers.any(offer => offer.relay == relays[i].0) }
+    }
+
     invariant every offer in offers, gap in gaps {
       offer.settlements.has(gap.settlement) == can_tell(state, offer.relay, gap.settlement)
     }
 
-    offers.push(Offer { relay, settlements: state.relay(relay).listing.tells(places) })
+    if state.assignments.has((id, relay)) { continue }
+    offers.push(Offer { relay, settlements: found.listing.tells(places) })
   }
 
   offers
-}
-
-// A relay is given each notice once at most, whatever came of it.
-fn may_ask(state: State, id: Str, relay: Str, now: Moment) -> Bool {
-  claim result == is_free(state, id, relay, now)
-
-  not state.assignments.has((id, relay))
-    and state.can_work(relay)
-    and spare_capacity(state, relay, now) > 0
 }
 
 // This is negative if the relay has lowered its capacity below what it was already given today.

@@ -21,6 +21,10 @@ const max_open_notices = 500
 // When an open notice is next checked for gaps, and what decides its turn.
 pub data Review { at: Moment, is_urgent: Bool, deadline: Moment }
 
+pub fn Review.of(notice: Notice, at: Moment) -> Review {
+  Review { at, is_urgent: notice.is_urgent, deadline: notice.deadline }
+}
+
 // By priority, urgent notices come first, and then those with the nearest deadlines.
 pub data ReviewIndexes { due: store.Due, priority: store.Index<(Int, Moment)> }
 
@@ -65,6 +69,10 @@ pub fn State.notice(self, id: Str) -> Notice {
 
 pub fn State.is_withdrawn(self, id: Str) -> Bool {
   @notices.read(id, notice => notice.is_withdrawn) == true
+}
+
+pub fn State.is_review_due(self, id: Str, now: Moment) -> Bool {
+  @reviews.get(id) is some(review) and review.at <= now
 }
 
 pub fn State.places(self, ids: [Text]) -> List<Place> {
@@ -232,7 +240,7 @@ pub State is saved_state.Stored {
     room_is_left = assignments.all_changes(before.assignments, ((notice_id, id), earlier, _) => {
       if earlier is not none { return true }
       (some(notice), some(relay)) = (notices.get(notice_id), relays.get(id)) else return false
-      before.rivals_of(notice, tx.now)
+      after.rivals_of(notice, tx.now)
         <= relay.listing.daily_capacity - after.given_today(id, tx.now)
     })
 
@@ -318,10 +326,13 @@ pub State is saved_state.Stored {
 
     after.guard_quotas(edit tx)
 
-    // No settlement is left short while a relay that could cover it hasn't been asked. This would
-    // be too slow to check on each change, so it's only proved.
+    // These would be too slow to check on each change, so they're only proved.
     if not tx.skips_proof {
+      // No settlement is left short while a relay that could cover it hasn't been asked.
       proved require if all_stay_served(before, tx.now) { all_stay_served(after, tx.now) }
+
+      // `room_is_left` counts the rivals that are still due, so none may be put off to make room.
+      proved require terms.passes_over_none(before, after, tx.now)
     }
   }
 }

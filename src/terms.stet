@@ -118,3 +118,16 @@ pub spec fn is_served(state: State, id: Str, now: Moment) -> Bool {
     }
   }
 }
+
+// A change that gives out a notice puts off another's review only if that one had closed, or no
+// relay could have helped it beforehand.
+pub spec fn passes_over_none(before: State, after: State, now: Moment) -> Bool {
+  every key: (Text, Text), other: Text {
+    is_new = before.assignments.row(key) is none and after.assignments.row(key) is not none
+    is_open = before.notices.row(other) is some(notice)
+      and not notice.is_withdrawn
+      and now < notice.deadline
+    is_put_off = is_due(before, other, now) and not is_due(after, other, now)
+    if is_new and other != key.0 and is_open and is_put_off { is_served(before, other, now) }
+  }
+}

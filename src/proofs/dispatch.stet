@@ -25,7 +25,50 @@ spec fn only_assigns(before: State, after: State, id: Str, now: Moment) -> Bool 
         and is_working(after, key.1)
         and after.notices.row(id) is some(notice)
         and notice.is_open(now)
-        and room(after, key.1, now) >= rivals(before, notice, now))
+        and room(after, key.1, now) >= rivals(after, notice, now))
+  }
+}
+
+// The notice is served and its next review is planned, or else it has closed and has none.
+spec fn is_reviewed(before: State, after: State, id: Str, now: Moment) -> Bool {
+  notice = after.notices.row(id) else return false
+  is_planned = if notice.is_open(now) {
+    is_served(after, id, now)
+      and after.reviews.row(id) is some(planned)
+      and planned == Review.of(notice, planned.at)
+      and planned.at <= notice.deadline
+      and if terms.has_date(now) { now < planned.at }
+  } else {
+    after.reviews.row(id) is none
+  }
+
+  is_planned
+    and keeps_capacity(before, after)
+    and only_assigns(before, after, id, now)
+    and only_adds(before, after)
+    and after.reviews.differs_only_at(before.reviews, id)
+    and stays_served(after, id, now)
+}
+
+spec fn outranks(state: State, id: Str, other_id: Str) -> Bool {
+  (some(one), some(other)) = (state.reviews.row(id), state.reviews.row(other_id)) else return false
+  if one.is_urgent == other.is_urgent { one.deadline < other.deadline } else { one.is_urgent }
+}
+
+// Nothing has changed but the reviews of notices that have closed or are served.
+spec fn only_clears(before: State, after: State, now: Moment) -> Bool {
+  identical(after, State { ..before, reviews: after.reviews }) and every id: Text {
+    after.reviews.row(id) == before.reviews.row(id)
+      or (is_due(before, id, now)
+        and before.notices.row(id) is some(notice)
+        and if notice.is_open(now) {
+          is_served(before, id, now)
+            and after.reviews.row(id) is some(planned)
+            and planned == Review.of(notice, planned.at)
+            and planned.at <= notice.deadline
+        } else {
+          after.reviews.row(id) is none
+        })
   }
 }
 
@@ -39,6 +82,18 @@ spec fn only_makes_due(before: State, after: State, now: Moment) -> Bool {
       (was, planned) => was is none and planned is none
     }
   }
+}
+
+// The list has just the working relays with capacity to spare, each with its saved row.
+spec fn are_on_call(state: State, relays: [(Text, Relay)], now: Moment) -> Bool {
+  (every (id, relay) in relays {
+    identical(state.relays.row(id), some(relay))
+      and is_working(state, id)
+      and room(state, id, now) > 0
+  })
+    and every id: Text {
+      if is_working(state, id) and room(state, id, now) > 0 { relays.any(found => found.0 == id) }
+    }
 }
 
 // How many of the picked relays can tell the place.
