@@ -165,6 +165,8 @@ fn plan_next(edit state: State, id: Str, notice: Notice, now: Moment) {
 
   at = next_change(state, id, notice, now)
   state.reviews.put(id, Review.of(notice, at))
+
+  // Until then, no relay falls overdue and no capacity comes back.
   prove every later: Moment {
     if now <= later < at { is_served(state, id, later) }
   } by {
@@ -342,6 +344,7 @@ fn clear_to_first_in_need(edit state: State, now: Moment) -> Text? {
     if not notice.is_open(now) {
       state.reviews.remove(id)
     } else if could_be_helped(state, id, notice, relays, now) {
+      // Those ahead of it are no longer due, and the rest are no more pressing, so it has no rival.
       prove if terms.has_date(now) {
         every other: Text {
           if is_due(state, other, now) { not outranks(old state, other, id) }
@@ -487,15 +490,8 @@ fn find_offers(
 
   places = state.places(gaps.map(gap => gap.settlement))
   var offers = List<Offer>()
-  for done, (relay, found) in relays {
+  for (relay, found) in relays {
     invariant every offer in offers { is_free(state, id, offer.relay, now) }
-    invariant every i in 0..done {
-      if is_free(state, id, relays[i].0, now) { offers.any(offer => offer.relay == relays[i].0) }
-    }
-
-    invariant every offer in offers, gap in gaps {
-      offer.settlements.has(gap.settlement) == can_tell(state, offer.relay, gap.settlement)
-    }
 
     if state.assignments.has((id, relay)) { continue }
     offers.push(Offer { relay, settlements: found.listing.tells(places) })

@@ -179,6 +179,7 @@ proof fn picks_add_cover(
   claim cover_of(after, id, place, now)
     >= min(2, cover_of(before, id, place, now) + tellers(before, picked, place))
 
+  // Whoever was counted still is.
   prove every relay: Text {
     if is_relied_on(before, id, relay, place, now) { is_relied_on(after, id, relay, place, now) }
   }
