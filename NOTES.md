@@ -2,11 +2,28 @@
 
 ## Open questions
 The spec is silent on these. Each has the answer that the program gives today.
+- **Should a wider listing need a new approval?** It doesn't. A noticeboard that was approved for one
+  village can list the whole island, be picked alone, and mark it all as reached. An applicant can do
+  the same just before an officer approves it. A new approval would stop that, but delay honest edits.
+- **Can an officer strike out a false confirmation?** No. It stands even if the relay is suspended, so
+  those settlements get no replacement, and the officer has to post the notice again.
+- **Should capacity be kept for urgent notices?** None is held back for notices that are yet to be
+  posted, or taken back from others. So after a morning of routine ones, an urgent one may get nobody.
+- **Should relays fall overdue at night?** They do. An urgent notice that's posted at midnight asks two
+  more each hour while they sleep, and can use up their capacity for the day before dawn.
+- **Should a relay be told of a withdrawal?** It isn't. The notice just leaves its inbox, so a wrong one
+  may stay on a noticeboard.
+- **Should applications be limited?** Only sign-ups are, to 2,000 an hour from one address. None is ever
+  deleted, so a stranger can bury the real ones in the list of relays, and store about 1 GB a day.
+  A quota would let a stranger shut real applicants out, unless officers could delete them.
+- **What if the machine's time is wrong, and is put right?** It's trusted. A notice whose deadline it
+  passed is dropped from the inboxes and the reviews, though its report may still say `waiting`. That
+  could be closed for good instead, or reopened. Going back to an earlier date gives fresh capacity.
 - **What does daily capacity count?** Notices given to a relay on one calendar day of the island,
   however many settlements and languages each takes. One that fails still counts.
 - **Does setting the clock start a new day?** No. If it changes the date, each relay keeps its count
   until the next midnight, or takes that date's if it's higher. What it was given under a date still
-  counts if that date comes again.
+  counts if that date comes again. But setting it to 23:59 brings the next day a minute later.
 - **Who may be a relay?** Anyone can sign up and list one, but it's given nothing until an officer
   approves it. Otherwise a stranger could mark the whole island as reached.
 - **Is one language enough where several are used?** Yes, as the spec says "a language used there".
@@ -27,9 +44,10 @@ The spec is silent on these. Each has the answer that the program gives today.
 7. A confirmation names only settlements of the audience, and can be added to but not taken back.
 8. No notice takes capacity that a more pressing one is waiting for. Urgent notices come first, and
    then those with the nearest deadlines.
+9. No notice is left waiting for its review for good, however often the island changes.
 
 ## Other rules
-- One account speaks for one relay. An approved relay may change its listing without a new approval.
+- One account speaks for one relay.
 - A relay that needs electricity depends on the power where it's based, and not where it's heard.
 - A relay has half of the time to the deadline to answer, but at least 10 minutes (or until the
   deadline), and at most 6 hours, or 1 hour if the notice is urgent. Then it's overdue, and replaced.
@@ -42,7 +60,6 @@ The spec is silent on these. Each has the answer that the program gives today.
 - A post or an answer gets its relays at once, unless more pressing notices are due for a review and
   could need them, as just after a change to the island or at midnight. Then it waits its turn,
   usually for seconds at most, and its report shows the gap meanwhile.
-  No capacity is held back for notices that are yet to be posted, or taken back from others.
 - A relay that lowers its capacity keeps what it was already given that day.
 - The clock doesn't follow daylight saving.
 - Settlement ids and languages are 1 to 40 of `a-z`, `0-9` and `-`. An audience or a listing that

@@ -58,14 +58,17 @@ reply's `next` as `from`. A notice's report has:
   The others are `failed`, `overdue`, `unable` (no power, paused or suspended) and `withdrawn`.
 
 ## What's proved
-The proofs are about calls that return, and trust the library's store and sign-in. These hold for
-every route and the background job, and are checked again before each change is saved:
+The proofs are about calls that return, and trust the library's store and sign-in. They start from an
+empty store, and assume that the machine's own time never goes back. **Keep that time right:** if it
+jumps past a notice's deadline and is put back, the notice is in no inbox and gets no replacements.
+
+These hold for every route and the background job, and are checked again before each change is saved:
 - No relay is given a notice that would take its count for the day over its capacity, and setting
   the clock never lowers that count. This is for each date on the island's clock, and not for any
   24 hours: an officer who sets the clock to 23:59 brings the next day's capacity a minute later.
 - No notice is given to a relay that's unapproved, paused or without the power that it needs.
-- A notice is given to a relay only if that leaves it room for every more pressing notice that's due
-  for a review.
+- A notice is given to a relay only if that leaves it room for every more pressing notice that's
+  still due for a review.
 - Every open notice has a review planned, by its deadline.
 - Only an approved relay answers, for itself, while the notice is open. Its answer adds only
   settlements of the audience that it covers, each with a language used there.
@@ -73,14 +76,18 @@ every route and the background job, and are checked again before each change is 
 - Only an officer changes a notice, a settlement, the clock or a relay's standing. No notice,
   settlement or relay is removed, and a posted notice can only be withdrawn.
 
-This is proved for every route and the job too, but isn't checked as the server runs:
+These are proved for every route and the job too, but aren't checked as the server runs:
 - At any time, an open notice is either due for a review, or has no settlement that's short while a
-  working relay with capacity could tell it and hasn't been asked. The proof starts from an empty
-  store, and assumes that the machine's own time never goes back.
+  working relay with capacity could tell it and hasn't been asked.
+- A change that gives out one notice clears another's review only if no relay could have helped that
+  one, or it had closed.
 
-These are proved of the functions that the routes call:
+These are proved of the functions that the routes and the job call:
 - A review asks every such relay that's needed, unless a more pressing notice is still due for its own.
   The picker chooses none that could be left out, though its set isn't always the smallest possible.
+- Each step of the job finishes the review that it was run for, or gets a short notice every relay
+  that can help it. An edit of a settlement or a relay never puts off a review, and nor does an
+  answer that has to wait.
 - A valid answer is never refused, and a confirmation reaches every settlement of the audience that
   the relay covers and didn't miss, and that uses a language that it named.
 - A settlement is reported as reached exactly when some relay's saved confirmation has it.
@@ -90,7 +97,7 @@ These are proved of the functions that the routes call:
 - A relay's view of one notice doesn't depend on what any other relay was given or has answered.
 
 ## What's only tested
-- That the background job runs each review that's due, promptly and with the most pressing first.
+- That the background job comes to each review that's due, promptly, however often the island changes.
   The proofs say when a review is due and what it does, but not that it ever runs.
 - How long a relay has to answer, and which of two equally useful relays is picked.
 - That each route passes on what it was sent, accepts a valid request, and replies with what those
@@ -101,3 +108,6 @@ These are proved of the functions that the routes call:
 The quotas aren't proved. They're checked before each change is saved.
 
 At the quotas, with 1,000 relays that each reach all 500 settlements, picking relays took about 0.6 s.
+With 480 notices open there, a new relay took about 20 s to be given 300 of them. At worst, on large
+islands where a relay edited its listing without a pause, such a backlog went at 3 notices a second,
+and other writes waited up to 1.2 s.
