@@ -7,6 +7,15 @@ import ./main
 // Starts a new server, and gives the scene its chief officer.
 pub fn with_office(scene: fn(TestClient)) { with_server(() => scene(log_in("chief"))) }
 
+// The same, on an island whose bay, hill and port use English. The port also uses `kw`.
+pub fn with_three_places(scene: fn(TestClient)) {
+  with_office(chief => {
+    for place in ["bay", "hill"] { save_settlement(chief, place) }
+    save_settlement(chief, "port", ["en", "kw"])
+    scene(chief)
+  })
+}
+
 pub fn with_server(scene: fn()) {
   scenarios.run(main.main, settings: ["CHIEF_NAME=chief", "CHIEF_PASSWORD=chief password"], scene)
 }
@@ -34,6 +43,12 @@ pub fn enlist(officer: TestClient, name: Str, listing: Listing) -> TestClient {
   id = relay.put("/relay", json.encode(Listing { ..listing, name })).text_at("id")
   expect officer.put("/relays/{id}/standing", `{"standing":"approved"}`).status() == 200
   relay
+}
+
+// The relay changes its listing, and keeps its name.
+pub fn relist(relay: TestClient, listing: Listing) -> Reply {
+  name = relay.get("/relay").text_at("name")
+  relay.put("/relay", json.encode(Listing { ..listing, name }))
 }
 
 // A scene starts on 1 March 2027, just after 09:00 UTC.

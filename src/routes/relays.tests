@@ -1,6 +1,8 @@
 import server/scenarios
 import /src/sample { church }
-import /src/scene { save_settlement, sign_up, with_office }
+import /src/scene {
+  enlist, post_notice, relist, save_settlement, sign_up, stages, with_office, with_three_places,
+}
 
 with scenarios
 
@@ -37,5 +39,24 @@ test "a listing can't name an unknown settlement, or a negative capacity" {
 
     negative = json.encode(church(["bay"])).replace(`"daily_capacity":`, `"daily_capacity":-`)
     expect ann.put("/relay", negative).text_at("field") == "daily_capacity"
+  })
+}
+
+test "a relay that lists the whole island tells only the place that it was approved for" {
+  with_three_places(chief => {
+    (ann, _) = (enlist(chief, "ann", church(["bay"])), enlist(chief, "bob", church(["hill"])))
+    widened = relist(ann, church(["bay", "hill", "port"]))
+    expect widened.text_at("standing") == "approved"
+
+    id = post_notice(chief, ["bay", "hill", "port"])
+    posted = chief.get("/notices/{id}")
+    confirmed = ann.post("/inbox/{id}/confirm", `{"languages":["en"]}`)
+    expect chief.get("/notices/{id}").json_at("reached") == `["bay"]`
+    expect confirmed.json_at("to_tell") == "[]"
+
+    expect stages(chief, id) == "ann confirmed, bob waiting"
+    expect posted.json_at("relays.0.settlements") == `["bay"]`
+    expect posted.json_at("relays.1.settlements") == `["hill"]`
+    expect posted.json_at("uncovered") == `["port"]`
   })
 }
