@@ -7,7 +7,7 @@ import ./dispatch
 import ./island { Language, Listing, Relay, SettlementId, Standing, UtcOffset }
 import ./notice { Notice }
 import ./report
-import ./sample { church, island_with, monday_morning, notice_for }
+import ./sample { approved, church, island_with, monday_morning, notice_for }
 import ./state { State, officer_role }
 
 type Few = Int where 0 <= it <= 3
@@ -76,7 +76,7 @@ fn World.could_tell(self, relay: Str, place: Str, spoken: [Language]) -> Bool {
 }
 
 fn World.is_of_use(self, relay: Str, place: Str) -> Bool {
-  Relay { listing, standing } = @relay(relay)
+  Relay { listing, standing, .. } = @relay(relay)
   is_dark =
     listing.needs_electricity and @state.settlements.get(listing.based_in)?.has_power == false
   standing is :approved
@@ -129,7 +129,7 @@ fn World.play(edit self, event: Event) {
       relay.listing.is_available = not is_paused
     }))
     :vet(id, standing) => @change_island("officer", state => state.relays.update("{id}", relay => {
-      relay.standing = standing
+      relay.set_standing(standing)
     }))
     :power(place, is_on) => @change_island(
       "officer",
@@ -300,9 +300,7 @@ fn World.count_date(edit self) {
 // An island with four relays, and two notices for everyone.
 fn new_world(shapes: [Shape]) -> World {
   var world = World { state: island_with([]), now: monday_morning() }
-  for id, shape in shapes {
-    world.state.relays.put("{id}", Relay { listing: shape.listing(), standing: :approved })
-  }
+  for id, shape in shapes { world.state.relays.put("{id}", approved(shape.listing())) }
 
   for is_urgent in [false, true] { world.play(:post(7, is_urgent, none)) }
   world

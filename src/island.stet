@@ -1,5 +1,6 @@
 // The island's settlements, and the relays that carry news to them.
 import json { Json }
+import server/store
 
 pub const max_settlements = 500
 pub const max_approved_relays = 1_000
@@ -58,4 +59,32 @@ pub fn Listing.tells(self, places: [Place]) -> Set<Text> {
 // What the office says about a relay.
 pub type Standing = applied | approved | suspended
 
-pub data Relay { listing: Listing, standing: Standing }
+// The part of a listing that needs an officer's approval. Order and repeats don't matter here.
+pub data Scope { reaches: Set<SettlementId> = Set(), languages: Set<Language> = Set() }
+
+pub fn Listing.scope(self) -> Scope { Scope { reaches: @reaches, languages: Set.of(@languages) } }
+
+pub data Relay {
+  listing: Listing,
+  standing: Standing = :applied,
+  approval: Scope = Scope {},  // what it listed when it was last approved
+}
+
+pub fn Relay.set_standing(edit self, standing: Standing) {
+  @standing = standing
+  if standing is :approved { @approval = @listing.scope() }
+}
+
+pub Relay is store.Row {
+  version = 2
+
+  fn upgrade(take old: RelayV1) -> Relay {
+    var relay = Relay { listing: old.listing }
+    relay.set_standing(old.standing)
+    relay
+  }
+}
+
+// A relay as it was saved before approvals were recorded.
+data RelayV1 { listing: Listing, standing: Standing }
+pub RelayV1 is store.Row

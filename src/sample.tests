@@ -24,8 +24,12 @@ pub fn island_with(relays: [(Str, Listing)]) -> State {
     has_power: true,
   })
 
-  for (id, listing) in relays { state.relays.put(id, Relay { listing, standing: :approved }) }
+  for (id, listing) in relays { state.relays.put(id, approved(listing)) }
   state
+}
+
+pub fn approved(listing: Listing) -> Relay {
+  Relay { listing, standing: :approved, approval: listing.scope() }
 }
 
 pub fn notice_for(audience: List<SettlementId>, is_urgent: Bool = false) -> Notice {

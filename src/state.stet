@@ -2,7 +2,7 @@
 import time
 import server/saved_state { Tx }
 import server/store
-import ./island { Place, Relay, Settlement, Standing, UtcOffset }
+import ./island { Place, Relay, Scope, Settlement, Standing, UtcOffset }
 import ./notice { Assignment, Notice }
 import ./served { all_stay_served }
 import ./terms
@@ -91,7 +91,7 @@ pub fn State.places(self, ids: [Text]) -> List<Place> {
 }
 
 pub fn State.can_work(self, relay_id: Str) -> Bool {
-  Relay { listing, standing } = @relays.get(relay_id) else return false
+  Relay { listing, standing, .. } = @relays.get(relay_id) else return false
   has_power = @settlements.get(listing.based_in)?.has_power == true
   standing is :approved and listing.is_available and (has_power or not listing.needs_electricity)
 }
@@ -202,6 +202,18 @@ pub State is saved_state.Stored {
       tx.keeps_rule("a relay sets its listing, and an officer its standing", relays_are_vetted)
     proved require kept_vetting
 
+    approvals_are_given = relays.all_changes(before.relays, (_, earlier, later) => {
+      relay = later else return true
+      relay.approval == (earlier?.approval else Scope {})
+        or (is_officer and relay.standing is :approved and relay.approval == relay.listing.scope())
+    })
+
+    kept_approvals = tx.keeps_rule(
+      "only an officer gives an approval, for what the relay lists at that moment",
+      approvals_are_given,
+    )
+    proved require kept_approvals
+
     records_stay = settlements.all_changes(before.settlements, (_, _, later) => later is not none)
       and relays.all_changes(before.relays, (_, _, later) => later is not none)
       and notices.all_changes(before.notices, (_, earlier, later) => {
@@ -251,7 +263,7 @@ pub State is saved_state.Stored {
     // This doesn't call `can_work`, so that it would notice a mistake there.
     only_working_relays = assignments.all_changes(before.assignments, ((_, id), earlier, _) => {
       if earlier is not none { return true }
-      Relay { listing, standing } = relays.get(id) else return false
+      Relay { listing, standing, .. } = relays.get(id) else return false
       if listing.needs_electricity and settlements.get(listing.based_in)?.has_power != true {
         return false
       }

@@ -1,7 +1,7 @@
 // These tests break each rule in `State.rules` on purpose. The routes never do, so nothing else
 // would notice if a rule were weakened or removed.
 import ./notice { Answer }
-import ./sample { church, island_with, monday_morning, notice_for, radio }
+import ./sample { approved, church, island_with, monday_morning, notice_for, radio }
 
 // Ann's church takes two notices a day, and has been given "first". Bo's radio has no power.
 fn usual_state() -> State {
@@ -61,6 +61,23 @@ test "a relay sets its listing, and an officer its standing" {
   expect is_allowed(user, state => {
     _ = state.relays.update("ann", ann => { ann.standing = :suspended })
   }) == (user == "officer")
+}
+
+test "only an officer gives an approval, for what the relay lists at that moment" {
+  user = each("officer", "ann")
+  var before = usual_state()
+  expect before.relays.update("ann", ann => { ann.listing = church(["town"]) })
+  expect before.allows(user, state => state.relays.put("ann", approved(church(["town"]))))
+    == (user == "officer")
+
+  fair = approved(church(["town"]))
+  wrong = each(
+    Relay { ..fair, approval: church(["town", "bay"]).scope() },
+    Relay { ..fair, approval: church(["town"], ["en", "kweyol"]).scope() },
+    Relay { ..fair, standing: :suspended },
+  )
+  expect not before.allows(user, state => state.relays.put("ann", wrong))
+  expect not is_allowed("cy", state => state.relays.put("cy", Relay { ..fair, standing: :applied }))
 }
 
 test "nothing is removed, and a posted notice can only be withdrawn" {
@@ -159,7 +176,7 @@ test "a suspended relay can't answer" {
 
 test "a closed notice can't be answered, or given to another relay" {
   var before = usual_state()
-  before.relays.put("cy", Relay { listing: church(["bay"]), standing: :approved })
+  before.relays.put("cy", approved(church(["bay"])))
   expect before.allows("", state => give(edit state, "first", "cy"))
 
   first = before.notice("first")
@@ -239,9 +256,7 @@ test "each quota can be filled, but not exceeded" {
   ) == (extra == 0)
 
   var state = State {}, tx = saved_state.fake_tx("officer", monday_morning())
-  for n in 0..1_000 + extra {
-    state.relays.put("{n}", Relay { listing: church(["bay"]), standing: :approved })
-  }
+  for n in 0..1_000 + extra { state.relays.put("{n}", approved(church(["bay"]))) }
 
   state.guard_quotas(edit tx)
   expect (tx.broken_rule is none) == (extra == 0)

@@ -35,7 +35,8 @@ fn save_own(caller: SignedIn<Text>, request: Request, listing: Listing) -> Respo
       "based_in and reaches have to name known settlements",
       code: "unknown_settlement",
     )
-    relay = Relay { listing, standing: state.relays.get(tx.user_id)?.standing else :applied }
+    var relay = state.relays.get(tx.user_id) else Relay { listing }
+    relay.listing = listing
     spec before = state
     state.relays.put(tx.user_id, relay)
     proof served.others_stay_served(before, state, tx.now)
@@ -58,7 +59,7 @@ data StandingForm is Json { standing: Standing }
 fn set_standing(officer: Staff<Text>, request: Request, id: Str, form: StandingForm) -> Response {
   database.write(request, officer, (state, tx) => {
     var relay = error.found(state.relays.get(id))
-    relay.standing = form.standing
+    relay.set_standing(form.standing)
     state.relays.put(id, relay)
     dispatch.review_all_soon(edit state, tx.now)
     http.json_of(200, view(id, relay))
