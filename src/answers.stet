@@ -20,7 +20,9 @@ pub fn confirm(
   claim succeeds
     == (may_answer(old state, id, relay, now)
       and (old state).relays.row(relay) is some(found)
-      and (every language in languages { found.listing.languages.has(language) })
+      and (every language in languages {
+        found.listing.languages.has(language) and found.approval.languages.has(language)
+      })
       and every place in missed { found.listing.reaches.has(place) })
 
   // It adds each settlement that heard the notice, and no other.
@@ -62,7 +64,8 @@ spec fn may_answer(state: State, id: Str, relay: Str, now: Moment) -> Bool {
     and now < notice.deadline
 }
 
-// The place is in the audience, the relay got to it, and it uses a language that was spoken.
+// The place is in the audience, the relay is approved for it and got to it, and it uses a language
+// that was spoken.
 spec fn hears(
   state: State,
   id: Str,
@@ -74,6 +77,7 @@ spec fn hears(
   settlement = state.settlements.row(place) else return false
   state.notices.row(id)?.audience.has(place) == true
     and state.relays.row(relay)?.listing.reaches.has(place) == true
+    and state.relays.row(relay)?.approval.reaches.has(place) == true
     and not missed.has(place)
     and any language in spoken { settlement.languages.has(language) }
 }
@@ -99,7 +103,8 @@ fn hearers(
   claim every place, language in result {
     earlier.has_reached(place)
       or (state.notices.row(id)?.audience.has(place) == true
-        and state.can_reach(relay, place, language)
+        and state.relays.row(relay) is some(found)
+        and state.can_reach(found, place, language)
         and spoken.any(used => used == language)
         and not missed.has(place))
   }

@@ -59,7 +59,8 @@ data World {
   now: Moment,
   offset: UtcOffset = 0,
   requests: List<Request> = [],
-  counts: Map<Text, Int> = Map(),  // each relay's count for the day
+  vetted: Map<Text, Listing> = Map(),  // each relay's listing when it was last approved
+  counts: Map<Text, Int> = Map(),      // each relay's count for the day
   job_stalled_for: Size = 0,
 }
 
@@ -70,9 +71,15 @@ fn World.is_open(self, id: Str) -> Bool {
   not @notice(id).is_withdrawn and @now < @notice(id).deadline
 }
 
+fn World.may_speak(self, relay: Str, language: Language) -> Bool {
+  @relay(relay).listing.languages.has(language) and @vetted[relay].languages.has(language)
+}
+
 fn World.could_tell(self, relay: Str, place: Str, spoken: [Language]) -> Bool {
   used = @state.settlements.get(place)?.languages else panic("it's one of the three")
-  @relay(relay).listing.reaches.has(place) and spoken.any(language => used.has(language))
+  @relay(relay).listing.reaches.has(place)
+    and @vetted[relay].reaches.has(place)
+    and spoken.any(language => used.has(language) and @may_speak(relay, language))
 }
 
 fn World.is_of_use(self, relay: Str, place: Str) -> Bool {
@@ -128,9 +135,12 @@ fn World.play(edit self, event: Event) {
     :pause(id, is_paused) => @change_island("{id}", state => state.relays.update("{id}", relay => {
       relay.listing.is_available = not is_paused
     }))
-    :vet(id, standing) => @change_island("officer", state => state.relays.update("{id}", relay => {
-      relay.set_standing(standing)
-    }))
+    :vet(id, standing) => {
+      if standing is :approved { @vetted.put("{id}", @relay("{id}").listing) }
+      @change_island("officer", state => state.relays.update("{id}", relay => {
+        relay.set_standing(standing)
+      }))
+    }
     :power(place, is_on) => @change_island(
       "officer",
       state => state.settlements.update(places[place % 3], found => { found.has_power = is_on }),
@@ -180,7 +190,9 @@ fn World.confirm(edit self, at: Int, tried: [Language], skipped: [SettlementId])
   missed: List<Text> = skipped.filter(place => listing.reaches.has(place)).map(place => place)
   status =
     @change(relay, (state, now) => answers.confirm(edit state, notice, relay, spoken, missed, now))
-  expect status == @answer_status(request)
+  usual = @answer_status(request)
+  is_allowed = spoken.all(language => @may_speak(relay, language))
+  expect status == if usual == 200 and not is_allowed { 400 } else { usual }
   if status != 200 { return }
 
   @requests[at].has_confirmed = true
@@ -300,7 +312,10 @@ fn World.count_date(edit self) {
 // An island with four relays, and two notices for everyone.
 fn new_world(shapes: [Shape]) -> World {
   var world = World { state: island_with([]), now: monday_morning() }
-  for id, shape in shapes { world.state.relays.put("{id}", approved(shape.listing())) }
+  for id, shape in shapes {
+    world.state.relays.put("{id}", approved(shape.listing()))
+    world.vetted.put("{id}", shape.listing())
+  }
 
   for is_urgent in [false, true] { world.play(:post(7, is_urgent, none)) }
   world

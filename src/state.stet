@@ -96,12 +96,14 @@ pub fn State.can_work(self, relay_id: Str) -> Bool {
   standing is :approved and listing.is_available and (has_power or not listing.needs_electricity)
 }
 
-// Whether the relay covers the settlement, and the language is used there.
-pub fn State.can_reach(self, relay_id: Str, place: Str, language: Str) -> Bool {
-  @relays.get(relay_id) is some(relay)
-    and relay.listing.reaches.has(place)
-    and @settlements.get(place) is some(settlement)
-    and settlement.languages.any(used => used == language)
+// Whether the relay lists the settlement and the language, is approved for both, and the language
+// is used there. Only the rules call this, so they'd notice a mistake in the code that they check.
+pub fn State.can_reach(self, relay: Relay, place: Str, language: Str) -> Bool {
+  relay.listing.reaches.has(place)
+    and relay.approval.reaches.has(place)
+    and relay.approval.languages.has(language)
+    and @settlements.read(place, found => found.languages.any(used => used == language)) == true
+    and relay.listing.languages.any(listed => listed == language)
 }
 
 pub fn State.today(self, now: Moment) -> time.Date {
@@ -275,6 +277,23 @@ pub State is saved_state.Stored {
       tx.keeps_rule("no notice is given to a relay that can't work", only_working_relays)
     proved require kept_working
 
+    picks_are_approved = assignments.all_changes(
+      before.assignments,
+      ((notice_id, id), earlier, _) => {
+        if earlier is not none { return true }
+        (some(notice), some(relay)) = (notices.get(notice_id), relays.get(id)) else return false
+        notice.audience.any(place => {
+          relay.listing.languages.any(language => after.can_reach(relay, place, language))
+        })
+      },
+    )
+
+    kept_picks = tx.keeps_rule(
+      "a relay is picked only for a settlement and a language that it's approved for",
+      picks_are_approved,
+    )
+    proved require kept_picks
+
     own_answers = assignments.all_changes(before.assignments, ((_, id), earlier, later) => {
       was = earlier else return later?.answer is some(:pending)
       id == tx.user_id and later?.answer_by == was.answer_by
@@ -303,15 +322,15 @@ pub State is saved_state.Stored {
       (some(was), some(given)) = (earlier, later) else return true
       :confirmed(heard) = given.answer else return true
       if was == given { return true }
-      notice = notices.get(notice_id) else return false
+      (some(notice), some(relay)) = (notices.get(notice_id), relays.get(id)) else return false
       heard.entry_list().all(entry => {
         was.answer.has_reached(entry.key)
-          or (notice.audience.has(entry.key) and after.can_reach(id, entry.key, entry.value))
+          or (notice.audience.has(entry.key) and after.can_reach(relay, entry.key, entry.value))
       })
     })
 
     kept_hearing = tx.keeps_rule(
-      "a relay reaches only what it covers of the audience, in a language used there",
+      "a relay reaches only what it's approved for of the audience, in a language used there",
       truly_heard,
     )
     proved require kept_hearing

@@ -146,7 +146,11 @@ test "no notice takes capacity that a more pressing one may need" {
 }
 
 test "no notice is given to a relay that can't work" {
-  expect not is_allowed("officer", state => give(edit state, "first", "bo"))
+  var before = usual_state()
+  has_power = each(true, false)
+  before.relays.put("bo", approved(radio(["hill", "bay"])))
+  expect before.settlements.update("hill", hill => { hill.has_power = has_power })
+  expect before.allows("officer", state => give(edit state, "first", "bo")) == has_power
 }
 
 fn answer_first(edit state: State, answer: Answer) {
@@ -192,6 +196,16 @@ test "a relay reaches only what it covers, in a language used there" {
   expect not is_allowed("ann", state => confirm_first(edit state, "hill", "en"))
 }
 
+test "a relay is picked for, and reaches, only what it both lists and is approved for" {
+  shapes = [church(["town"], ["kweyol"]), church(["bay"], ["kweyol"]), church(["town"], ["fr"])]
+  (listed, vetted) = (each(0..3), each(0..3))
+  var before = usual_state()
+  before.relays.put("ann", Relay { ..approved(shapes[vetted]), listing: shapes[listed] })
+  is_fair = listed == 0 and vetted == 0
+  expect before.allows("officer", state => give(edit state, "second", "ann")) == is_fair
+  expect before.allows("ann", state => confirm_first(edit state, "town", "kweyol")) == is_fair
+}
+
 test "a confirmation can't name a settlement outside the audience" {
   var before = usual_state()
   expect before.notices.update("first", notice => { notice.audience = Set.of(["hill", "town"]) })
@@ -200,7 +214,7 @@ test "a confirmation can't name a settlement outside the audience" {
 
 test "a confirmation can be added to, but not shrunk, reworded or taken back" {
   var before = usual_state()
-  expect before.relays.update("ann", ann => { ann.listing = church(["bay", "town"]) })
+  before.relays.put("ann", approved(church(["bay", "town"], ["en", "kweyol"])))
   confirm_first(edit before, "town", "en")
   more = Answer.confirmed(Map.of_pairs([("bay", "en"), ("town", "en")]))
   expect before.allows("ann", state => answer_first(edit state, more))

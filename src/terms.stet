@@ -1,6 +1,7 @@
 // The terms that the claims are stated in. They read the saved rows themselves, and not through the
 // program's helpers, so that a slip in one of those can't change what's claimed.
 import time
+import ./island { Relay }
 import ./notice { Notice }
 import ./state { State }
 
@@ -57,12 +58,13 @@ pub spec fn rivals(state: State, notice: Notice, now: Moment) -> Int {
   })
 }
 
-// The relay covers the place, and shares a language with it.
+// The relay lists the place and a language used there, and an officer has approved it for both.
 pub spec fn can_tell(state: State, relay: Str, place: Str) -> Bool {
-  listing = state.relays.row(relay)?.listing else return false
+  Relay { listing, approval, .. } = state.relays.row(relay) else return false
   settlement = state.settlements.row(place) else return false
-  listing.reaches.has(place)
-    and any language in listing.languages { settlement.languages.has(language) }
+  listing.reaches.has(place) and approval.reaches.has(place) and any language in listing.languages {
+    approval.languages.has(language) and settlement.languages.has(language)
+  }
 }
 
 pub spec fn has_confirmed(state: State, id: Str, relay: Str, place: Str) -> Bool {
