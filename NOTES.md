@@ -2,9 +2,6 @@
 
 ## Open questions
 The spec is silent on these. Each has the answer that the program gives today.
-- **Should a wider listing need a new approval?** It doesn't. A noticeboard that was approved for one
-  village can list the whole island, be picked alone, and mark it all as reached. An applicant can do
-  the same just before an officer approves it. A new approval would stop that, but delay honest edits.
 - **Can an officer strike out a false confirmation?** No. It stands even if the relay is suspended, so
   those settlements get no replacement, and the officer has to post the notice again.
 - **Should capacity be kept for urgent notices?** None is held back for notices that are yet to be
@@ -45,16 +42,22 @@ The spec is silent on these. Each has the answer that the program gives today.
 8. No notice takes capacity that a more pressing one is waiting for. Urgent notices come first, and
    then those with the nearest deadlines.
 9. No notice is left waiting for its review for good, however often the island changes.
+10. A relay is picked for, and reaches, only settlements and languages that an officer approved for it.
 
 ## Other rules
 - One account speaks for one relay.
+- An approval is for the settlements and languages listed at that moment, and replaces the one before.
+  Any others that the relay lists are pending, and count nowhere. Its other edits apply at once, and
+  it can put back anything from its last approval.
+- A relay that was saved before approvals were recorded is approved for what it listed then, if its
+  standing was `approved`, and otherwise for nothing.
 - A relay that needs electricity depends on the power where it's based, and not where it's heard.
 - A relay has half of the time to the deadline to answer, but at least 10 minutes (or until the
   deadline), and at most 6 hours, or 1 hour if the notice is urgent. Then it's overdue, and replaced.
 - A relay is given each notice once at most. If it's replaced it keeps the notice, and may still
   confirm while that's open, unless it's no longer approved.
 - Later edits don't change what a confirmation reached. It's refused if it names a language or a
-  missed settlement that the relay doesn't list.
+  missed settlement that the relay doesn't list, or a pending language.
 - The settlements that a confirmation leaves out get replacements, as after a failure.
 - Of two equally useful relays, the one with more capacity to spare is picked, and then the older account.
 - A post or an answer gets its relays at once, unless more pressing notices are due for a review and

@@ -1,13 +1,13 @@
 // A relay confirms a notice, or says that it couldn't relay it.
 import error
 import ./dispatch
-import ./island { Language, Listing, Place }
+import ./island { Language, Place, Relay }
 import ./notice { Answer, Assignment, Reason }
 import ./served { all_stay_served }
 import ./state { State }
 import ./terms { has_confirmed }
 
-// `missed` is any settlements that the relay covers but didn't get to. A relay may confirm again,
+// `missed` is any settlements that the relay lists but didn't get to. A relay may confirm again,
 // to add to what it has confirmed.
 pub fn confirm(
   edit state: State,
@@ -36,15 +36,15 @@ pub fn confirm(
 
   claim if all_stay_served(old state, now) { all_stay_served(state, now) }
 
-  listing = approved_listing(state, relay)
+  speaker = approved_relay(state, relay)
   var assignment = open_assignment(state, id, relay, now)
   error.check(
-    languages.all(language => listing.languages.has(language)),
-    "each language has to be one that the relay lists",
+    languages.all(language => speaker.speaks(language)),
+    "each language has to be one that the relay lists and is approved for",
     code: "unlisted_language",
   )
   error.check(
-    missed.all(place => listing.reaches.has(place)),
+    missed.all(place => speaker.listing.reaches.has(place)),
     "each missed settlement has to be one that the relay lists",
     code: "unlisted_settlement",
   )
@@ -91,6 +91,9 @@ fn hearers(
   spoken: [Language],
   missed: [Text],
 ) -> Map<Text, Text> {
+  proved require state.relays.row(relay) is some(found)
+    and every language in spoken { found.speaks(language) }
+
   claim every place: Text {
     result.has(place)
       == (earlier.has_reached(place) or hears(state, id, relay, place, spoken, missed))
@@ -109,9 +112,9 @@ fn hearers(
         and not missed.has(place))
   }
 
-  reaches = state.relay(relay).listing.reaches
+  speaker = state.relay(relay)
   places = state.places(state.notice(id).audience_list())
-  visited = places.filter(place => reaches.has(place.id) and not missed.has(place.id))
+  visited = places.filter(place => speaker.covers(place.id) and not missed.has(place.id))
   add_hearers(earlier.heard(), visited, spoken)
 }
 
@@ -147,7 +150,7 @@ pub fn report_failure(edit state: State, id: Str, relay: Str, reason: Reason, no
 
   claim if all_stay_served(old state, now) { all_stay_served(state, now) }
 
-  _ = approved_listing(state, relay)
+  _ = approved_relay(state, relay)
   var assignment = open_assignment(state, id, relay, now)
   if assignment.answer is :confirmed(_) {
     fail error.conflict("the relay has already confirmed this notice", code: "already_confirmed")
@@ -159,10 +162,8 @@ pub fn report_failure(edit state: State, id: Str, relay: Str, reason: Reason, no
   proof served.others_stay_served(old state, state, now)
 }
 
-pub fn approved_listing(state: State, relay_id: Str) -> Listing {
-  if state.relays.get(relay_id) is some(relay) and relay.standing is :approved {
-    return relay.listing
-  }
+pub fn approved_relay(state: State, relay_id: Str) -> Relay {
+  if state.relays.get(relay_id) is some(relay) and relay.standing is :approved { return relay }
 
   fail error.forbidden("only an approved relay has an inbox", code: "not_approved")
 }

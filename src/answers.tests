@@ -65,6 +65,14 @@ test "a later listing doesn't change who was reached" {
   expect state.report().reached == ["town"]
 }
 
+test "a place that isn't approved isn't reached, and may be named as missed" {
+  var state = posted()
+  state.give_up("fm")
+  expect state.relays.update("chapel", it => { it.listing = church(["hill", "town"], ["kweyol"]) })
+  state.confirm("chapel", ["kweyol"], missed: if each(true, false) { ["town"] } else { [] })
+  expect state.report().reached == ["hill"]
+}
+
 test "an answer is refused if it's unasked, unlisted, late or unapproved" {
   var state = posted()
   expect state.confirm("chapel", ["kweyol"]) fails error.Error { status: 404, .. }

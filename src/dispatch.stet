@@ -494,7 +494,7 @@ fn find_offers(
     invariant every offer in offers { is_free(state, id, offer.relay, now) }
 
     if state.assignments.has((id, relay)) { continue }
-    offers.push(Offer { relay, settlements: found.listing.tells(places) })
+    offers.push(Offer { relay, settlements: found.tells(places) })
   }
 
   offers

@@ -40,22 +40,6 @@ pub data Listing is Json {
   is_available: Bool = true,
 }
 
-// The ids of the places that the relay reaches and shares a language with.
-pub fn Listing.tells(self, places: [Place]) -> Set<Text> {
-  claim every id: Text {
-    result.has(id) == any place in places {
-      place.id == id
-        and @reaches.has(id)
-        and any language in @languages { place.languages.has(language) }
-    }
-  }
-
-  told = places.filter(
-    place => @reaches.has(place.id) and @languages.any(language => place.languages.has(language))
-  )
-  Set.of(told.map(place => place.id))
-}
-
 // What the office says about a relay.
 pub type Standing = applied | approved | suspended
 
@@ -73,6 +57,32 @@ pub data Relay {
 pub fn Relay.set_standing(edit self, standing: Standing) {
   @standing = standing
   if standing is :approved { @approval = @listing.scope() }
+}
+
+// A settlement or a language counts only while it's both listed and approved.
+pub fn Relay.covers(self, place: Str) -> Bool {
+  @listing.reaches.has(place) and @approval.reaches.has(place)
+}
+
+pub fn Relay.speaks(self, language: Language) -> Bool {
+  @listing.languages.has(language) and @approval.languages.has(language)
+}
+
+// The ids of the places that the relay covers and shares a language with.
+pub fn Relay.tells(self, places: [Place]) -> Set<Text> {
+  claim every id: Text {
+    result.has(id) == any place in places {
+      place.id == id and @covers(id) and any language in @listing.languages {
+        @approval.languages.has(language) and place.languages.has(language)
+      }
+    }
+  }
+
+  spoken = @listing.languages.filter(language => @speaks(language))
+  told = places.filter(
+    place => @covers(place.id) and spoken.any(language => place.languages.has(language))
+  )
+  Set.of(told.map(place => place.id))
 }
 
 pub Relay is store.Row {

@@ -114,10 +114,10 @@ pub fn progress(state: State, id: Str, relay: Str, places: [Place], now: Moment)
   }
 
   assignment = state.assignments.get((id, relay)) else panic("the relay was given this notice")
-  listing = state.relay(relay).listing
+  found = state.relay(relay)
   var progress = Progress {
     relay,
-    name: listing.name,
+    name: found.listing.name,
     stage: :waiting,
     settlements: Set(),
     reason: none,
@@ -135,7 +135,7 @@ pub fn progress(state: State, id: Str, relay: Str, places: [Place], now: Moment)
     :pending if state.is_withdrawn(id) => progress.stage = :withdrawn
     :pending if now >= assignment.answer_by => progress.stage = :overdue
     :pending if not state.can_work(relay) => progress.stage = :unable
-    :pending => progress.settlements = listing.tells(places)
+    :pending => progress.settlements = found.tells(places)
   }
 
   progress

@@ -45,6 +45,12 @@ pub fn enlist(officer: TestClient, name: Str, listing: Listing) -> TestClient {
   relay
 }
 
+pub fn id_of(relay: TestClient) -> Text { relay.get("/relay").text_at("id") }
+
+pub fn approve(officer: TestClient, relay: TestClient) -> Reply {
+  officer.put("/relays/{id_of(relay)}/standing", `{"standing":"approved"}`)
+}
+
 // The relay changes its listing, and keeps its name.
 pub fn relist(relay: TestClient, listing: Listing) -> Reply {
   name = relay.get("/relay").text_at("name")

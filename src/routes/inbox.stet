@@ -32,14 +32,14 @@ data Item is Json {
 // Returns none if the relay wasn't given this notice.
 fn find_item(state: State, id: Str, relay: Str, now: Moment) -> Item? {
   assignment = try state.assignments.get((id, relay))
-  (notice, listing) = (state.notice(id), state.relay(relay).listing)
+  (notice, found) = (state.notice(id), state.relay(relay))
   places = state.places(notice.audience_list())
-  (covered, told) = (listing.tells(places), assignment.answer.heard())
+  (covered, told) = (found.tells(places), assignment.answer.heard())
   to_tell = places
     .filter(place => covered.has(place.id) and not told.has(place.id))
     .map(place => Stop {
       settlement: place.id,
-      languages: place.languages.filter(language => listing.languages.has(language)),
+      languages: place.languages.filter(language => found.speaks(language)),
     })
 
   Item {
@@ -78,7 +78,7 @@ data InboxPage is Json { notices: List<Item>, next: Text? }
 fn list(caller: SignedIn<Text>, request: Request, wanted: Paging) -> InboxPage {
   now = Clock.now()
   database.read(request, state => {
-    _ = answers.approved_listing(state, caller.id)
+    _ = answers.approved_relay(state, caller.id)
     page = state.reviews.all_by(it => it.priority).page(wanted.from, wanted.limit, (id, review) => {
       if now < review.deadline { find_item(state, id, caller.id, now) } else { none }
     })

@@ -1,7 +1,8 @@
-import server/scenarios
+import server/scenarios { wait }
 import /src/sample { church }
 import /src/scene {
-  enlist, post_notice, relist, save_settlement, sign_up, stages, with_office, with_three_places,
+  approve, enlist, post_notice, relist, save_settlement, sign_up, stages, with_office,
+  with_three_places,
 }
 
 with scenarios
@@ -58,5 +59,40 @@ test "a relay that lists the whole island tells only the place that it was appro
     expect posted.json_at("relays.0.settlements") == `["bay"]`
     expect posted.json_at("relays.1.settlements") == `["hill"]`
     expect posted.json_at("uncovered") == `["port"]`
+  })
+}
+
+test "a new settlement counts once an officer approves the relay again" {
+  with_three_places(chief => {
+    ann = enlist(chief, "ann", church(["bay"]))
+    _ = relist(ann, church(["bay", "hill"]))
+    id = post_notice(chief, ["hill"])
+    wait(2s)
+    expect chief.get("/notices/{id}").json_at("uncovered") == `["hill"]`
+
+    again = approve(chief, ann)
+    expect again.status() == 200
+    wait(2s)
+    expect stages(chief, id) == "ann waiting"
+  })
+}
+
+test "a new language counts nowhere, and what was approved can be put back" {
+  with_three_places(chief => {
+    ann = enlist(chief, "ann", church(["port"]))
+    id = post_notice(chief, ["port"])
+    _ = relist(ann, church(["port"], ["en", "kw"]))
+    expect ann.get("/inbox").json_at("notices.0.to_tell")
+      == `[{"settlement":"port","languages":["en"]}]`
+    refused = ann.post("/inbox/{id}/confirm", `{"languages":["kw"]}`)
+    expect refused.status() == 400 and refused.text_at("error") == "unlisted_language"
+    expect chief.get("/notices/{id}").json_at("unreached") == `["port"]`
+
+    _ = relist(ann, church(["bay"]))
+    expect chief.get("/notices/{id}").json_at("uncovered") == `["port"]`
+    restored = relist(ann, church(["port"]))
+    expect restored.status() == 200
+    expect ann.post("/inbox/{id}/confirm", `{"languages":["en"]}`).status() == 200
+    expect chief.get("/notices/{id}").json_at("reached") == `["port"]`
   })
 }
