@@ -30,6 +30,10 @@ api $ann POST /inbox/$notice/confirm '{"languages":["kweyol"]}'
 api $chief GET /notices/$notice  # The bay is reached, but is one relay short.
 ```
 
+**Applications have no quota, so a public server needs a limit in front of it.** Anyone can sign up
+and list a relay, and none is ever deleted. One stranger can bury the real applicants in the list of
+relays, and store about 1 GB a day.
+
 ## Routes
 | Who | Route | What it does |
 |-|-|-|
