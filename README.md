@@ -53,6 +53,10 @@ relays, and store about 1 GB a day.
 | Officer | `POST /notices/:id/withdraw` | Closes a notice before its deadline |
 | Chief | `PUT /officers/:id`, `DELETE /officers/:id` | Appoints or dismisses an officer |
 
+An approval is for the settlements and languages that the relay lists at that moment. Any others that
+it lists later are in its `pending`, under `reaches` and `languages`, and count nowhere until an
+officer sets it to `approved` again. Lifting a suspension approves them too.
+
 The inbox and the lists of relays and notices take a `limit` of up to 100. If there's more, pass the
 reply's `next` as `from`. A notice's report has:
 - `reached` and `unreached`: the settlements with a confirmation, and those without.

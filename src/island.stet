@@ -68,6 +68,22 @@ pub fn Relay.speaks(self, language: Language) -> Bool {
   @listing.languages.has(language) and @approval.languages.has(language)
 }
 
+// What the relay lists, but hasn't been approved for.
+pub fn Relay.pending(self) -> Scope {
+  claim every place: Text {
+    result.reaches.has(place) == (@listing.reaches.has(place) and not @covers(place))
+  }
+
+  claim every language: Language {
+    result.languages.has(language) == (@listing.languages.has(language) and not @speaks(language))
+  }
+
+  Scope {
+    reaches: @listing.reaches.difference(@approval.reaches),
+    languages: Set.of(@listing.languages).difference(@approval.languages),
+  }
+}
+
 // The ids of the places that the relay covers and shares a language with.
 pub fn Relay.tells(self, places: [Place]) -> Set<Text> {
   claim every id: Text {

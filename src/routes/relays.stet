@@ -5,7 +5,7 @@ import json { Json }
 import server/http { Request, Response, SignedIn, Staff }
 import server/verbs { Verbs }
 import /src/dispatch
-import /src/island { Listing, Relay, Standing }
+import /src/island { Listing, Relay, Scope, Standing }
 import /src/served
 import /src/state { database }
 import ./paging { Paging }
@@ -17,10 +17,10 @@ pub fn add_routes(edit router: http.Router<Text>) {
   router.write("PUT /relays/:id/standing", set_standing)
 }
 
-data RelayView is Json { id: Text, standing: Standing, listing: Flat<Listing> }
+data RelayView is Json { id: Text, standing: Standing, pending: Scope, listing: Flat<Listing> }
 
 fn view(id: Str, relay: Relay) -> RelayView {
-  RelayView { id, standing: relay.standing, listing: Flat(relay.listing) }
+  RelayView { id, standing: relay.standing, pending: relay.pending(), listing: Flat(relay.listing) }
 }
 
 fn show_own(caller: SignedIn<Text>, request: Request) -> RelayView {

@@ -1,11 +1,13 @@
-import server/scenarios { wait }
+import server/scenarios { kill, start, wait }
 import /src/sample { church }
 import /src/scene {
-  approve, enlist, post_notice, relist, save_settlement, sign_up, stages, with_office,
+  approve, enlist, id_of, post_notice, relist, save_settlement, sign_up, stages, with_office,
   with_three_places,
 }
 
 with scenarios
+
+const nothing_pending = `{"reaches":[],"languages":[]}`
 
 test "a relay waits for an officer's approval, and its own edits don't change its standing" {
   with_office(chief => {
@@ -48,6 +50,7 @@ test "a relay that lists the whole island tells only the place that it was appro
     (ann, _) = (enlist(chief, "ann", church(["bay"])), enlist(chief, "bob", church(["hill"])))
     widened = relist(ann, church(["bay", "hill", "port"]))
     expect widened.text_at("standing") == "approved"
+    expect widened.json_at("pending") == `{"reaches":["hill","port"],"languages":[]}`
 
     id = post_notice(chief, ["bay", "hill", "port"])
     posted = chief.get("/notices/{id}")
@@ -70,8 +73,7 @@ test "a new settlement counts once an officer approves the relay again" {
     wait(2s)
     expect chief.get("/notices/{id}").json_at("uncovered") == `["hill"]`
 
-    again = approve(chief, ann)
-    expect again.status() == 200
+    expect approve(chief, ann).json_at("pending") == nothing_pending
     wait(2s)
     expect stages(chief, id) == "ann waiting"
   })
@@ -90,9 +92,31 @@ test "a new language counts nowhere, and what was approved can be put back" {
 
     _ = relist(ann, church(["bay"]))
     expect chief.get("/notices/{id}").json_at("uncovered") == `["port"]`
-    restored = relist(ann, church(["port"]))
-    expect restored.status() == 200
+    expect relist(ann, church(["port"])).json_at("pending") == nothing_pending
     expect ann.post("/inbox/{id}/confirm", `{"languages":["en"]}`).status() == 200
     expect chief.get("/notices/{id}").json_at("reached") == `["port"]`
+  })
+}
+
+test "all is pending at first, and then whatever the last approval wasn't for" {
+  with_three_places(chief => {
+    ann = sign_up("ann")
+    expect ann.put("/relay", json.encode(church(["bay"], ["en", "en"]))).json_at("pending")
+      == `{"reaches":["bay"],"languages":["en"]}`
+    _ = approve(chief, ann)
+    _ = relist(ann, church(["port"], ["kw"]))
+    _ = approve(chief, ann)
+
+    // Any other standing approves nothing, and takes no approval away.
+    _ = relist(ann, church(["bay", "port"], ["en", "kw"]))
+    pending = `{"reaches":["bay"],"languages":["en"]}`
+    for body in [`{"standing":"suspended"}`, `{"standing":"applied"}`] {
+      expect chief.put("/relays/{id_of(ann)}/standing", body).json_at("pending") == pending
+    }
+
+    kill()
+    start([])
+    expect ann.get("/relay").json_at("pending") == pending
+    expect chief.get("/relays").json_at("relays.0.pending") == pending
   })
 }
