@@ -21,7 +21,8 @@ ann=$(curl -s 127.0.0.1:8080/join --json '{"name":"ann","password":"another pass
 api $chief PUT /settlements/bay '{"name":"Grand Bay","languages":["en","kweyol"],"has_power":false}'
 relay=$(api $ann PUT /relay '{"name":"St Anne","kind":"church","based_in":"bay","reaches":["bay"],
   "languages":["kweyol"],"daily_capacity":3,"needs_electricity":false}' | field id)
-api $chief PUT /relays/$relay/standing '{"standing":"approved"}'
+api $chief GET /relays  # Check what's pending, and approve the version that you read.
+api $chief PUT /relays/$relay/standing '{"standing":"approved","version":1}'
 
 notice=$(api $chief POST /notices '{"text":"Boil all water.","audience":["bay"],
   "deadline":"2099-01-01T00:00:00Z","is_urgent":true}' | field id)
@@ -55,7 +56,9 @@ relays, and store about 1 GB a day.
 
 An approval is for the settlements and languages that the relay lists at that moment. Any others that
 it lists later are in its `pending`, under `reaches` and `languages`, and count nowhere until an
-officer sets it to `approved` again. Lifting a suspension approves them too.
+officer sets it to `approved` again. Lifting a suspension approves them too. A relay's `version` rises
+whenever its settlements or languages change. Send the one that you read with a change of standing,
+which then gets 409 if it's no longer current.
 
 The inbox and the lists of relays and notices take a `limit` of up to 100. If there's more, pass the
 reply's `next` as `from`. A notice's report has:

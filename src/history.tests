@@ -130,7 +130,7 @@ fn World.play(edit self, event: Event) {
       }
     }
     :list(id, shape) => @change_island("{id}", state => state.relays.update("{id}", relay => {
-      relay.listing = shape.listing()
+      relay.relist(shape.listing())
     }))
     :pause(id, is_paused) => @change_island("{id}", state => state.relays.update("{id}", relay => {
       relay.listing.is_available = not is_paused

@@ -52,6 +52,12 @@ pub data Relay {
   listing: Listing,
   standing: Standing = :applied,
   approval: Scope = Scope {},  // what it listed when it was last approved
+  version: Int = 1,            // rises whenever the listing's scope changes
+}
+
+pub fn Relay.relist(edit self, take listing: Listing) {
+  if listing.scope() != @listing.scope() { @version += 1 }
+  @listing = listing
 }
 
 pub fn Relay.set_standing(edit self, standing: Standing) {

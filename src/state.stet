@@ -216,6 +216,21 @@ pub State is saved_state.Stored {
     )
     proved require kept_approvals
 
+    versions_follow = relays.all_changes(before.relays, (_, earlier, later) => {
+      (some(was), some(relay)) = (earlier, later) else return true
+      if relay.listing.scope() == was.listing.scope() {
+        relay.version == was.version
+      } else {
+        relay.version > was.version
+      }
+    })
+
+    kept_versions = tx.keeps_rule(
+      "a relay's version rises when, and only when, its settlements or languages change",
+      versions_follow,
+    )
+    proved require kept_versions
+
     records_stay = settlements.all_changes(before.settlements, (_, _, later) => later is not none)
       and relays.all_changes(before.relays, (_, _, later) => later is not none)
       and notices.all_changes(before.notices, (_, earlier, later) => {

@@ -80,6 +80,21 @@ test "only an officer gives an approval, for what the relay lists at that moment
   expect not is_allowed("cy", state => state.relays.put("cy", Relay { ..fair, standing: :applied }))
 }
 
+test "a relay's version rises when, and only when, its settlements or languages change" {
+  listings = [
+    church(["hill", "bay"], ["en", "en"]),
+    church(["bay"]),
+    church(["bay", "hill"], ["fr"]),
+  ]
+  (at, rise) = (each(0..3), each(-1, 0, 1))
+  expect is_allowed("ann", state => {
+    expect state.relays.update("ann", ann => {
+      ann.listing = listings[at]
+      ann.version += rise
+    })
+  }) == (rise == if at == 0 { 0 } else { 1 })
+}
+
 test "nothing is removed, and a posted notice can only be withdrawn" {
   var before = usual_state()
   before.relays.put("cy", Relay { listing: church(["bay"]), standing: :applied })

@@ -17,10 +17,17 @@ pub fn add_routes(edit router: http.Router<Text>) {
   router.write("PUT /relays/:id/standing", set_standing)
 }
 
-data RelayView is Json { id: Text, standing: Standing, pending: Scope, listing: Flat<Listing> }
+data RelayView is Json {
+  id: Text,
+  standing: Standing,
+  version: Int,
+  pending: Scope,
+  listing: Flat<Listing>,
+}
 
 fn view(id: Str, relay: Relay) -> RelayView {
-  RelayView { id, standing: relay.standing, pending: relay.pending(), listing: Flat(relay.listing) }
+  Relay { listing, standing, version, .. } = relay
+  RelayView { id, standing, version, pending: relay.pending(), listing: Flat(listing) }
 }
 
 fn show_own(caller: SignedIn<Text>, request: Request) -> RelayView {
@@ -36,7 +43,7 @@ fn save_own(caller: SignedIn<Text>, request: Request, listing: Listing) -> Respo
       code: "unknown_settlement",
     )
     var relay = state.relays.get(tx.user_id) else Relay { listing }
-    relay.listing = listing
+    relay.relist(listing)
     spec before = state
     state.relays.put(tx.user_id, relay)
     proof served.others_stay_served(before, state, tx.now)
@@ -54,11 +61,19 @@ fn list(_: Staff<Text>, request: Request, wanted: Paging) -> RelayPage {
   })
 }
 
-data StandingForm is Json { standing: Standing }
+// `version` is the one that the officer read, so that they can't approve what they haven't seen.
+data StandingForm is Json { standing: Standing, version: Int? }
 
 fn set_standing(officer: Staff<Text>, request: Request, id: Str, form: StandingForm) -> Response {
   database.write(request, officer, (state, tx) => {
     var relay = error.found(state.relays.get(id))
+    if form.version is some(seen) and seen != relay.version {
+      fail error.conflict(
+        "the relay's settlements or languages have changed",
+        code: "stale_version",
+      )
+    }
+
     relay.set_standing(form.standing)
     state.relays.put(id, relay)
     dispatch.review_all_soon(edit state, tx.now)

@@ -1,4 +1,5 @@
-import server/scenarios { kill, start, wait }
+import tasks
+import server/scenarios { Reply, TestClient, kill, start, wait }
 import /src/sample { church }
 import /src/scene {
   approve, enlist, id_of, post_notice, relist, save_settlement, sign_up, stages, with_office,
@@ -118,5 +119,55 @@ test "all is pending at first, and then whatever the last approval wasn't for" {
     start([])
     expect ann.get("/relay").json_at("pending") == pending
     expect chief.get("/relays").json_at("relays.0.pending") == pending
+  })
+}
+
+fn vet(chief: TestClient, id: Str, standing: Str, version: Int) -> Reply {
+  body = json.object().put("standing", standing).put("version", version)
+  chief.put("/relays/{id}/standing", body.finish())
+}
+
+test "a change of standing is refused if the settlements have changed since the officer read them" {
+  with_three_places(chief => {
+    dan = sign_up("dan")
+    id = dan.put("/relay", json.encode(church(["bay"]))).text_at("id")
+    seen = chief.get("/relays").int_at("relays.0.version")
+    expect relist(dan, church(["bay"], daily_capacity: 2)).int_at("version") == seen
+
+    widened = relist(dan, church(["bay", "hill"]))
+    current = widened.int_at("version")
+    expect current > seen
+    expect vet(chief, id, "approved", seen).status() == 409
+    expect vet(chief, id, "suspended", current + 1).text_at("error") == "stale_version"
+    expect widened.text_at("standing") == "applied" and dan.get("/relay").body == widened.body
+
+    accepted = vet(chief, id, "approved", current)
+    expect accepted.status() == 200 and accepted.int_at("version") == current
+  })
+}
+
+test "a version ignores order, and doesn't come back with an earlier listing" {
+  with_three_places(chief => {
+    ann = enlist(chief, "ann", church(["bay", "port"], ["en", "kw"]))
+    listings = [
+      church(["port", "bay"], ["kw", "en", "en"]),
+      church(["bay", "port"], ["en"]),
+      church(["bay", "port"], ["en", "kw"]),
+    ]
+    expect listings.map(listing => relist(ann, listing).int_at("version")) == [1, 2, 3]
+  })
+}
+
+test "an approval that races with a wider listing covers only what the officer read" {
+  with_three_places(chief => {
+    dan = sign_up("dan")
+    listed = dan.put("/relay", json.encode(church(["bay"])))
+    replies = simulate(only: [], () => tasks.map_index(2, at => match at {
+      0 => vet(chief, listed.text_at("id"), "approved", listed.int_at("version"))
+      else => dan.put("/relay", json.encode(church(["bay", "hill"])))
+    }))
+
+    outcome = (replies[0].status(), dan.get("/relay").json_at("pending.reaches"))
+    expect outcome == (200, `["hill"]`) or outcome == (409, `["bay","hill"]`)
   })
 }
