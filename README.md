@@ -52,6 +52,7 @@ relays, and store about 1 GB a day.
 | Officer | `POST /notices`, `GET /notices` | Posts a notice and returns its report, or lists them, newest first |
 | Officer | `GET /notices/:id` | A notice's report |
 | Officer | `POST /notices/:id/withdraw` | Closes a notice before its deadline |
+| Officer | `POST /notices/:id/relays/:relay/strike` | Strikes out a relay's confirmation of an open notice, for good, and returns the report |
 | Chief | `PUT /officers/:id`, `DELETE /officers/:id` | Appoints or dismisses an officer |
 
 An approval is for the settlements and languages that the relay lists at that moment. Any others that
@@ -66,7 +67,7 @@ reply's `next` as `from`. A notice's report has:
 - `uncovered`: the unreached ones that no relay is expected to tell.
 - `shortfalls`: each settlement with too few relays, and how many are `missing`.
 - `relays`: each one that was asked, and its `stage`. Only `waiting` and `confirmed` count as cover.
-  The others are `failed`, `overdue`, `unable` (no power, paused or suspended) and `withdrawn`.
+  The others are `failed`, `struck`, `overdue`, `unable` (no power, paused or suspended) and `withdrawn`.
 
 ## What's proved
 The proofs are about calls that return, and trust the library's store and sign-in. They start from an

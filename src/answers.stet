@@ -1,11 +1,12 @@
-// A relay confirms a notice, or says that it couldn't relay it.
+// A relay confirms a notice, or says that it couldn't relay it. An officer strikes out a false
+// confirmation.
 import error
 import ./dispatch
 import ./island { Language, Place, Relay }
 import ./notice { Answer, Assignment, Reason }
 import ./served { all_stay_served }
 import ./state { State }
-import ./terms { has_confirmed }
+import ./terms { has_confirmed, is_relied_on }
 
 // `missed` is any settlements that the relay lists but didn't get to. A relay may confirm again,
 // to add to what it has confirmed.
@@ -37,7 +38,7 @@ pub fn confirm(
   claim if all_stay_served(old state, now) { all_stay_served(state, now) }
 
   speaker = approved_relay(state, relay)
-  var assignment = open_assignment(state, id, relay, now)
+  var assignment = answerable_assignment(state, id, relay, now)
   error.check(
     languages.all(language => speaker.speaks(language)),
     "each language has to be one that the relay lists and is approved for",
@@ -55,11 +56,13 @@ pub fn confirm(
   proof served.others_stay_served(old state, state, now)
 }
 
-// The relay is approved and has been given the notice, which is still open.
+// The relay is approved and has been given the notice, which is still open, and it hasn't been
+// struck.
 spec fn may_answer(state: State, id: Str, relay: Str, now: Moment) -> Bool {
   notice = state.notices.row(id) else return false
   state.relays.row(relay)?.standing is some(:approved)
-    and state.assignments.row((id, relay)) is not none
+    and state.assignments.row((id, relay)) is some(given)
+    and given.answer is not :struck
     and not notice.is_withdrawn
     and now < notice.deadline
 }
@@ -151,7 +154,7 @@ pub fn report_failure(edit state: State, id: Str, relay: Str, reason: Reason, no
   claim if all_stay_served(old state, now) { all_stay_served(state, now) }
 
   _ = approved_relay(state, relay)
-  var assignment = open_assignment(state, id, relay, now)
+  var assignment = answerable_assignment(state, id, relay, now)
   if assignment.answer is :confirmed(_) {
     fail error.conflict("the relay has already confirmed this notice", code: "already_confirmed")
   }
@@ -162,10 +165,52 @@ pub fn report_failure(edit state: State, id: Str, relay: Str, reason: Reason, no
   proof served.others_stay_served(old state, state, now)
 }
 
+// The relay needn't still be approved, since one that has lied may well have been suspended.
+pub fn strike(edit state: State, id: Str, relay: Str, now: Moment) {
+  claim succeeds
+    == ((old state).assignments.row((id, relay))?.answer is some(:confirmed(_))
+      and (old state).notices.row(id) is some(notice)
+      and not notice.is_withdrawn
+      and now < notice.deadline)
+  claim if succeeds { state.assignments.row((id, relay))?.answer is some(:struck) }
+
+  // The relay counts for no settlement, and every other confirmation stands.
+  claim if succeeds {
+    every place: Text { not is_relied_on(state, id, relay, place, now) }
+  }
+
+  claim every key: (Text, Text), place: Text {
+    if key.0 != id or key.1 != relay {
+      has_confirmed(state, key.0, key.1, place) == has_confirmed(old state, key.0, key.1, place)
+    }
+  }
+
+  claim if all_stay_served(old state, now) { all_stay_served(state, now) }
+
+  var assignment = open_assignment(state, id, relay, now)
+  if assignment.answer is not :confirmed(_) {
+    fail error.conflict("the relay has no confirmation to strike", code: "not_confirmed")
+  }
+
+  assignment.answer = :struck
+  state.assignments.put((id, relay), assignment)
+  dispatch.review(edit state, id, now)
+  proof served.others_stay_served(old state, state, now)
+}
+
 pub fn approved_relay(state: State, relay_id: Str) -> Relay {
   if state.relays.get(relay_id) is some(relay) and relay.standing is :approved { return relay }
 
   fail error.forbidden("only an approved relay has an inbox", code: "not_approved")
+}
+
+fn answerable_assignment(state: State, id: Str, relay: Str, now: Moment) -> Assignment {
+  assignment = open_assignment(state, id, relay, now)
+  if assignment.answer is :struck {
+    fail error.conflict("an officer has struck out the relay's confirmation", code: "struck")
+  }
+
+  assignment
 }
 
 // A notice that wasn't given to this relay gets 404, as if it didn't exist.

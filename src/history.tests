@@ -26,6 +26,7 @@ type Event =
   | speak(place: Few, LanguageMask)
   | confirm(request: u8, LanguageMask, missed: PlaceMask?)
   | give_up(request: u8)
+  | strike(request: u8)
   | pass(Hours)
   | set_clock(UtcOffset)
   | stall_job(events: Few)
@@ -51,6 +52,7 @@ data Request {
   answer_by: Moment,
   has_failed: Bool = false,
   has_confirmed: Bool = false,
+  is_struck: Bool = false,
   told: List<Text> = [],
 }
 
@@ -154,6 +156,7 @@ fn World.play(edit self, event: Event) {
       @confirm(Int(number) % @requests.size, pick(languages, mask), pick(places, missed else 0))
     }
     :give_up(number) => if not @requests.is_empty() { @give_up(Int(number) % @requests.size) }
+    :strike(number) => if not @requests.is_empty() { @strike(Int(number) % @requests.size) }
     :pass(hours) => for _ in 0..hours {
       yesterday = @day()
       @now += 1h
@@ -179,7 +182,7 @@ fn World.play(edit self, event: Event) {
 // The status that any answer to the request gets.
 fn World.answer_status(self, request: Request) -> Int {
   if @relay(request.relay).standing is not :approved { return 403 }
-  if @is_open(request.notice) { 200 } else { 409 }
+  if @is_open(request.notice) and not request.is_struck { 200 } else { 409 }
 }
 
 fn World.confirm(edit self, at: Int, tried: [Language], skipped: [SettlementId]) {
@@ -211,6 +214,16 @@ fn World.give_up(edit self, at: Int) {
   usual = @answer_status(request)
   expect status == if usual == 200 and request.has_confirmed { 409 } else { usual }
   if status == 200 { @requests[at].has_failed = true }
+}
+
+fn World.strike(edit self, at: Int) {
+  Request { notice, relay, has_confirmed, is_struck, .. } = copy @requests[at]
+  status = @change("officer", (state, now) => answers.strike(edit state, notice, relay, now))
+  expect status == if @is_open(notice) and has_confirmed and not is_struck { 200 } else { 409 }
+  if status != 200 { return }
+
+  @requests[at].is_struck = true
+  @requests[at].told.clear()
 }
 
 // Does what the background job would, unless it's stalled, and checks every notice.

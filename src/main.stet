@@ -57,7 +57,7 @@ pub fn main() {
   port = settings.port("PORT") else 8080
   http_config = http.Config {
     max_body: 65_536,
-    logged_params: ["id"],
+    logged_params: ["id", "relay"],
     staff_role: state.officer_role,
   }
 

@@ -45,7 +45,8 @@ pub type Reason = Text where it.size <= 500, "must be at most 500 bytes"
 
 // A confirmation has each settlement that heard the notice, and the language that it heard it in.
 // That's fixed when the relay confirms, so a later edit of a listing can't rewrite who was reached.
-pub type Answer = pending | confirmed(Map<Text, Text>) | failed(Reason)
+// Only an officer can undo one, by striking it out.
+pub type Answer = pending | confirmed(Map<Text, Text>) | failed(Reason) | struck
 
 pub fn Answer.has_reached(self, place: Str) -> Bool {
   self is :confirmed(heard) and heard.has(place)

@@ -9,7 +9,7 @@ import ./terms { cover_of, has_confirmed, is_relied_on }
 
 // A relay is `unable` if it can't work at present, and `overdue` if it has been silent for too
 // long.
-pub type Stage = waiting | confirmed | failed | unable | overdue | withdrawn
+pub type Stage = waiting | confirmed | failed | struck | unable | overdue | withdrawn
 
 // `settlements` are those that the relay is counted for: the ones that it has confirmed, or while
 // it's waiting, the ones that it could tell.
@@ -132,6 +132,7 @@ pub fn progress(state: State, id: Str, relay: Str, places: [Place], now: Moment)
       progress.stage = :failed
       progress.reason = reason
     }
+    :struck => progress.stage = :struck
     :pending if state.is_withdrawn(id) => progress.stage = :withdrawn
     :pending if now >= assignment.answer_by => progress.stage = :overdue
     :pending if not state.can_work(relay) => progress.stage = :unable

@@ -311,7 +311,7 @@ pub State is saved_state.Stored {
 
     own_answers = assignments.all_changes(before.assignments, ((_, id), earlier, later) => {
       was = earlier else return later?.answer is some(:pending)
-      id == tx.user_id and later?.answer_by == was.answer_by
+      (id == tx.user_id or later?.answer is some(:struck)) and later?.answer_by == was.answer_by
     })
 
     kept_answers = tx.keeps_rule(
@@ -320,11 +320,21 @@ pub State is saved_state.Stored {
     )
     proved require kept_answers
 
-    in_time = assignments.all_changes(before.assignments, ((notice_id, id), _, _) => {
+    strikes_stand = assignments.all_changes(before.assignments, (_, earlier, later) => {
+      is_struck = later?.answer is some(:struck)
+      if earlier?.answer is some(:struck) { return is_struck }
+      not is_struck or (is_officer and earlier?.answer is some(:confirmed(_)))
+    })
+
+    kept_strikes =
+      tx.keeps_rule("only an officer strikes, only a confirmation, and for good", strikes_stand)
+    proved require kept_strikes
+
+    in_time = assignments.all_changes(before.assignments, ((notice_id, id), _, later) => {
       notice = notices.get(notice_id) else return false
       not notice.is_withdrawn
         and tx.now < notice.deadline
-        and relays.get(id)?.standing is some(:approved)
+        and (relays.get(id)?.standing is some(:approved) or later?.answer is some(:struck))
     })
 
     kept_time = tx.keeps_rule(
@@ -353,11 +363,12 @@ pub State is saved_state.Stored {
     confirmations_stand = assignments.all_changes(before.assignments, (_, earlier, later) => {
       (some(was), some(given)) = (earlier, later) else return true
       :confirmed(had_heard) = was.answer else return true
-      :confirmed(heard) = given.answer else return false
+      :confirmed(heard) = given.answer else return given.answer is :struck
       had_heard.entry_list().all(entry => heard.get(entry.key) == entry.value)
     })
 
-    kept_confirmations = tx.keeps_rule("a confirmation can only be added to", confirmations_stand)
+    kept_confirmations =
+      tx.keeps_rule("a confirmation can only be added to, or struck", confirmations_stand)
     proved require kept_confirmations
 
     // Inboxes and the background job find a notice by its review.

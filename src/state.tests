@@ -240,6 +240,35 @@ test "a confirmation can be added to, but not shrunk, reworded or taken back" {
   expect not before.allows("ann", state => answer_first(edit state, undone))
 }
 
+test "only an officer strikes, only a confirmation, and only while the notice is open" {
+  (user, answer) = (
+    each("officer", "ann", "bo", ""),
+    each(Answer.pending, Answer.failed(""), Answer.confirmed(Map.of_pairs([("bay", "en")]))),
+  )
+  var before = usual_state()
+  answer_first(edit before, answer)
+  expect before.relays.update("ann", ann => { ann.standing = each(Standing.all) })
+  expect before.allows(user, state => answer_first(edit state, :struck))
+    == (user == "officer" and answer is :confirmed(_))
+
+  expect before.notices.update("first", notice => { notice.deadline = monday_morning() })
+  expect not before.allows(user, state => answer_first(edit state, :struck))
+}
+
+test "a strike can't be undone, even by a relay who's an officer" {
+  var before = usual_state()
+  before.relays.put("officer", approved(church(["bay"])))
+  before.assignments.put(("first", "officer"), Assignment {
+    answer_by: monday_morning(),
+    answer: :struck,
+  })
+
+  undone = each(Answer.pending, Answer.failed(""), Answer.confirmed(Map.of_pairs([("bay", "en")])))
+  expect not before.allows("officer", state => {
+    expect state.assignments.update(("first", "officer"), given => { given.answer = undone })
+  })
+}
+
 test "an open notice can't be posted without a review, or lose it" {
   expect not is_allowed("officer", state => state.notices.put("second", notice_for(["bay"])))
   expect not is_allowed(each("officer", ""), state => state.reviews.remove("first"))

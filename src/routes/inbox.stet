@@ -35,8 +35,9 @@ fn find_item(state: State, id: Str, relay: Str, now: Moment) -> Item? {
   (notice, found) = (state.notice(id), state.relay(relay))
   places = state.places(notice.audience_list())
   (covered, told) = (found.tells(places), assignment.answer.heard())
+  is_called_off = assignment.answer is :struck
   to_tell = places
-    .filter(place => covered.has(place.id) and not told.has(place.id))
+    .filter(place => not is_called_off and covered.has(place.id) and not told.has(place.id))
     .map(place => Stop {
       settlement: place.id,
       languages: place.languages.filter(language => found.speaks(language)),

@@ -4,6 +4,7 @@ import format { Flat }
 import json { Json }
 import server/http { Created, Reply, Request, Response, Staff }
 import server/verbs { Verbs }
+import /src/answers
 import /src/dispatch
 import /src/island { SettlementIds }
 import /src/notice { Notice, NoticeText }
@@ -16,6 +17,7 @@ pub fn add_routes(edit router: http.Router<Text>) {
   router.read("GET /notices", list)
   router.read("GET /notices/:id", show)
   router.write("POST /notices/:id/withdraw", withdraw)
+  router.write("POST /notices/:id/relays/:relay/strike", strike)
 }
 
 data NoticeView is Json {
@@ -74,6 +76,13 @@ fn withdraw(officer: Staff<Text>, request: Request, id: Str) -> Response {
     }
 
     dispatch.withdraw(edit state, id)
+    http.json_of(200, with_report(state, id, tx.now))
+  })
+}
+
+fn strike(officer: Staff<Text>, request: Request, id: Str, relay: Str) -> Response {
+  database.write(request, officer, (state, tx) => {
+    answers.strike(edit state, id, relay, tx.now)
     http.json_of(200, with_report(state, id, tx.now))
   })
 }

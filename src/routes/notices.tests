@@ -1,7 +1,9 @@
-import server/scenarios { wait }
+import tasks
+import server/scenarios { TestClient, kill, start, wait }
 import /src/sample { church }
 import /src/scene {
-  enlist, stages, notice_body, post_notice, save_settlement, sign_up, with_office,
+  enlist, id_of, relist, with_three_places, stages, notice_body, post_notice, save_settlement,
+  sign_up, with_office,
 }
 
 with scenarios
@@ -57,5 +59,94 @@ test "a withdrawn notice leaves the inboxes, and is given to nobody else" {
     expect ann.post("/inbox/{id}/confirm", `{"languages":["en"]}`).text_at("error") == "closed"
     wait(24h)
     expect stages(chief, id) == "ann withdrawn"
+  })
+}
+
+fn confirm(relay: TestClient, id: Str) -> scenarios.Reply {
+  relay.post("/inbox/{id}/confirm", `{"languages":["en"]}`)
+}
+
+fn strike_path(id: Str, relay: TestClient) -> Text { "/notices/{id}/relays/{id_of(relay)}/strike" }
+
+test "a struck relay is replaced, can't answer again, and gets no capacity back" {
+  with_three_places(chief => {
+    ann = enlist(chief, "ann", church(["bay"], daily_capacity: 1))
+    id = post_notice(chief, ["bay"])
+    expect confirm(ann, id).status() == 200
+    bob = enlist(chief, "bob", church(["bay"]))
+    expect bob.post(strike_path(id, ann), "").status() == 403
+
+    struck = chief.post(strike_path(id, ann), "")
+    expect struck.status() == 200 and struck.json_at("unreached") == `["bay"]`
+    expect struck.json_at("relays.0.settlements") == "[]"
+    second = post_notice(chief, ["bay"])
+
+    for _ in 0..2 {
+      expect stages(chief, id) == "ann struck, bob waiting"
+      expect confirm(ann, id).status() == 409
+      expect ann.post("/inbox/{id}/fail", `{}`).status() == 409
+      for relay in [ann, bob] {
+        expect chief.post(strike_path(id, relay), "").status() == 409
+      }
+
+      expect chief.get("/notices/{id}").body == struck.body
+      expect stages(chief, second) == "bob waiting"
+
+      inbox = ann.get("/inbox")
+      expect inbox.int_at("notices.size") == 1 and inbox.text_at("notices.0.stage") == "struck"
+      expect inbox.json_at("notices.0.to_tell") == "[]" and inbox.json_at("notices.0.told") == `{}`
+      kill()
+      start([])
+    }
+
+    // Bob could have won that one on spare capacity, but only Ann could take this.
+    _ = relist(bob, church(["hill"]))
+    expect stages(chief, post_notice(chief, ["bay"])) == ""
+  })
+}
+
+test "a strike leaves another relay's confirmation, and is refused once the notice has closed" {
+  with_three_places(chief => {
+    (ann, bob) = (enlist(chief, "ann", church(["bay"])), enlist(chief, "bob", church(["bay"])))
+    id = post_notice(chief, ["bay"], is_urgent: true)
+    for relay in [ann, bob] { expect confirm(relay, id).status() == 200 }
+    struck = chief.post(strike_path(id, ann), "")
+    expect struck.json_at("reached") == `["bay"]`
+    expect struck.json_at("shortfalls") == `[{"settlement":"bay","missing":1}]`
+
+    expect chief.post("/notices/{id}/withdraw", "").status() == 200
+    expect chief.post(strike_path(id, bob), "").status() == 409
+    expect stages(chief, id) == "ann struck, bob confirmed"
+  })
+}
+
+test "suspending a relay strikes nothing, but it can then be struck, on a notice that it was given" {
+  with_three_places(chief => {
+    (ann, bob) = (enlist(chief, "ann", church(["bay"])), enlist(chief, "bob", church(["hill"])))
+    id = post_notice(chief, ["bay"])
+    expect confirm(ann, id).status() == 200
+    expect chief.put("/relays/{id_of(ann)}/standing", `{"standing":"suspended"}`).status() == 200
+    expect chief.get("/notices/{id}").json_at("reached") == `["bay"]`
+
+    for path in [strike_path("other", ann), strike_path(id, bob), "/notices/{id}/relays/x/strike"] {
+      expect chief.post(path, "").status() == 404
+    }
+
+    expect chief.post(strike_path(id, ann), "").json_at("uncovered") == `["bay"]`
+  })
+}
+
+test "two strikes that race with another confirmation strike once, for good" {
+  with_three_places(chief => {
+    relays = ["ann", "bob", "cy"].map(name => enlist(chief, name, church(["bay"])))
+    id = post_notice(chief, ["bay"])
+    expect confirm(relays[0], id).status() == 200
+    path = strike_path(id, relays[0])
+    replies = simulate(only: [], () => tasks.map_index(3, at => {
+      if at == 0 { confirm(relays[0], id) } else { chief.post(path, "") }
+    }))
+
+    expect replies[1..].map(reply => reply.status()).sorted() == [200, 409]
+    expect stages(chief, id) == "ann struck, bob waiting"
   })
 }
