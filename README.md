@@ -43,7 +43,7 @@ relays, and store about 1 GB a day.
 | Member | `POST /logout` | Ends the session |
 | Member | `GET /settlements`, `GET /clock` | Shows the settlements, or the time zone |
 | Member | `PUT /relay`, `GET /relay` | Their own relay. `kind` is `radio`, `church` or `noticeboard`, and `"is_available":false` pauses it |
-| Relay | `GET /inbox` | Its open notices, most pressing first, with where to tell each and in which languages |
+| Relay | `GET /inbox` | Its open and withdrawn notices until their deadlines, most pressing first, with where to tell each and in which languages |
 | Relay | `POST /inbox/:id/confirm` | Takes the `languages` that it used, and any settlements that it `missed` |
 | Relay | `POST /inbox/:id/fail` | Takes `{}` or a `reason` |
 | Officer | `PUT /settlements/:id` | Adds or changes a settlement, as when its power goes or comes back |
@@ -60,6 +60,8 @@ it lists later are in its `pending`, under `reaches` and `languages`, and count 
 officer sets it to `approved` again. Lifting a suspension approves them too. A relay's `version` rises
 whenever its settlements or languages change. Send the one that you read with a change of standing,
 which then gets 409 if it's no longer current.
+
+A notice in an inbox that `is_withdrawn` has nothing in `to_tell`, and `told` says where to take it down.
 
 The inbox and the lists of relays and notices take a `limit` of up to 100. If there's more, pass the
 reply's `next` as `from`. A notice's report has:

@@ -16,6 +16,15 @@ pub RelayIndexes is store.Indexes<Text, Relay> {
   fn add_keys(edit self, _id: Text, relay: Relay) { @standing.add(relay.standing.name) }
 }
 
+// The withdrawn notices, by deadline. They have no reviews, so this is how inboxes find them.
+pub data NoticeIndexes { withdrawn: store.Index<Moment> }
+
+pub NoticeIndexes is store.Indexes<Text, Notice> {
+  fn add_keys(edit self, _id: Text, notice: Notice) {
+    if notice.is_withdrawn { @withdrawn.add(notice.deadline) }
+  }
+}
+
 const max_open_notices = 500
 
 // When an open notice is next checked for gaps, and what decides its turn.
@@ -26,12 +35,16 @@ pub fn Review.of(notice: Notice, at: Moment) -> Review {
 }
 
 // By priority, urgent notices come first, and then those with the nearest deadlines.
+pub fn rank(is_urgent: Bool) -> Int {
+  if is_urgent { 0 } else { 1 }
+}
+
 pub data ReviewIndexes { due: store.Due, priority: store.Index<(Int, Moment)> }
 
 pub ReviewIndexes is store.Indexes<Text, Review> {
   fn add_keys(edit self, _id: Text, review: Review) {
     @due.add(review.at)
-    @priority.add((if review.is_urgent { 0 } else { 1 }, review.deadline))
+    @priority.add((rank(review.is_urgent), review.deadline))
   }
 }
 
@@ -44,7 +57,7 @@ pub type State {
 
   // A relay's id is that of the member who speaks for it, so two relays are two accounts.
   pub relays: store.Table<Text, Relay, store.InMemory, RelayIndexes> = store.Table(),
-  pub notices: store.Table<Text, Notice> = store.Table(),
+  pub notices: store.Table<Text, Notice, store.InMemory, NoticeIndexes> = store.Table(),
   pub reviews: store.Table<Text, Review, store.InMemory, ReviewIndexes> = store.Table(),
 
   // The key is the notice and the relay, so a relay can't be counted twice for one notice.
@@ -371,7 +384,7 @@ pub State is saved_state.Stored {
       tx.keeps_rule("a confirmation can only be added to, or struck", confirmations_stand)
     proved require kept_confirmations
 
-    // Inboxes and the background job find a notice by its review.
+    // Inboxes and the background job find an open notice by its review.
     all_planned = notices.all_changes(before.notices, (id, _, _) => after.is_planned(id, tx.now))
       and reviews.all_changes(
         before.reviews,

@@ -1,5 +1,6 @@
 // These tests break each rule in `State.rules` on purpose. The routes never do, so nothing else
 // would notice if a rule were weakened or removed.
+import ./dispatch
 import ./notice { Answer }
 import ./sample { approved, church, island_with, monday_morning, notice_for, radio }
 
@@ -292,7 +293,7 @@ test "a review comes by its notice's deadline, and has its notice's priority" {
   expect not is_allowed("", state => state.reviews.put("first", wrong))
 }
 
-test "a withdrawn notice can't keep its review, which would leave it in the inboxes" {
+test "a withdrawn notice can't keep its review, which would count toward the quota" {
   is_removed = each(true, false)
   expect is_allowed("officer", state => {
     expect state.notices.update("first", notice => { notice.is_withdrawn = true })
@@ -318,4 +319,12 @@ test "each quota can be filled, but not exceeded" {
 
   state.guard_quotas(edit tx)
   expect (tx.broken_rule is none) == (extra == 0)
+}
+
+test "a withdrawn notice makes room in the quota" {
+  var before = usual_state()
+  for n in before.reviews.size()..500 { post(edit before, "{n}") }
+  expect not before.allows("officer", state => post(edit state, "last"))
+  dispatch.withdraw(edit before, "first")
+  expect before.allows("officer", state => post(edit state, "last"))
 }

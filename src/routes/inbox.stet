@@ -1,12 +1,13 @@
 // A relay reads the notices that it has been given, and answers them.
 import json { Json }
 import server/http { Request, Response, SignedIn }
+import server/store
 import server/verbs { Verbs }
 import /src/answers
 import /src/island { Language, Languages }
 import /src/notice { Assignment, Reason }
 import /src/report { Stage }
-import /src/state { State, database }
+import /src/state { State, database, rank }
 import ./paging { Paging }
 
 pub fn add_routes(edit router: http.Router<Text>) {
@@ -22,6 +23,7 @@ data Item is Json {
   id: Text,
   text: Text,
   is_urgent: Bool,
+  is_withdrawn: Bool,
   deadline: Moment,
   answer_by: Moment,
   stage: Stage,
@@ -35,7 +37,7 @@ fn find_item(state: State, id: Str, relay: Str, now: Moment) -> Item? {
   (notice, found) = (state.notice(id), state.relay(relay))
   places = state.places(notice.audience_list())
   (covered, told) = (found.tells(places), assignment.answer.heard())
-  is_called_off = assignment.answer is :struck
+  is_called_off = notice.is_withdrawn or assignment.answer is :struck
   to_tell = places
     .filter(place => not is_called_off and covered.has(place.id) and not told.has(place.id))
     .map(place => Stop {
@@ -47,6 +49,7 @@ fn find_item(state: State, id: Str, relay: Str, now: Moment) -> Item? {
     id,
     text: notice.text,
     is_urgent: notice.is_urgent,
+    is_withdrawn: notice.is_withdrawn,
     deadline: notice.deadline,
     answer_by: assignment.answer_by,
     stage: report.progress(state, id, relay, places, now).stage,
@@ -75,15 +78,32 @@ pub fn hides_other_relays(
 
 data InboxPage is Json { notices: List<Item>, next: Text? }
 
-// The open notices, with the most pressing first.
+// The ids of the relay's open and withdrawn notices whose deadlines are still to come, with the
+// most pressing first. They're gathered in a table, so that it can page them as one list.
+fn gather(state: State, relay: Str, now: Moment) -> store.Table<(Int, Moment, Text), Text> {
+  open = state.reviews.all().map(row => (row.key(), row.value().is_urgent, row.value().deadline))
+  withdrawn = state.notices
+    .all_by(it => it.withdrawn)
+    .after(now)
+    .map(row => (row.key(), row.value().is_urgent, row.value().deadline))
+
+  var ids = store.Table<(Int, Moment, Text), Text>()
+  for (id, is_urgent, deadline) in open + withdrawn {
+    if now < deadline and state.assignments.has((id, relay)) {
+      ids.put((rank(is_urgent), deadline, id), id)
+    }
+  }
+
+  ids
+}
+
 fn list(caller: SignedIn<Text>, request: Request, wanted: Paging) -> InboxPage {
   now = Clock.now()
   database.read(request, state => {
     _ = answers.approved_relay(state, caller.id)
-    page = state.reviews.all_by(it => it.priority).page(wanted.from, wanted.limit, (id, review) => {
-      if now < review.deadline { find_item(state, id, caller.id, now) } else { none }
-    })
-
+    page = gather(state, caller.id, now)
+      .all()
+      .page(wanted.from, wanted.limit, (_, id) => find_item(state, id, caller.id, now))
     InboxPage { notices: page.items, next: page.next }
   })
 }

@@ -1,9 +1,9 @@
-import server/scenarios { anonymous, wait }
+import server/scenarios { TestClient, anonymous, kill, start, wait }
 import server/two_worlds
 import /src/sample { church }
 import /src/scene {
   enlist, post_notice, save_settlement, sign_up, stages, with_office, with_server, log_in,
-  notice_body,
+  notice_body, with_three_places,
 }
 
 with scenarios
@@ -70,6 +70,73 @@ test "an inbox is read a page at a time, past the notices of other relays" {
   })
 }
 
+test "a withdrawn notice stays until its deadline, and says where to take it down" {
+  with_three_places(chief => {
+    ann = enlist(chief, "ann", church(["bay", "hill"]))
+    bob = enlist(chief, "bob", church(["port"]))
+    id = post_notice(chief, ["bay", "hill"])
+    confirmed = ann.post("/inbox/{id}/confirm", `{"languages":["en"],"missed":["hill"]}`)
+    expect confirmed.json_at("is_withdrawn") == "false" and confirmed.int_at("to_tell.size") == 1
+    expect chief.post("/notices/{id}/withdraw", "").status() == 200
+
+    for _ in 0..2 {
+      inbox = ann.get("/inbox")
+      expect inbox.json_at("notices.0.is_withdrawn") == "true"
+      expect inbox.json_at("notices.0.to_tell") == "[]"
+      expect inbox.json_at("notices.0.told") == `{"bay":"en"}`
+      expect ann.post("/inbox/{id}/confirm", `{"languages":["en"]}`).status() == 409
+      expect bob.get("/inbox").int_at("notices.size") == 0
+      kill()
+      start([])
+    }
+
+    wait(47h + 58m)
+    expect ann.get("/inbox").int_at("notices.size") == 1
+    wait(2m)
+    expect ann.get("/inbox").int_at("notices.size") == 0
+  })
+}
+
+fn post_due(chief: TestClient, is_urgent: Bool, day: Int) -> Text {
+  chief.post("/notices", notice_body(["bay"], is_urgent, "2027-03-0{day}T09:00:00Z")).text_at("id")
+}
+
+test "a notice keeps its place in the pages, though it's withdrawn between two of them" {
+  with_three_places(chief => {
+    ann = enlist(chief, "ann", church(["bay"]))
+    ids = [(false, 4), (false, 2), (true, 5), (false, 4), (true, 3), (false, 4)].map(
+      ((is_urgent, day)) => post_due(chief, is_urgent, day)
+    )
+    in_order = [4, 2, 1, 0, 3, 5].map(at => ids[at])
+
+    var from = ""
+    for at, id in in_order {
+      page = ann.get("/inbox?limit=1&from={from}")
+      expect page.text_at("notices.0.id") == id and page.contains("next") == (at < 5)
+      if at < 5 { from = page.text_at("next") }
+      if at < 3 {
+        expect chief.post("/notices/{in_order[2 * at]}/withdraw", "").status() == 200
+      }
+    }
+
+    whole = ann.get("/inbox")
+    expect List.filled_by(whole.int_at("notices.size"), at => whole.text_at("notices.{at}.id"))
+      == in_order
+  })
+}
+
+test "a notice that the machine's time has passed stays out of the inbox, unless it was withdrawn" {
+  with_three_places(chief => {
+    ann = enlist(chief, "ann", church(["bay"]))
+    (_, withdrawn) = (post_notice(chief, ["bay"]), post_notice(chief, ["bay"]))
+    expect chief.post("/notices/{withdrawn}/withdraw", "").status() == 200
+    wait(49h)
+    scenarios.move_clock(-2h)
+    inbox = ann.get("/inbox")
+    expect inbox.int_at("notices.size") == 1 and inbox.text_at("notices.0.id") == withdrawn
+  })
+}
+
 test "a relay can't tell what's in another's inbox, even from its own pages" {
   set_time_limit(120s)
   two_worlds.run(with_server, worlds => {
@@ -80,11 +147,11 @@ test "a relay can't tell what's in another's inbox, even from its own pages" {
       _ = chief.post("/notices", notice_body(["bay"], deadline: "2027-03-0{day}T09:00:00Z"))
     }
 
-    _ = worlds.secretly(
-      owner: ann,
-      outsiders: [bo, sign_up("cy"), anonymous()],
-      () => chief.post("/notices", notice_body(["hill"], deadline: "2027-03-03T09:00:00Z")),
-    )
+    _ = worlds.secretly(owner: ann, outsiders: [bo, sign_up("cy"), anonymous()], () => {
+      _ = chief.post("/notices/{post_notice(chief, ["hill"])}/withdraw", "")
+      chief.post("/notices", notice_body(["hill"], deadline: "2027-03-03T09:00:00Z"))
+    })
+
     worlds.also_get(["/inbox?limit=1", "/inbox?limit=2"])
   })
 }

@@ -46,7 +46,7 @@ test "an officer is told at once of a place that no relay covers" {
   })
 }
 
-test "a withdrawn notice leaves the inboxes, and is given to nobody else" {
+test "a withdrawn notice can't be answered, and is given to nobody else" {
   with_office(chief => {
     save_settlement(chief, "bay")
     (ann, _) = (enlist(chief, "ann", church(["bay"])), enlist(chief, "bo", church(["bay"])))
@@ -55,7 +55,9 @@ test "a withdrawn notice leaves the inboxes, and is given to nobody else" {
     expect chief.post("/notices/{id}/withdraw", "").json_at("is_withdrawn") == "true"
     expect chief.post("/notices/{id}/withdraw", "").text_at("error") == "closed"
 
-    expect ann.get("/inbox").int_at("notices.size") == 0
+    inbox = ann.get("/inbox")
+    expect inbox.text_at("notices.0.stage") == "withdrawn"
+    expect inbox.json_at("notices.0.to_tell") == "[]"
     expect ann.post("/inbox/{id}/confirm", `{"languages":["en"]}`).text_at("error") == "closed"
     wait(24h)
     expect stages(chief, id) == "ann withdrawn"
