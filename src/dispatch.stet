@@ -502,5 +502,7 @@ fn find_offers(
 
 // This is negative if the relay has lowered its capacity below what it was already given today.
 fn spare_capacity(state: State, relay: Str, now: Moment) -> Int {
-  state.relay(relay).listing.daily_capacity - state.given_today(relay, now)
+  capacity = state.relays.read(relay, found => found.listing.daily_capacity)
+    else panic("relays are never removed")
+  capacity - state.given_today(relay, now)
 }

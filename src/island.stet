@@ -101,10 +101,14 @@ pub fn Relay.tells(self, places: [Place]) -> Set<Text> {
   }
 
   spoken = @listing.languages.filter(language => @speaks(language))
-  told = places.filter(
-    place => @covers(place.id) and spoken.any(language => place.languages.has(language))
-  )
-  Set.of(told.map(place => place.id))
+  var told = Set<Text>()
+  for place in places {
+    if @covers(place.id) and spoken.any(language => place.languages.has(language)) {
+      told.add(place.id)
+    }
+  }
+
+  told
 }
 
 pub Relay is store.Row {

@@ -103,10 +103,13 @@ pub fn State.places(self, ids: [Text]) -> List<Place> {
   })
 }
 
+// Picking asks this of every relay, so it reads the row in place. `get` would copy its settlements.
 pub fn State.can_work(self, relay_id: Str) -> Bool {
-  Relay { listing, standing, .. } = @relays.get(relay_id) else return false
-  has_power = @settlements.get(listing.based_in)?.has_power == true
-  standing is :approved and listing.is_available and (has_power or not listing.needs_electricity)
+  @relays.read(relay_id, relay => {
+    Relay { listing, standing, .. } = relay
+    has_power = @settlements.get(listing.based_in)?.has_power == true
+    standing is :approved and listing.is_available and (has_power or not listing.needs_electricity)
+  }) == true
 }
 
 // Whether the relay lists the settlement and the language, is approved for both, and the language
