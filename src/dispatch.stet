@@ -400,6 +400,10 @@ fn assign(edit state: State, id: Str, notice: Notice, picked: [Offer], now: Mome
     is_working(state, offer.relay) and room(state, offer.relay, now) > rivals(state, notice, now)
   }
 
+  proved require every offer in picked {
+    any place in notice.audience { can_tell(state, offer.relay, place) }
+  }
+
   claim identical(state, State {
     ..old state,
     assignments: state.assignments,

@@ -122,6 +122,16 @@ pub fn State.can_reach(self, relay: Relay, place: Str, language: Str) -> Bool {
     and relay.listing.languages.any(listed => listed == language)
 }
 
+// Whether the relay can reach any of the notice's audience.
+fn State.can_help(self, relay_id: Str, notice: Notice) -> Bool {
+  claim result == any place in notice.audience { terms.can_tell(self, relay_id, place) }
+
+  relay = @relays.get(relay_id) else return false
+  notice.audience.any(place => {
+    relay.listing.languages.any(language => @can_reach(relay, place, language))
+  })
+}
+
 pub fn State.today(self, now: Moment) -> time.Date {
   claim if terms.has_date(now) {
     0 <= terms.on_clock(self, now) - result.start_of_day().micros() < terms.micros_per_day
@@ -311,11 +321,8 @@ pub State is saved_state.Stored {
     picks_are_approved = assignments.all_changes(
       before.assignments,
       ((notice_id, id), earlier, _) => {
-        if earlier is not none { return true }
-        (some(notice), some(relay)) = (notices.get(notice_id), relays.get(id)) else return false
-        notice.audience.any(place => {
-          relay.listing.languages.any(language => after.can_reach(relay, place, language))
-        })
+        earlier is not none
+          or (notices.get(notice_id) is some(notice) and after.can_help(id, notice))
       },
     )
 

@@ -14,7 +14,7 @@ spec fn keeps_capacity(before: State, after: State) -> Bool {
 }
 
 // The old assignments are as they were. The new ones are for this notice, have no answer yet, and
-// went to working relays, which still have room for the notice's rivals.
+// went to working relays, which can tell some of its audience and still have room for its rivals.
 spec fn only_assigns(before: State, after: State, id: Str, now: Moment) -> Bool {
   every key: (Text, Text) {
     identical(after.assignments.row(key), before.assignments.row(key))
@@ -25,6 +25,7 @@ spec fn only_assigns(before: State, after: State, id: Str, now: Moment) -> Bool 
         and is_working(after, key.1)
         and after.notices.row(id) is some(notice)
         and notice.is_open(now)
+        and (any place in notice.audience { can_tell(after, key.1, place) })
         and room(after, key.1, now) >= rivals(after, notice, now))
   }
 }
