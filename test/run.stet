@@ -8,6 +8,8 @@ import web
 data Session is Json { id: Text, token: Text }
 data Progress is Json { relay: Text }
 data Report is Json { id: Text, reached: List<Text>, uncovered: List<Text>, relays: List<Progress> }
+data Item is Json { is_withdrawn: Bool, told: Map<Text, Text> }
+data Inbox is Json { notices: List<Item> }
 
 // Starts the server, and waits until it says that it's ready.
 fn start() -> exec.Child {
@@ -67,7 +69,7 @@ fn main() {
   relays = Map.of_pairs(tasks.map_index(1_000, max_tasks: 4, number => {
     (id, relay) = open_session(url, "/join", "relay{number}")
     put(relay, "/relay", listing)
-    put(chief, "/relays/{id}/standing", `{"standing":"approved"}`)
+    put(chief, "/relays/{id}/standing", `{"standing":"approved","version":1}`)
     (id, relay)
   }))
 
@@ -98,5 +100,15 @@ fn main() {
   }
 
   if report.relays.size != 3 { panic("the failed relay didn't get one replacement") }
+
+  liar = posted.relays[1].relay
+  struck = chief.post_json<Report>("/notices/{posted.id}/relays/{liar}/strike", `{}`)
+  if not struck.reached.is_empty() or struck.relays.size != 4 {
+    panic("the struck relay still counts, or didn't get one replacement")
+  }
+
+  _ = chief.post("/notices/{posted.id}/withdraw", :json(`{}`))
+  [item] = second.get_json<Inbox>("/inbox").notices else panic("the notice has left the inbox")
+  if not item.is_withdrawn or not item.told.is_empty() { panic("the inbox is out of date") }
   if exec.stop(server, :term, 10s) is not :exited(0) { panic("the server didn't stop cleanly") }
 }
