@@ -31,6 +31,9 @@ api $ann POST /inbox/$notice/confirm '{"languages":["kweyol"]}'
 api $chief GET /notices/$notice  # The bay is reached, but is one relay short.
 ```
 
+Back up data/ before you upgrade from a build whose relays have no `version`. That build can't open
+the data afterward.
+
 **Applications have no quota, so a public server needs a limit in front of it.** Anyone can sign up
 and list a relay, and none is ever deleted. One stranger can bury the real applicants in the list of
 relays, and store about 1 GB a day.
@@ -74,19 +77,26 @@ reply's `next` as `from`. A notice's report has:
 ## What's proved
 The proofs are about calls that return, and trust the library's store and sign-in. They start from an
 empty store, and assume that the machine's own time never goes back. **Keep that time right:** if it
-jumps past a notice's deadline and is put back, the notice is in no inbox and gets no replacements.
+jumps past an open notice's deadline and is put back, the notice is in no inbox and gets no replacements.
+
+Below, a relay covers or can tell only what it both lists and is approved for.
 
 These hold for every route and the background job, and are checked again before each change is saved:
 - No relay is given a notice that would take its count for the day over its capacity, and setting
   the clock never lowers that count. This is for each date on the island's clock, and not for any
   24 hours: an officer who sets the clock to 23:59 brings the next day's capacity a minute later.
-- No notice is given to a relay that's unapproved, paused or without the power that it needs.
+- No notice is given to a relay that's unapproved, paused or without the power that it needs, or
+  that isn't approved for any settlement of the audience together with a language used there.
+- Only an officer changes what a relay is approved for, and only to what it lists at that moment.
+  Its `version` rises when, and only when, its settlements or languages change.
 - A notice is given to a relay only if that leaves it room for every more pressing notice that's
   still due for a review.
 - Every open notice has a review planned, by its deadline.
 - Only an approved relay answers, for itself, while the notice is open. Its answer adds only
-  settlements of the audience that it covers, each with a language used there.
-- A confirmation never shrinks, or turns into a failure.
+  settlements of the audience, each with a language used there, and the relay both lists and is
+  approved for that settlement and that language.
+- A confirmation never shrinks, or turns into a failure. It's lost only when an officer strikes it
+  while the notice is open, and that relay's answer to the notice then stays `struck` for good.
 - Only an officer changes a notice, a settlement, the clock or a relay's standing. No notice,
   settlement or relay is removed, and a posted notice can only be withdrawn.
 
@@ -104,6 +114,9 @@ These are proved of the functions that the routes and the job call:
   answer that has to wait.
 - A valid answer is never refused, and a confirmation reaches every settlement of the audience that
   the relay covers and didn't miss, and that uses a language that it named.
+- A strike succeeds exactly when the relay has confirmed and the notice is open. That relay then counts
+  for no settlement, and every other confirmation stands.
+- What's pending is exactly what the relay lists but isn't approved for.
 - A settlement is reported as reached exactly when some relay's saved confirmation has it.
 - A shortfall is reported exactly when fewer than two different relays (one, if it isn't urgent)
   have confirmed or are still expected to, and a settlement is uncovered exactly when none are.
@@ -115,13 +128,15 @@ These are proved of the functions that the routes and the job call:
   The proofs say when a review is due and what it does, but not that it ever runs.
 - How long a relay has to answer, and which of two equally useful relays is picked.
 - That each route passes on what it was sent, accepts a valid request, and replies with what those
-  functions return. That includes each `stage`, and which notices an inbox lists.
+  functions return. That includes each `stage`, which notices an inbox lists and what it says to
+  tell, that approving a relay clears what's pending, and that an old `version` is refused.
+- That relays in older data are approved for what they list.
 - Who may read what, and that no reply to a relay gives away another's notices or reasons.
 - What survives races, crashes and a full disk.
 
 The quotas aren't proved. They're checked before each change is saved.
 
-At the quotas, with 1,000 relays that each reach all 500 settlements, picking relays took about 0.6 s.
-With 480 notices open there, a new relay took about 20 s to be given 300 of them. At worst, on large
-islands where a relay edited its listing without a pause, such a backlog went at 3 notices a second,
-and other writes waited up to 1.2 s.
+At the quotas, with 1,000 relays that each reach all 500 settlements, picking relays took about 0.7 s.
+With 480 notices open there and no other capacity, one relay took about 2 s to be given 300 of them.
+At worst, on large islands where a relay edited its listing without a pause, such a backlog went at
+3 notices a second, and other writes waited up to 1.2 s.

@@ -46,7 +46,12 @@ pub type Standing = applied | approved | suspended
 // The part of a listing that needs an officer's approval. Order and repeats don't matter here.
 pub data Scope { reaches: Set<SettlementId> = Set(), languages: Set<Language> = Set() }
 
-pub fn Listing.scope(self) -> Scope { Scope { reaches: @reaches, languages: Set.of(@languages) } }
+pub fn Listing.scope(self) -> Scope {
+  claim result.reaches == @reaches
+  claim every language: Language { result.languages.has(language) == @languages.has(language) }
+
+  Scope { reaches: @reaches, languages: Set.of(@languages) }
+}
 
 pub data Relay {
   listing: Listing,
