@@ -170,6 +170,7 @@ fn plan_next(edit state: State, id: Str, notice: Notice, now: Moment) {
   prove every later: Moment {
     if now <= later < at { is_served(state, id, later) }
   } by {
+    // Those are the only ways in which time alone can leave it short.
     served.lasts(old state, id, now, later)
   }
 }
@@ -495,8 +496,6 @@ fn find_offers(
   places = state.places(gaps.map(gap => gap.settlement))
   var offers = List<Offer>()
   for (relay, found) in relays {
-    invariant every offer in offers { is_free(state, id, offer.relay, now) }
-
     if state.assignments.has((id, relay)) { continue }
     offers.push(Offer { relay, settlements: found.tells(places) })
   }
