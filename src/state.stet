@@ -34,7 +34,7 @@ pub fn Review.of(notice: Notice, at: Moment) -> Review {
   Review { at, is_urgent: notice.is_urgent, deadline: notice.deadline }
 }
 
-// By priority, urgent notices come first, and then those with the nearest deadlines.
+// Priority goes by this, so that urgent notices come first, and then by the nearest deadline.
 pub fn rank(is_urgent: Bool) -> Int {
   if is_urgent { 0 } else { 1 }
 }
@@ -127,8 +127,9 @@ fn State.can_help(self, relay_id: Str, notice: Notice) -> Bool {
   claim result == any place in notice.audience { terms.can_tell(self, relay_id, place) }
 
   relay = @relays.get(relay_id) else return false
-  notice.audience.any(place => {
-    relay.listing.languages.any(language => @can_reach(relay, place, language))
+  relay.listing.reaches.any(place => {
+    notice.audience.has(place)
+      and relay.listing.languages.any(language => @can_reach(relay, place, language))
   })
 }
 
@@ -321,8 +322,7 @@ pub State is saved_state.Stored {
     picks_are_approved = assignments.all_changes(
       before.assignments,
       ((notice_id, id), earlier, _) => {
-        earlier is not none
-          or (notices.get(notice_id) is some(notice) and after.can_help(id, notice))
+        earlier is not none or notices.read(notice_id, notice => after.can_help(id, notice)) == true
       },
     )
 
