@@ -1,9 +1,7 @@
 # Notes
 
 ## Open questions
-The spec and the tickets are silent on these. Each has the answer that the program gives today.
-- **Should a suspended relay be told of a withdrawal?** It isn't, since only an approved relay has an
-  inbox. So a notice that it had already put up may stay there.
+There are none.
 
 ## Rules that must always hold
 1. A settlement counts as reached only after a relay that covers it confirms in a language used there.
@@ -12,16 +10,21 @@ The spec and the tickets are silent on these. Each has the answer that the progr
 3. No relay is given more than its daily capacity. Setting the clock, a strike and a withdrawal give
    none back.
 4. No settlement is left short while a relay that could cover it hasn't been asked, even after a failure,
-   except while the notice's review is due. Every open notice has a review planned.
+   except while the notice's review is due, or the settlement is reported as held back for a reserve.
+   Every open notice has a review planned.
 5. No notice is given to a relay that can't work: unapproved, unavailable, or without the power it needs.
-6. Only an officer posts a notice, approves a relay or strikes a confirmation, and only a relay
-   answers for itself.
+6. Only an officer posts or escalates a notice, approves a relay, sets a reserve or strikes a
+   confirmation, and only a relay answers for itself.
 7. A confirmation names only settlements of the audience, and can be added to. It's lost only when an
    officer strikes it, and then it never counts again.
 8. No notice takes capacity that a more pressing one is waiting for. Urgent notices come first, and
-   then those with the nearest deadlines.
+   then those with the nearest deadlines. That goes for the places that a reserve leaves open too.
 9. No notice is left waiting for its review for good, however often the island changes.
 10. A relay is picked for, and reaches, only settlements and languages that an officer approved for it.
+11. No routine notice is given a place that a reserve holds, and no reserve keeps a relay from an
+    urgent notice.
+12. Only an open routine notice can be escalated, and it's then urgent for good. Its text, audience,
+    deadline and answers stay, and no relay's time to answer gets longer.
 
 ## Other rules
 - One account speaks for one relay. Anyone can sign up and list one, but it's given nothing until an
@@ -37,10 +40,22 @@ The spec and the tickets are silent on these. Each has the answer that the progr
 - A relay that needs electricity depends on the power where it's based, and not where it's heard.
 - Daily capacity counts the notices given to a relay on one calendar day of the island, however many
   settlements and languages each takes. One that fails, is struck or is withdrawn still counts.
-- No capacity is held back for urgent notices that are yet to be posted, or taken back for them.
+- A relay's reserve is the island's `places`, but at most its daily capacity less one, and never below
+  0. Its own `places` replaces that, and may take its whole capacity. Relisting and changes of
+  standing keep it, and no reserve changes a `version`.
+- A routine notice, or its replacement, goes to a relay only if that leaves the relay's reserve unused
+  that day. Urgent notices count as used too, so one that's given early doesn't use up the reserve.
+- Nothing is taken back from a relay, for an urgent notice or for a higher reserve.
+- From `release_at` until midnight every reserve is 0, a relay's own included. It goes by what the
+  island's clock shows, so setting the clock or the release can end one, and "00:00" lasts all day.
+- A settlement is held back if it's short, and some relay could be asked to tell it now but for its
+  reserve. A full relay holds nothing back, and nor does one that has had the notice.
 - A relay has half of the time to the deadline to answer, but at least 10 minutes (or until the
   deadline), and at most 6 hours, or 1 hour if the notice is urgent. Then it's overdue, and replaced,
   even at night.
+- Escalating gives each relay that hasn't answered, even a suspended one, the time that it would have
+  for an urgent notice given then, if that ends earlier. Relays that have the notice count toward its
+  two, and use no more capacity.
 - A relay is given each notice once at most. If it's replaced it keeps the notice, and may still
   confirm while that's open, unless it's struck or no longer approved.
 - One language is enough where several are used.
@@ -54,10 +69,12 @@ The spec and the tickets are silent on these. Each has the answer that the progr
 - Suspending a relay strikes nothing, and a suspended relay's confirmation can still be struck.
 - A withdrawn notice stays until its deadline in the inbox of each relay that was given it. It's
   closed in every other way, and doesn't count toward the quota.
-- Of two equally useful relays, the one with more capacity to spare is picked, and then the older account.
-- A post or an answer gets its relays at once, unless more pressing notices are due for a review and
-  could need them, as just after a change to the island or at midnight. Then it waits its turn,
-  usually for seconds at most, and its report shows the gap meanwhile.
+- A suspended relay has no inbox, so it isn't told of a withdrawal.
+- Of two equally useful relays, the one with more capacity to spare is picked, counting its
+  reserve as spare, and then the older account.
+- A post, an escalation or an answer gets its relays at once, unless more pressing notices are due for
+  a review and could need them, as just after a change to the island or a reserve, at the release or at
+  midnight. Then it waits its turn, usually for seconds at most, and its report shows the gap meanwhile.
 - A relay that lowers its capacity keeps what it was already given that day.
 - Setting the clock doesn't start a new day. If it changes the date, each relay keeps its count until
   the next midnight, or takes that date's if it's higher. What it was given under a date still counts
