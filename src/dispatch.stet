@@ -8,7 +8,7 @@ import ./notice { Assignment, Notice }
 import ./report
 import ./terms {
   can_tell, could_help, cover_of, has_true_priorities, is_due, is_free, is_relied_on, is_served,
-  is_working, load, needed, rivals, room,
+  is_working, load, needed, rivals, room_for,
 }
 import ./served { all_stay_served, stays_served }
 import ./state { Carryover, Review, State }
@@ -177,6 +177,8 @@ fn plan_next(edit state: State, id: Str, notice: Notice, now: Moment) {
 
 // The relays to ask, for wherever the notice is short.
 fn pick(state: State, id: Str, notice: Notice, now: Moment) -> List<Offer> {
+  proved require state.notices.row(id) is some(saved) and identical(saved, notice)
+
   claim fills_gaps(state, id, notice, result, now)
   claim every offer in result { is_free(state, id, offer.relay, now) }
 
@@ -191,7 +193,7 @@ fn pick(state: State, id: Str, notice: Notice, now: Moment) -> List<Offer> {
 
   gaps = report.on(state, id, notice, now).shortfalls
   if gaps.is_empty() { return [] }
-  offers = find_offers(state, id, gaps, on_call(state, now), now)
+  offers = find_offers(state, id, gaps, on_call(state, notice.is_urgent, now), now)
   picked = cover.choose(gaps, offers)
   prove every gap in gaps {
     cover.coverage(picked, gap) == tellers(state, picked, gap.settlement)
@@ -208,11 +210,12 @@ fn pick(state: State, id: Str, notice: Notice, now: Moment) -> List<Offer> {
 
 // Whether each of the relays could take this notice and then all of its rivals.
 fn leaves_room(state: State, notice: Notice, picked: [Offer], now: Moment) -> Bool {
-  claim result
-    == every offer in picked { room(state, offer.relay, now) > rivals(state, notice, now) }
+  claim result == every offer in picked {
+    room_for(state, offer.relay, notice.is_urgent, now) > rivals(state, notice, now)
+  }
 
   ahead = state.rivals_of(notice, now)
-  picked.all(offer => spare_capacity(state, offer.relay, now) > ahead)
+  picked.all(offer => state.room_for(offer.relay, notice.is_urgent, now) > ahead)
 }
 
 // When time alone could next change something: a relay falls overdue, capacity comes back, or the
@@ -240,9 +243,9 @@ fn next_change(state: State, id: Str, notice: Notice, now: Moment) -> Moment {
   at
 }
 
-// Call this when a settlement or a relay has changed, since that can open a gap or offer a way to
-// fill one. Each review is then a change of its own, so that other writers needn't wait for them
-// all.
+// Call this when a settlement, a relay or a reserve has changed, since that can open a gap or offer
+// a way to fill one. Each review is then a change of its own, so that other writers needn't wait
+// for them all.
 pub fn review_all_soon(edit state: State, now: Moment) {
   claim identical(state, State { ..old state, reviews: state.reviews })
   claim only_makes_due(old state, state, now)
@@ -327,13 +330,15 @@ fn clear_to_first_in_need(edit state: State, now: Moment) -> Text? {
     }
   }
 
-  relays = on_call(state, now)
+  // The urgent notices all come first, so the relays are read twice at most.
+  var relays = List<(Text, Relay)>(), are_for_urgent: Bool? = none
   ids = state.reviews.all_by(it => it.priority).keys()
   prove every id: Text { ids.has(id) == (state.reviews.row(id) is not none) }
   prove every i in 0..ids.size, j in i..ids.size { not outranks(old state, ids[j], ids[i]) }
 
   for done, id in ids {
     invariant only_clears(old state, state, now)
+    invariant if are_for_urgent is some(is_urgent) { are_on_call(state, relays, is_urgent, now) }
     invariant if all_stay_served(old state, now) { all_stay_served(state, now) }
     invariant if terms.has_date(now) {
       every i in 0..done { not is_due(state, ids[i], now) }
@@ -342,6 +347,11 @@ fn clear_to_first_in_need(edit state: State, now: Moment) -> Text? {
     if not state.is_review_due(id, now) { continue }
     spec before = state
     notice = state.notice(id)
+    if are_for_urgent != notice.is_urgent {
+      relays = on_call(state, notice.is_urgent, now)
+      are_for_urgent = notice.is_urgent
+    }
+
     if not notice.is_open(now) {
       state.reviews.remove(id)
     } else if could_be_helped(state, id, notice, relays, now) {
@@ -385,7 +395,7 @@ fn could_be_helped(
   now: Moment,
 ) -> Bool {
   proved require state.notices.row(id) is some(saved) and identical(saved, notice)
-  proved require are_on_call(state, relays, now)
+  proved require are_on_call(state, relays, notice.is_urgent, now)
 
   claim result == not is_served(state, id, now)
 
@@ -398,7 +408,8 @@ fn assign(edit state: State, id: Str, notice: Notice, picked: [Offer], now: Mome
   proved require state.notices.row(id) is some(saved) and identical(saved, notice)
   proved require notice.is_open(now)
   proved require every offer in picked {
-    is_working(state, offer.relay) and room(state, offer.relay, now) > rivals(state, notice, now)
+    is_working(state, offer.relay)
+      and room_for(state, offer.relay, notice.is_urgent, now) > rivals(state, notice, now)
   }
 
   proved require every offer in picked {
@@ -455,9 +466,10 @@ fn assign(edit state: State, id: Str, notice: Notice, picked: [Offer], now: Mome
   }
 }
 
-// The working relays with capacity to spare. Those with the most come first, and so win ties.
-fn on_call(state: State, now: Moment) -> List<(Text, Relay)> {
-  claim are_on_call(state, result, now)
+// The working relays with room for an urgent notice, or for a routine one. Those with the most
+// capacity to spare, reserved or not, come first, and so win ties.
+fn on_call(state: State, is_urgent: Bool, now: Moment) -> List<(Text, Relay)> {
+  claim are_on_call(state, result, is_urgent, now)
 
   approved = state.relays.all_with_key(it => it.standing, Standing.approved.name).keys()
   prove every relay: Text {
@@ -465,10 +477,10 @@ fn on_call(state: State, now: Moment) -> List<(Text, Relay)> {
   }
 
   free = approved
-    .filter(relay => state.can_work(relay) and spare_capacity(state, relay, now) > 0)
-    .sorted_by(relay => -spare_capacity(state, relay, now))
+    .filter(relay => state.can_work(relay) and state.room_for(relay, is_urgent, now) > 0)
+    .sorted_by(relay => -state.room_for(relay, is_urgent: true, now))
   prove every relay: Text {
-    if is_working(state, relay) and room(state, relay, now) > 0 { free.has(relay) }
+    if is_working(state, relay) and room_for(state, relay, is_urgent, now) > 0 { free.has(relay) }
   }
 
   free.map(relay => (relay, state.relay(relay)))
@@ -483,7 +495,8 @@ fn find_offers(
   relays: [(Text, Relay)],
   now: Moment,
 ) -> List<Offer> {
-  proved require are_on_call(state, relays, now)
+  proved require state.notices.row(id) is some(notice)
+    and are_on_call(state, relays, notice.is_urgent, now)
 
   claim every relay: Text {
     result.any(offer => offer.relay == relay) == is_free(state, id, relay, now)
@@ -501,11 +514,4 @@ fn find_offers(
   }
 
   offers
-}
-
-// This is negative if the relay has lowered its capacity below what it was already given today.
-fn spare_capacity(state: State, relay: Str, now: Moment) -> Int {
-  capacity = state.relays.read(relay, found => found.listing.daily_capacity)
-    else panic("relays are never removed")
-  capacity - state.given_today(relay, now)
 }

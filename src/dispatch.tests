@@ -1,5 +1,5 @@
 import ./island { Listing }
-import ./sample { church, island_with, monday_morning, notice_for, radio }
+import ./sample { approved, church, island_with, monday_morning, notice_for, radio }
 
 test "a notice goes to one relay for each settlement, and an urgent one to two" {
   var state =
@@ -62,4 +62,40 @@ test "a notice waits for the reviews of more pressing ones, unless there's room 
   // The urgent notice has no use for the relay, so nothing is held back for it.
   for _ in 0..2 { review_next(edit state, "routine", now) }
   expect state.relays_given("routine") == ["a"]
+}
+
+test "a relay at its reserve is passed over as if it were full, though it covers more" {
+  var state = island_with([
+    ("a", church(["bay"])),
+    ("b", church(["town"])),
+    ("wide", church(["bay", "town"], daily_capacity: 2)),
+  ])
+  state.reserve.places = 1
+  for id in ["1", "2"] {
+    post(edit state, id, notice_for(["bay", "town"]), monday_morning())
+  }
+
+  expect state.relays_given("1") == ["wide"] and state.relays_given("2") == ["a", "b"]
+}
+
+test "a tie goes to the relay with more capacity to spare, counting its reserve" {
+  var state = island_with([
+    ("a", church(["bay"], daily_capacity: 1)),
+    ("b", church(["bay"], daily_capacity: 3)),
+  ])
+  state.reserve.places = 2
+  post(edit state, "n", notice_for(["bay"]), monday_morning())
+  expect state.relays_given("n") == ["b"]
+}
+
+test "the last place that a reserve leaves open goes to the nearest deadline" {
+  now = monday_morning()
+  var state = island_with([])
+  state.reserve.places = 1
+  post(edit state, "soon", Notice { ..notice_for(["bay"]), deadline: now + 1h }, now)
+  state.relays.put("a", approved(church(["bay"], daily_capacity: 2)))
+  review_all_soon(edit state, now)
+  post(edit state, "late", notice_for(["bay"]), now)
+  for _ in 0..2 { review_next(edit state, "late", now) }
+  expect state.relays_given("soon") == ["a"] and state.relays_given("late").is_empty()
 }

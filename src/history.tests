@@ -29,6 +29,7 @@ type Event =
   | strike(request: u8)
   | pass(Hours)
   | set_clock(UtcOffset)
+  | reserve(places: Few)
   | stall_job(events: Few)
 
 data Shape { reaches: PlaceMask, languages: LanguageMask, capacity: Few, needs_electricity: Bool }
@@ -60,6 +61,7 @@ data World {
   state: State,
   now: Moment,
   offset: UtcOffset = 0,
+  reserved: Int = 0,
   requests: List<Request> = [],
   vetted: Map<Text, Listing> = Map(),  // each relay's listing when it was last approved
   counts: Map<Text, Int> = Map(),      // each relay's count for the day
@@ -107,7 +109,7 @@ fn World.change(edit self, user: Str, make_edit: fn(edit State, Moment) fails er
   200
 }
 
-// Changes a relay or a settlement, which brings every review forward.
+// Changes a relay, a settlement or a reserve, which brings every review forward.
 fn World.change_island(edit self, user: Str, make_edit: fn(edit State) -> Bool) {
   _ = @change(user, (state, now) => {
     expect make_edit(edit state)
@@ -168,6 +170,13 @@ fn World.play(edit self, event: Event) {
       @offset = offset
       @count_date()
       _ = @change("officer", (state, now) => dispatch.set_clock(edit state, offset, now))
+    }
+    :reserve(size) => {
+      @reserved = size
+      @change_island("officer", state => {
+        state.reserve.places = size
+        true
+      })
     }
     :stall_job(events) => {
       @job_stalled_for = events + 1
@@ -255,13 +264,14 @@ fn World.log_requests(edit self) {
     expect @is_open(id)
     expect notice.audience.any(place => @is_of_use(relay, place))
 
-    // The relay isn't overloaded, and still has room for each more pressing notice that needs it.
+    // The relay isn't overloaded, keeps its reserve, and still has room for each more pressing
+    // notice that needs it.
     rivals = @state.notices.all().to_list().count(((other_id, other)) => {
       (not other.is_urgent, other.deadline) < (not notice.is_urgent, notice.deadline)
         and @wants(other_id, relay)
     })
 
-    expect @given_today(relay) + rivals <= @relay(relay).listing.daily_capacity
+    expect @given_today(relay) + rivals <= @limit(id, relay)
   }
 }
 
@@ -297,10 +307,17 @@ fn World.check_served(self, id: Str) {
   expect not @is_neglected(id)
 }
 
-// Whether a relay that the notice wants has capacity to spare.
+// How many notices the relay may have had today, once it's given this one.
+fn World.limit(self, id: Str, relay: Str) -> Int {
+  capacity = @relay(relay).listing.daily_capacity
+  if @notice(id).is_urgent { return capacity }
+  max(capacity - @reserved, min(capacity, 1))
+}
+
+// Whether a relay that the notice wants has room for it.
 fn World.is_neglected(self, id: Str) -> Bool {
   @state.relays.all().keys().any(relay => {
-    @wants(id, relay) and @given_today(relay) < @relay(relay).listing.daily_capacity
+    @wants(id, relay) and @given_today(relay) < @limit(id, relay)
   })
 }
 

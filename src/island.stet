@@ -8,6 +8,11 @@ pub const max_approved_relays = 1_000
 // In minutes, from the westernmost time zone to the easternmost.
 pub type UtcOffset = Int where -720 <= it <= 840
 
+pub type ReserveSize = Int where 0 <= it <= 1_000
+
+// How many places of its daily capacity each relay keeps for urgent notices.
+pub data Reserve { places: ReserveSize }
+
 // Settlements and languages are matched by how they're spelled, so there's one way to spell each.
 fn is_code(text: Str) -> Bool {
   1 <= text.size <= 40 and text.bytes.all(byte => byte is 'a'..='z' | '0'..='9' | '-')
@@ -68,6 +73,11 @@ pub fn Relay.relist(edit self, take listing: Listing) {
 pub fn Relay.set_standing(edit self, standing: Standing) {
   @standing = standing
   if standing is :approved { @approval = @listing.scope() }
+}
+
+// The island's reserve always leaves a relay one place for routine notices.
+pub fn Relay.reserve(self, island_places: ReserveSize) -> Int {
+  max(min(island_places, @listing.daily_capacity - 1), 0)
 }
 
 // A settlement or a language counts only while it's both listed and approved.

@@ -17,6 +17,7 @@ import ./routes/relays
 import ./routes/notices
 import ./routes/inbox
 import ./routes/clock
+import ./routes/reserve
 import ./routes/settlements
 import ./state { database }
 
@@ -30,6 +31,7 @@ fn add_routes(edit router: http.Router<Text>) {
   settlements.add_routes(edit router)
   relays.add_routes(edit router)
   clock.add_routes(edit router)
+  reserve.add_routes(edit router)
   router.health("/healthz", () => true)
 
   // These choose relays, which takes over half a second when every quota is full.

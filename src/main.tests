@@ -267,7 +267,14 @@ fn set_up_relay(name: Str) -> Customer {
     people: [relay],
     leavers: [(spare, spare.new_request("POST", "/logout", ""))],
     staff: [chief],
-    staff_only: ["/notices/*", "/relays/*", "/officers/*", "PUT /settlements/:id", "PUT /clock"],
+    staff_only: [
+      "/notices/*",
+      "/relays/*",
+      "/officers/*",
+      "PUT /settlements/:id",
+      "PUT /clock",
+      "PUT /reserve",
+    ],
   }
 }
 

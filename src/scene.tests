@@ -16,6 +16,14 @@ pub fn with_three_places(scene: fn(TestClient)) {
   })
 }
 
+// The same, where each relay keeps one place for urgent notices.
+pub fn with_reserve_of_one(scene: fn(TestClient)) {
+  with_three_places(chief => {
+    set_reserve(chief, 1)
+    scene(chief)
+  })
+}
+
 pub fn with_server(scene: fn()) {
   scenarios.run(main.main, settings: ["CHIEF_NAME=chief", "CHIEF_PASSWORD=chief password"], scene)
 }
@@ -35,6 +43,10 @@ pub fn save_settlement(
 ) {
   body = json.object().put("name", id).put("languages", languages).put("has_power", has_power)
   expect officer.put("/settlements/{id}", body.finish()).status() == 200
+}
+
+pub fn set_reserve(officer: TestClient, places: Int) {
+  expect officer.put("/reserve", json.object().put("places", places).finish()).status() == 200
 }
 
 // Signs up a relay, and has the officer approve it. The relay has the same name as its account.

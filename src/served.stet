@@ -58,6 +58,7 @@ pub spec fn leaves_alone(before: State, after: State, id: Str) -> Bool {
   identical(after.notices.row(id), before.notices.row(id))
     and identical(after.settlements, before.settlements)
     and after.utc_offset_minutes == before.utc_offset_minutes
+    and after.reserve == before.reserve
     and (every relay: Text {
       identical(after.assignments.row((id, relay)), before.assignments.row((id, relay)))
     })

@@ -2,7 +2,7 @@
 import time
 import server/saved_state { Tx }
 import server/store
-import ./island { Place, Relay, Scope, Settlement, Standing, UtcOffset }
+import ./island { Place, Relay, Reserve, Scope, Settlement, Standing, UtcOffset }
 import ./notice { Assignment, Notice }
 import ./served { all_stay_served }
 import ./terms
@@ -53,6 +53,7 @@ pub data Carryover { day: time.Date, count: Size }
 
 pub type State {
   pub utc_offset_minutes: UtcOffset = 0,
+  pub reserve: Reserve = Reserve { places: 0 },
   pub settlements: store.Table<Text, Settlement> = store.Table(),
 
   // A relay's id is that of the member who speaks for it, so two relays are two accounts.
@@ -169,6 +170,18 @@ pub fn State.given_on(self, relay_id: Str, day: time.Date) -> Int {
   @workloads.count_under((relay_id, day)) + carried
 }
 
+// How many more urgent notices the relay can be given now, or how many routine ones. It's negative
+// if the relay's capacity was lowered, or its reserve raised, past what it had already been given.
+pub fn State.room_for(self, relay_id: Str, is_urgent: Bool, now: Moment) -> Int {
+  claim result == terms.room_for(self, relay_id, is_urgent, now)
+
+  places = @relays.read(relay_id, relay => {
+    relay.listing.daily_capacity - if is_urgent { 0 } else { relay.reserve(@reserve.places) }
+  }) else panic("relays are never removed")
+
+  places - @given_today(relay_id, now)
+}
+
 // How many more pressing notices are due for a review, and so may yet need any relay's capacity.
 pub fn State.rivals_of(self, notice: Notice, now: Moment) -> Size {
   claim result == terms.rivals(self, notice, now)
@@ -200,6 +213,7 @@ pub State is saved_state.Stored {
   fn rules(before: State, after: State, edit tx: Tx) {
     State {
       utc_offset_minutes,
+      reserve,
       settlements,
       relays,
       notices,
@@ -221,6 +235,10 @@ pub State is saved_state.Stored {
       is_officer or leaves_office_rows,
     )
     proved require kept_officers
+
+    kept_reserve_setting =
+      tx.keeps_rule("only an officer sets a reserve", is_officer or reserve == before.reserve)
+    proved require kept_reserve_setting
 
     relays_are_vetted = relays.all_changes(before.relays, (id, earlier, later) => {
       (id == tx.user_id or earlier?.listing == later?.listing)
@@ -293,11 +311,24 @@ pub State is saved_state.Stored {
     kept_counts = tx.keeps_rule("setting the clock gives no capacity back", counts_stand)
     proved require kept_counts
 
+    reserves_stand = assignments.all_changes(before.assignments, ((notice_id, id), earlier, _) => {
+      if earlier is not none or notices.read(notice_id, notice => notice.is_urgent) == true {
+        return true
+      }
+
+      relay = relays.get(id) else return false
+      after.given_today(id, tx.now) + relay.reserve(reserve.places) <= relay.listing.daily_capacity
+    })
+
+    kept_reserves =
+      tx.keeps_rule("no routine notice is given a place that a reserve holds", reserves_stand)
+    proved require kept_reserves
+
     room_is_left = assignments.all_changes(before.assignments, ((notice_id, id), earlier, _) => {
       if earlier is not none { return true }
-      (some(notice), some(relay)) = (notices.get(notice_id), relays.get(id)) else return false
-      after.rivals_of(notice, tx.now)
-        <= relay.listing.daily_capacity - after.given_today(id, tx.now)
+      notice = notices.get(notice_id) else return false
+      relays.has(id)
+        and after.rivals_of(notice, tx.now) <= after.room_for(id, notice.is_urgent, tx.now)
     })
 
     kept_room =

@@ -123,6 +123,19 @@ test "no relay is given more than its daily capacity" {
   )
 }
 
+test "only an officer sets a reserve" {
+  user = each("officer", "ann", "")
+  expect is_allowed(user, state => { state.reserve.places = 1 }) == (user == "officer")
+}
+
+test "no routine notice is given a place that a reserve holds, but an urgent one may be" {
+  (places, is_urgent) = (each(0..3), each(true, false))
+  var before = usual_state()
+  before.reserve.places = places
+  before.notices.put("second", notice_for(["bay"], is_urgent))
+  expect before.allows("", state => give(edit state, "second", "ann")) == (is_urgent or places == 0)
+}
+
 test "capacity can't be won back by removing, misdating or not counting an assignment" {
   expect not is_allowed("officer", state => state.assignments.remove(("first", "ann")))
   expect not is_allowed("officer", state => give(edit state, "second", "ann", later_by: 24h))

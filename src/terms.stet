@@ -37,6 +37,18 @@ pub spec fn room(state: State, relay: Str, now: Moment) -> Int {
   found.listing.daily_capacity - load(state, relay, state.today(now))
 }
 
+// How many of the relay's places are kept for urgent notices.
+pub spec fn reserve(state: State, relay: Str) -> Int {
+  found = state.relays.row(relay) else return 0
+  capacity = found.listing.daily_capacity
+  if capacity == 0 { 0 } else { min(state.reserve.places, capacity - 1) }
+}
+
+// How many more urgent notices the relay can be given now, or how many routine ones.
+pub spec fn room_for(state: State, relay: Str, is_urgent: Bool, now: Moment) -> Int {
+  if is_urgent { room(state, relay, now) } else { room(state, relay, now) - reserve(state, relay) }
+}
+
 pub spec fn is_due(state: State, id: Str, now: Moment) -> Bool {
   state.reviews.row(id) is some(review) and review.at <= now
 }
@@ -98,9 +110,10 @@ pub spec fn cover_of(state: State, id: Str, place: Str, now: Moment) -> Int {
 
 // The relay hasn't been given the notice, and could take it now.
 pub spec fn is_free(state: State, id: Str, relay: Str, now: Moment) -> Bool {
+  notice = state.notices.row(id) else return false
   state.assignments.row((id, relay)) is none
     and is_working(state, relay)
-    and room(state, relay, now) > 0
+    and room_for(state, relay, notice.is_urgent, now) > 0
 }
 
 pub spec fn could_help(state: State, id: Str, relay: Str, place: Str, now: Moment) -> Bool {

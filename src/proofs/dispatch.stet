@@ -26,7 +26,7 @@ spec fn only_assigns(before: State, after: State, id: Str, now: Moment) -> Bool 
         and after.notices.row(id) is some(notice)
         and notice.is_open(now)
         and (any place in notice.audience { can_tell(after, key.1, place) })
-        and room(after, key.1, now) >= rivals(after, notice, now))
+        and room_for(after, key.1, notice.is_urgent, now) >= rivals(after, notice, now))
   }
 }
 
@@ -85,15 +85,17 @@ spec fn only_makes_due(before: State, after: State, now: Moment) -> Bool {
   }
 }
 
-// The list has just the working relays with capacity to spare, each with its saved row.
-spec fn are_on_call(state: State, relays: [(Text, Relay)], now: Moment) -> Bool {
+// The list has just the working relays with room for such a notice, each with its saved row.
+spec fn are_on_call(state: State, relays: [(Text, Relay)], is_urgent: Bool, now: Moment) -> Bool {
   (every (id, relay) in relays {
     identical(state.relays.row(id), some(relay))
       and is_working(state, id)
-      and room(state, id, now) > 0
+      and room_for(state, id, is_urgent, now) > 0
   })
     and every id: Text {
-      if is_working(state, id) and room(state, id, now) > 0 { relays.any(found => found.0 == id) }
+      if is_working(state, id) and room_for(state, id, is_urgent, now) > 0 {
+        relays.any(found => found.0 == id)
+      }
     }
 }
 

@@ -1,0 +1,83 @@
+import tasks
+import server/scenarios { TestClient, kill, start, wait }
+import /src/sample { church }
+import /src/scene {
+  enlist, notice_body, post_notice, set_reserve, sign_up, stages, with_office, with_reserve_of_one,
+}
+
+with scenarios
+
+test "the reserve starts at 0, and only an officer sets it, within its range" {
+  with_office(chief => {
+    ann = sign_up("ann")
+    expect ann.get("/reserve").body == `{"places":0}`
+    expect ann.put("/reserve", `{"places":1}`).status() == 403
+    expect chief.put("/reserve", `{"places":1000}`).body == `{"places":1000}`
+    for body in [`{"places":-1}`, `{"places":1001}`, `{"places":1.5}`, `{}`] {
+      expect chief.put("/reserve", body).status() == 400
+    }
+
+    kill()
+    start([])
+    expect ann.get("/reserve").body == `{"places":1000}`
+  })
+}
+
+test "a relay's last place is kept for an urgent notice" {
+  with_reserve_of_one(chief => {
+    _ = enlist(chief, "ann", church(["bay"], daily_capacity: 3))
+    routine = List.filled_by(3, _ => post_notice(chief, ["bay"]))
+    expect routine.map(id => stages(chief, id)) == ["ann waiting", "ann waiting", ""]
+    expect chief.get("/notices/{routine[2]}").json_at("uncovered") == `["bay"]`
+
+    expect stages(chief, post_notice(chief, ["bay"], is_urgent: true)) == "ann waiting"
+    second = chief.post("/notices", notice_body(["bay"], is_urgent: true))
+    expect second.json_at("uncovered") == `["bay"]`
+  })
+}
+
+test "raising the reserve takes nothing back, and lowering it gives waiting notices their relays" {
+  with_reserve_of_one(chief => {
+    _ = enlist(chief, "ann", church(["bay"], daily_capacity: 3))
+    ids = [true, false, false].map(is_urgent => post_notice(chief, ["bay"], is_urgent))
+    expect ids.map(id => stages(chief, id)) == ["ann waiting", "ann waiting", ""]
+
+    set_reserve(chief, 2)
+    wait(2s)
+    expect ids.map(id => stages(chief, id)) == ["ann waiting", "ann waiting", ""]
+
+    set_reserve(chief, 0)
+    wait(2s)
+    expect ids.all(id => stages(chief, id) == "ann waiting")
+  })
+}
+
+test "a replacement doesn't take a reserved place, and comes at midnight" {
+  with_reserve_of_one(chief => {
+    ann = enlist(chief, "ann", church(["bay"], daily_capacity: 2))
+    first = post_notice(chief, ["bay"])
+    bob = enlist(chief, "bob", church(["bay"], daily_capacity: 2))
+    second = post_notice(chief, ["bay"])
+    expect bob.post("/inbox/{second}/confirm", `{"languages":["en"]}`).status() == 200
+    expect ann.post("/inbox/{first}/fail", `{}`).status() == 200
+
+    wait(14h + 59m)
+    expect stages(chief, first) == "ann failed"
+    wait(1m + 2s)
+    expect stages(chief, first) == "ann failed, bob waiting"
+  })
+}
+
+test "routine notices that race with an urgent one never take its place" {
+  with_reserve_of_one(chief => {
+    ann = enlist(chief, "ann", church(["bay"], daily_capacity: 3))
+    replies = simulate(only: [], () => tasks.map_index(4, at => {
+      chief.post("/notices", notice_body(["bay"], is_urgent: at == 3))
+    }))
+
+    // If the urgent one isn't last, it counts as used, and the reserve is kept besides.
+    expect stages(chief, replies[3].text_at("id")) == "ann waiting"
+    routine = replies[..3].count(reply => reply.int_at("relays.size") == 1)
+    expect 1 <= routine <= 2 and ann.get("/inbox").int_at("notices.size") == routine + 1
+  })
+}
