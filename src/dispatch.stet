@@ -3,7 +3,7 @@ part proofs/dispatch
 
 import time
 import ./cover { Gap, Offer }
-import ./island { Relay, Standing, UtcOffset }
+import ./island { Relay, UtcOffset }
 import ./notice { Assignment, Notice }
 import ./report
 import ./terms {
@@ -191,7 +191,7 @@ fn pick(state: State, id: Str, notice: Notice, now: Moment) -> List<Offer> {
     }
   }
 
-  gaps = report.on(state, id, notice, now).shortfalls
+  gaps = report.gaps(state, id, notice, now)
   if gaps.is_empty() { return [] }
   offers = find_offers(state, id, gaps, on_call(state, notice.is_urgent, now), now)
   picked = cover.choose(gaps, offers)
@@ -399,7 +399,7 @@ fn could_be_helped(
 
   claim result == not is_served(state, id, now)
 
-  gaps = report.on(state, id, notice, now).shortfalls
+  gaps = report.gaps(state, id, notice, now)
   find_offers(state, id, gaps, relays, now)
     .any(offer => gaps.any(gap => offer.settlements.has(gap.settlement)))
 }
@@ -471,12 +471,7 @@ fn assign(edit state: State, id: Str, notice: Notice, picked: [Offer], now: Mome
 fn on_call(state: State, is_urgent: Bool, now: Moment) -> List<(Text, Relay)> {
   claim are_on_call(state, result, is_urgent, now)
 
-  approved = state.relays.all_with_key(it => it.standing, Standing.approved.name).keys()
-  prove every relay: Text {
-    if is_working(state, relay) { approved.has(relay) }
-  }
-
-  free = approved
+  free = state.approved_relays()
     .filter(relay => state.can_work(relay) and state.room_for(relay, is_urgent, now) > 0)
     .sorted_by(relay => -state.room_for(relay, is_urgent: true, now))
   prove every relay: Text {

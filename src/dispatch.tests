@@ -1,4 +1,4 @@
-import ./island { Listing }
+import ./island { Listing, Standing }
 import ./sample { approved, church, island_with, monday_morning, notice_for, radio }
 
 test "a notice goes to one relay for each settlement, and an urgent one to two" {

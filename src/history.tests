@@ -300,6 +300,17 @@ fn World.check_report(self, id: Str) {
     expect found.uncovered.has(place) == (@cover(id, place) == 0)
     expect missing == @missing(id, place)
   }
+
+  short = found.shortfalls.map(gap => gap.settlement)
+  expect found.held_back == short.filter(place => @is_held_back(id, place))
+}
+
+fn World.is_held_back(self, id: Str, place: Str) -> Bool {
+  @state.relays.all().keys().any(relay => {
+    @wants(id, relay)
+      and @is_of_use(relay, place)
+      and @limit(id, relay) <= @given_today(relay) < @relay(relay).listing.daily_capacity
+  })
 }
 
 fn World.check_served(self, id: Str) {

@@ -5,7 +5,7 @@ import ./cover { Gap }
 import ./island { Place }
 import ./notice { Notice }
 import ./state { State }
-import ./terms { cover_of, has_confirmed, is_relied_on }
+import ./terms { cover_of, has_confirmed, is_held_from, is_relied_on }
 
 // A relay is `unable` if it can't work at present, and `overdue` if it has been silent for too
 // long.
@@ -20,6 +20,7 @@ pub data Report is Json {
   unreached: List<Text>,
   uncovered: List<Text>,  // unreached, with no relay waiting to tell them
   shortfalls: List<Gap>,
+  held_back: List<Text>,  // short, though a relay could be asked but for its reserve
   relays: List<Progress>,
 }
 
@@ -53,15 +54,74 @@ pub fn on(state: State, id: Str, notice: Notice, now: Moment) -> Report {
     gap.missing == notice.relays_needed() - cover_of(state, id, gap.settlement, now)
   }
 
+  claim every place in notice.audience {
+    result.held_back.has(place)
+      == (not notice.is_urgent
+        and not notice.is_withdrawn
+        and now < notice.deadline
+        and cover_of(state, id, place, now) == 0
+        and any relay: Text { is_held_from(state, id, relay, place, now) })
+  }
+
   audience = notice.audience_list()
   relays = progress_of_all(state, id, audience, now)
+  uncovered = audience.filter(place => count_for(relays, place) == 0)
+
+  // A routine notice needs one relay for each settlement, so its shortfalls are the uncovered ones.
+  can_be_held = not notice.is_urgent and notice.is_open(now)
   Report {
     reached: audience.filter(place => is_reached(relays, place)),
     unreached: audience.filter(place => not is_reached(relays, place)),
-    uncovered: audience.filter(place => count_for(relays, place) == 0),
+    uncovered,
     shortfalls: shortfalls(audience, relays, notice.relays_needed()),
+    held_back: if can_be_held { held_back(state, id, uncovered, now) } else { [] },
     relays,
   }
+}
+
+// Just the report's shortfalls, which is all that picking needs.
+pub fn gaps(state: State, id: Str, notice: Notice, now: Moment) -> List<Gap> {
+  claim every place in notice.audience {
+    result.any(gap => gap.settlement == place)
+      == (cover_of(state, id, place, now) < notice.relays_needed())
+  }
+
+  claim every gap in result {
+    any wanted in notice.audience { wanted == gap.settlement }
+  }
+
+  claim every gap in result {
+    gap.missing == notice.relays_needed() - cover_of(state, id, gap.settlement, now)
+  }
+
+  audience = notice.audience_list()
+  shortfalls(audience, progress_of_all(state, id, audience, now), notice.relays_needed())
+}
+
+// Those of the short settlements that some relay could be asked to tell, but for its reserve.
+fn held_back(state: State, id: Str, short: [Text], now: Moment) -> List<Text> {
+  claim every place: Text {
+    result.has(place)
+      == (short.has(place) and any relay: Text { is_held_from(state, id, relay, place, now) })
+  }
+
+  var others = state.places(short)
+  for relay in state.approved_relays() {
+    if others.is_empty() { break }
+    if not is_held(state, id, relay, now) { continue }
+    told =
+      state.relays.read(relay, found => found.tells(others)) else panic("relays are never removed")
+    others.retain(place => not told.has(place.id))
+  }
+
+  short.filter(place => not others.any(other => other.id == place))
+}
+
+fn is_held(state: State, id: Str, relay: Str, now: Moment) -> Bool {
+  state.room_for(relay, is_urgent: false, now) <= 0
+    and state.room_for(relay, is_urgent: true, now) > 0
+    and state.can_work(relay)
+    and not state.assignments.has((id, relay))
 }
 
 fn shortfalls(audience: [Text], relays: [Progress], needed: Size) -> List<Gap> {

@@ -1,6 +1,6 @@
 import ./dispatch
-import ./notice { Answer }
-import ./sample { church, island_with, monday_morning, notice_for, radio }
+import ./notice { Answer, Assignment }
+import ./sample { approved, church, island_with, monday_morning, notice_for, radio }
 
 fn urgent() -> Notice { notice_for(["bay", "hill", "town"], is_urgent: true) }
 
@@ -50,4 +50,44 @@ test "nor does one that has lost its power" {
   report = on(state, "n", urgent(), monday_morning())
   expect report.relays[1].stage == :unable
   expect report.missing() == "bay 1, hill 2, town 2"
+}
+
+// Ann is down to her reserve, and nobody can tell the hill.
+fn held(notice: Notice) -> State {
+  var state = island_with([("ann", church(["bay", "town", "hill"], daily_capacity: 2))])
+  state.reserve.places = 1
+  dispatch.post(edit state, "first", notice_for(["bay"]), monday_morning())
+  state.notices.put("n", notice)
+  state
+}
+
+test "what's held back is in the order of the shortfalls, and is still uncovered" {
+  notice = notice_for(["town", "hill", "bay"])
+  report = on(held(notice), "n", notice, monday_morning())
+  expect report.held_back == ["town", "bay"]
+  expect report.uncovered == ["town", "hill", "bay"] and report.missing() == "town 1, hill 1, bay 1"
+}
+
+test "nothing is held back from an urgent or a closed notice" {
+  usual = notice_for(["bay"])
+  notice = each(
+    Notice { ..usual, is_urgent: true },
+    Notice { ..usual, is_withdrawn: true },
+    Notice { ..usual, deadline: monday_morning() },
+  )
+  expect on(held(notice), "n", notice, monday_morning()).held_back.is_empty()
+}
+
+test "a relay holds nothing back if it couldn't be asked anyway" {
+  notice = notice_for(["bay"])
+  var state = held(notice)
+  match each(0..4) {
+    0 => expect state.relays.update("ann", ann => { ann.listing.is_available = false })
+    1 => expect state.relays.update("ann", ann => { ann.approval = church(["town"]).scope() })
+    2 => state.relays.put("ann", approved(church(["bay"], daily_capacity: 1)))
+    else => state.assignments.put(("n", "ann"), Assignment { answer_by: monday_morning() })
+  }
+
+  report = on(state, "n", notice, monday_morning())
+  expect report.uncovered == ["bay"] and report.held_back.is_empty()
 }

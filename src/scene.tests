@@ -98,3 +98,7 @@ pub fn stages(officer: TestClient, id: Str) -> Text {
     .sorted()
     .join(", ")
 }
+
+pub fn held_back(officer: TestClient, id: Str) -> Text {
+  officer.get("/notices/{id}").json_at("held_back")
+}

@@ -104,6 +104,14 @@ pub fn State.places(self, ids: [Text]) -> List<Place> {
   })
 }
 
+pub fn State.approved_relays(self) -> List<Text> {
+  claim every relay: Text {
+    if terms.is_working(self, relay) { result.has(relay) }
+  }
+
+  @relays.all_with_key(it => it.standing, Standing.approved.name).keys()
+}
+
 // Picking asks this of every relay, so it reads the row in place. `get` would copy its settlements.
 pub fn State.can_work(self, relay_id: Str) -> Bool {
   @relays.read(relay_id, relay => {

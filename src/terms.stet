@@ -120,6 +120,14 @@ pub spec fn could_help(state: State, id: Str, relay: Str, place: Str, now: Momen
   is_free(state, id, relay, now) and can_tell(state, relay, place)
 }
 
+// The relay could be asked to tell the place now, but for its reserve.
+pub spec fn is_held_from(state: State, id: Str, relay: Str, place: Str, now: Moment) -> Bool {
+  state.assignments.row((id, relay)) is none
+    and is_working(state, relay)
+    and 0 < room(state, relay, now) <= reserve(state, relay)
+    and can_tell(state, relay, place)
+}
+
 pub spec fn needed(notice: Notice) -> Int {
   if notice.is_urgent { 2 } else { 1 }
 }

@@ -2,7 +2,8 @@ import tasks
 import server/scenarios { TestClient, kill, start, wait }
 import /src/sample { church }
 import /src/scene {
-  enlist, notice_body, post_notice, set_reserve, sign_up, stages, with_office, with_reserve_of_one,
+  enlist, held_back, notice_body, post_notice, set_reserve, sign_up, stages, with_office,
+  with_reserve_of_one,
 }
 
 with scenarios
@@ -29,8 +30,12 @@ test "a relay's last place is kept for an urgent notice" {
     routine = List.filled_by(3, _ => post_notice(chief, ["bay"]))
     expect routine.map(id => stages(chief, id)) == ["ann waiting", "ann waiting", ""]
     expect chief.get("/notices/{routine[2]}").json_at("uncovered") == `["bay"]`
+    expect routine.map(id => held_back(chief, id)) == ["[]", "[]", `["bay"]`]
 
-    expect stages(chief, post_notice(chief, ["bay"], is_urgent: true)) == "ann waiting"
+    // That fills her, so nothing is held back any more.
+    urgent = post_notice(chief, ["bay"], is_urgent: true)
+    expect stages(chief, urgent) == "ann waiting"
+    expect held_back(chief, urgent) == "[]" and held_back(chief, routine[2]) == "[]"
     second = chief.post("/notices", notice_body(["bay"], is_urgent: true))
     expect second.json_at("uncovered") == `["bay"]`
   })
@@ -41,6 +46,7 @@ test "raising the reserve takes nothing back, and lowering it gives waiting noti
     _ = enlist(chief, "ann", church(["bay"], daily_capacity: 3))
     ids = [true, false, false].map(is_urgent => post_notice(chief, ["bay"], is_urgent))
     expect ids.map(id => stages(chief, id)) == ["ann waiting", "ann waiting", ""]
+    expect held_back(chief, ids[2]) == `["bay"]`
 
     set_reserve(chief, 2)
     wait(2s)
@@ -62,7 +68,7 @@ test "a replacement doesn't take a reserved place, and comes at midnight" {
     expect ann.post("/inbox/{first}/fail", `{}`).status() == 200
 
     wait(14h + 59m)
-    expect stages(chief, first) == "ann failed"
+    expect stages(chief, first) == "ann failed" and held_back(chief, first) == `["bay"]`
     wait(1m + 2s)
     expect stages(chief, first) == "ann failed, bob waiting"
   })
