@@ -30,6 +30,7 @@ type Event =
   | pass(Hours)
   | set_clock(UtcOffset)
   | reserve(places: Few)
+  | own_reserve(relay: Few, places: Few?)
   | stall_job(events: Few)
 
 data Shape { reaches: PlaceMask, languages: LanguageMask, capacity: Few, needs_electricity: Bool }
@@ -62,6 +63,7 @@ data World {
   now: Moment,
   offset: UtcOffset = 0,
   reserved: Int = 0,
+  own_reserves: Map<Text, Int> = Map(),
   requests: List<Request> = [],
   vetted: Map<Text, Listing> = Map(),  // each relay's listing when it was last approved
   counts: Map<Text, Int> = Map(),      // each relay's count for the day
@@ -177,6 +179,13 @@ fn World.play(edit self, event: Event) {
         state.reserve.places = size
         true
       })
+    }
+    :own_reserve(id, size) => {
+      _ = @own_reserves.swap_remove("{id}")
+      if size is some(own) { @own_reserves.put("{id}", own) }
+      @change_island("officer", state => state.relays.update("{id}", relay => {
+        relay.own_reserve = size
+      }))
     }
     :stall_job(events) => {
       @job_stalled_for = events + 1
@@ -322,6 +331,7 @@ fn World.check_served(self, id: Str) {
 fn World.limit(self, id: Str, relay: Str) -> Int {
   capacity = @relay(relay).listing.daily_capacity
   if @notice(id).is_urgent { return capacity }
+  if @own_reserves.get(relay) is some(own) { return max(capacity - own, 0) }
   max(capacity - @reserved, min(capacity, 1))
 }
 

@@ -61,8 +61,9 @@ pub fn Listing.scope(self) -> Scope {
 pub data Relay {
   listing: Listing,
   standing: Standing = :applied,
-  approval: Scope = Scope {},  // what it listed when it was last approved
-  version: Int = 1,            // rises whenever the listing's scope changes
+  approval: Scope = Scope {},        // what it listed when it was last approved
+  version: Int = 1,                  // rises whenever the listing's scope changes
+  own_reserve: ReserveSize? = none,  // takes the place of the island's
 }
 
 pub fn Relay.relist(edit self, take listing: Listing) {
@@ -75,8 +76,9 @@ pub fn Relay.set_standing(edit self, standing: Standing) {
   if standing is :approved { @approval = @listing.scope() }
 }
 
-// The island's reserve always leaves a relay one place for routine notices.
+// The island's reserve always leaves a relay one place for routine notices, but its own needn't.
 pub fn Relay.reserve(self, island_places: ReserveSize) -> Int {
+  if @own_reserve is some(places) { return min(places, @listing.daily_capacity) }
   max(min(island_places, @listing.daily_capacity - 1), 0)
 }
 

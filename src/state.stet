@@ -244,8 +244,15 @@ pub State is saved_state.Stored {
     )
     proved require kept_officers
 
+    leaves_reserves = reserve == before.reserve
+      and relays.all_changes(before.relays, (_, earlier, later) => {
+        relay = later else return true
+        was = earlier else return relay.own_reserve is none
+        relay.own_reserve == was.own_reserve
+      })
+
     kept_reserve_setting =
-      tx.keeps_rule("only an officer sets a reserve", is_officer or reserve == before.reserve)
+      tx.keeps_rule("only an officer sets a reserve", is_officer or leaves_reserves)
     proved require kept_reserve_setting
 
     relays_are_vetted = relays.all_changes(before.relays, (id, earlier, later) => {

@@ -1,6 +1,7 @@
 // These tests break each rule in `State.rules` on purpose. The routes never do, so nothing else
 // would notice if a rule were weakened or removed.
 import ./dispatch
+import ./island { ReserveSize }
 import ./notice { Answer }
 import ./sample { approved, church, island_with, monday_morning, notice_for, radio }
 
@@ -126,12 +127,25 @@ test "no relay is given more than its daily capacity" {
 test "only an officer sets a reserve" {
   user = each("officer", "ann", "")
   expect is_allowed(user, state => { state.reserve.places = 1 }) == (user == "officer")
+  expect is_allowed(user, state => {
+    _ = state.relays.update("ann", ann => { ann.own_reserve = 0 })
+  }) == (user == "officer")
+
+  own_reserve: ReserveSize? = each(none, some(0))
+  expect is_allowed("cy", state => {
+    state.relays.put("cy", Relay { listing: church(["bay"]), own_reserve })
+  }) == (own_reserve is none)
 }
 
 test "no routine notice is given a place that a reserve holds, but an urgent one may be" {
   (places, is_urgent) = (each(0..3), each(true, false))
   var before = usual_state()
-  before.reserve.places = places
+  if each(true, false) {
+    before.reserve.places = places
+  } else {
+    expect before.relays.update("ann", ann => { ann.own_reserve = places })
+  }
+
   before.notices.put("second", notice_for(["bay"], is_urgent))
   expect before.allows("", state => give(edit state, "second", "ann")) == (is_urgent or places == 0)
 }

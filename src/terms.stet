@@ -41,6 +41,7 @@ pub spec fn room(state: State, relay: Str, now: Moment) -> Int {
 pub spec fn reserve(state: State, relay: Str) -> Int {
   found = state.relays.row(relay) else return 0
   capacity = found.listing.daily_capacity
+  if found.own_reserve is some(own) { return min(own, capacity) }
   if capacity == 0 { 0 } else { min(state.reserve.places, capacity - 1) }
 }
 

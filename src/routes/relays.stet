@@ -5,9 +5,9 @@ import json { Json }
 import server/http { Request, Response, SignedIn, Staff }
 import server/verbs { Verbs }
 import /src/dispatch
-import /src/island { Listing, Relay, Scope, Standing }
+import /src/island { Listing, Relay, ReserveSize, Scope, Standing }
 import /src/served
-import /src/state { database }
+import /src/state { State, database }
 import ./paging { Paging }
 
 pub fn add_routes(edit router: http.Router<Text>) {
@@ -15,6 +15,8 @@ pub fn add_routes(edit router: http.Router<Text>) {
   router.write("PUT /relay", save_own)
   router.read("GET /relays", list)
   router.write("PUT /relays/:id/standing", set_standing)
+  router.write("PUT /relays/:id/reserve", set_reserve)
+  router.write("DELETE /relays/:id/reserve", clear_reserve)
 }
 
 data RelayView is Json {
@@ -22,16 +24,31 @@ data RelayView is Json {
   standing: Standing,
   version: Int,
   pending: Scope,
+  given_today: Int,
+  reserve: Int,
+  own_reserve: ReserveSize?,
   listing: Flat<Listing>,
 }
 
-fn view(id: Str, relay: Relay) -> RelayView {
-  Relay { listing, standing, version, .. } = relay
-  RelayView { id, standing, version, pending: relay.pending(), listing: Flat(listing) }
+fn view(state: State, id: Str, relay: Relay, now: Moment) -> RelayView {
+  Relay { listing, standing, version, own_reserve, .. } = relay
+  RelayView {
+    id,
+    standing,
+    version,
+    pending: relay.pending(),
+    given_today: state.given_today(id, now),
+    reserve: relay.reserve(state.reserve.places),
+    own_reserve,
+    listing: Flat(listing),
+  }
 }
 
 fn show_own(caller: SignedIn<Text>, request: Request) -> RelayView {
-  database.read(request, state => view(caller.id, error.found(state.relays.get(caller.id))))
+  now = Clock.now()
+  database.read(request, state => {
+    view(state, caller.id, error.found(state.relays.get(caller.id)), now)
+  })
 }
 
 fn save_own(caller: SignedIn<Text>, request: Request, listing: Listing) -> Response {
@@ -48,15 +65,17 @@ fn save_own(caller: SignedIn<Text>, request: Request, listing: Listing) -> Respo
     state.relays.put(tx.user_id, relay)
     proof served.others_stay_served(before, state, tx.now)
     if relay.standing is :approved { dispatch.review_all_soon(edit state, tx.now) }
-    http.json_of(200, view(tx.user_id, relay))
+    http.json_of(200, view(state, tx.user_id, relay, tx.now))
   })
 }
 
 data RelayPage is Json { relays: List<RelayView>, next: Text? }
 
 fn list(_: Staff<Text>, request: Request, wanted: Paging) -> RelayPage {
+  now = Clock.now()
   database.read(request, state => {
-    page = state.relays.all().page(wanted.from, wanted.limit, (id, relay) => view(id, relay))
+    page =
+      state.relays.all().page(wanted.from, wanted.limit, (id, relay) => view(state, id, relay, now))
     RelayPage { relays: page.items, next: page.next }
   })
 }
@@ -77,6 +96,26 @@ fn set_standing(officer: Staff<Text>, request: Request, id: Str, form: StandingF
     relay.set_standing(form.standing)
     state.relays.put(id, relay)
     dispatch.review_all_soon(edit state, tx.now)
-    http.json_of(200, view(id, relay))
+    http.json_of(200, view(state, id, relay, tx.now))
+  })
+}
+
+data ReserveForm is Json { places: ReserveSize }
+
+fn set_reserve(officer: Staff<Text>, request: Request, id: Str, form: ReserveForm) -> Response {
+  save_reserve(officer, request, id, form.places)
+}
+
+fn clear_reserve(officer: Staff<Text>, request: Request, id: Str) -> Response {
+  save_reserve(officer, request, id, none)
+}
+
+fn save_reserve(officer: Staff<Text>, request: Request, id: Str, places: ReserveSize?) -> Response {
+  database.write(request, officer, (state, tx) => {
+    var relay = error.found(state.relays.get(id))
+    relay.own_reserve = places
+    state.relays.put(id, relay)
+    dispatch.review_all_soon(edit state, tx.now)
+    http.json_of(200, view(state, id, relay, tx.now))
   })
 }

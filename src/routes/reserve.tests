@@ -2,8 +2,8 @@ import tasks
 import server/scenarios { TestClient, kill, start, wait }
 import /src/sample { church }
 import /src/scene {
-  enlist, held_back, notice_body, post_notice, set_reserve, sign_up, stages, with_office,
-  with_reserve_of_one,
+  approve, enlist, held_back, id_of, relist, notice_body, post_notice, set_reserve, sign_up, stages,
+  with_office, with_reserve_of_one, with_three_places,
 }
 
 with scenarios
@@ -26,11 +26,14 @@ test "the reserve starts at 0, and only an officer sets it, within its range" {
 
 test "a relay's last place is kept for an urgent notice" {
   with_reserve_of_one(chief => {
-    _ = enlist(chief, "ann", church(["bay"], daily_capacity: 3))
+    ann = enlist(chief, "ann", church(["bay"], daily_capacity: 3))
     routine = List.filled_by(3, _ => post_notice(chief, ["bay"]))
     expect routine.map(id => stages(chief, id)) == ["ann waiting", "ann waiting", ""]
     expect chief.get("/notices/{routine[2]}").json_at("uncovered") == `["bay"]`
     expect routine.map(id => held_back(chief, id)) == ["[]", "[]", `["bay"]`]
+    seen = ann.get("/relay")
+    expect seen.int_at("reserve") == 1 and seen.int_at("given_today") == 2
+    expect chief.get("/relays").json_at("relays.0") == seen.body
 
     // That fills her, so nothing is held back any more.
     urgent = post_notice(chief, ["bay"], is_urgent: true)
@@ -55,6 +58,59 @@ test "raising the reserve takes nothing back, and lowering it gives waiting noti
     set_reserve(chief, 0)
     wait(2s)
     expect ids.all(id => stages(chief, id) == "ann waiting")
+  })
+}
+
+test "a relay's own reserve may take its whole capacity, until an officer deletes it" {
+  with_three_places(chief => {
+    set_reserve(chief, 2)
+    ann = enlist(chief, "ann", church(["bay"], daily_capacity: 1))
+    bob = enlist(chief, "bob", church(["hill"], daily_capacity: 4))
+    expect [ann, bob].map(relay => relay.get("/relay").int_at("reserve")) == [0, 2]
+
+    (path, version) = ("/relays/{id_of(ann)}/reserve", ann.get("/relay").int_at("version"))
+    for target in [path, "/reserve"] { expect ann.put(target, `{"places":0}`).status() == 403 }
+    own = chief.put(path, `{"places":5}`)
+    expect own.int_at("own_reserve") == 5 and own.int_at("reserve") == 1
+    expect own.int_at("version") == version
+    expect ann.delete(path).status() == 403
+
+    id = post_notice(chief, ["bay", "hill"])
+    expect stages(chief, id) == "bob waiting" and held_back(chief, id) == `["bay"]`
+    expect relist(ann, church(["bay"], daily_capacity: 2)).int_at("reserve") == 2
+    for _ in 0..2 {
+      wait(2s)
+      expect ann.get("/relay").int_at("reserve") == 2 and held_back(chief, id) == `["bay"]`
+      kill()
+      start([])
+    }
+
+    deleted = chief.delete(path)
+    expect deleted.int_at("reserve") == 1 and not deleted.contains("own_reserve")
+    expect deleted.int_at("version") == version
+    wait(2s)
+    expect stages(chief, id) == "ann waiting, bob waiting"
+  })
+}
+
+test "an own reserve needs a known relay and a size in range, and outlasts changes of standing" {
+  with_reserve_of_one(chief => {
+    ann = enlist(chief, "ann", church(["bay"], daily_capacity: 2))
+    expect chief.put("/relays/other/reserve", `{"places":1}`).status() == 404
+    expect chief.delete("/relays/other/reserve").status() == 404
+
+    // An own reserve of 0 isn't the same as having none.
+    path = "/relays/{id_of(ann)}/reserve"
+    expect chief.put(path, `{"places":0}`).int_at("reserve") == 0
+    for body in [`{"places":-1}`, `{"places":1001}`, `{}`] {
+      expect chief.put(path, body).status() == 400
+    }
+
+    suspended = chief.put("/relays/{id_of(ann)}/standing", `{"standing":"suspended"}`)
+    expect suspended.int_at("own_reserve") == 0 and approve(chief, ann).int_at("own_reserve") == 0
+    for _ in 0..2 {
+      expect stages(chief, post_notice(chief, ["bay"])) == "ann waiting"
+    }
   })
 }
 
