@@ -166,7 +166,7 @@ fn plan_next(edit state: State, id: Str, notice: Notice, now: Moment) {
   at = next_change(state, id, notice, now)
   state.reviews.put(id, Review.of(notice, at))
 
-  // Until then, no relay falls overdue and no capacity comes back.
+  // Until then, no relay falls overdue, no capacity comes back and no reserve is released to it.
   prove every later: Moment {
     if now <= later < at { is_served(state, id, later) }
   } by {
@@ -218,13 +218,19 @@ fn leaves_room(state: State, notice: Notice, picked: [Offer], now: Moment) -> Bo
   picked.all(offer => state.room_for(offer.relay, notice.is_urgent, now) > ahead)
 }
 
-// When time alone could next change something: a relay falls overdue, capacity comes back, or the
-// notice closes.
+// When time alone could next change something: a relay falls overdue, capacity comes back,
+// reserves are released, or the notice closes.
 fn next_change(state: State, id: Str, notice: Notice, now: Moment) -> Moment {
   claim result <= notice.deadline
   claim if now < notice.deadline and terms.has_date(now) { now < result }
   claim every later: Moment {
     if now <= later < result { state.today(later) == state.today(now) }
+  }
+
+  claim every later: Moment {
+    if now <= later < result and not notice.is_urgent {
+      terms.is_released(state, later) == terms.is_released(state, now)
+    }
   }
 
   claim every relay: Text {
@@ -236,6 +242,10 @@ fn next_change(state: State, id: Str, notice: Notice, now: Moment) -> Moment {
   }
 
   var at = min(state.next_midnight(now), notice.deadline)
+  if not notice.is_urgent and state.release_time(now) is some(release) and now < release {
+    at = min(at, release)
+  }
+
   for given in state.assignments.all().under(id).values() {
     if given.answer is :pending and now < given.answer_by { at = min(at, given.answer_by) }
   }

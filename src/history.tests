@@ -1,10 +1,11 @@
 // Plays generated histories, and checks the rules of NOTES.md after each event. The checks use
 // their own log of who was asked and what they said, and call none of the program's helpers.
 import error
+import time
 import server/saved_state
 import ./answers
 import ./dispatch
-import ./island { Language, Listing, Relay, SettlementId, Standing, UtcOffset }
+import ./island { ClockTime, Language, Listing, Relay, Reserve, SettlementId, Standing, UtcOffset }
 import ./notice { Notice }
 import ./report
 import ./sample { approved, church, island_with, monday_morning, notice_for }
@@ -29,7 +30,7 @@ type Event =
   | strike(request: u8)
   | pass(Hours)
   | set_clock(UtcOffset)
-  | reserve(places: Few)
+  | reserve(places: Few, release_hour: time.Hour?)
   | own_reserve(relay: Few, places: Few?)
   | stall_job(events: Few)
 
@@ -63,6 +64,7 @@ data World {
   now: Moment,
   offset: UtcOffset = 0,
   reserved: Int = 0,
+  release_hour: time.Hour? = none,
   own_reserves: Map<Text, Int> = Map(),
   requests: List<Request> = [],
   vetted: Map<Text, Listing> = Map(),  // each relay's listing when it was last approved
@@ -173,10 +175,12 @@ fn World.play(edit self, event: Event) {
       @count_date()
       _ = @change("officer", (state, now) => dispatch.set_clock(edit state, offset, now))
     }
-    :reserve(size) => {
+    :reserve(size, release_hour) => {
       @reserved = size
+      @release_hour = release_hour
+      release_at = release_hour.map(hour => ClockTime { hour, minute: 0 })
       @change_island("officer", state => {
-        state.reserve.places = size
+        state.reserve = Reserve { places: size, release_at }
         true
       })
     }
@@ -330,7 +334,7 @@ fn World.check_served(self, id: Str) {
 // How many notices the relay may have had today, once it's given this one.
 fn World.limit(self, id: Str, relay: Str) -> Int {
   capacity = @relay(relay).listing.daily_capacity
-  if @notice(id).is_urgent { return capacity }
+  if @notice(id).is_urgent or (@release_hour is some(hour) and hour <= @hour()) { return capacity }
   if @own_reserves.get(relay) is some(own) { return max(capacity - own, 0) }
   max(capacity - @reserved, min(capacity, 1))
 }
@@ -350,6 +354,7 @@ fn World.wants(self, id: Str, relay: Str) -> Bool {
 }
 
 fn World.day(self) -> Int { (@now.seconds() + 60 * @offset) / 86_400 }
+fn World.hour(self) -> Int { (@now.seconds() + 60 * @offset) % 86_400 / 3_600 }
 fn World.given_today(self, relay: Str) -> Int { @counts.get(relay) else 0 }
 
 // Only midnight lowers a count, and it's never less than what was given under today's date.

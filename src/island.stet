@@ -1,5 +1,6 @@
 // The island's settlements, and the relays that carry news to them.
 import json { Json }
+import time
 import server/store
 
 pub const max_settlements = 500
@@ -10,8 +11,26 @@ pub type UtcOffset = Int where -720 <= it <= 840
 
 pub type ReserveSize = Int where 0 <= it <= 1_000
 
-// How many places of its daily capacity each relay keeps for urgent notices.
-pub data Reserve { places: ReserveSize }
+// A time on the island's clock, which is written as "18:00".
+pub data ClockTime { hour: time.Hour, minute: time.MinuteOrSecond }
+
+pub ClockTime is Shown {
+  fn text(self) -> Text { "{@hour.zero_pad(2)}:{@minute.zero_pad(2)}" }
+}
+
+pub ClockTime is FromText {
+  misfit = "must be a time from 00:00 to 23:59"
+
+  fn read(text: Str) -> ClockTime? {
+    if text.size != "00:00".size { return none }  // The parser would take seconds too.
+    parsed = try time.TimeOfDay.parse(text)
+    ClockTime { hour: parsed.hour, minute: parsed.minute }
+  }
+}
+
+// How many places of its daily capacity each relay keeps for urgent notices, and when in the day it
+// stops keeping them.
+pub data Reserve { places: ReserveSize, release_at: ClockTime? = none }
 
 // Settlements and languages are matched by how they're spelled, so there's one way to spell each.
 fn is_code(text: Str) -> Bool {

@@ -3,7 +3,7 @@
 // alone or makes its review due, and `State.rules` proves that of every route.
 import time
 import ./state { State }
-import ./terms { is_served, is_working, load }
+import ./terms { is_released, is_served, is_working, load }
 
 // From now on, the notice is served whenever its review isn't due.
 pub spec fn stays_served(state: State, id: Str, now: Moment) -> Bool {
@@ -39,9 +39,12 @@ pub proof fn time_passes(state: State, now: Moment, later: Moment) {
   }
 }
 
-// A notice that's served stays so until midnight, or until one of its relays falls overdue.
+// A notice that's served stays so until midnight, or until one of its relays falls overdue, or if
+// it's routine, until the reserves are released.
 pub proof fn lasts(state: State, id: Str, now: Moment, later: Moment) {
   require is_served(state, id, now), now <= later, state.today(later) == state.today(now)
+  require state.notices.row(id)?.is_urgent != false
+    or is_released(state, later) == is_released(state, now)
   require every relay: Text {
     if state.assignments.row((id, relay)) is some(given)
         and given.answer is :pending

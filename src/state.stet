@@ -162,6 +162,20 @@ pub fn State.next_midnight(self, now: Moment) -> Moment {
   @today(now).start_of_day() + 24h - 1m * @utc_offset_minutes
 }
 
+// When today's reserves are released, whether or not that time has passed.
+pub fn State.release_time(self, now: Moment) -> Moment? {
+  claim terms.is_released(self, now) == (result is some(release) and release <= now)
+
+  at = try @reserve.release_at
+  @today(now).start_of_day() + 1m * (60 * at.hour + at.minute - @utc_offset_minutes)
+}
+
+// The relay's reserve that's now in force.
+pub fn State.reserve_of(self, relay: Relay, now: Moment) -> Int {
+  is_released = @release_time(now) is some(release) and release <= now
+  if is_released { 0 } else { relay.reserve(@reserve.places) }
+}
+
 pub fn State.given_today(self, relay_id: Str, now: Moment) -> Int {
   @given_on(relay_id, @today(now))
 }
@@ -184,7 +198,7 @@ pub fn State.room_for(self, relay_id: Str, is_urgent: Bool, now: Moment) -> Int 
   claim result == terms.room_for(self, relay_id, is_urgent, now)
 
   places = @relays.read(relay_id, relay => {
-    relay.listing.daily_capacity - if is_urgent { 0 } else { relay.reserve(@reserve.places) }
+    relay.listing.daily_capacity - if is_urgent { 0 } else { @reserve_of(relay, now) }
   }) else panic("relays are never removed")
 
   places - @given_today(relay_id, now)
@@ -332,7 +346,8 @@ pub State is saved_state.Stored {
       }
 
       relay = relays.get(id) else return false
-      after.given_today(id, tx.now) + relay.reserve(reserve.places) <= relay.listing.daily_capacity
+      after.given_today(id, tx.now) + after.reserve_of(relay, tx.now)
+        <= relay.listing.daily_capacity
     })
 
     kept_reserves =

@@ -1,7 +1,7 @@
 // These tests break each rule in `State.rules` on purpose. The routes never do, so nothing else
 // would notice if a rule were weakened or removed.
 import ./dispatch
-import ./island { ReserveSize }
+import ./island { ClockTime, ReserveSize }
 import ./notice { Answer }
 import ./sample { approved, church, island_with, monday_morning, notice_for, radio }
 
@@ -148,6 +148,13 @@ test "no routine notice is given a place that a reserve holds, but an urgent one
 
   before.notices.put("second", notice_for(["bay"], is_urgent))
   expect before.allows("", state => give(edit state, "second", "ann")) == (is_urgent or places == 0)
+}
+
+test "a reserve holds nothing from the minute of its release" {
+  (hour, minute) = each((0, 0), (9, 0), (9, 1), (23, 59))
+  var before = usual_state()
+  before.reserve = Reserve { places: 1, release_at: ClockTime { hour, minute } }
+  expect before.allows("officer", state => give(edit state, "second", "ann")) == (minute == 0)
 }
 
 test "capacity can't be won back by removing, misdating or not counting an assignment" {

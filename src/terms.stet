@@ -37,8 +37,16 @@ pub spec fn room(state: State, relay: Str, now: Moment) -> Int {
   found.listing.daily_capacity - load(state, relay, state.today(now))
 }
 
+// The island's clock has come to today's release.
+pub spec fn is_released(state: State, now: Moment) -> Bool {
+  at = state.reserve.release_at else return false
+  since_midnight = on_clock(state, now) - state.today(now).start_of_day().micros()
+  since_midnight >= 60_000_000 * (60 * at.hour + at.minute)
+}
+
 // How many of the relay's places are kept for urgent notices.
-pub spec fn reserve(state: State, relay: Str) -> Int {
+pub spec fn reserve(state: State, relay: Str, now: Moment) -> Int {
+  if is_released(state, now) { return 0 }
   found = state.relays.row(relay) else return 0
   capacity = found.listing.daily_capacity
   if found.own_reserve is some(own) { return min(own, capacity) }
@@ -47,7 +55,11 @@ pub spec fn reserve(state: State, relay: Str) -> Int {
 
 // How many more urgent notices the relay can be given now, or how many routine ones.
 pub spec fn room_for(state: State, relay: Str, is_urgent: Bool, now: Moment) -> Int {
-  if is_urgent { room(state, relay, now) } else { room(state, relay, now) - reserve(state, relay) }
+  if is_urgent {
+    room(state, relay, now)
+  } else {
+    room(state, relay, now) - reserve(state, relay, now)
+  }
 }
 
 pub spec fn is_due(state: State, id: Str, now: Moment) -> Bool {
@@ -125,7 +137,7 @@ pub spec fn could_help(state: State, id: Str, relay: Str, place: Str, now: Momen
 pub spec fn is_held_from(state: State, id: Str, relay: Str, place: Str, now: Moment) -> Bool {
   state.assignments.row((id, relay)) is none
     and is_working(state, relay)
-    and 0 < room(state, relay, now) <= reserve(state, relay)
+    and 0 < room(state, relay, now) <= reserve(state, relay, now)
     and can_tell(state, relay, place)
 }
 

@@ -38,7 +38,7 @@ fn view(state: State, id: Str, relay: Relay, now: Moment) -> RelayView {
     version,
     pending: relay.pending(),
     given_today: state.given_today(id, now),
-    reserve: relay.reserve(state.reserve.places),
+    reserve: state.reserve_of(relay, now),
     own_reserve,
     listing: Flat(listing),
   }

@@ -3,7 +3,7 @@ import json { Json }
 import server/http { Request, Response, SignedIn, Staff }
 import server/verbs { Verbs }
 import /src/dispatch
-import /src/island { Reserve, ReserveSize }
+import /src/island { ClockTime, Reserve, ReserveSize }
 import /src/state { database }
 
 pub fn add_routes(edit router: http.Router<Text>) {
@@ -11,16 +11,16 @@ pub fn add_routes(edit router: http.Router<Text>) {
   router.write("PUT /reserve", save)
 }
 
-data ReserveForm is Json { places: ReserveSize }
+data ReserveForm is Json { places: ReserveSize, release_at: ClockTime? }
 
 fn show(_: SignedIn<Text>) -> ReserveForm {
-  Reserve { places } = database.state().reserve
-  ReserveForm { places }
+  Reserve { places, release_at } = database.state().reserve
+  ReserveForm { places, release_at }
 }
 
 fn save(officer: Staff<Text>, request: Request, form: ReserveForm) -> Response {
   database.write(request, officer, (state, tx) => {
-    state.reserve = Reserve { places: form.places }
+    state.reserve = Reserve { places: form.places, release_at: form.release_at }
     dispatch.review_all_soon(edit state, tx.now)
     http.json_of(200, form)
   })

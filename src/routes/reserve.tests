@@ -1,3 +1,4 @@
+import json
 import tasks
 import server/scenarios { TestClient, kill, start, wait }
 import /src/sample { church }
@@ -13,14 +14,23 @@ test "the reserve starts at 0, and only an officer sets it, within its range" {
     ann = sign_up("ann")
     expect ann.get("/reserve").body == `{"places":0}`
     expect ann.put("/reserve", `{"places":1}`).status() == 403
-    expect chief.put("/reserve", `{"places":1000}`).body == `{"places":1000}`
+    widest = `{"places":1000,"release_at":"23:59"}`
+    expect chief.put("/reserve", widest).body == widest
     for body in [`{"places":-1}`, `{"places":1001}`, `{"places":1.5}`, `{}`] {
+      expect chief.put("/reserve", body).status() == 400
+    }
+
+    for bad in ["24:00", "6pm", "6:00", "18:60", "18:00:00", "+6:00", ""] {
+      body = json.object().put("places", 1).put("release_at", bad).finish()
+      expect chief.put("/reserve", body).text_at("field") == "release_at"
       expect chief.put("/reserve", body).status() == 400
     }
 
     kill()
     start([])
-    expect ann.get("/reserve").body == `{"places":1000}`
+    expect ann.get("/reserve").body == widest
+    set_reserve(chief, 1)
+    expect ann.get("/reserve").body == `{"places":1}`
   })
 }
 
@@ -127,6 +137,51 @@ test "a replacement doesn't take a reserved place, and comes at midnight" {
     expect stages(chief, first) == "ann failed" and held_back(chief, first) == `["bay"]`
     wait(1m + 2s)
     expect stages(chief, first) == "ann failed, bob waiting"
+  })
+}
+
+test "unused places are released each day, to the nearest deadline first" {
+  with_three_places(chief => {
+    expect chief.put("/reserve", `{"places":1,"release_at":"18:00"}`).status() == 200
+    ann = enlist(chief, "ann", church(["bay"], daily_capacity: 2))
+    first = post_notice(chief, ["bay"])
+    expect ann.post("/inbox/{first}/confirm", `{"languages":["en"]}`).status() == 200
+    late =
+      chief.post("/notices", notice_body(["bay"], deadline: "2027-03-04T09:00:00Z")).text_at("id")
+    soon = post_notice(chief, ["bay"])
+    for pause in [0s, 8h + 59m] {
+      wait(pause)
+      expect [late, soon].all(id => held_back(chief, id) == `["bay"]`)
+    }
+
+    wait(1m + 2s)
+    expect stages(chief, soon) == "ann waiting" and ann.get("/relay").int_at("reserve") == 0
+    expect chief.get("/notices/{late}").json_at("uncovered") == `["bay"]`
+    expect held_back(chief, late) == "[]"
+
+    wait(6h)
+    expect stages(chief, late) == "ann waiting" and ann.get("/relay").int_at("reserve") == 1
+  })
+}
+
+test "a release goes by the island's clock, frees an own reserve too, and outlasts a restart" {
+  with_three_places(chief => {
+    ann = enlist(chief, "ann", church(["bay"], daily_capacity: 1))
+    expect chief.put("/relays/{id_of(ann)}/reserve", `{"places":1}`).status() == 200
+    id = post_notice(chief, ["bay"])
+
+    // It's then 05:00 on the island.
+    expect chief.put("/clock", `{"utc_offset_minutes":-240}`).status() == 200
+    expect chief.put("/reserve", `{"places":0,"release_at":"05:30"}`).status() == 200
+    wait(29m)
+    expect held_back(chief, id) == `["bay"]`
+
+    kill()
+    wait(2m)
+    start([])
+    wait(2s)
+    expect stages(chief, id) == "ann waiting"
+    expect ann.get("/relay").int_at("reserve") == 0 and ann.get("/relay").int_at("own_reserve") == 1
   })
 }
 
