@@ -1,6 +1,7 @@
 // Gives notices to relays, and finds replacements for as long as a notice is open.
 part proofs/dispatch
 
+import error
 import time
 import ./cover { Gap, Offer }
 import ./island { Relay, UtcOffset }
@@ -30,6 +31,55 @@ pub fn withdraw(edit state: State, id: Str) {
 
   state.notices.put(id, Notice { ..state.notice(id), is_withdrawn: true })
   state.reviews.remove(id)
+}
+
+// Makes an open routine notice urgent. The relays that have it keep it, with less time to answer.
+pub fn escalate(edit state: State, id: Str, now: Moment) {
+  claim succeeds
+    == ((old state).notices.row(id) is some(was)
+      and not was.is_urgent
+      and not was.is_withdrawn
+      and now < was.deadline)
+
+  claim if succeeds and (old state).notices.row(id) is some(was) {
+    identical(state.notices.row(id), some(Notice { ..was, is_urgent: true }))
+  }
+
+  // Every answer stays, and only a relay that hasn't answered this notice has its time cut.
+  claim if succeeds and state.notices.row(id) is some(urgent) {
+    every key: (Text, Text) {
+      if (old state).assignments.row(key) is some(was) {
+        is_asked = key.0 == id and was.answer is :pending
+        state.assignments.row(key) is some(given)
+          and identical(given.answer, was.answer)
+          and given.answer_by
+            == if is_asked { min(was.answer_by, urgent.answer_by(now)) } else { was.answer_by }
+      }
+    }
+  }
+
+  claim if all_stay_served(old state, now) { all_stay_served(state, now) }
+
+  var notice = error.found(state.notices.get(id))
+  if not notice.is_open(now) { fail error.conflict("the notice has closed", code: "closed") }
+  if notice.is_urgent {
+    fail error.conflict("the notice is already urgent", code: "already_urgent")
+  }
+
+  notice.is_urgent = true
+  state.notices.put(id, notice)
+  hurry(edit state, id, notice.answer_by(now))
+  review(edit state, id, now)
+  proof served.others_stay_served(old state, state, now)
+}
+
+// Each relay that hasn't answered the notice has until `answer_by` at the latest.
+fn hurry(edit state: State, id: Str, answer_by: Moment) {
+  for relay in state.relays_given(id) {
+    _ = state.assignments.update((id, relay), given => {
+      if given.answer is :pending { given.answer_by = min(given.answer_by, answer_by) }
+    })
+  }
 }
 
 // If this changes the date, each relay takes its count for the day along to the new one.

@@ -20,6 +20,7 @@ type Hours = Int where 1 <= it <= 16
 type Event =
   | post(PlaceMask, is_urgent: Bool, lasts: Hours?)
   | withdraw(notice: u8)
+  | escalate(notice: u8)
   | list(relay: Few, Shape)
   | pause(relay: Few, is_paused: Bool)
   | vet(relay: Few, Standing)
@@ -137,6 +138,7 @@ fn World.play(edit self, event: Event) {
         _ = @change("officer", (state, _) => dispatch.withdraw(edit state, id))
       }
     }
+    :escalate(number) => @escalate("{Int(number) % @state.notices.size()}")
     :list(id, shape) => @change_island("{id}", state => state.relays.update("{id}", relay => {
       relay.relist(shape.listing())
     }))
@@ -248,6 +250,22 @@ fn World.strike(edit self, at: Int) {
   @requests[at].told.clear()
 }
 
+fn World.escalate(edit self, id: Str) {
+  is_allowed = @is_open(id) and not @notice(id).is_urgent
+  if is_allowed {
+    answer_by = @now + patience(@notice(id).deadline - @now, is_urgent: true)
+    for edit request in @requests {
+      if request.notice == id and not request.has_failed and not request.has_confirmed {
+        request.answer_by = min(request.answer_by, answer_by)
+      }
+    }
+  }
+
+  status = @change("officer", (state, now) => dispatch.escalate(edit state, id, now))
+  expect status == if is_allowed { 200 } else { 409 }
+  if is_allowed { expect @notice(id).is_urgent }
+}
+
 // Does what the background job would, unless it's stalled, and checks every notice.
 fn World.settle(edit self) {
   if @job_stalled_for == 0 {
@@ -266,13 +284,16 @@ fn World.step_job(edit self) -> Bool {
   true
 }
 
+fn patience(time_left: Duration, is_urgent: Bool) -> Duration {
+  max(min(time_left / 2, if is_urgent { 1h } else { 6h }), min(10m, time_left))
+}
+
 fn World.log_requests(edit self) {
   for (id, relay) in @state.assignments.all().keys() {
     if @requests.any(request => request.notice == id and request.relay == relay) { continue }
     notice = @notice(id)
-    time_left = notice.deadline - @now
-    patience = max(min(time_left / 2, if notice.is_urgent { 1h } else { 6h }), min(10m, time_left))
-    @requests.push(Request { notice: id, relay, day: @day(), answer_by: @now + patience })
+    answer_by = @now + patience(notice.deadline - @now, notice.is_urgent)
+    @requests.push(Request { notice: id, relay, day: @day(), answer_by })
     @counts.put(relay, @given_today(relay) + 1)
     expect @is_open(id)
     expect notice.audience.any(place => @is_of_use(relay, place))

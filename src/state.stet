@@ -310,10 +310,13 @@ pub State is saved_state.Stored {
       and notices.all_changes(before.notices, (_, earlier, later) => {
         was = earlier else return true
         later == Notice { ..was, is_withdrawn: true }
+          or (was.is_open(tx.now) and later == Notice { ..was, is_urgent: true })
       })
 
-    kept_records =
-      tx.keeps_rule("nothing is removed, and a posted notice can only be withdrawn", records_stay)
+    kept_records = tx.keeps_rule(
+      "nothing is removed, and a posted notice can only be withdrawn or escalated",
+      records_stay,
+    )
     proved require kept_records
 
     all_counted = workloads.all_old_rows(before.workloads, _ => false)
@@ -393,8 +396,9 @@ pub State is saved_state.Stored {
     )
     proved require kept_picks
 
-    own_answers = assignments.all_changes(before.assignments, ((_, id), earlier, later) => {
+    own_answers = assignments.all_changes(before.assignments, ((notice_id, id), earlier, later) => {
       was = earlier else return later?.answer is some(:pending)
+      if is_hurried(before, after, notice_id, earlier, later) { return true }
       (id == tx.user_id or later?.answer is some(:struck)) and later?.answer_by == was.answer_by
     })
 
@@ -414,11 +418,13 @@ pub State is saved_state.Stored {
       tx.keeps_rule("only an officer strikes, only a confirmation, and for good", strikes_stand)
     proved require kept_strikes
 
-    in_time = assignments.all_changes(before.assignments, ((notice_id, id), _, later) => {
+    in_time = assignments.all_changes(before.assignments, ((notice_id, id), earlier, later) => {
       notice = notices.get(notice_id) else return false
       not notice.is_withdrawn
         and tx.now < notice.deadline
-        and (relays.get(id)?.standing is some(:approved) or later?.answer is some(:struck))
+        and (relays.get(id)?.standing is some(:approved)
+          or later?.answer is some(:struck)
+          or is_hurried(before, after, notice_id, earlier, later))
     })
 
     kept_time = tx.keeps_rule(
@@ -476,6 +482,22 @@ pub State is saved_state.Stored {
       proved require terms.passes_over_none(before, after, tx.now)
     }
   }
+}
+
+// The change escalates the notice, and all it does to the assignment is cut the time to answer.
+fn is_hurried(
+  before: State,
+  after: State,
+  notice_id: Str,
+  earlier: Assignment?,
+  later: Assignment?,
+) -> Bool {
+  (some(was), some(given)) = (earlier, later) else return false
+  was.answer is :pending
+    and given.answer is :pending
+    and given.answer_by < was.answer_by
+    and before.notices.read(notice_id, notice => notice.is_urgent) == false
+    and after.notices.read(notice_id, notice => notice.is_urgent) == true
 }
 
 // The notice has a review by its deadline, with its own priority, or else it has closed.

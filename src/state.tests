@@ -97,7 +97,7 @@ test "a relay's version rises when, and only when, its settlements or languages 
   }) == (rise == if at == 0 { 0 } else { 1 })
 }
 
-test "nothing is removed, and a posted notice can only be withdrawn" {
+test "nothing is removed, and a posted notice can only be withdrawn or escalated" {
   var before = usual_state()
   before.relays.put("cy", Relay { listing: church(["bay"]), standing: :applied })
   expect not before.allows("cy", state => state.relays.remove("cy"))
@@ -114,6 +114,41 @@ test "nothing is removed, and a posted notice can only be withdrawn" {
   var withdrawn = copy before
   withdrawn.notices.put("first", Notice { ..first, is_withdrawn: true })
   expect not withdrawn.allows("officer", state => post(edit state, "first"))
+}
+
+fn make_urgent(edit state: State, is_urgent: Bool = true) {
+  expect state.notices.update("first", notice => { notice.is_urgent = is_urgent })
+  expect state.reviews.update("first", review => { review.is_urgent = is_urgent })
+}
+
+test "only an officer escalates a notice, only while it's open, and for good" {
+  user = each("officer", "ann", "")
+  expect is_allowed(user, state => make_urgent(edit state)) == (user == "officer")
+
+  var urgent = usual_state()
+  make_urgent(edit urgent)
+  expect not urgent.allows(user, state => make_urgent(edit state, false))
+
+  var closed = usual_state()
+  closed.reviews.remove("first")
+  expect closed.notices.update("first", notice => { notice.deadline = monday_morning() })
+  expect not closed.allows(user, state => {
+    expect state.notices.update("first", notice => { notice.is_urgent = true })
+  })
+}
+
+test "only an escalation cuts a relay's time, and it changes no answer" {
+  (is_escalated, shift) = (each(true, false), each(-1m, 1m))
+  (earlier, later) =
+    (each(Answer.pending, Answer.failed("")), each(Answer.pending, Answer.failed("")))
+  var before = usual_state()
+  answer_first(edit before, earlier)
+  expect before.relays.update("ann", ann => { ann.standing = each(Standing.all) })
+  expect before.allows("officer", state => {
+    make_urgent(edit state, is_escalated)
+    answer_first(edit state, later)
+    expect state.assignments.update(("first", "ann"), given => { given.answer_by += shift })
+  }) == (is_escalated and shift < 0s and earlier is :pending and later is :pending)
 }
 
 test "no relay is given more than its daily capacity" {

@@ -17,6 +17,7 @@ pub fn add_routes(edit router: http.Router<Text>) {
   router.read("GET /notices", list)
   router.read("GET /notices/:id", show)
   router.write("POST /notices/:id/withdraw", withdraw)
+  router.write("POST /notices/:id/escalate", escalate)
   router.write("POST /notices/:id/relays/:relay/strike", strike)
 }
 
@@ -76,6 +77,13 @@ fn withdraw(officer: Staff<Text>, request: Request, id: Str) -> Response {
     }
 
     dispatch.withdraw(edit state, id)
+    http.json_of(200, with_report(state, id, tx.now))
+  })
+}
+
+fn escalate(officer: Staff<Text>, request: Request, id: Str) -> Response {
+  database.write(request, officer, (state, tx) => {
+    dispatch.escalate(edit state, id, tx.now)
     http.json_of(200, with_report(state, id, tx.now))
   })
 }
