@@ -118,8 +118,10 @@ fn held_back(state: State, id: Str, short: [Text], now: Moment) -> List<Text> {
 }
 
 fn is_held(state: State, id: Str, relay: Str, now: Moment) -> Bool {
-  state.room_for(relay, is_urgent: false, now) <= 0
-    and state.room_for(relay, is_urgent: true, now) > 0
+  reserve = state.relays.read(relay, found => state.reserve_of(found, now))
+    else panic("relays are never removed")
+  reserve > 0
+    and 0 < state.room_for(relay, is_urgent: true, now) <= reserve
     and state.can_work(relay)
     and not state.assignments.has((id, relay))
 }

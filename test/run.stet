@@ -7,7 +7,15 @@ import web
 
 data Session is Json { id: Text, token: Text }
 data Progress is Json { relay: Text }
-data Report is Json { id: Text, reached: List<Text>, uncovered: List<Text>, relays: List<Progress> }
+
+data Report is Json {
+  id: Text,
+  reached: List<Text>,
+  uncovered: List<Text>,
+  held_back: List<Text>,
+  relays: List<Progress>,
+}
+
 data Item is Json { is_withdrawn: Bool, told: Map<Text, Text> }
 data Inbox is Json { notices: List<Item> }
 
@@ -110,5 +118,28 @@ fn main() {
   _ = chief.post("/notices/{posted.id}/withdraw", :json(`{}`))
   [item] = second.get_json<Inbox>("/inbox").notices else panic("the notice has left the inbox")
   if not item.is_withdrawn or not item.told.is_empty() { panic("the inbox is out of date") }
+
+  // Every relay keeps its one place, so a routine notice is held back until it's escalated.
+  for id, _ in relays { put(chief, "/relays/{id}/reserve", `{"places":1000}`) }
+  routine = notice.replace(`"is_urgent":true`, `"is_urgent":false`)
+  held = chief.post_json<Report>("/notices", routine)
+  if held.held_back != places or not held.relays.is_empty() { panic("a reserve was used") }
+
+  escalated = chief.post_json<Report>("/notices/{held.id}/escalate", `{}`)
+  if escalated.relays.size != 2 or not escalated.held_back.is_empty() {
+    panic("the escalated notice didn't get two relays")
+  }
+
+  var waiting = chief.post_json<Report>("/notices", routine)
+  if waiting.held_back != places { panic("a reserve was used") }
+  put(chief, "/reserve", `{"places":1000,"release_at":"00:00"}`)
+  for _ in 0..200 {
+    waiting = chief.get_json<Report>("/notices/{waiting.id}")
+    if not waiting.relays.is_empty() { break }
+    _ = tasks.sleep(100ms)
+  }
+
+  if waiting.relays.size != 1 { panic("the reserves weren't released") }
+
   if exec.stop(server, :term, 10s) is not :exited(0) { panic("the server didn't stop cleanly") }
 }
