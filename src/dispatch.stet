@@ -75,7 +75,25 @@ pub fn escalate(edit state: State, id: Str, now: Moment) {
 
 // Each relay that hasn't answered the notice has until `answer_by` at the latest.
 fn hurry(edit state: State, id: Str, answer_by: Moment) {
-  for relay in state.relays_given(id) {
+  claim identical(state, State { ..old state, assignments: state.assignments })
+  claim every key: (Text, Text) {
+    if key.0 == id {
+      is_cut((old state).assignments.row(key), state.assignments.row(key), answer_by)
+    } else {
+      identical(state.assignments.row(key), (old state).assignments.row(key))
+    }
+  }
+
+  relays = state.relays_given(id)
+  for done, relay in relays {
+    invariant every key: (Text, Text) {
+      if key.0 == id and relays[..done].has(key.1) {
+        is_cut((old state).assignments.row(key), state.assignments.row(key), answer_by)
+      } else {
+        identical(state.assignments.row(key), (old state).assignments.row(key))
+      }
+    }
+
     _ = state.assignments.update((id, relay), given => {
       if given.answer is :pending { given.answer_by = min(given.answer_by, answer_by) }
     })
@@ -203,6 +221,7 @@ fn try_review(edit state: State, id: Str, now: Moment) -> Bool {
 
 // Puts off the review of a notice that's served, for as long as it's sure to stay so.
 fn plan_next(edit state: State, id: Str, notice: Notice, now: Moment) {
+  proved require state.notices.row(id) is some(saved) and identical(saved, notice)
   proved require is_served(state, id, now)
 
   claim identical(state, State { ..old state, reviews: state.reviews })

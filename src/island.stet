@@ -97,6 +97,9 @@ pub fn Relay.set_standing(edit self, standing: Standing) {
 
 // The island's reserve always leaves a relay one place for routine notices, but its own needn't.
 pub fn Relay.reserve(self, island_places: ReserveSize) -> Int {
+  claim 0 <= result <= @listing.daily_capacity
+  claim if @own_reserve is none and @listing.daily_capacity > 0 { result < @listing.daily_capacity }
+
   if @own_reserve is some(places) { return min(places, @listing.daily_capacity) }
   max(min(island_places, @listing.daily_capacity - 1), 0)
 }

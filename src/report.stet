@@ -63,6 +63,23 @@ pub fn on(state: State, id: Str, notice: Notice, now: Moment) -> Report {
         and any relay: Text { is_held_from(state, id, relay, place, now) })
   }
 
+  // Whatever the reserves are, a notice that's served has passed over a relay with capacity only if
+  // it's routine, and then the officer is told.
+  claim if state.notices.row(id) is some(saved)
+      and identical(saved, notice)
+      and notice.is_open(now)
+      and terms.is_served(state, id, now) {
+    every place in notice.audience, relay: Text {
+      if result.shortfalls.any(gap => gap.settlement == place)
+          and state.assignments.row((id, relay)) is none
+          and terms.is_working(state, relay)
+          and terms.can_tell(state, relay, place)
+          and terms.room(state, relay, now) > 0 {
+        not notice.is_urgent and result.held_back.has(place)
+      }
+    }
+  }
+
   audience = notice.audience_list()
   relays = progress_of_all(state, id, audience, now)
   uncovered = audience.filter(place => count_for(relays, place) == 0)
@@ -106,7 +123,17 @@ fn held_back(state: State, id: Str, short: [Text], now: Moment) -> List<Text> {
   }
 
   var others = state.places(short)
-  for relay in state.approved_relays() {
+  relays = state.approved_relays()
+  for done, relay in relays {
+    invariant every place in others {
+      state.settlements.row(place.id)?.languages == place.languages
+    }
+
+    invariant every place in short {
+      others.any(other => other.id == place)
+        == every i in 0..done { not is_held_from(state, id, relays[i], place, now) }
+    }
+
     if others.is_empty() { break }
     if not is_held(state, id, relay, now) { continue }
     told =

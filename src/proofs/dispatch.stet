@@ -85,6 +85,13 @@ spec fn only_makes_due(before: State, after: State, now: Moment) -> Bool {
   }
 }
 
+// The assignment is as it was, except that if it has no answer, it's due by `answer_by`.
+spec fn is_cut(earlier: Assignment?, later: Assignment?, answer_by: Moment) -> Bool {
+  was = earlier else return later is none
+  due = if was.answer is :pending { min(was.answer_by, answer_by) } else { was.answer_by }
+  identical(later, some(Assignment { ..was, answer_by: due }))
+}
+
 // The list has just the working relays with room for such a notice, each with its saved row.
 spec fn are_on_call(state: State, relays: [(Text, Relay)], is_urgent: Bool, now: Moment) -> Bool {
   (every (id, relay) in relays {
