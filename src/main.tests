@@ -3,8 +3,10 @@ import json
 import tasks
 import server/access_test { Customer }
 import server/request_search
+import server/rules
 import server/scenarios { Reply, TestClient, kill, start, wait }
-import ./island { Listing }
+import server/store
+import ./island { Listing, Scope, Settlement, Standing }
 import ./sample { church, radio }
 import ./scene { enlist, notice_body, post_notice, save_settlement, stages, with_office }
 
@@ -243,6 +245,64 @@ test "whatever crashes, a failure is saved with its replacement, and a retry pos
     if posted.end is :status(201) { expect retried.text_at("id") == posted.text_at("id") }
     expect chief.get("/notices").int_at("notices.size") == 2
   })
+}
+
+// The tables that matter here, as they were saved before there were reserves.
+type EarlierState {
+  settlements: store.Table<Text, Settlement> = store.Table(),
+  relays: store.Table<Text, EarlierRelay> = store.Table(),
+}
+
+EarlierState is store.Tables
+
+EarlierState is saved_state.Stored {
+  fn rules(_before: EarlierState, _after: EarlierState, edit _tx: saved_state.Tx) {}
+}
+
+data EarlierRelay { listing: Listing, standing: Standing, approval: Scope, version: Int }
+
+EarlierRelay is store.Row {
+  version = 2
+  fn upgrade(take _old: Listing) -> EarlierRelay { panic("this data is never upgraded") }
+}
+
+const earlier_database = saved_state.Database<EarlierState>.new()
+
+fn save_earlier_data() {
+  with saved_state.Store = earlier_database.open(saved_state.Options {}) {
+    earlier_database.change(rules.no_caller(), (saved, _) => {
+      listing = church(["bay"], daily_capacity: 2)
+      saved.settlements.put("bay", Settlement { name: "Bay", languages: ["en"], has_power: true })
+      saved.relays.put("ann", EarlierRelay {
+        listing,
+        standing: :approved,
+        approval: listing.scope(),
+        version: 3,
+      })
+    })
+  }
+}
+
+fn upgrade_earlier_data() -> u8 {
+  save_earlier_data() catch e { panic("the earlier data wasn't saved: {e}") }
+  main()
+}
+
+test "data from before there were reserves opens with none" {
+  scenarios.run(
+    upgrade_earlier_data,
+    settings: ["CHIEF_NAME=chief", "CHIEF_PASSWORD=chief password"],
+    () => {
+      chief = scene.log_in("chief")
+      expect chief.get("/reserve").body == `{"places":0}`
+      relays = chief.get("/relays")
+      expect relays.int_at("relays.0.reserve") == 0 and relays.int_at("relays.0.version") == 3
+      expect not relays.contains("own_reserve")
+      for _ in 0..2 {
+        expect stages(chief, post_notice(chief, ["bay"])) == "St Anne's waiting"
+      }
+    },
+  )
 }
 
 // Settlements belong to no one relay, so they're there before any is set up.
