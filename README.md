@@ -31,8 +31,8 @@ api $ann POST /inbox/$notice/confirm '{"languages":["kweyol"]}'
 api $chief GET /notices/$notice  # The bay is reached, but is one relay short.
 ```
 
-Back up data/ before you upgrade from a build whose relays have no `version`. That build can't open
-the data afterward.
+Back up data/ before you upgrade from a build that has no reserves. That build may refuse the data
+afterward.
 
 **Applications have no quota, so a public server needs a limit in front of it.** Anyone can sign up
 and list a relay, and none is ever deleted. One stranger can bury the real applicants in the list of
@@ -44,16 +44,19 @@ relays, and store about 1 GB a day.
 | Anyone | `POST /join`, `POST /login` | Takes `name` and `password`, and returns an `id` and a bearer `token` |
 | Anyone | `GET /healthz` | Says whether the server is ready |
 | Member | `POST /logout` | Ends the session |
-| Member | `GET /settlements`, `GET /clock` | Shows the settlements, or the time zone |
+| Member | `GET /settlements`, `GET /clock`, `GET /reserve` | Shows the settlements, the time zone, or the island's reserve |
 | Member | `PUT /relay`, `GET /relay` | Their own relay. `kind` is `radio`, `church` or `noticeboard`, and `"is_available":false` pauses it |
 | Relay | `GET /inbox` | Its open and withdrawn notices until their deadlines, most pressing first, with where to tell each and in which languages |
 | Relay | `POST /inbox/:id/confirm` | Takes the `languages` that it used, and any settlements that it `missed` |
 | Relay | `POST /inbox/:id/fail` | Takes `{}` or a `reason` |
 | Officer | `PUT /settlements/:id` | Adds or changes a settlement, as when its power goes or comes back |
 | Officer | `PUT /clock` | Sets `utc_offset_minutes`, which starts at 0 and decides when a day begins |
+| Officer | `PUT /reserve` | Sets the `places` that each relay keeps for urgent notices, from 0 to 1,000, and an optional `release_at`, such as `"18:00"` |
 | Officer | `GET /relays`, `PUT /relays/:id/standing` | Lists relays, or makes one `applied`, `approved` or `suspended` |
+| Officer | `PUT /relays/:id/reserve`, `DELETE /relays/:id/reserve` | Gives one relay its own `places`, or goes back to the island's, and returns the relay |
 | Officer | `POST /notices`, `GET /notices` | Posts a notice and returns its report, or lists them, newest first |
 | Officer | `GET /notices/:id` | A notice's report |
+| Officer | `POST /notices/:id/escalate` | Makes an open routine notice urgent for good, and returns the report |
 | Officer | `POST /notices/:id/withdraw` | Closes a notice before its deadline |
 | Officer | `POST /notices/:id/relays/:relay/strike` | Strikes out a relay's confirmation of an open notice, for good, and returns the report |
 | Chief | `PUT /officers/:id`, `DELETE /officers/:id` | Appoints or dismisses an officer |
@@ -64,6 +67,12 @@ officer sets it to `approved` again. Lifting a suspension approves them too. A r
 whenever its settlements or languages change. Send the one that you read with a change of standing,
 which then gets 409 if it's no longer current.
 
+A routine notice is given to a relay only if that leaves the relay's reserve unused that day, and an
+urgent one may use all of its capacity. The island's reserve starts at 0, and always leaves a relay one
+place for routine notices. A relay's own may take them all. From `release_at` until midnight, on the
+island's clock, every reserve is 0. Each view of a relay has `given_today`, the `reserve` now in force,
+and `own_reserve` if one is set.
+
 A notice in an inbox that `is_withdrawn` has nothing in `to_tell`, and `told` says where to take it down.
 
 The inbox and the lists of relays and notices take a `limit` of up to 100. If there's more, pass the
@@ -71,6 +80,8 @@ reply's `next` as `from`. A notice's report has:
 - `reached` and `unreached`: the settlements with a confirmation, and those without.
 - `uncovered`: the unreached ones that no relay is expected to tell.
 - `shortfalls`: each settlement with too few relays, and how many are `missing`.
+- `held_back`: the shortfalls that some relay could be asked to tell now, but for its reserve. If they
+  can't wait, escalate the notice. It's empty for an urgent or a closed one.
 - `relays`: each one that was asked, and its `stage`. Only `waiting` and `confirmed` count as cover.
   The others are `failed`, `struck`, `overdue`, `unable` (no power, paused or suspended) and `withdrawn`.
 
@@ -85,12 +96,13 @@ These hold for every route and the background job, and are checked again before 
 - No relay is given a notice that would take its count for the day over its capacity, and setting
   the clock never lowers that count. This is for each date on the island's clock, and not for any
   24 hours: an officer who sets the clock to 23:59 brings the next day's capacity a minute later.
+- No routine notice is given a place that a reserve holds, and only an officer changes a reserve.
 - No notice is given to a relay that's unapproved, paused or without the power that it needs, or
   that isn't approved for any settlement of the audience together with a language used there.
 - Only an officer changes what a relay is approved for, and only to what it lists at that moment.
   Its `version` rises when, and only when, its settlements or languages change.
 - A notice is given to a relay only if that leaves it room for every more pressing notice that's
-  still due for a review.
+  still due for a review. For a routine notice, that's besides the relay's reserve.
 - Every open notice has a review planned, by its deadline.
 - Only an approved relay answers, for itself, while the notice is open. Its answer adds only
   settlements of the audience, each with a language used there, and the relay both lists and is
@@ -98,39 +110,50 @@ These hold for every route and the background job, and are checked again before 
 - A confirmation never shrinks, or turns into a failure. It's lost only when an officer strikes it
   while the notice is open, and that relay's answer to the notice then stays `struck` for good.
 - Only an officer changes a notice, a settlement, the clock or a relay's standing. No notice,
-  settlement or relay is removed, and a posted notice can only be withdrawn.
+  settlement or relay is removed, and a posted notice can only be withdrawn, or escalated while it's
+  open. Neither is ever undone.
+- A relay's time to answer never gets longer. It's cut only by the change that escalates the notice,
+  and only if the relay hasn't answered.
 
 These are proved for every route and the job too, but aren't checked as the server runs:
 - At any time, an open notice is either due for a review, or has no settlement that's short while a
-  working relay with capacity could tell it and hasn't been asked.
+  working relay with capacity could tell it and hasn't been asked. The one exception is a routine
+  notice's settlement that's reported as held back, so no reserve keeps a relay from an urgent notice.
 - A change that gives out one notice clears another's review only if no relay could have helped that
   one, or it had closed.
 
 These are proved of the functions that the routes and the job call:
-- A review asks every such relay that's needed, unless a more pressing notice is still due for its own.
-  The picker chooses none that could be left out, though its set isn't always the smallest possible.
+- A review asks every such relay that's needed and has room for the notice, unless a more pressing
+  notice is still due for its own. The picker chooses none that could be left out, though its set isn't
+  always the smallest possible.
 - Each step of the job finishes the review that it was run for, or gets a short notice every relay
-  that can help it. An edit of a settlement or a relay never puts off a review, and nor does an
-  answer that has to wait.
+  that can help it. An edit of a settlement, a relay or a reserve never puts off a review, and nor
+  does an answer that has to wait.
 - A valid answer is never refused, and a confirmation reaches every settlement of the audience that
   the relay covers and didn't miss, and that uses a language that it named.
 - A strike succeeds exactly when the relay has confirmed and the notice is open. That relay then counts
   for no settlement, and every other confirmation stands.
+- An escalation succeeds exactly when the notice is open and routine. Its text, audience, deadline and
+  answers stay. Each relay that hasn't answered gets an urgent notice's time, if that ends earlier.
 - What's pending is exactly what the relay lists but isn't approved for.
 - A settlement is reported as reached exactly when some relay's saved confirmation has it.
 - A shortfall is reported exactly when fewer than two different relays (one, if it isn't urgent)
   have confirmed or are still expected to, and a settlement is uncovered exactly when none are.
+- A settlement is reported as held back exactly when it's short, the notice is open and routine, and
+  some relay could be asked to tell it but for its reserve.
 - A day runs from midnight to midnight on the island's clock, for dates from 1970 to 9999.
 - A relay's view of one notice doesn't depend on what any other relay was given or has answered.
 
 ## What's only tested
 - That the background job comes to each review that's due, promptly, however often the island changes.
   The proofs say when a review is due and what it does, but not that it ever runs.
-- How long a relay has to answer, and which of two equally useful relays is picked.
+- How long a relay has to answer, which of two equally useful relays is picked, and the order of
+  `held_back`.
 - That each route passes on what it was sent, accepts a valid request, and replies with what those
   functions return. That includes each `stage`, which notices an inbox lists and what it says to
-  tell, that approving a relay clears what's pending, and that an old `version` is refused.
-- That relays in older data are approved for what they list.
+  tell, that approving a relay clears what's pending, that an old `version` is refused, which values
+  a reserve may have, and what a relay's view says of its reserve and its day.
+- That relays in older data are approved for what they list, and that older data has no reserves.
 - Who may read what, and that no reply to a relay gives away another's notices or reasons.
 - What survives races, crashes and a full disk.
 
@@ -140,3 +163,7 @@ At the quotas, with 1,000 relays that each reach all 500 settlements, picking re
 With 480 notices open there and no other capacity, one relay took about 2 s to be given 300 of them.
 At worst, on large islands where a relay edited its listing without a pause, such a backlog went at
 3 notices a second, and other writes waited up to 1.2 s.
+
+A release hands out its backlog one notice at a time, as midnight does. With 1,000 relays that each
+reach one settlement, 500 held notices took 11 s. Where each reaches about 500, and all are released,
+each notice took about 1.5 s, so a backlog there takes minutes.
