@@ -322,6 +322,7 @@ fn set_up_relay(name: Str) -> Customer {
   ids = List.filled_by(3, _ => chief.post("/notices", body).text_at("id"))
   _ = relay.post("/inbox/{ids[0]}/confirm", `{"languages":["en"]}`)
   _ = relay.post("/inbox/{ids[1]}/fail", `{}`)
+  _ = chief.put("/reserve", `{"places":0,"release_at":"18:00"}`)
   spare = scene.log_in(name)
   Customer {
     people: [relay],
