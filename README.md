@@ -31,8 +31,8 @@ api $ann POST /inbox/$notice/confirm '{"languages":["kweyol"]}'
 api $chief GET /notices/$notice  # The bay is reached, but is one relay short.
 ```
 
-Back up data/ before you upgrade from a build that has no reserves. That build may refuse the data
-afterward.
+Back up data/ before you upgrade from a build that has no reserves. Don't count on that build to open
+the data afterward.
 
 **Applications have no quota, so a public server needs a limit in front of it.** Anyone can sign up
 and list a relay, and none is ever deleted. One stranger can bury the real applicants in the list of
@@ -166,4 +166,4 @@ At worst, on large islands where a relay edited its listing without a pause, suc
 
 A release hands out its backlog one notice at a time, as midnight does. With 1,000 relays that each
 reach one settlement, 500 held notices took 11 s. Where each reaches about 500, and all are released,
-each notice took about 1.5 s, so a backlog there takes minutes.
+each notice took 1 to 1.5 s, so a long backlog there takes minutes.
