@@ -1,7 +1,9 @@
 # Notes
 
 ## Open questions
-There are none.
+1. Should an officer's choice of a relay override a reserve, or a more pressing notice's turn? The
+   ticket says that the choice stands, but doesn't lift rules 8 and 11. So they're kept, and the
+   officer gets 409.
 
 ## Rules that must always hold
 1. A settlement counts as reached only after a relay that covers it confirms in a language used there.
@@ -13,8 +15,8 @@ There are none.
    except while the notice's review is due, or the settlement is reported as held back for a reserve.
    Every open notice has a review planned.
 5. No notice is given to a relay that can't work: unapproved, unavailable, or without the power it needs.
-6. Only an officer posts or escalates a notice, approves a relay, sets a reserve or strikes a
-   confirmation, and only a relay answers for itself.
+6. Only an officer posts or escalates a notice, chooses a relay for one, approves a relay, sets a
+   reserve or strikes a confirmation, and only a relay answers for itself.
 7. A confirmation names only settlements of the audience, and can be added to. It's lost only when an
    officer strikes it, and then it never counts again.
 8. No notice takes capacity that a more pressing one is waiting for. Urgent notices come first, and
@@ -25,6 +27,8 @@ There are none.
     urgent notice.
 12. Only an open routine notice can be escalated, and it's then urgent for good. Its text, audience,
     deadline and answers stay, and no relay's time to answer gets longer.
+13. Choosing a relay takes the notice from no other relay, and changes no other relay's answer or time
+    to answer.
 
 ## Other rules
 - One account speaks for one relay. Anyone can sign up and list one, but it's given nothing until an
@@ -75,6 +79,13 @@ There are none.
 - A post, an escalation or an answer gets its relays at once, unless more pressing notices are due for
   a review and could need them, as just after a change to the island or a reserve, at the release or at
   midnight. Then it waits its turn, usually for seconds at most, and its report shows the gap meanwhile.
+- An officer may choose a relay that no settlement needs. It's then like one that the service picked
+  at that moment: it uses a place, counts as cover, and is replaced only where a settlement is short.
+- A choice gets 409 if the notice has closed, or the relay has had it, can tell none of the audience,
+  can't work or is full, or if the notice is routine and the relay has only its reserve left.
+- A choice is never queued. While a more pressing notice is about to be given relays, it gets 409
+  unless the relay would keep a place for each more pressing one that's due for a review, even those
+  that turn out not to need it. The officer can try again, usually in a second or two.
 - A relay that lowers its capacity keeps what it was already given that day.
 - Setting the clock doesn't start a new day. If it changes the date, each relay keeps its count until
   the next midnight, or takes that date's if it's higher. What it was given under a date still counts
