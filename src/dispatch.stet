@@ -3,6 +3,7 @@ part proofs/dispatch
 
 import error
 import time
+import server/saved_state { Tx }
 import ./cover { Gap, Offer }
 import ./island { Relay, UtcOffset }
 import ./notice { Assignment, Notice }
@@ -98,6 +99,58 @@ fn hurry(edit state: State, id: Str, answer_by: Moment) {
       if given.answer is :pending { given.answer_by = min(given.answer_by, answer_by) }
     })
   }
+}
+
+// Gives the notice to a relay that an officer has chosen, whether or not any settlement needs it.
+pub fn ask(edit state: State, id: Str, relay: Str, tx: Tx) {
+  now = tx.now
+  notice = error.found(state.notices.get(id))
+  offer = chosen_offer(state, id, notice, relay, now)
+  if not leaves_room(state, notice, [offer], now) {
+    fail error.conflict(
+      "more pressing notices may need the relay's places, so try again shortly",
+      code: "more_pressing",
+    )
+  }
+
+  assign(edit state, id, notice, [offer], now)
+  review(edit state, id, now)
+}
+
+// What the relay could do for the notice. If it can't be given it, this fails and says why.
+fn chosen_offer(state: State, id: Str, notice: Notice, relay: Str, now: Moment) -> Offer {
+  found = error.found(state.relays.get(relay))
+  if not notice.is_open(now) { fail error.conflict("the notice has closed", code: "closed") }
+  if state.assignments.has((id, relay)) {
+    fail error.conflict("the relay has already had the notice", code: "already_asked")
+  }
+
+  if found.standing is not :approved {
+    fail error.conflict("the relay is suspended, or isn't yet approved", code: "not_approved")
+  }
+
+  settlements = found.tells(state.places(notice.audience_list()))
+  if settlements.is_empty() {
+    fail error.conflict(
+      "the relay can tell none of the audience, with the settlements and languages approved for it",
+      code: "cannot_tell",
+    )
+  }
+
+  if not found.listing.is_available { fail error.conflict("the relay is paused", code: "paused") }
+  if not state.can_work(relay) {
+    fail error.conflict("the relay has no power", code: "no_power")
+  }
+
+  if state.room_for(relay, is_urgent: true, now) <= 0 {
+    fail error.conflict("the relay has no daily capacity left", code: "full")
+  }
+
+  if state.room_for(relay, notice.is_urgent, now) <= 0 {
+    fail error.conflict("the relay's last places are kept for urgent notices", code: "reserved")
+  }
+
+  Offer { relay, settlements }
 }
 
 // If this changes the date, each relay takes its count for the day along to the new one.

@@ -313,14 +313,17 @@ fn with_island(steps: fn()) {
   })
 }
 
-// A customer is one relay, with notices that go to no other.
+// A customer is one relay, with notices that go to no other customer. Its helper is only there for
+// an officer to choose.
 fn set_up_relay(name: Str) -> Customer {
   chief = scene.log_in("chief")
-  place = "place-{chief.get("/relays").int_at("relays.size")}"
+  place = "place-{chief.get("/relays").int_at("relays.size") / 2}"
   relay = enlist(chief, name, church([place], daily_capacity: 3))
   body = notice_body([place]).replace("Boil water", "For {name}")
   ids = List.filled_by(3, _ => chief.post("/notices", body).text_at("id"))
   _ = relay.post("/inbox/{ids[0]}/confirm", `{"languages":["en"]}`)
+  helper = enlist(chief, "{name}-helper", church([place], daily_capacity: 3))
+  _ = chief.post("/notices/{ids[2]}/relays/{scene.id_of(helper)}/ask", "")
   _ = relay.post("/inbox/{ids[1]}/fail", `{}`)
   _ = chief.put("/reserve", `{"places":0,"release_at":"18:00"}`)
   spare = scene.log_in(name)

@@ -162,12 +162,18 @@ test "a replacement can't tell why the relay before it failed" {
     chief = log_in("chief")
     save_settlement(chief, "bay")
     (ann, bo) = (enlist(chief, "ann", church(["bay"])), enlist(chief, "bo", church(["bay"])))
-    path = "/inbox/{post_notice(chief, ["bay"])}/fail"
+    id = post_notice(chief, ["bay"])
+    path = "/inbox/{id}/fail"
     _ = worlds.secretly_either(
       owner: chief,
       outsiders: [bo, anonymous()],
       () => ann.post(path, `{"reason":"The roof is gone"}`),
       () => ann.post(path, `{"reason":"I'm in hospital"}`),
     )
+
+    for action in ["ask", "strike"] {
+      on_ann = "/notices/{id}/relays/{scene.id_of(ann)}/{action}"
+      for outsider in [bo, anonymous()] { _ = outsider.post(on_ann, "") }
+    }
   })
 }

@@ -18,6 +18,7 @@ pub fn add_routes(edit router: http.Router<Text>) {
   router.read("GET /notices/:id", show)
   router.write("POST /notices/:id/withdraw", withdraw)
   router.write("POST /notices/:id/escalate", escalate)
+  router.write("POST /notices/:id/relays/:relay/ask", ask)
   router.write("POST /notices/:id/relays/:relay/strike", strike)
 }
 
@@ -84,6 +85,13 @@ fn withdraw(officer: Staff<Text>, request: Request, id: Str) -> Response {
 fn escalate(officer: Staff<Text>, request: Request, id: Str) -> Response {
   database.write(request, officer, (state, tx) => {
     dispatch.escalate(edit state, id, tx.now)
+    http.json_of(200, with_report(state, id, tx.now))
+  })
+}
+
+fn ask(officer: Staff<Text>, request: Request, id: Str, relay: Str) -> Response {
+  database.write(request, officer, (state, tx) => {
+    dispatch.ask(edit state, id, relay, tx)
     http.json_of(200, with_report(state, id, tx.now))
   })
 }

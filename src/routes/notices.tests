@@ -1,9 +1,11 @@
+import json
 import tasks
 import server/scenarios { TestClient, kill, start, wait }
-import /src/sample { church }
+import /src/island { Listing }
+import /src/sample { church, radio }
 import /src/scene {
   enlist, id_of, relist, with_three_places, stages, notice_body, post_notice, save_settlement,
-  sign_up, with_office, with_reserve_of_one, approve,
+  sign_up, with_office, with_reserve_of_one, approve, set_reserve,
 }
 
 with scenarios
@@ -243,5 +245,180 @@ test "two escalations that race with a failure escalate once, and leave two rela
 
     expect replies.map(reply => reply.status()).sorted() == [200, 200, 409]
     expect stages(chief, id) == "ann failed, bob waiting, cy waiting"
+  })
+}
+
+fn ask_path(id: Str, relay: TestClient) -> Text { "/notices/{id}/relays/{id_of(relay)}/ask" }
+
+fn send_ask(officer: TestClient, id: Str, relay: TestClient) -> scenarios.Reply {
+  officer.post(ask_path(id, relay), "")
+}
+
+// Returns the code that the officer is refused with, and checks that nothing has changed.
+fn refusal(officer: TestClient, id: Str, relay: TestClient) -> Text {
+  tables = ["assignments", "workloads", "reviews"]
+  before = tables.map(table => scenarios.stored_rows(table))
+  reply = send_ask(officer, id, relay)
+  expect reply.status() == 409 and not reply.text_at("message").is_blank()
+  expect tables.map(table => scenarios.stored_rows(table)) == before
+  reply.text_at("error")
+}
+
+// The scene gets the chief, Ann, Bob and Cat. Only Ann reaches the hill, and only Bob speaks `kw`.
+fn with_three_relays(scene: fn(TestClient, TestClient, TestClient, TestClient)) {
+  with_office(chief => {
+    save_settlement(chief, "bay", ["en", "kw"])
+    save_settlement(chief, "hill")
+    ann = enlist(chief, "ann", church(["bay", "hill"], daily_capacity: 5))
+    bob = enlist(chief, "bob", church(["bay"], ["kw"], daily_capacity: 5))
+    cat = enlist(chief, "cat", church(["bay"], daily_capacity: 5))
+    scene(chief, ann, bob, cat)
+  })
+}
+
+fn post_to_both(officer: TestClient) -> Text {
+  body = notice_body(["bay", "hill"], deadline: "2027-03-04T09:00:00Z")
+  officer.post("/notices", body).text_at("id")
+}
+
+const bay_in_kw = `[{"settlement":"bay","languages":["kw"]}]`
+
+test "a relay that an officer chooses is given the notice, like one that was picked" {
+  with_three_relays((chief, _, bob, _) => {
+    id = post_to_both(chief)
+    asked = send_ask(chief, id, bob)
+    expect asked.status() == 200
+    expect asked.json_at("relays.0.settlements") == `["bay","hill"]`
+    expect asked.json_at("relays.1.settlements") == `["bay"]`
+
+    for _ in 0..2 {
+      expect chief.get("/notices/{id}").body == asked.body
+      expect stages(chief, id) == "ann waiting, bob waiting"
+      expect bob.get("/inbox").json_at("notices.0.to_tell") == bay_in_kw
+      expect answer_by(bob) == "15:00" and bob.get("/relay").int_at("given_today") == 1
+      kill()
+      start([])
+    }
+  })
+}
+
+test "a relay can be chosen, and confirm, though every settlement is reached" {
+  with_three_relays((chief, ann, bob, _) => {
+    id = post_to_both(chief)
+    expect confirm(ann, id).status() == 200
+    expect send_ask(chief, id, bob).json_at("reached") == `["bay","hill"]`
+    expect bob.get("/inbox").json_at("notices.0.to_tell") == bay_in_kw
+    expect bob.post("/inbox/{id}/confirm", `{"languages":["kw"]}`).status() == 200
+    expect stages(chief, id) == "ann confirmed, bob confirmed"
+    expect chief.get("/notices/{id}").json_at("reached") == `["bay","hill"]`
+  })
+}
+
+test "a chosen relay counts as cover until it fails" {
+  with_three_relays((chief, ann, bob, _) => {
+    id = post_to_both(chief)
+    expect send_ask(chief, id, bob).status() == 200
+    expect ann.post("/inbox/{id}/fail", `{}`).status() == 200
+    expect chief.get("/notices/{id}").json_at("uncovered") == `["hill"]`
+    expect stages(chief, id) == "ann failed, bob waiting"
+    expect bob.post("/inbox/{id}/fail", `{}`).status() == 200
+    expect stages(chief, id) == "ann failed, bob failed, cat waiting"
+  })
+}
+
+test "a chosen relay has its own time to answer, and is replaced if it stays silent" {
+  with_three_relays((chief, ann, bob, _) => {
+    id = post_to_both(chief)
+    wait(3h)
+    expect send_ask(chief, id, bob).status() == 200
+    expect answer_by(bob) == "18:00" and answer_by(ann) == "15:00"
+
+    wait(3h + 1m)
+    expect stages(chief, id) == "ann overdue, bob waiting"
+    expect chief.get("/notices/{id}").json_at("uncovered") == `["hill"]`
+    wait(2h + 59m + 2s)
+    expect stages(chief, id) == "ann overdue, bob overdue, cat waiting"
+  })
+}
+
+test "an urgent notice can have a third relay" {
+  with_three_relays((chief, ann, _, cat) => {
+    id = post_notice(chief, ["bay"], is_urgent: true)
+    expect stages(chief, id) == "ann waiting, bob waiting"
+    expect send_ask(chief, id, cat).status() == 200 and answer_by(cat) == "10:00"
+    expect stages(chief, id) == "ann waiting, bob waiting, cat waiting"
+    expect ann.post("/inbox/{id}/fail", `{}`).status() == 200
+    expect chief.get("/notices/{id}").json_at("shortfalls") == "[]"
+  })
+}
+
+test "a relay can't be chosen if it has had the notice, or can tell none of the audience" {
+  with_three_relays((chief, ann, bob, _) => {
+    id = post_notice(chief, ["hill"])
+    expect refusal(chief, id, ann) == "already_asked"
+    expect ann.post("/inbox/{id}/fail", `{}`).status() == 200
+    expect refusal(chief, id, ann) == "already_asked"
+    expect refusal(chief, id, bob) == "cannot_tell"
+    expect [ann, bob].map(relay => relay.get("/relay").int_at("given_today")) == [1, 0]
+
+    // What's pending doesn't count.
+    expect relist(bob, church(["bay", "hill"], ["kw", "en"])).status() == 200
+    wait(2s)
+    expect refusal(chief, id, bob) == "cannot_tell"
+  })
+}
+
+test "only an officer chooses, and only a known relay for a known notice that's open" {
+  with_three_relays((chief, _, bob, _) => {
+    id = post_to_both(chief)
+    expect send_ask(bob, id, bob).status() == 403
+    for path in [ask_path("other", bob), "/notices/{id}/relays/other/ask"] {
+      expect chief.post(path, "").status() == 404
+    }
+
+    expect chief.post("/notices/{id}/withdraw", "").status() == 200
+    expect refusal(chief, id, bob) == "closed"
+    expect bob.get("/inbox").int_at("notices.size") == 0
+
+    expired =
+      chief.post("/notices", notice_body(["bay"], deadline: "2027-03-01T09:05:00Z")).text_at("id")
+    wait(6m)
+    cy = enlist(chief, "cy", church(["bay"]))
+    expect refusal(chief, expired, cy) == "closed"
+    expect chief.post("/notices/{expired}/relays/other/ask", "").status() == 404
+  })
+}
+
+test "a relay that can't work can't be chosen, and the officer is told why" {
+  with_three_relays((chief, _, bob, cat) => {
+    id = post_to_both(chief)
+    for standing in ["applied", "suspended"] {
+      body = json.object().put("standing", standing).finish()
+      expect chief.put("/relays/{id_of(bob)}/standing", body).status() == 200
+      wait(2s)
+      expect refusal(chief, id, bob) == "not_approved"
+    }
+
+    save_settlement(chief, "bay", has_power: false)
+    paused = Listing { ..church(["bay"]), is_available: false }
+    for (listing, code) in [(paused, "paused"), (radio(["bay"]), "no_power")] {
+      expect relist(cat, listing).status() == 200
+      wait(2s)
+      expect refusal(chief, id, cat) == code
+    }
+  })
+}
+
+test "a choice can take a reserved place only for an urgent notice, and never overloads a relay" {
+  with_three_relays((chief, _, _, _) => {
+    set_reserve(chief, 1)
+    routine = List.filled_by(2, _ => post_to_both(chief))
+    urgent = List.filled_by(2, _ => post_notice(chief, ["bay"], is_urgent: true))
+    di = enlist(chief, "di", church(["bay"], daily_capacity: 2))
+    wait(2s)
+    expect send_ask(chief, routine[0], di).status() == 200
+    expect refusal(chief, routine[1], di) == "reserved"
+    expect send_ask(chief, urgent[0], di).status() == 200
+    for id in [routine[1], urgent[1]] { expect refusal(chief, id, di) == "full" }
   })
 }
