@@ -106,6 +106,9 @@ pub fn ask(edit state: State, id: Str, relay: Str, tx: Tx) {
   now = tx.now
   notice = error.found(state.notices.get(id))
   offer = chosen_offer(state, id, notice, relay, now)
+
+  // Any edit of the island makes every review due. That alone mustn't stand in the officer's way.
+  if not leaves_room(state, notice, [offer], now) { _ = clear_to_first_in_need(edit state, now) }
   if not leaves_room(state, notice, [offer], now) {
     fail error.conflict(
       "more pressing notices may need the relay's places, so try again shortly",

@@ -422,3 +422,37 @@ test "a choice can take a reserved place only for an urgent notice, and never ov
     for id in [routine[1], urgent[1]] { expect refusal(chief, id, di) == "full" }
   })
 }
+
+test "a relay can be chosen straight after its approval, if no more pressing notice is short" {
+  with_three_relays((chief, _, _, _) => {
+    id = post_to_both(chief)
+    for _ in 0..4 { _ = post_notice(chief, ["bay"], is_urgent: true) }
+    di = enlist(chief, "di", church(["bay"], daily_capacity: 1))
+    expect send_ask(chief, id, di).status() == 200
+    expect stages(chief, id) == "ann waiting, di waiting"
+  })
+}
+
+test "a choice can't take the place that a more pressing notice is waiting for" {
+  (capacity, is_urgent) = (each(4, 5), each(true, false))
+  with_three_places(chief => {
+    _ = enlist(chief, "ann", church(["hill"]))
+    id = post_notice(chief, ["hill"])
+    pressing = List.filled_by(4, _ => {
+      body = notice_body(["bay"], is_urgent, deadline: "2027-03-02T09:00:00Z")
+      chief.post("/notices", body).text_at("id")
+    })
+
+    di = enlist(chief, "di", church(["bay", "hill"], daily_capacity: capacity))
+    reply = send_ask(chief, id, di)
+    if capacity == 4 {
+      expect reply.status() == 409 and reply.text_at("error") == "more_pressing"
+    } else {
+      expect reply.status() == 200
+    }
+
+    wait(2s)
+    expect pressing.all(other => stages(chief, other) == "di waiting")
+    expect di.get("/relay").int_at("given_today") == capacity
+  })
+}
