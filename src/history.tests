@@ -21,6 +21,7 @@ type Event =
   | post(PlaceMask, is_urgent: Bool, lasts: Hours?)
   | withdraw(notice: u8)
   | escalate(notice: u8)
+  | ask(notice: u8, relay: Few)
   | list(relay: Few, Shape)
   | pause(relay: Few, is_paused: Bool)
   | vet(relay: Few, Standing)
@@ -139,6 +140,7 @@ fn World.play(edit self, event: Event) {
       }
     }
     :escalate(number) => @escalate("{Int(number) % @state.notices.size()}")
+    :ask(number, relay) => @ask("{Int(number) % @state.notices.size()}", "{relay}")
     :list(id, shape) => @change_island("{id}", state => state.relays.update("{id}", relay => {
       relay.relist(shape.listing())
     }))
@@ -266,6 +268,28 @@ fn World.escalate(edit self, id: Str) {
   if is_allowed { expect @notice(id).is_urgent }
 }
 
+fn World.ask(edit self, id: Str, relay: Str) {
+  notice = @notice(id)
+  room = @limit(id, relay) - @given_today(relay)
+  is_possible = @is_open(id)
+    and not @has_had(id, relay)
+    and notice.audience.any(place => @is_of_use(relay, place))
+    and room > 0
+
+  // `log_requests` checks that it takes no place which one of these is waiting for.
+  ahead = @ahead_of(notice)
+  may_wait = ahead.size >= room and ahead.any(other => @is_neglected(other))
+
+  before = @state.assignments.all().to_list()
+  tx = saved_state.fake_tx("officer", @now, officer_role)
+  status = @change("officer", (state, _) => dispatch.ask(edit state, id, relay, tx))
+  expect before.all(((key, given)) => @state.assignments.get(key) == given)
+  if is_possible and may_wait and status == 409 { return }
+
+  expect status == if is_possible { 200 } else { 409 }
+  if is_possible { expect @has_had(id, relay) }
+}
+
 // Does what the background job would, unless it's stalled, and checks every notice.
 fn World.settle(edit self) {
   if @job_stalled_for == 0 {
@@ -290,7 +314,7 @@ fn patience(time_left: Duration, is_urgent: Bool) -> Duration {
 
 fn World.log_requests(edit self) {
   for (id, relay) in @state.assignments.all().keys() {
-    if @requests.any(request => request.notice == id and request.relay == relay) { continue }
+    if @has_had(id, relay) { continue }
     notice = @notice(id)
     answer_by = @now + patience(notice.deadline - @now, notice.is_urgent)
     @requests.push(Request { notice: id, relay, day: @day(), answer_by })
@@ -300,13 +324,21 @@ fn World.log_requests(edit self) {
 
     // The relay isn't overloaded, keeps its reserve, and still has room for each more pressing
     // notice that needs it.
-    rivals = @state.notices.all().to_list().count(((other_id, other)) => {
-      (not other.is_urgent, other.deadline) < (not notice.is_urgent, notice.deadline)
-        and @wants(other_id, relay)
-    })
-
+    rivals = @ahead_of(notice).count(other => @wants(other, relay))
     expect @given_today(relay) + rivals <= @limit(id, relay)
   }
+}
+
+// The ids of the more pressing notices.
+fn World.ahead_of(self, notice: Notice) -> List<Text> {
+  @state.notices.all().keys().filter(id => {
+    other = @notice(id)
+    (not other.is_urgent, other.deadline) < (not notice.is_urgent, notice.deadline)
+  })
+}
+
+fn World.has_had(self, id: Str, relay: Str) -> Bool {
+  @requests.any(request => request.notice == id and request.relay == relay)
 }
 
 // How many relays have told the place, or can still be expected to.
@@ -370,7 +402,7 @@ fn World.is_neglected(self, id: Str) -> Bool {
 // Whether the notice is short somewhere that the relay could tell, and hasn't been given to it.
 fn World.wants(self, id: Str, relay: Str) -> Bool {
   @is_open(id)
-    and not @requests.any(request => request.notice == id and request.relay == relay)
+    and not @has_had(id, relay)
     and @notice(id).audience.any(place => @missing(id, place) > 0 and @is_of_use(relay, place))
 }
 

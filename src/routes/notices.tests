@@ -456,3 +456,24 @@ test "a choice can't take the place that a more pressing notice is waiting for" 
     expect di.get("/relay").int_at("given_today") == capacity
   })
 }
+
+test "choices that race with each other and with a failure give a relay's last place once" {
+  with_three_relays((chief, ann, _, _) => {
+    ids = List.filled_by(2, _ => post_notice(chief, ["hill"]))
+    di = enlist(chief, "di", church(["hill"], daily_capacity: 1))
+    paths = [ask_path(ids[0], di), ask_path(ids[0], di), ask_path(ids[1], di)]
+    replies = simulate(only: [], () => tasks.map_index(4, at => {
+      if at == 3 { ann.post("/inbox/{ids[1]}/fail", `{}`) } else { chief.post(paths[at], "") }
+    }))
+
+    expect replies[3].status() == 200 and di.get("/relay").int_at("given_today") == 1
+    statuses = replies[..3].map(reply => reply.status())
+    if stages(chief, ids[0]) == "ann waiting, di waiting" {
+      expect stages(chief, ids[1]) == "ann failed"
+      expect statuses == [200, 409, 409] or statuses == [409, 200, 409]
+    } else {
+      expect ids.map(id => stages(chief, id)) == ["ann waiting", "ann failed, di waiting"]
+      expect statuses == [409, 409, 200] or statuses == [409, 409, 409]
+    }
+  })
+}
