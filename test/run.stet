@@ -130,6 +130,11 @@ fn main() {
     panic("the escalated notice didn't get two relays")
   }
 
+  busy = (struck.relays + escalated.relays).map(asked => asked.relay)
+  idle = relays.keys().filter(id => not busy.has(id))
+  chosen = chief.post_json<Report>("/notices/{held.id}/relays/{idle[0]}/ask", `{}`)
+  if chosen.relays.size != 3 { panic("the chosen relay wasn't given the notice") }
+
   var waiting = chief.post_json<Report>("/notices", routine)
   if waiting.held_back != places { panic("a reserve was used") }
   put(chief, "/reserve", `{"places":1000,"release_at":"00:00"}`)
