@@ -9,11 +9,11 @@ import ./island { Relay, UtcOffset }
 import ./notice { Assignment, Notice }
 import ./report
 import ./terms {
-  can_tell, could_help, cover_of, has_true_priorities, is_due, is_free, is_relied_on, is_served,
-  is_working, load, needed, rivals, room_for,
+  can_be_chosen, can_tell, could_help, cover_of, has_true_priorities, is_due, is_free, is_relied_on,
+  is_served, is_waiting_ahead, is_working, load, needed, rivals, room_for,
 }
 import ./served { all_stay_served, stays_served }
-import ./state { Carryover, Review, State }
+import ./state { Carryover, Review, State, officer_role }
 
 pub fn post(edit state: State, id: Str, notice: Notice, now: Moment) {
   claim if all_stay_served(old state, now) { all_stay_served(state, now) }
@@ -103,12 +103,46 @@ fn hurry(edit state: State, id: Str, answer_by: Moment) {
 
 // Gives the notice to a relay that an officer has chosen, whether or not any settlement needs it.
 pub fn ask(edit state: State, id: Str, relay: Str, tx: Tx) {
+  proved require tx.role >= officer_role
+
+  claim if succeeds { can_be_chosen(old state, id, relay, tx.now) }
+
+  // The choice stands, unless a more pressing notice is short and some relay could help it.
+  claim if can_be_chosen(old state, id, relay, tx.now)
+      and terms.has_date(tx.now)
+      and has_true_priorities(old state) {
+    succeeds or any other: Text { is_waiting_ahead(old state, other, id, tx.now) }
+  }
+
+  // The relay has a picked one's time to answer, and counts as cover wherever it can tell.
+  claim if succeeds and state.notices.row(id) is some(notice) {
+    state.assignments.row((id, relay)) is some(given)
+      and given.answer is :pending
+      and given.answer_by == notice.answer_by(tx.now)
+      and every place: Text {
+        is_relied_on(state, id, relay, place, tx.now) == can_tell(state, relay, place)
+      }
+  }
+
+  // No relay loses a notice, or has its answer or its time to answer changed.
+  claim every key: (Text, Text) {
+    if (old state).assignments.row(key) is some(was) {
+      identical(state.assignments.row(key), some(was))
+    }
+  }
+
+  claim if fails {
+    identical(state, State { ..old state, reviews: state.reviews })
+  }
+
+  claim if all_stay_served(old state, tx.now) { all_stay_served(state, tx.now) }
+
   now = tx.now
   notice = error.found(state.notices.get(id))
   offer = chosen_offer(state, id, notice, relay, now)
 
   // Any edit of the island makes every review due. That alone mustn't stand in the officer's way.
-  if not leaves_room(state, notice, [offer], now) { _ = clear_to_first_in_need(edit state, now) }
+  if not leaves_room(state, notice, [offer], now) { clear_needless_rivals(edit state, id, now) }
   if not leaves_room(state, notice, [offer], now) {
     fail error.conflict(
       "more pressing notices may need the relay's places, so try again shortly",
@@ -116,12 +150,40 @@ pub fn ask(edit state: State, id: Str, relay: Str, tx: Tx) {
     )
   }
 
+  // One more relay can't leave a settlement short, so the notice's next review stays as planned.
+  spec cleared = state
   assign(edit state, id, notice, [offer], now)
-  review(edit state, id, now)
+  proof served.others_stay_served(cleared, state, now)
+}
+
+// Afterward the notice has no rivals, unless a more pressing one really is waiting for a relay.
+fn clear_needless_rivals(edit state: State, id: Str, now: Moment) {
+  claim only_clears(old state, state, now)
+  claim if all_stay_served(old state, now) { all_stay_served(state, now) }
+  claim if terms.has_date(now)
+      and has_true_priorities(old state)
+      and state.notices.row(id) is some(notice)
+      and rivals(state, notice, now) > 0 {
+    any other: Text { is_waiting_ahead(old state, other, id, now) }
+  }
+
+  first = clear_to_first_in_need(edit state, now) else return
+  prove is_served(state, first, now) == is_served(old state, first, now)
+  prove if terms.has_date(now)
+      and has_true_priorities(old state)
+      and state.notices.row(id) is some(notice)
+      and rivals(state, notice, now) > 0 {
+    is_waiting_ahead(old state, first, id, now)
+  }
 }
 
 // What the relay could do for the notice. If it can't be given it, this fails and says why.
 fn chosen_offer(state: State, id: Str, notice: Notice, relay: Str, now: Moment) -> Offer {
+  proved require state.notices.row(id) is some(saved) and identical(saved, notice)
+
+  claim succeeds == can_be_chosen(state, id, relay, now)
+  claim if succeeds { result.relay == relay }
+
   found = error.found(state.relays.get(relay))
   if not notice.is_open(now) { fail error.conflict("the notice has closed", code: "closed") }
   if state.assignments.has((id, relay)) {
@@ -561,10 +623,17 @@ fn assign(edit state: State, id: Str, notice: Notice, picked: [Offer], now: Mome
   claim only_assigns(old state, state, id, now)
   claim only_adds(old state, state)
   claim are_asked(old state, state, id, picked, now)
+  claim every offer in picked {
+    state.assignments.row((id, offer.relay))?.answer_by == notice.answer_by(now)
+  }
 
   today = state.today(now)
   for done, offer in picked {
     invariant are_asked(old state, state, id, picked[..done], now)
+    invariant every earlier in picked[..done] {
+      state.assignments.row((id, earlier.relay))?.answer_by == notice.answer_by(now)
+    }
+
     invariant only_adds(old state, state)
     invariant every key: (Text, Text) {
       identical(state.assignments.row(key), (old state).assignments.row(key))

@@ -63,7 +63,8 @@ pub spec fn leaves_alone(before: State, after: State, id: Str) -> Bool {
     and after.utc_offset_minutes == before.utc_offset_minutes
     and after.reserve == before.reserve
     and (every relay: Text {
-      identical(after.assignments.row((id, relay)), before.assignments.row((id, relay)))
+      before.assignments.row((id, relay)) is none
+        or identical(after.assignments.row((id, relay)), before.assignments.row((id, relay)))
     })
     and (every relay: Text {
       identical(after.relays.row(relay), before.relays.row(relay))

@@ -133,6 +133,14 @@ pub spec fn could_help(state: State, id: Str, relay: Str, place: Str, now: Momen
   is_free(state, id, relay, now) and can_tell(state, relay, place)
 }
 
+// The notice is open, and the relay is free to take it and can tell some of its audience.
+pub spec fn can_be_chosen(state: State, id: Str, relay: Str, now: Moment) -> Bool {
+  notice = state.notices.row(id) else return false
+  not notice.is_withdrawn
+    and now < notice.deadline
+    and any place in notice.audience { could_help(state, id, relay, place, now) }
+}
+
 // The relay could be asked to tell the place now, but for its reserve.
 pub spec fn is_held_from(state: State, id: Str, relay: Str, place: Str, now: Moment) -> Bool {
   state.assignments.row((id, relay)) is none
@@ -153,6 +161,16 @@ pub spec fn is_served(state: State, id: Str, now: Moment) -> Bool {
       cover_of(state, id, place, now) >= needed(notice)
     }
   }
+}
+
+// The notice is more pressing than the other, and is short while a relay could help it.
+pub spec fn is_waiting_ahead(state: State, id: Str, other_id: Str, now: Moment) -> Bool {
+  (some(one), some(other)) = (state.notices.row(id), state.notices.row(other_id)) else return false
+  is_sooner = one.is_urgent == other.is_urgent and one.deadline < other.deadline
+  ((one.is_urgent and not other.is_urgent) or is_sooner)
+    and not one.is_withdrawn
+    and now < one.deadline
+    and not is_served(state, id, now)
 }
 
 // A change that gives out a notice puts off another's review only if that one had closed, or no
