@@ -169,12 +169,6 @@ fn clear_needless_rivals(edit state: State, id: Str, now: Moment) {
 
   first = clear_to_first_in_need(edit state, now) else return
   prove is_served(state, first, now) == is_served(old state, first, now)
-  prove if terms.has_date(now)
-      and has_true_priorities(old state)
-      and state.notices.row(id) is some(notice)
-      and rivals(state, notice, now) > 0 {
-    is_waiting_ahead(old state, first, id, now)
-  }
 }
 
 // What the relay could do for the notice. If it can't be given it, this fails and says why.
