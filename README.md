@@ -58,6 +58,7 @@ relays, and store about 1 GB a day.
 | Officer | `GET /notices/:id` | A notice's report |
 | Officer | `POST /notices/:id/escalate` | Makes an open routine notice urgent for good, and returns the report |
 | Officer | `POST /notices/:id/withdraw` | Closes a notice before its deadline |
+| Officer | `POST /notices/:id/relays/:relay/ask` | Gives an open notice to that relay, even if no settlement needs it, and returns the report |
 | Officer | `POST /notices/:id/relays/:relay/strike` | Strikes out a relay's confirmation of an open notice, for good, and returns the report |
 | Chief | `PUT /officers/:id`, `DELETE /officers/:id` | Appoints or dismisses an officer |
 
@@ -72,6 +73,19 @@ urgent one may use all of its capacity. The island's reserve starts at 0, and al
 place for routine notices. A relay's own may take them all. From `release_at` until midnight, on the
 island's clock, every reserve is 0. Each view of a relay has `given_today`, the `reserve` now in force,
 and `own_reserve` if one is set.
+
+A relay that an officer asks is from then on like one that the service picked. If it can't be given the
+notice, the reply is 409, with a `message` and one of these as its `error`:
+
+| `error` | Why |
+|-|-|
+| `closed` | The notice is withdrawn, or past its deadline |
+| `already_asked` | The relay has had the notice, whatever came of it |
+| `cannot_tell` | It lists, and is approved for, no settlement of the audience with a language used there |
+| `not_approved`, `paused`, `no_power` | It can't work |
+| `full` | It has no capacity left today |
+| `reserved` | The notice is routine, and only the relay's reserve is left. Escalate the notice, or lower the reserve |
+| `more_pressing` | More pressing notices are about to get relays, and may need this one's places. Try again shortly |
 
 A notice in an inbox that `is_withdrawn` has nothing in `to_tell`, and `told` says where to take it down.
 
@@ -135,6 +149,14 @@ These are proved of the functions that the routes and the job call:
   for no settlement, and every other confirmation stands.
 - An escalation succeeds exactly when the notice is open and routine. Its text, audience, deadline and
   answers stay. Each relay that hasn't answered gets an urgent notice's time, if that ends earlier.
+- Only an officer can choose a relay, and that changes no assignment that was already made: no other
+  relay loses the notice, or has its answer or its time to answer changed. A refusal changes no
+  notice, relay, answer or count.
+- A choice succeeds only if the notice is open, and the relay is working, hasn't had it, has room for
+  it and can tell some of its audience. It's then refused only while a more pressing notice is short
+  and some relay could help that one.
+- A chosen relay has the time to answer of one that's picked then, and counts as cover for exactly the
+  settlements that it can tell.
 - What's pending is exactly what the relay lists but isn't approved for.
 - A settlement is reported as reached exactly when some relay's saved confirmation has it.
 - A shortfall is reported exactly when fewer than two different relays (one, if it isn't urgent)
@@ -152,7 +174,8 @@ These are proved of the functions that the routes and the job call:
 - That each route passes on what it was sent, accepts a valid request, and replies with what those
   functions return. That includes each `stage`, which notices an inbox lists and what it says to
   tell, that approving a relay clears what's pending, that an old `version` is refused, which values
-  a reserve may have, and what a relay's view says of its reserve and its day.
+  a reserve may have, which reason a refused choice gives, and what a relay's view says of its
+  reserve and its day.
 - That relays in older data are approved for what they list, and that older data has no reserves.
 - Who may read what, and that no reply to a relay gives away another's notices or reasons.
 - What survives races, crashes and a full disk.
@@ -163,6 +186,9 @@ At the quotas, with 1,000 relays that each reach all 500 settlements, picking re
 With 480 notices open there and no other capacity, one relay took about 2 s to be given 300 of them.
 At worst, on large islands where a relay edited its listing without a pause, such a backlog went at
 3 notices a second, and other writes waited up to 1.2 s.
+
+Choosing a relay there took about 10 ms, or 0.4 s once the notice had 1,000 relays. Straight after an
+edit of the island, with 499 more pressing notices due for a review, it took about 0.7 s.
 
 A release hands out its backlog one notice at a time, as midnight does. With 1,000 relays that each
 reach one settlement, 500 held notices took 11 s. Where each reaches about 500, and all are released,
