@@ -153,8 +153,8 @@ These are proved of the functions that the routes and the job call:
   relay loses the notice, or has its answer or its time to answer changed. A refusal changes no
   notice, relay, answer or count.
 - A choice succeeds only if the notice is open, and the relay is working, hasn't had it, has room for
-  it and can tell some of its audience. It's then refused only while a more pressing notice is short
-  and some relay could help that one.
+  it and can tell some of its audience. Such a choice is refused only while a more pressing notice is
+  short, and some relay could help that one.
 - A chosen relay has the time to answer of one that's picked then, and counts as cover for exactly the
   settlements that it can tell.
 - What's pending is exactly what the relay lists but isn't approved for.
@@ -187,8 +187,8 @@ With 480 notices open there and no other capacity, one relay took about 2 s to b
 At worst, on large islands where a relay edited its listing without a pause, such a backlog went at
 3 notices a second, and other writes waited up to 1.2 s.
 
-Choosing a relay there took about 10 ms, or 0.4 s once the notice had 1,000 relays. Straight after an
-edit of the island, with 499 more pressing notices due for a review, it took about 0.7 s.
+At the quotas, choosing a relay took about 10 ms, or 0.4 s once the notice had 1,000 relays. Straight
+after an edit of the island, with 499 more pressing notices due for a review, it took about 0.7 s.
 
 A release hands out its backlog one notice at a time, as midnight does. With 1,000 relays that each
 reach one settlement, 500 held notices took 11 s. Where each reaches about 500, and all are released,
