@@ -100,11 +100,23 @@ reply's `next` as `from`. A notice's report has:
   The others are `failed`, `struck`, `overdue`, `unable` (no power, paused or suspended) and `withdrawn`.
 
 ## What's proved
-The proofs are about calls that return, and trust the library's store and sign-in. They start from an
-empty store, and assume that the machine's own time never goes back. **Keep that time right:** if it
-jumps past an open notice's deadline and is put back, the notice is in no inbox and gets no replacements.
+The proofs trust the library's store and sign-in. They start from an empty store, and assume that the
+machine's own time never goes back. **Keep that time right:** if it jumps past an open notice's deadline
+and is put back, the notice is in no inbox and gets no replacements.
 
-Below, a relay covers or can tell only what it both lists and is approved for.
+**Nothing is proved about how long the work takes,** and work that takes too long is dropped unsaved. So
+where a rule says that something succeeds, that's only if it finishes in time. Near the quotas, a valid
+choice of a relay can get 422, and a notice can go without relays for as long as the island keeps
+changing. REVIEWS.md has both cases.
+
+In these rules:
+- A relay *covers*, or *can tell*, only what it both lists and is approved for.
+- A relay is *working* if it's approved, isn't paused, and has any power that it needs.
+- A settlement is *short* if fewer than two different relays (one, if the notice isn't urgent) have
+  confirmed it or are expected to. A relay is *expected to* while it's `waiting` and can tell it.
+- A *review* looks for a notice's short settlements, and asks more relays. A background job does the
+  reviews that are due. Any edit of a settlement, an approved relay or a reserve makes them all due.
+- Urgent notices are *more pressing* than routine ones. After that, the nearer deadline is.
 
 These hold for every route and the background job, and are checked again before each change is saved:
 - No relay is given a notice that would take its count for the day over its capacity, and setting
@@ -130,19 +142,19 @@ These hold for every route and the background job, and are checked again before 
   and only if the relay hasn't answered.
 
 These are proved for every route and the job too, but aren't checked as the server runs:
-- At any time, an open notice is either due for a review, or has no settlement that's short while a
-  working relay with capacity could tell it and hasn't been asked. The one exception is a routine
-  notice's settlement that's reported as held back, so no reserve keeps a relay from an urgent notice.
-- A change that gives out one notice clears another's review only if no relay could have helped that
-  one, or it had closed.
+- If a settlement is short, and a working relay with capacity could tell it but hasn't been asked, then
+  the open notice is due for a review. The one exception is a routine notice's settlement that's
+  reported as held back, so no reserve keeps a relay from an urgent notice.
+- Giving out one notice never costs another its turn. The other's review is put off only if no relay
+  could have helped it, or it had closed.
 
 These are proved of the functions that the routes and the job call:
-- A review asks every such relay that's needed and has room for the notice, unless a more pressing
-  notice is still due for its own. The picker chooses none that could be left out, though its set isn't
-  always the smallest possible.
-- Each step of the job finishes the review that it was run for, or gets a short notice every relay
-  that can help it. An edit of a settlement, a relay or a reserve never puts off a review, and nor
-  does an answer that has to wait.
+- A review asks relays until no settlement is short, or no other working relay with room can help. It
+  may wait while a more pressing notice is due for its own. The picker chooses no relay that could be
+  left out, though its set isn't always the smallest possible.
+- Each step of the job finishes the review that it was run for, or gives a short notice the relays that
+  can help it. An edit of a settlement, a relay or a reserve never makes a review due later, and nor
+  does an answer whose replacements have to wait.
 - A valid answer is never refused, and a confirmation reaches every settlement of the audience that
   the relay covers and didn't miss, and that uses a language that it named.
 - A strike succeeds exactly when the relay has confirmed and the notice is open. That relay then counts
@@ -153,14 +165,14 @@ These are proved of the functions that the routes and the job call:
   relay loses the notice, or has its answer or its time to answer changed. A refusal changes no
   notice, relay, answer or count.
 - A choice succeeds only if the notice is open, and the relay is working, hasn't had it, has room for
-  it and can tell some of its audience. Such a choice is refused only while a more pressing notice is
+  it and can tell some of its audience. Such a choice gets 409 only while a more pressing notice is
   short, and some relay could help that one.
 - A chosen relay has the time to answer of one that's picked then, and counts as cover for exactly the
   settlements that it can tell.
 - What's pending is exactly what the relay lists but isn't approved for.
 - A settlement is reported as reached exactly when some relay's saved confirmation has it.
-- A shortfall is reported exactly when fewer than two different relays (one, if it isn't urgent)
-  have confirmed or are still expected to, and a settlement is uncovered exactly when none are.
+- A shortfall is reported exactly when a settlement is short. It's uncovered exactly when no relay has
+  confirmed it or is expected to.
 - A settlement is reported as held back exactly when it's short, the notice is open and routine, and
   some relay could be asked to tell it but for its reserve.
 - A day runs from midnight to midnight on the island's clock, for dates from 1970 to 9999.
@@ -168,7 +180,8 @@ These are proved of the functions that the routes and the job call:
 
 ## What's only tested
 - That the background job comes to each review that's due, promptly, however often the island changes.
-  The proofs say when a review is due and what it does, but not that it ever runs.
+  The proofs say when a review is due and what it does, but not that it ever runs. Near the quotas it
+  can fail to, as above.
 - How long a relay has to answer, which of two equally useful relays is picked, and the order of
   `held_back`.
 - That each route passes on what it was sent, accepts a valid request, and replies with what those
@@ -184,11 +197,13 @@ The quotas aren't proved. They're checked before each change is saved.
 
 At the quotas, with 1,000 relays that each reach all 500 settlements, picking relays took about 0.7 s.
 With 480 notices open there and no other capacity, one relay took about 2 s to be given 300 of them.
-At worst, on large islands where a relay edited its listing without a pause, such a backlog went at
-3 notices a second, and other writes waited up to 1.2 s.
+On large islands where a relay edited its listing without a pause, such a backlog went at 3 notices a
+second, and other writes waited up to 1.2 s. With about 500 notices that each had many relays or many
+short settlements, they waited up to 10 s.
 
 At the quotas, choosing a relay took about 10 ms, or 0.4 s once the notice had 1,000 relays. Straight
-after an edit of the island, with 499 more pressing notices due for a review, it took about 0.7 s.
+after an edit of the island, with 499 more pressing notices due for a review, it took about 0.7 s. Where
+those had many relays or many short settlements, it took over 4 s, or got 422.
 
 A release hands out its backlog one notice at a time, as midnight does. With 1,000 relays that each
 reach one settlement, 500 held notices took 11 s. Where each reaches about 500, and all are released,
