@@ -71,3 +71,60 @@ README.md or NOTES.md names each of these, so they aren't bugs, but each could h
 
 I couldn't try one named gap: the machine's time passing a deadline and being put back, which leaves an
 open notice in no inbox.
+
+## 2027-01-09, at 156ac02
+I found no new bug. The code is the same as at the review above, so its two bugs are still open.
+
+### What I tried
+I looked where that review didn't. All of it was against the built server, except for the jumps in the
+machine's time, which ran on a simulated clock.
+- Data saved by the builds at 94fc66b (before approvals were recorded) and 62ac492 (before reserves).
+  Every report came through unchanged. Both old builds then refused the upgraded data, and harmed none.
+- A release and a midnight in real time, with the server running, and with it down across either or
+  both. Held notices got their places in order of deadline, and one that had expired got none.
+- Ten kills while four callers posted and answered. Nothing acknowledged was lost, and no relay went
+  over its capacity.
+- A second server on the same data, and a data file that was damaged, removed, or cut short after a clean
+  stop. Each start was refused. A data folder behind a link worked.
+- The chief dismissing or demoting itself, one idempotency key sent by three callers and again after a
+  dismissal, and a stranger guessing the chief's password while the chief logs in from another address.
+- Nulls, repeated fields, leap seconds, the year 10000, the largest capacities, the order of ids across
+  a restart, and paging an inbox of 500. Also each list with the longest ids and texts.
+- At the quotas: 1,000 relays confirming, 200 at a time (5 s in all), and 500 power cuts with a kill
+  partway. A post that needed all 1,000 relays, each listing all 500 settlements, took 0.5 s. Setting
+  the clock with 60,000 applicants took 0.04 s.
+- Bug 1 above, scaled down to 60 settlements and 150 relays, still with 499 urgent notices. It didn't
+  happen there, and the last notice had its relays in 0.5 s.
+
+I didn't try a full disk.
+
+### For the owner to decide
+Each of these follows from README.md or NOTES.md, or is how the library's store works, but could hurt someone.
+1. **A relay can't correct its own confirmation, and gets 200 when it tries.** Ann confirmed a notice to
+   `bay` and `hill`, and then confirmed again with `"missed":["hill"]`. Both stayed `reached`, and the
+   report shows nothing of the correction. The other way round, a second confirmation that didn't repeat
+   `missed` marked `hill` as reached.
+2. **A confirmation can reach a settlement that the relay never saw in its inbox.** Ann, who speaks `en`,
+   read that she was to tell `bay` alone, since `port` used only `kw`. An officer then added `en` to
+   `port`. She confirmed, and `port` was `reached`.
+3. **Finished notices can keep an urgent one out.** With 500 open routine notices, all of them reached
+   everywhere, an urgent post got 409 "There are too many open notices". The only way to close one early
+   is to withdraw it, which tells its relays to take it down.
+4. **Strangers can stop relays from answering.** With `STET_MEMORY=512M`, about 10,700 applications that
+   each listed 500 settlements filled the memory. One address may make that many in about 5 hours. An
+   approved relay's confirmation and its failure then each got 507, while officers could still post.
+   A restart made room for both, but nothing can delete the applications.
+5. **README.md's "about 1 GB a day" for one stranger is too low, and a limit on sign-ups won't hold it.**
+   One unapproved account sent the same `PUT /relay`, for 500 settlements, with 100,000 idempotency keys.
+   In 38 s the server grew to 1.6 GB of memory and 1.9 GB of disk, and a restart didn't free the memory.
+   Others could still write, even when I ran it with less memory.
+6. **After a jump in the machine's time, a choice succeeds but the relay never sees it.** The time went
+   three days on, past a notice's deadline, and came back. As README.md warns, the notice was in no inbox
+   and got no replacement, even after a restart and an edit. Asking Bob then got 200 and showed him as
+   `waiting`, but his inbox stayed empty. Escalating the notice put it back, which an urgent one can't do.
+7. **The store can lose acknowledged writes if its files are tampered with.** After a kill, I cut its
+   file in half. The server started with 91 of 200 notices, and logged only that it had removed about
+   200 bytes. When I swapped the data folder for a copy under a running server, one more post got 201 and
+   was saved only in the old folder. Later ones got 503, while `/healthz` still said `ok`.
+8. **A dismissal needs an id that the chief can't look up.** No route lists the officers, so unless one
+   has also listed a relay, the chief has to have kept the id, or find it in the server's log.
