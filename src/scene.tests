@@ -3,6 +3,7 @@ import json
 import server/scenarios { Reply, TestClient, anonymous, as_user }
 import ./island { Listing }
 import ./main
+import ./sample { church }
 
 // Starts a new server, and gives the scene its chief officer.
 pub fn with_office(scene: fn(TestClient)) { with_server(() => scene(log_in("chief"))) }
@@ -21,6 +22,14 @@ pub fn with_reserve_of_one(scene: fn(TestClient)) {
   with_three_places(chief => {
     set_reserve(chief, 1)
     scene(chief)
+  })
+}
+
+// The scene gets the chief, Ann and Bob. Ann reaches the bay and the hill, and Bob only the hill.
+pub fn with_ann_and_bob(scene: fn(TestClient, TestClient, TestClient)) {
+  with_three_places(chief => {
+    ann = enlist(chief, "ann", church(["bay", "hill"], daily_capacity: 5))
+    scene(chief, ann, enlist(chief, "bob", church(["hill"], daily_capacity: 5)))
   })
 }
 

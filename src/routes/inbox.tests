@@ -1,9 +1,10 @@
+import json
 import server/scenarios { TestClient, anonymous, kill, start, wait }
 import server/two_worlds
 import /src/sample { church }
 import /src/scene {
   enlist, post_notice, save_settlement, sign_up, stages, with_office, with_server, log_in,
-  notice_body, with_three_places,
+  notice_body, with_three_places, with_ann_and_bob,
 }
 
 with scenarios
@@ -21,6 +22,76 @@ test "a relay sees where to go and what to speak, and its confirmation reaches t
     expect confirmed.json_at("told") == `{"bay":"en"}` and confirmed.int_at("to_tell.size") == 1
     progress = chief.get("/notices/{id}")
     expect progress.json_at("reached") == `["bay"]` and progress.json_at("uncovered") == `["hill"]`
+  })
+}
+
+fn send_confirmation(relay: TestClient, id: Str, missed: [Str] = []) -> scenarios.Reply {
+  body = json.object().put("languages", ["en"]).put("missed", missed)
+  relay.post("/inbox/{id}/confirm", body.finish())
+}
+
+test "a relay can't say that it missed what it has confirmed, but an officer can strike that" {
+  with_ann_and_bob((chief, ann, _) => {
+    id = post_notice(chief, ["bay", "hill"])
+    expect send_confirmation(ann, id).status() == 200
+    before = chief.get("/notices/{id}").body
+
+    refused = send_confirmation(ann, id, missed: ["hill"])
+    expect refused.status() == 409 and refused.text_at("error") == "already_told"
+    for words in ["hill", "leave it out", "strike"] {
+      expect refused.text_at("message").contains(words)
+    }
+
+    expect chief.get("/notices/{id}").body == before and stages(chief, id) == "ann confirmed"
+
+    struck = chief.post("/notices/{id}/relays/{scene.id_of(ann)}/strike", "")
+    expect struck.json_at("uncovered") == `["bay"]`
+    expect stages(chief, id) == "ann struck, bob waiting"
+    again = send_confirmation(ann, id, missed: ["hill"])
+    expect again.status() == 409 and again.text_at("error") == "struck"
+  })
+}
+
+test "a settlement stays missed for as long as each confirmation says so" {
+  with_ann_and_bob((chief, ann, _) => {
+    id = post_notice(chief, ["bay", "hill"])
+    expect send_confirmation(ann, id, missed: ["hill"]).status() == 200
+    before = chief.get("/notices/{id}")
+    expect before.json_at("reached") == `["bay"]`
+    expect stages(chief, id) == "ann confirmed, bob waiting"
+
+    expect send_confirmation(ann, id, missed: ["hill"]).status() == 200
+    refused = send_confirmation(ann, id, missed: ["bay"])
+    expect refused.status() == 409 and refused.text_at("error") == "already_told"
+    expect chief.get("/notices/{id}").body == before.body
+
+    expect send_confirmation(ann, id).status() == 200
+    expect chief.get("/notices/{id}").json_at("reached") == `["bay","hill"]`
+  })
+}
+
+test "a relay can say that it missed what another has confirmed" {
+  with_ann_and_bob((chief, ann, bob) => {
+    id = post_notice(chief, ["bay", "hill"], is_urgent: true)
+    expect send_confirmation(bob, id).status() == 200
+    expect send_confirmation(ann, id, missed: ["hill"]).status() == 200
+    progress = chief.get("/notices/{id}")
+    expect progress.json_at("reached") == `["bay","hill"]`
+    expect progress.json_at("shortfalls")
+      == `[{"settlement":"bay","missing":1},{"settlement":"hill","missing":1}]`
+  })
+}
+
+test "a repeated confirmation gets its first reply only while what it missed is still untold" {
+  with_ann_and_bob((chief, ann, _) => {
+    id = post_notice(chief, ["bay", "hill"])
+    retrying = ann.with_header("idempotency-key", "once")
+    first = send_confirmation(retrying, id, missed: ["hill"])
+    expect send_confirmation(retrying, id, missed: ["hill"]).body == first.body
+
+    expect send_confirmation(ann, id).status() == 200
+    refused = send_confirmation(retrying, id, missed: ["hill"])
+    expect refused.status() == 409 and refused.text_at("error") == "already_told"
   })
 }
 
