@@ -26,6 +26,11 @@ pub fn confirm(
       })
       and every place in missed { found.listing.reaches.has(place) })
 
+  // A relay that's let say it missed a settlement isn't counted as having told it.
+  claim if succeeds {
+    every place in missed { not has_confirmed(state, id, relay, place) }
+  }
+
   // It adds each settlement that heard the notice, and no other.
   claim if succeeds {
     every place: Text {

@@ -230,6 +230,8 @@ fn World.confirm(edit self, at: Int, tried: [Language], skipped: [SettlementId])
       @requests[at].told.push(place)
     }
   }
+
+  expect not missed.any(place => @requests[at].told.has(place))
 }
 
 fn World.give_up(edit self, at: Int) {
