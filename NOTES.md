@@ -29,6 +29,7 @@
     deadline and answers stay, and no relay's time to answer gets longer.
 13. Choosing a relay takes the notice from no other relay, and changes no other relay's answer or time
     to answer.
+14. A relay never gets 200 for saying that it missed a settlement while its own confirmation counts there.
 
 ## Other rules
 - One account speaks for one relay. Anyone can sign up and list one, but it's given nothing until an
@@ -67,7 +68,10 @@
   unless a second relay has confirmed or is expected to.
 - A confirmation or a strike after the deadline is refused, so the report is then final.
 - Later edits don't change what a confirmation reached. It's refused if it names a language or a
-  missed settlement that the relay doesn't list, or a pending language.
+  missed settlement that the relay doesn't list, or a pending language. Every other refusal comes
+  before `already_told`.
+- A confirmation that's repeated with its idempotency key gets `already_told`, and not its first reply,
+  if the relay has since confirmed a settlement that it missed.
 - The settlements that a confirmation leaves out get replacements, as after a failure. So do those
   of one that's struck.
 - Suspending a relay strikes nothing, and a suspended relay's confirmation can still be struck.

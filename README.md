@@ -87,6 +87,11 @@ notice, the reply is 409, with a `message` and one of these as its `error`:
 | `reserved` | The notice is routine, and only the relay's reserve is left. Escalate the notice, or lower the reserve |
 | `more_pressing` | More pressing notices are about to get relays, and may need this one's places. Try again shortly |
 
+A relay may confirm again, to add to what it has reached, but **it can't take a settlement back.** If
+`missed` names one that it has already confirmed for that notice, it gets 409 `already_told`, and nothing
+changes. If the confirmation was wrong, an officer has to strike it. **Repeat `missed` in each
+confirmation for as long as it's true,** since one that leaves a settlement out of `missed` reaches it.
+
 A notice in an inbox that `is_withdrawn` has nothing in `to_tell`, and `told` says where to take it down.
 
 The inbox and the lists of relays and notices take a `limit` of up to 100. If there's more, pass the
@@ -157,6 +162,8 @@ These are proved of the functions that the routes and the job call:
   does an answer whose replacements have to wait.
 - A valid answer is never refused, and a confirmation reaches every settlement of the audience that
   the relay covers and didn't miss, and that uses a language that it named.
+- A confirmation is refused, and changes nothing, if it misses a settlement that the relay has already
+  confirmed. After one that succeeds, the relay has confirmed none of those that it missed.
 - A strike succeeds exactly when the relay has confirmed and the notice is open. That relay then counts
   for no settlement, and every other confirmation stands.
 - An escalation succeeds exactly when the notice is open and routine. Its text, audience, deadline and
@@ -189,6 +196,7 @@ These are proved of the functions that the routes and the job call:
   tell, that approving a relay clears what's pending, that an old `version` is refused, which values
   a reserve may have, which reason a refused choice gives, and what a relay's view says of its
   reserve and its day.
+- That a confirmation which is repeated with its idempotency key gets `already_told` too.
 - That relays in older data are approved for what they list, and that older data has no reserves.
 - Who may read what, and that no reply to a relay gives away another's notices or reasons.
 - What survives races, crashes and a full disk.

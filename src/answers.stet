@@ -9,7 +9,7 @@ import ./state { State }
 import ./terms { has_confirmed, is_relied_on }
 
 // `missed` is any settlements that the relay lists but didn't get to. A relay may confirm again,
-// to add to what it has confirmed.
+// to add to what it has confirmed, but can't take any of that back.
 pub fn confirm(
   edit state: State,
   id: Str,
@@ -24,9 +24,13 @@ pub fn confirm(
       and (every language in languages {
         found.listing.languages.has(language) and found.approval.languages.has(language)
       })
-      and every place in missed { found.listing.reaches.has(place) })
+      and every place in missed {
+        found.listing.reaches.has(place) and not has_confirmed(old state, id, relay, place)
+      })
 
-  // A relay that's let say it missed a settlement isn't counted as having told it.
+  claim if fails { identical(state, old state) }
+
+  // The relay isn't counted as having told a settlement that it says it missed.
   claim if succeeds {
     every place in missed { not has_confirmed(state, id, relay, place) }
   }
@@ -54,11 +58,27 @@ pub fn confirm(
     "each missed settlement has to be one that the relay lists",
     code: "unlisted_settlement",
   )
+  check_untold(state, id, relay, missed)
 
   assignment.answer = :confirmed(hearers(state, id, relay, assignment.answer, languages, missed))
   state.assignments.put((id, relay), assignment)
   dispatch.review(edit state, id, now)
   proof served.others_stay_served(old state, state, now)
+}
+
+// Refuses to let a relay miss what it has confirmed. There's no telling whether that's a
+// correction, or a second round that skipped the place.
+pub fn check_untold(state: State, id: Str, relay: Str, missed: [Text]) {
+  claim succeeds == every place in missed { not has_confirmed(state, id, relay, place) }
+
+  given = state.assignments.get((id, relay)) else return
+  told = missed.first_where(place => given.answer.has_reached(place)) else return
+
+  // It's the id of a saved settlement, so it's safe in a reply and in the log.
+  message = error.any_text(
+    "the relay has already confirmed {told}, so leave it out of missed, or have an officer strike the confirmation if it was wrong"
+  )
+  fail error.conflict(message, code: "already_told")
 }
 
 // The relay is approved and has been given the notice, which is still open, and it hasn't been

@@ -221,7 +221,18 @@ fn World.confirm(edit self, at: Int, tried: [Language], skipped: [SettlementId])
     @change(relay, (state, now) => answers.confirm(edit state, notice, relay, spoken, missed, now))
   usual = @answer_status(request)
   is_allowed = spoken.all(language => @may_speak(relay, language))
-  expect status == if usual == 200 and not is_allowed { 400 } else { usual }
+  is_correction = missed.any(place => request.told.has(place))
+  expect status
+    == if usual != 200 {
+      usual
+    } else if not is_allowed {
+      400
+    } else if is_correction {
+      409
+    } else {
+      200
+    }
+
   if status != 200 { return }
 
   @requests[at].has_confirmed = true

@@ -111,10 +111,17 @@ fn list(caller: SignedIn<Text>, request: Request, wanted: Paging) -> InboxPage {
 data Confirmation is Json { languages: Languages, missed: List<Text> = [] }
 
 fn confirm(caller: SignedIn<Text>, request: Request, id: Str, form: Confirmation) -> Response {
-  database.write(request, caller, (state, tx) => {
+  response = database.write(request, caller, (state, tx) => {
     answers.confirm(edit state, id, tx.user_id, form.languages, form.missed, tx.now)
     answered(state, id, tx.user_id, tx.now)
   })
+
+  // A repeat gets the first reply, but the relay may since have confirmed what this one missed.
+  if response.is_repeat {
+    answers.check_untold(database.state(), id, caller.id, form.missed)
+  }
+
+  response
 }
 
 data Failure is Json { reason: Reason = "" }
