@@ -1,9 +1,7 @@
 # Notes
 
 ## Open questions
-1. Should an officer's choice of a relay override a reserve, or a more pressing notice's turn? The
-   ticket says that the choice stands, but doesn't lift rules 8 and 11. So they're kept, and the
-   officer gets 409.
+None.
 
 ## Rules that must always hold
 1. A settlement counts as reached only after a relay that covers it confirms in a language used there.
@@ -28,7 +26,7 @@
 12. Only an open routine notice can be escalated, and it's then urgent for good. Its text, audience,
     deadline and answers stay, and no relay's time to answer gets longer.
 13. Choosing a relay takes the notice from no other relay, and changes no other relay's answer or time
-    to answer.
+    to answer. It overrides neither a reserve nor a more pressing notice's turn.
 14. A relay never gets 200 for saying that it missed a settlement while its own confirmation counts there.
 
 ## Other rules
