@@ -3,9 +3,8 @@ import exec
 import json { Json }
 import settings
 import tasks
-import web
+import ./built { open_session, put, start }
 
-data Session is Json { id: Text, token: Text }
 data Progress is Json { relay: Text }
 
 data Report is Json {
@@ -18,36 +17,6 @@ data Report is Json {
 
 data Item is Json { is_withdrawn: Bool, told: Map<Text, Text> }
 data Inbox is Json { notices: List<Item> }
-
-// Starts the server, and waits until it says that it's ready.
-fn start() -> exec.Child {
-  program = settings.program("PROGRAM") else panic("PROGRAM isn't set")
-  options = exec.Start {
-    output: :pipe,
-    error: :inherit,
-    overrides: exec.any_environment(),
-    settings: [
-      exec.EnvVar { name: "CHIEF_NAME", value: "chief" },
-      exec.EnvVar { name: "CHIEF_PASSWORD", value: "chief password" },
-    ],
-  }
-
-  :started(server) = exec.start(program, options) else panic("the server didn't start")
-  if Exec.stream(server, :output)?.next() is none { panic("the server didn't start") }
-  server
-}
-
-fn open_session(url: Url, path: Url, name: Str) -> (Text, web.Client) {
-  var client = web.Client { site: web.site(url) }
-  login = json.object().put("name", name).put("password", "{name} password").finish()
-  session = client.post_json<Session>(path, login)
-  client.auth = web.bearer_from_secret(copy session.token, url)
-  (session.id, client)
-}
-
-fn put(client: web.Client, path: Url, body: json.Whole) {
-  _ = client.request(path, web.Request { method: "PUT", body: :json(body) })
-}
 
 // The longest ids and languages, which differ only at their ends.
 fn codes(first: Int, count: Size) -> List<Text> {
