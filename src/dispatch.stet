@@ -5,9 +5,10 @@ import error
 import time
 import server/saved_state { Tx }
 import ./cover { Gap, Offer }
-import ./island { Relay, UtcOffset }
+import ./island { UtcOffset }
 import ./notice { Assignment, Notice }
 import ./report
+import ./roster { Roster }
 import ./terms {
   can_be_chosen, can_tell, could_help, cover_of, has_true_priorities, is_due, is_free, is_relied_on,
   is_served, is_waiting_ahead, is_working, load, needed, rivals, room_for,
@@ -374,7 +375,7 @@ fn pick(state: State, id: Str, notice: Notice, now: Moment) -> List<Offer> {
 
   gaps = report.gaps(state, id, notice, now)
   if gaps.is_empty() { return [] }
-  offers = find_offers(state, id, gaps, on_call(state, notice.is_urgent, now), now)
+  offers = find_offers(state, id, notice, gaps, now)
   picked = cover.choose(gaps, offers)
   prove every gap in gaps {
     cover.coverage(picked, gap) == tellers(state, picked, gap.settlement)
@@ -427,7 +428,8 @@ fn next_change(state: State, id: Str, notice: Notice, now: Moment) -> Moment {
     at = min(at, release)
   }
 
-  for given in state.assignments.all().under(id).values() {
+  for row in state.assignments.all().under(id) {
+    given = row.value()  // `values` would copy every confirmation's settlements.
     if given.answer is :pending and now < given.answer_by { at = min(at, given.answer_by) }
   }
 
@@ -474,7 +476,8 @@ pub fn review_all_soon(edit state: State, now: Moment) {
   }
 }
 
-// The background step for a review that's due.
+// The background step for a review that's due. It serves the most pressing notice that a relay
+// could help, which needn't be this one.
 pub fn review_next(edit state: State, id: Str, now: Moment) {
   claim if all_stay_served(old state, now) { all_stay_served(state, now) }
   claim terms.passes_over_none(old state, state, now)
@@ -485,11 +488,6 @@ pub fn review_next(edit state: State, id: Str, now: Moment) {
     any other: Text {
       is_served(state, other, now) and not is_served(old state, other, now)
     }
-  }
-
-  if try_review(edit state, id, now) {
-    proof served.others_stay_served(old state, state, now)
-    return
   }
 
   // A step has to change its own row's time. An earlier one keeps its turn.
@@ -521,15 +519,14 @@ fn clear_to_first_in_need(edit state: State, now: Moment) -> Text? {
     }
   }
 
-  // The urgent notices all come first, so the relays are read twice at most.
-  var relays = List<(Text, Relay)>(), are_for_urgent: Bool? = none
+  roster = Roster.of(state, now)
   ids = state.reviews.all_by(it => it.priority).keys()
   prove every id: Text { ids.has(id) == (state.reviews.row(id) is not none) }
   prove every i in 0..ids.size, j in i..ids.size { not outranks(old state, ids[j], ids[i]) }
 
   for done, id in ids {
     invariant only_clears(old state, state, now)
-    invariant if are_for_urgent is some(is_urgent) { are_on_call(state, relays, is_urgent, now) }
+    invariant roster.is_true_of(state, now)
     invariant if all_stay_served(old state, now) { all_stay_served(state, now) }
     invariant if terms.has_date(now) {
       every i in 0..done { not is_due(state, ids[i], now) }
@@ -538,14 +535,9 @@ fn clear_to_first_in_need(edit state: State, now: Moment) -> Text? {
     if not state.is_review_due(id, now) { continue }
     spec before = state
     notice = state.notice(id)
-    if are_for_urgent != notice.is_urgent {
-      relays = on_call(state, notice.is_urgent, now)
-      are_for_urgent = notice.is_urgent
-    }
-
     if not notice.is_open(now) {
       state.reviews.remove(id)
-    } else if could_be_helped(state, id, notice, relays, now) {
+    } else if roster.could_help(state, id, notice, now) {
       // Those ahead of it are no longer due, and the rest are no more pressing, so it has no rival.
       prove if terms.has_date(now) {
         every other: Text {
@@ -576,23 +568,6 @@ fn clear_to_first_in_need(edit state: State, now: Moment) -> Text? {
   }
 
   none
-}
-
-fn could_be_helped(
-  state: State,
-  id: Str,
-  notice: Notice,
-  relays: [(Text, Relay)],
-  now: Moment,
-) -> Bool {
-  proved require state.notices.row(id) is some(saved) and identical(saved, notice)
-  proved require are_on_call(state, relays, notice.is_urgent, now)
-
-  claim result == not is_served(state, id, now)
-
-  gaps = report.gaps(state, id, notice, now)
-  find_offers(state, id, gaps, relays, now)
-    .any(offer => gaps.any(gap => offer.settlements.has(gap.settlement)))
 }
 
 fn assign(edit state: State, id: Str, notice: Notice, picked: [Offer], now: Moment) {
@@ -664,32 +639,11 @@ fn assign(edit state: State, id: Str, notice: Notice, picked: [Offer], now: Mome
   }
 }
 
-// The working relays with room for an urgent notice, or for a routine one. Those with the most
-// capacity to spare, reserved or not, come first, and so win ties.
-fn on_call(state: State, is_urgent: Bool, now: Moment) -> List<(Text, Relay)> {
-  claim are_on_call(state, result, is_urgent, now)
-
-  free = state.approved_relays()
-    .filter(relay => state.can_work(relay) and state.room_for(relay, is_urgent, now) > 0)
-    .sorted_by(relay => -state.room_for(relay, is_urgent: true, now))
-  prove every relay: Text {
-    if is_working(state, relay) and room_for(state, relay, is_urgent, now) > 0 { free.has(relay) }
-  }
-
-  free.map(relay => (relay, state.relay(relay)))
-}
-
-// What each of the relays could do for the gaps. One that has had the notice isn't asked again,
-// whatever came of it.
-fn find_offers(
-  state: State,
-  id: Str,
-  gaps: [Gap],
-  relays: [(Text, Relay)],
-  now: Moment,
-) -> List<Offer> {
-  proved require state.notices.row(id) is some(notice)
-    and are_on_call(state, relays, notice.is_urgent, now)
+// What each relay that's free to take the notice could do for the gaps. One that has had it isn't
+// asked again, whatever came of it. Those with the most capacity to spare, reserved or not, come
+// first, and so win ties.
+fn find_offers(state: State, id: Str, notice: Notice, gaps: [Gap], now: Moment) -> List<Offer> {
+  proved require state.notices.row(id) is some(saved) and identical(saved, notice)
 
   claim every relay: Text {
     result.any(offer => offer.relay == relay) == is_free(state, id, relay, now)
@@ -699,12 +653,15 @@ fn find_offers(
     offer.settlements.has(gap.settlement) == can_tell(state, offer.relay, gap.settlement)
   }
 
-  places = state.places(gaps.map(gap => gap.settlement))
-  var offers = List<Offer>()
-  for (relay, found) in relays {
-    if state.assignments.has((id, relay)) { continue }
-    offers.push(Offer { relay, settlements: found.tells(places) })
-  }
+  free = state.approved_relays()
+    .filter(relay => {
+      state.can_work(relay)
+        and state.room_for(relay, notice.is_urgent, now) > 0
+        and not state.assignments.has((id, relay))
+    })
+    .sorted_by(relay => -state.room_for(relay, is_urgent: true, now))
+  prove every relay: Text { free.has(relay) == is_free(state, id, relay, now) }
 
-  offers
+  places = state.places(gaps.map(gap => gap.settlement))
+  free.map(relay => Offer { relay, settlements: state.told_by(relay, places) })
 }

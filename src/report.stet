@@ -136,8 +136,7 @@ fn held_back(state: State, id: Str, short: [Text], now: Moment) -> List<Text> {
 
     if others.is_empty() { break }
     if not is_held(state, id, relay, now) { continue }
-    told =
-      state.relays.read(relay, found => found.tells(others)) else panic("relays are never removed")
+    told = state.told_by(relay, others)
     others.retain(place => not told.has(place.id))
   }
 

@@ -121,6 +121,17 @@ pub fn State.can_work(self, relay_id: Str) -> Bool {
   }) == true
 }
 
+// The ids of the places that the relay can tell. This reads the row in place too.
+pub fn State.told_by(self, relay_id: Str, places: [Place]) -> Set<Text> {
+  proved require every place in places { @settlements.row(place.id)?.languages == place.languages }
+
+  claim every id: Text {
+    result.has(id) == (places.any(place => place.id == id) and terms.can_tell(self, relay_id, id))
+  }
+
+  @relays.read(relay_id, relay => relay.tells(places)) else panic("relays are never removed")
+}
+
 // Whether the relay lists the settlement and the language, is approved for both, and the language
 // is used there. Only the rules call this, so they'd notice a mistake in the code that they check.
 pub fn State.can_reach(self, relay: Relay, place: Str, language: Str) -> Bool {

@@ -92,20 +92,6 @@ spec fn is_cut(earlier: Assignment?, later: Assignment?, answer_by: Moment) -> B
   identical(later, some(Assignment { ..was, answer_by: due }))
 }
 
-// The list has just the working relays with room for such a notice, each with its saved row.
-spec fn are_on_call(state: State, relays: [(Text, Relay)], is_urgent: Bool, now: Moment) -> Bool {
-  (every (id, relay) in relays {
-    identical(state.relays.row(id), some(relay))
-      and is_working(state, id)
-      and room_for(state, id, is_urgent, now) > 0
-  })
-    and every id: Text {
-      if is_working(state, id) and room_for(state, id, is_urgent, now) > 0 {
-        relays.any(found => found.0 == id)
-      }
-    }
-}
-
 // How many of the picked relays can tell the place.
 spec fn tellers(state: State, picked: [Offer], place: Str) -> Int {
   picked.count(offer => can_tell(state, offer.relay, place))
