@@ -48,6 +48,36 @@ test "an officer is told at once of a place that no relay covers" {
   })
 }
 
+test "100 more places are kept for urgent notices, and the rest works as usual while they're used" {
+  set_time_limit(5m)
+  with_three_places(chief => {
+    ann = enlist(chief, "ann", church(["bay", "hill"], daily_capacity: 1_000))
+    (routine_body, urgent_body) = (notice_body(["bay"]), notice_body(["bay"], is_urgent: true))
+    routine = List.filled_by(500, _ => post_notice(chief, ["bay"]))
+    for id in routine { expect confirm(ann, id).status() == 200 }
+    expect chief.post("/notices", routine_body).status() == 409
+
+    urgent = List.filled_by(100, _ => {
+      posted = chief.post("/notices", urgent_body)
+      expect posted.status() == 201 and posted.text_at("relays.0.name") == "ann"
+      posted.text_at("id")
+    })
+
+    refused = chief.post("/notices", urgent_body)
+    expect refused.status() == 409
+    expect refused.text_at("message") == "There are too many open notices."
+
+    kill()
+    start([])
+    expect confirm(ann, urgent[0]).status() == 200
+    expect send_escalation(chief, routine[0]).status() == 200
+    save_settlement(chief, "hill")
+    expect chief.post("/notices/{routine[1]}/withdraw", "").status() == 200
+    expect chief.post("/notices", routine_body).status() == 409
+    expect chief.post("/notices", urgent_body).status() == 201
+  })
+}
+
 test "a withdrawn notice can't be answered, and is given to nobody else" {
   with_office(chief => {
     save_settlement(chief, "bay")
