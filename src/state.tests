@@ -397,3 +397,24 @@ test "a withdrawn notice makes room in the quota" {
   dispatch.withdraw(edit before, "first")
   expect before.allows("officer", state => post(edit state, "last"))
 }
+
+test "the quota refuses only a post, and an urgent one only if 600 notices are open" {
+  (open, are_urgent) = (each(499, 500, 501, 599, 600), each(true, false))
+  now = monday_morning()
+  var before = usual_state()
+  for n in before.reviews.size()..open {
+    dispatch.post(edit before, "{n}", notice_for(["town"], are_urgent), now)
+  }
+
+  for (is_urgent, quota) in [(false, 500), (true, 600)] {
+    notice = notice_for(["town"], is_urgent)
+    expect before.allows("officer", state => dispatch.post(edit state, "last", notice, now))
+      == (open < quota)
+  }
+
+  expect before.allows("officer", state => make_urgent(edit state))
+  expect before.allows("officer", state => dispatch.withdraw(edit state, "first"))
+  expect before.allows("officer", state => dispatch.set_clock(edit state, 60, now))
+  expect before.allows("ann", state => confirm_first(edit state, "bay", "en"))
+  expect before.allows("", state => dispatch.review_next(edit state, "first", now))
+}
