@@ -99,6 +99,7 @@ None.
 - Settlement ids and languages are 1 to 40 of `a-z`, `0-9` and `-`. An audience or a listing that
   names a settlement twice is refused.
 - Settlements, relays, accounts and notices are never deleted, and a notice's text can't be edited.
-- The quotas are 500 settlements, 1,000 approved relays and 500 open notices, past which a write gets
-  409. A settlement or a relay has up to 8 languages. A name takes up to 200 bytes, a notice 8,000
-  and a failure's reason 500.
+- The quotas are 500 settlements and 1,000 approved relays, past which a write gets 409. A settlement
+  or a relay has up to 8 languages. A name takes up to 200 bytes, a notice 8,000 and a failure's
+  reason 500.
+- Open notices of both kinds count toward both quotas on posts. So 500 urgent ones keep a routine one out.

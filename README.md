@@ -68,6 +68,9 @@ officer sets it to `approved` again. Lifting a suspension approves them too. A r
 whenever its settlements or languages change. Send the one that you read with a change of standing,
 which then gets 409 if it's no longer current.
 
+A routine post gets 409 once 500 notices are open, and an urgent one only once 600 are. A notice is open
+until its deadline or its withdrawal, even if everyone has heard it. That quota refuses nothing but posts.
+
 A routine notice is given to a relay only if that leaves the relay's reserve unused that day, and an
 urgent one may use all of its capacity. The island's reserve starts at 0, and always leaves a relay one
 place for routine notices. A relay's own may take them all. From `release_at` until midnight, on the

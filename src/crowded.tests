@@ -61,7 +61,7 @@ fn crowded_island(plight: Plight) -> State {
   }
 
   (pressing, answers) = (notice_for(villages, is_urgent: true), plight.answers())
-  for id in 0..499 {
+  for id in 0..599 {
     state.notices.put("{id}", pressing)
     state.reviews.put("{id}", Review.of(pressing, pressing.deadline))
     for relay, answer in answers {

@@ -25,7 +25,11 @@ pub NoticeIndexes is store.Indexes<Text, Notice> {
   }
 }
 
-const max_open_notices = 500
+// A notice can be posted while fewer than this many are open. The last 100 places are kept for
+// urgent ones, so that routine notices can't keep those out.
+fn max_open_notices(is_urgent: Bool) -> Int {
+  if is_urgent { 600 } else { 500 }
+}
 
 // When an open notice is next checked for gaps, and what decides its turn.
 pub data Review { at: Moment, is_urgent: Bool, deadline: Moment }
@@ -482,7 +486,7 @@ pub State is saved_state.Stored {
     kept_planning = tx.keeps_rule("every open notice has a review planned", all_planned)
     proved require kept_planning
 
-    after.guard_quotas(edit tx)
+    after.guard_quotas(before, edit tx)
 
     // These would be too slow to check on each change, so they're only proved.
     if not tx.skips_proof {
@@ -521,7 +525,7 @@ fn State.is_planned(self, id: Str, now: Moment) -> Bool {
     and review.is_urgent == notice.is_urgent
 }
 
-fn State.guard_quotas(self, edit tx: Tx) {
+fn State.guard_quotas(self, before: State, edit tx: Tx) {
   tx.guard_rule(
     "settlements are within their quota",
     @settlements.size() <= island.max_settlements,
@@ -534,7 +538,10 @@ fn State.guard_quotas(self, edit tx: Tx) {
   )
   tx.guard_rule(
     "open notices are within their quota",
-    @reviews.size() <= max_open_notices,
+    @notices.all_changes(before.notices, (_, earlier, later) => {
+      (none, some(posted)) = (earlier, later) else return true
+      @reviews.size() <= max_open_notices(posted.is_urgent)
+    }),
     message: "There are too many open notices.",
   )
 }

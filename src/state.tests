@@ -386,7 +386,7 @@ test "each quota can be filled, but not exceeded" {
   var state = State {}, tx = saved_state.fake_tx("officer", monday_morning())
   for n in 0..1_000 + extra { state.relays.put("{n}", approved(church(["bay"]))) }
 
-  state.guard_quotas(edit tx)
+  state.guard_quotas(State {}, edit tx)
   expect (tx.broken_rule is none) == (extra == 0)
 }
 
