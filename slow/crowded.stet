@@ -1,15 +1,11 @@
 // Times the built server on a crowded island, where 499 urgent notices are short in settlements
 // that no relay can tell. It takes a few minutes, and README.md says how to run it.
-import exec
 import json { Json }
 import settings
 import tasks
-import time
 import web
-import /test/built { open_session, put, start }
+import /test/built { Report, enlist, listing, open_session, post, put, start, stop }
 
-data Progress is Json { relay: Text, stage: Text }
-data Report is Json { id: Text, relays: List<Progress> }
 data Item is Json { id: Text }
 data Inbox is Json { notices: List<Item> }
 
@@ -20,33 +16,8 @@ fn save_village(chief: web.Client, at: Int, language: Str, has_power: Bool = tru
   put(chief, "/settlements/{villages[at]}", body.finish())
 }
 
-// Adds a relay that reaches every village.
-fn enlist(url: Url, chief: web.Client, name: Str, language: Str) -> (Text, web.Client) {
-  (id, relay) = open_session(url, "/join", name)
-  listing = json.object()
-    .put("name", name)
-    .put("kind", "radio")
-    .put("based_in", villages[0])
-    .put("reaches", villages)
-    .put("languages", [language])
-    .put("daily_capacity", 5)
-    .put("needs_electricity", false)
-  put(relay, "/relay", listing.finish())
-  put(chief, "/relays/{id}/standing", `{"standing":"approved"}`)
-  (id, relay)
-}
-
-fn post(chief: web.Client, audience: [Text], is_urgent: Bool, deadline: Moment) -> Report {
-  notice = json.object()
-    .put("text", "Boil water")
-    .put("audience", audience)
-    .put("deadline", time.format(deadline))
-    .put("is_urgent", is_urgent)
-  chief.post_json<Report>("/notices", notice.finish())
-}
-
-fn Report.waiting(self) -> List<Text> {
-  @relays.filter(asked => asked.stage == "waiting").map(asked => asked.relay)
+fn waiting_on(report: Report) -> List<Text> {
+  report.relays.filter(asked => asked.stage == "waiting").map(asked => asked.relay)
 }
 
 fn within_time<E>(limit: Duration, what: Str, work: fn() fails E) {
@@ -61,7 +32,7 @@ fn within_time<E>(limit: Duration, what: Str, work: fn() fails E) {
 fn await_two_relays(chief: web.Client, id: Str) -> List<Text> {
   var waiting = List<Text>()
   for _ in 0..600 {
-    waiting = chief.get_json<Report>("/notices/{id}").waiting()
+    waiting = waiting_on(chief.get_json<Report>("/notices/{id}"))
     if waiting.size == 2 { break }
     _ = tasks.sleep(100ms)
   }
@@ -72,14 +43,14 @@ fn await_two_relays(chief: web.Client, id: Str) -> List<Text> {
 fn choose_after_an_edit(chief: web.Client, relays: [Text]) {
   routine = post(chief, villages[..1], is_urgent: false, Clock.now() + 72h)
   _ = tasks.sleep(2s)
-  [picked] = chief.get_json<Report>("/notices/{routine.id}").waiting()
+  [picked] = waiting_on(chief.get_json<Report>("/notices/{routine.id}"))
     else panic("the routine notice didn't get one relay")
   other = relays.first_where(relay => relay != picked) else panic("there are 1,000")
 
   save_village(chief, 7, "en", has_power: false)
   within_time(2s, "the choice", () => {
     chosen = chief.post_json<Report>("/notices/{routine.id}/relays/{other}/ask", `{}`)
-    if chosen.waiting().size != 2 { panic("the chosen relay wasn't given the notice") }
+    if waiting_on(chosen).size != 2 { panic("the chosen relay wasn't given the notice") }
   })
 
   _ = chief.post("/notices/{routine.id}/withdraw", :json(`{}`))
@@ -110,7 +81,11 @@ fn main() {
     save_village(chief, at, if at < 100 { "en" } else { "kw" })
   }
 
-  relays = tasks.map_index(1_000, max_tasks: 4, at => enlist(url, chief, "relay{at}", "en").0)
+  relays = tasks.map_index(
+    1_000,
+    max_tasks: 4,
+    at => enlist(url, chief, "relay{at}", listing("Island FM", villages)).0,
+  )
   first_deadline = Clock.now() + 28h
   pressing =
     List.filled_by(499, at => post(chief, villages, is_urgent: true, first_deadline + 1s * at).id)
@@ -124,11 +99,11 @@ fn main() {
   // A relay that can help them all goes to the most pressing.
   suspended = relays.first_where(relay => not given.has(relay)) else panic("there are 1,000")
   put(chief, "/relays/{suspended}/standing", `{"standing":"suspended"}`)
-  (_, newcomer) = enlist(url, chief, "newcomer", "kw")
+  (_, newcomer) = enlist(url, chief, "newcomer", listing("Radio Kweyol", villages, "kw"))
   _ = tasks.sleep(10s)
   if newcomer.get_json<Inbox>("/inbox").notices.map(item => item.id) != pressing[..5] {
     panic("the new relay wasn't given the five nearest deadlines")
   }
 
-  if exec.stop(server, :term, 10s) is not :exited(0) { panic("the server didn't stop cleanly") }
+  stop(server)
 }

@@ -3,17 +3,7 @@ import exec
 import json { Json }
 import settings
 import tasks
-import ./built { open_session, put, start }
-
-data Progress is Json { relay: Text }
-
-data Report is Json {
-  id: Text,
-  reached: List<Text>,
-  uncovered: List<Text>,
-  held_back: List<Text>,
-  relays: List<Progress>,
-}
+import ./built { Report, open_session, put, start, stop }
 
 data Item is Json { is_withdrawn: Bool, told: Map<Text, Text> }
 data Inbox is Json { notices: List<Item> }
@@ -115,5 +105,5 @@ fn main() {
 
   if waiting.relays.size != 1 { panic("the reserves weren't released") }
 
-  if exec.stop(server, :term, 10s) is not :exited(0) { panic("the server didn't stop cleanly") }
+  stop(server)
 }
