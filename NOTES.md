@@ -28,11 +28,14 @@ None.
 13. Choosing a relay takes the notice from no other relay, and changes no other relay's answer or time
     to answer. It overrides neither a reserve nor a more pressing notice's turn.
 14. A relay never gets 200 for saying that it missed a settlement while its own confirmation counts there.
+15. Nothing that strangers store keeps an approved relay from answering.
 
 ## Other rules
 - One account speaks for one relay. Anyone can sign up and list one, but it's given nothing until an
   officer approves it.
-- Applications have no quota. Only sign-ups are limited, to 2,000 an hour from one address.
+- Applications have no quota, but for the memory that README.md gives them. Sign-ups are limited to
+  2,000 an hour from one address.
+- A suspended relay counts as a stranger when memory fills.
 - An approval is for the settlements and languages listed at that moment, and replaces the one before.
   Any others that the relay lists are pending, and count nowhere. Its other edits apply at once, and
   it can put back anything from its last approval.

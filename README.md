@@ -34,9 +34,25 @@ api $chief GET /notices/$notice  # The bay is reached, but is one relay short.
 Back up data/ before you upgrade from a build that has no reserves. Don't count on that build to open
 the data afterward.
 
-**Applications have no quota, so a public server needs a limit in front of it.** Anyone can sign up
-and list a relay, and none is ever deleted. One stranger can bury the real applicants in the list of
-relays, and store about 1 GB a day.
+## When memory fills
+Everything is kept in memory, up to a limit that's `STET_MEMORY`, as in `STET_MEMORY=2G`, or else the
+machine's. A *stranger* is anyone but an officer or an approved relay. A write that's refused for lack of
+room gets 507, and saves nothing.
+
+| Memory in use | What's refused from then on | What still works |
+|-|-|-|
+| 50% | Sign-ups, and strangers' listings | Everything else. An officer can still approve those who have applied |
+| 55% | Strangers' logins | All that officers and approved relays do, logins included, and replacements |
+| 75% | Confirmations, failures, replacements and any other write that adds data. The smallest get through a little longer | Reads, and until about 77%, logins and officers' posts and edits |
+
+So strangers can't take the memory past about 55%. Only notices, answers and the other writes of officers
+and approved relays can, and the log warns at 60%. Nothing is ever deleted, so **raise the limit and restart
+before it reaches 75%.** Do that too if strangers had already filled an earlier build's data. Keep the disk at
+twelve times the limit, since a full disk refuses writes from everyone.
+
+**Applications have no quota, so a public server needs a limit in front of it.** Anyone can sign up and
+list a relay. One stranger can bury the real applicants in the list of relays, or fill half of the memory, and
+then no new relay can join. With idempotency keys, which last a day, that takes only seconds at 512 MB.
 
 ## Routes
 | Who | Route | What it does |
@@ -203,6 +219,7 @@ These are proved of the functions that the routes and the job call:
 - That relays in older data are approved for what they list, and that older data has no reserves.
 - Who may read what, and that no reply to a relay gives away another's notices or reasons.
 - What survives races, crashes and a full disk.
+- That strangers leave memory for relays to log in and answer, and for their replacements.
 
 The quotas aren't proved. They're checked before each change is saved.
 

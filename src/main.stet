@@ -44,7 +44,10 @@ fn add_routes(edit router: http.Router<Text>) {
     () => jobs.when_due(
       database,
       saved => saved.reviews.times(it => it.due),
-      (saved, tx, id) => dispatch.review_next(edit saved, id, tx.now),
+      (saved, tx, id) => {
+        tx.allow_when_full()
+        dispatch.review_next(edit saved, id, tx.now)
+      },
     )
   )
 }

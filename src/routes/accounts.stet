@@ -2,7 +2,9 @@
 import error
 import server/http { Anyone, NoLimit, Request, Response, SignedIn, Staff }
 import server/members
+import server/saved_state { Draft }
 import server/verbs { Verbs }
+import /src/memory
 import /src/state { chief_role, database, officer_role }
 
 pub fn add_routes(edit router: http.Router<Text>) {
@@ -19,11 +21,17 @@ pub fn add_routes(edit router: http.Router<Text>) {
 
 // server/members limits the rate of these two itself.
 fn join(_: Anyone<NoLimit>, request: Request) -> Response {
+  if memory.is_full_for_applications() { fail memory.no_room() }
   members.sign_up_by_name(request, database)
 }
 
 fn log_in(_: Anyone<NoLimit>, request: Request) -> Response {
-  members.log_in_by_name(request, database)
+  is_full = memory.is_full_for_applicants_logins()
+  login = members.login_in(request, "name")
+  members.log_in(request, login, database, (Draft { state, tx }, member) => {
+    if is_full and memory.is_stranger(state, tx) { fail memory.no_room() }
+    member.to_response()
+  })
 }
 
 fn log_out(caller: SignedIn<Text>, request: Request) -> Response {

@@ -112,6 +112,7 @@ data Confirmation is Json { languages: Languages, missed: List<Text> = [] }
 
 fn confirm(caller: SignedIn<Text>, request: Request, id: Str, form: Confirmation) -> Response {
   response = database.write(request, caller, (state, tx) => {
+    tx.allow_when_full()
     answers.confirm(edit state, id, tx.user_id, form.languages, form.missed, tx.now)
     answered(state, id, tx.user_id, tx.now)
   })
@@ -128,6 +129,7 @@ data Failure is Json { reason: Reason = "" }
 
 fn report_failure(caller: SignedIn<Text>, request: Request, id: Str, form: Failure) -> Response {
   database.write(request, caller, (state, tx) => {
+    tx.allow_when_full()
     answers.report_failure(edit state, id, tx.user_id, form.reason, tx.now)
     answered(state, id, tx.user_id, tx.now)
   })

@@ -6,6 +6,7 @@ import server/http { Request, Response, SignedIn, Staff }
 import server/verbs { Verbs }
 import /src/dispatch
 import /src/island { Listing, Relay, ReserveSize, Scope, Standing }
+import /src/memory
 import /src/served
 import /src/state { State, database }
 import ./paging { Paging }
@@ -52,6 +53,7 @@ fn show_own(caller: SignedIn<Text>, request: Request) -> RelayView {
 }
 
 fn save_own(caller: SignedIn<Text>, request: Request, listing: Listing) -> Response {
+  is_full = memory.is_full_for_applications()
   database.write(request, caller, (state, tx) => {
     error.check(
       state.settlements.has(listing.based_in)
@@ -59,6 +61,7 @@ fn save_own(caller: SignedIn<Text>, request: Request, listing: Listing) -> Respo
       "based_in and reaches have to name known settlements",
       code: "unknown_settlement",
     )
+    if is_full and memory.is_stranger(state, tx) { fail memory.no_room() }
     var relay = state.relays.get(tx.user_id) else Relay { listing }
     relay.relist(listing)
     spec before = state

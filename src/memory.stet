@@ -1,0 +1,22 @@
+// Keeps memory for the office and its relays. Anyone can sign up, and no account or listing is ever
+// deleted, so strangers are refused well before the store starts to refuse everyone, at 75%.
+import error
+import serving
+import server/saved_state { Tx }
+import ./state { State, officer_role }
+
+// Half of the limit. That leaves room for notices and answers, and for the work of picking relays.
+pub fn is_full_for_applications() -> Bool { serving.lasts_past(50, 0) }
+
+// A little more, so that those who have applied can still log in once applications are refused.
+pub fn is_full_for_applicants_logins() -> Bool { serving.lasts_past(55, 0) }
+
+// Anyone but an officer or an approved relay.
+pub fn is_stranger(state: State, tx: Tx) -> Bool {
+  tx.role < officer_role
+    and state.relays.read(tx.user_id, relay => relay.standing is :approved) != true
+}
+
+pub fn no_room() -> error.Error {
+  error.new(507, "memory is too full for strangers", code: "memory")
+}
