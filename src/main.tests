@@ -325,6 +325,8 @@ fn set_up_relay(name: Str) -> Customer {
   helper = enlist(chief, "{name}-helper", church([place], daily_capacity: 3))
   _ = chief.post("/notices/{ids[2]}/relays/{scene.id_of(helper)}/ask", "")
   _ = relay.post("/inbox/{ids[1]}/fail", `{}`)
+  missed = json.object().put("languages", ["en"]).put("missed", [place])
+  _ = relay.post("/inbox/{ids[2]}/confirm", missed.finish())
   _ = chief.put("/reserve", `{"places":0,"release_at":"18:00"}`)
   spare = scene.log_in(name)
   Customer {
