@@ -79,19 +79,24 @@ fn within_cpu<R: Copy + Owned, E: Copy>(limit: Duration, work: fn() -> R fails E
   tasks.isolated(limits: tasks.Limits { cpu: :total(limit) }, work)
 }
 
+// Runs the job's step for the review with the earliest time.
+fn after_step(state: State, now: Moment) -> State {
+  (id, _) = state.reviews.all().to_list().min_by(((_, review)) => review.at)
+    else panic("the notices are still open")
+  within_cpu(2s, () => {
+    var after = copy state
+    dispatch.review_next(edit after, id, now)
+    after
+  })
+}
+
 // Runs the job until the notice has a relay. The island is edited before each step.
 fn relays_amid_edits(before: State, id: Str) -> List<Text> {
   var state = copy before, now = monday_morning()
   while state.relays_given(id).is_empty() {
     now += 1s
     dispatch.review_all_soon(edit state, now)
-    (next, _) = state.reviews.all().to_list().min_by(((_, review)) => review.at)
-      else panic("the notices are still open")
-    state = within_cpu(2s, () => {
-      var after = copy state
-      dispatch.review_next(edit after, next, now)
-      after
-    })
+    state = after_step(state, now)
   }
 
   state.relays_given(id)
@@ -124,4 +129,23 @@ test "a choice soon succeeds on a crowded island, straight after an edit" {
   })
 
   expect chosen == ["bob"]
+}
+
+test "a backlog of small notices on a crowded island doesn't pay for the crowd at every step" {
+  set_time_limit(5m)
+  now = monday_morning()
+  var state = crowded_island(:out_of_reach)
+  for id in 0..100 { dispatch.withdraw(edit state, "{id}") }
+  dispatch.review_all_soon(edit state, now)
+  for id in 0..100 {
+    dispatch.post(edit state, "small-{id}", notice_for(["bay"]), now)
+  }
+
+  state.relays.put("ann", approved(church(["bay"], daily_capacity: 100)))
+
+  within_cpu(10s, () => {
+    var later = copy state
+    for _ in 0..100 { later = after_step(later, now) }
+    for id in 0..100 { expect later.relays_given("small-{id}").size == 1 }
+  })
 }

@@ -168,8 +168,10 @@ fn clear_needless_rivals(edit state: State, id: Str, now: Moment) {
     any other: Text { is_waiting_ahead(old state, other, id, now) }
   }
 
-  first = clear_to_first_in_need(edit state, now) else return
-  prove is_served(state, first, now) == is_served(old state, first, now)
+  clear_needless(edit state, now)
+  prove every other: Text {
+    is_served(state, other, now) == is_served(old state, other, now)
+  }
 }
 
 // What the relay could do for the notice. If it can't be given it, this fails and says why.
@@ -324,7 +326,23 @@ fn try_review(edit state: State, id: Str, now: Moment) -> Bool {
     return true
   }
 
-  picked = pick(state, id, notice, now)
+  try_picks(edit state, id, notice, pick(state, id, notice, now), now)
+}
+
+// The same, for an open notice whose relays have been picked.
+fn try_picks(edit state: State, id: Str, notice: Notice, picked: [Offer], now: Moment) -> Bool {
+  proved require state.notices.row(id) is some(saved) and identical(saved, notice)
+  proved require notice.is_open(now), fills_gaps(state, id, notice, picked, now)
+  proved require every offer in picked {
+    any place in notice.audience { could_help(state, id, offer.relay, place, now) }
+  }
+
+  claim if not result {
+    identical(state, old state) and rivals(state, notice, now) > 0
+  }
+
+  claim if result { is_reviewed(old state, state, id, now) }
+
   if not leaves_room(state, notice, picked, now) { return false }
   assign(edit state, id, notice, picked, now)
   proof picks_serve(old state, state, id, notice, picked, now)
@@ -363,6 +381,7 @@ fn pick(state: State, id: Str, notice: Notice, now: Moment) -> List<Offer> {
 
   claim fills_gaps(state, id, notice, result, now)
   claim every offer in result { is_free(state, id, offer.relay, now) }
+  claim result.is_empty() == is_served(state, id, now)
 
   // Nobody's capacity is spent for nothing: without any one of them, some settlement would be
   // short.
@@ -497,77 +516,92 @@ pub fn review_next(edit state: State, id: Str, now: Moment) {
     is_served(state, other, now) == is_served(old state, other, now)
   }
 
+  if serve_most_pressing(edit state, now) is not none { return }
+
   // This is all one change, or an edit of the island could make the rivals due again partway.
-  first = clear_to_first_in_need(edit state, now) else return
-  spec cleared = state
-  review(edit state, first, now)
-  proof served.others_stay_served(cleared, state, now)
+  clear_needless(edit state, now)
+  _ = serve_most_pressing(edit state, now)
 }
 
-// Finds the most pressing notice that's due and that a relay could help, and finishes the reviews
-// that are due ahead of it, which have nobody to ask.
-fn clear_to_first_in_need(edit state: State, now: Moment) -> Text? {
-  claim only_clears(old state, state, now)
+// Gives relays to the most pressing notice that's due, and returns its id. If no relay can help
+// that one, this changes nothing.
+fn serve_most_pressing(edit state: State, now: Moment) -> Text? {
   claim if all_stay_served(old state, now) { all_stay_served(state, now) }
-  claim if terms.has_date(now) and has_true_priorities(old state) {
-    match result {
-      some(id) => state.notices.row(id) is some(notice)
-        and notice.is_open(now)
-        and not is_served(state, id, now)
-        and rivals(state, notice, now) == 0
-      none => every id: Text { not is_due(state, id, now) }
-    }
+  claim match result {
+    some(id) => is_reviewed(old state, state, id, now)
+      and is_served(state, id, now)
+      and not is_served(old state, id, now)
+    none => identical(state, old state)
   }
 
-  roster = Roster.of(state, now)
+  claim if result is none and has_true_priorities(state) and all_due_are_in_need(state, now) {
+    every id: Text { not is_due(state, id, now) }
+  }
+
+  id = try most_pressing_due(state, now)
+  notice = state.notice(id)
+  if not notice.is_open(now) { return none }
+  picked = pick(state, id, notice, now)
+  if picked.is_empty() or not try_picks(edit state, id, notice, picked, now) { return none }
+  proof served.others_stay_served(old state, state, now)
+  id
+}
+
+fn most_pressing_due(state: State, now: Moment) -> Text? {
+  claim match result {
+    some(id) => is_due(state, id, now)
+      and if has_true_priorities(state) and state.notices.row(id) is some(notice) {
+        rivals(state, notice, now) == 0
+      }
+    none => every id: Text { not is_due(state, id, now) }
+  }
+
   ids = state.reviews.all_by(it => it.priority).keys()
   prove every id: Text { ids.has(id) == (state.reviews.row(id) is not none) }
-  prove every i in 0..ids.size, j in i..ids.size { not outranks(old state, ids[j], ids[i]) }
+  prove every i in 0..ids.size, j in i..ids.size { not outranks(state, ids[j], ids[i]) }
+
+  first = try ids.first_where(id => state.is_review_due(id, now))
+  prove every other: Text {
+    if is_due(state, other, now) { not outranks(state, other, first) }
+  }
+
+  first
+}
+
+// Finishes every review that's due but has nobody to ask.
+fn clear_needless(edit state: State, now: Moment) {
+  claim only_clears(old state, state, now)
+  claim if all_stay_served(old state, now) { all_stay_served(state, now) }
+  claim if terms.has_date(now) { all_due_are_in_need(state, now) }
+
+  roster = Roster.of(state, now)
+  ids = state.reviews.all().keys()
+  prove every id: Text { ids.has(id) == (state.reviews.row(id) is not none) }
 
   for done, id in ids {
     invariant only_clears(old state, state, now)
     invariant roster.is_true_of(state, now)
     invariant if all_stay_served(old state, now) { all_stay_served(state, now) }
     invariant if terms.has_date(now) {
-      every i in 0..done { not is_due(state, ids[i], now) }
+      every i in 0..done {
+        if is_due(state, ids[i], now) { is_in_need(old state, ids[i], now) }
+      }
     }
 
     if not state.is_review_due(id, now) { continue }
     spec before = state
+    prove is_served(state, id, now) == is_served(old state, id, now)
     notice = state.notice(id)
     if not notice.is_open(now) {
       state.reviews.remove(id)
-    } else if roster.could_help(state, id, notice, now) {
-      // Those ahead of it are no longer due, and the rest are no more pressing, so it has no rival.
-      prove if terms.has_date(now) {
-        every other: Text {
-          if is_due(state, other, now) { not outranks(old state, other, id) }
-        }
-      }
-
-      prove if terms.has_date(now) and has_true_priorities(old state) {
-        has_true_priorities(state) and is_due(state, id, now)
-      }
-
-      prove if terms.has_date(now) and has_true_priorities(old state) {
-        every other: Text {
-          if is_due(state, other, now) { not outranks(state, other, id) }
-        }
-      }
-
-      prove if terms.has_date(now) and has_true_priorities(old state) {
-        rivals(state, notice, now) == 0
-      }
-
-      return id
-    } else {
+    } else if not roster.could_help(state, id, notice, now) {
       plan_next(edit state, id, notice, now)
     }
 
     proof served.others_stay_served(before, state, now)
   }
 
-  none
+  prove every id: Text { is_served(state, id, now) == is_served(old state, id, now) }
 }
 
 fn assign(edit state: State, id: Str, notice: Notice, picked: [Offer], now: Moment) {

@@ -56,6 +56,17 @@ spec fn outranks(state: State, id: Str, other_id: Str) -> Bool {
   if one.is_urgent == other.is_urgent { one.deadline < other.deadline } else { one.is_urgent }
 }
 
+// The notice is open, and is short where a relay could help.
+spec fn is_in_need(state: State, id: Str, now: Moment) -> Bool {
+  state.notices.row(id) is some(notice) and notice.is_open(now) and not is_served(state, id, now)
+}
+
+spec fn all_due_are_in_need(state: State, now: Moment) -> Bool {
+  every id: Text {
+    if is_due(state, id, now) { is_in_need(state, id, now) }
+  }
+}
+
 // Nothing has changed but the reviews of notices that have closed or are served.
 spec fn only_clears(before: State, after: State, now: Moment) -> Bool {
   identical(after, State { ..before, reviews: after.reviews }) and every id: Text {
