@@ -129,6 +129,7 @@ fn covered(sets: [BitSet], twice: Bool) -> BitSet {
       in_one.has(bit) == any i in 0..done { sets[i].has(bit) }
     }
 
+    // A bit is in two sets once it turns up in a later one than the first that had it.
     invariant every bit: Int {
       in_two.has(bit) == any i in 0..done, j in 0..i { sets[i].has(bit) and sets[j].has(bit) }
     }
