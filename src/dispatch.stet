@@ -448,6 +448,14 @@ fn next_change(state: State, id: Str, notice: Notice, now: Moment) -> Moment {
   }
 
   for row in state.assignments.all().under(id) {
+    invariant every relay: Text {
+      if state.assignments.row((id, relay)) is some(given)
+          and given.answer is :pending
+          and now < given.answer_by {
+        at <= given.answer_by or _rest.rows_left().has((id, relay))
+      }
+    }
+
     given = row.value()  // `values` would copy every confirmation's settlements.
     if given.answer is :pending and now < given.answer_by { at = min(at, given.answer_by) }
   }
@@ -456,27 +464,26 @@ fn next_change(state: State, id: Str, notice: Notice, now: Moment) -> Moment {
 }
 
 // Call this when a settlement, a relay or a reserve has changed, since that can open a gap or offer
-// a way to fill one. Each review is then a change of its own, so that other writers needn't wait
-// for them all.
+// a way to fill one. The job then serves each notice in a change of its own, so that other writers
+// needn't wait for them all.
 pub fn review_all_soon(edit state: State, now: Moment) {
   claim identical(state, State { ..old state, reviews: state.reviews })
   claim only_makes_due(old state, state, now)
   claim every id: Text { stays_served(state, id, now) }
 
-  // No review is put off, so one that's already waiting keeps its turn.
+  // No review is put off.
   claim every id: Text {
     if (old state).reviews.row(id) is some(was) and state.reviews.row(id) is some(planned) {
       planned.at <= was.at
     }
   }
 
-  // The job goes through them by time, so those that weren't yet due join in order of priority.
-  ids = state.reviews.all_by(it => it.priority).keys()
+  ids = state.reviews.all().keys()
   prove every id: Text {
     if state.reviews.row(id) is not none { ids.has(id) }
   }
 
-  for rank, id in ids {
+  for done, id in ids {
     invariant every other: Text {
       match ((old state).reviews.row(other), state.reviews.row(other)) {
         (some(was), some(planned)) => planned == Review { ..was, at: min(planned.at, was.at) }
@@ -484,13 +491,12 @@ pub fn review_all_soon(edit state: State, now: Moment) {
       }
     }
 
-    invariant every i in 0..rank {
+    invariant every i in 0..done {
       if state.reviews.row(ids[i]) is some(planned) { planned.at <= min(now, planned.deadline) }
     }
 
-    at = now - 1ms * (ids.size - rank)
     _ = state.reviews.update(id, planned => {
-      planned.at = min(planned.at, min(at, planned.deadline))
+      planned.at = min(planned.at, min(now, planned.deadline))
     })
   }
 }
@@ -509,7 +515,7 @@ pub fn review_next(edit state: State, id: Str, now: Moment) {
     }
   }
 
-  // A step has to change its own row's time. An earlier one keeps its turn.
+  // A step has to change its own row's time. An earlier one keeps it due.
   _ = state.reviews.update(id, planned => { planned.at -= 1ms })
   proof served.others_stay_served(old state, state, now)
   prove every other: Text {
