@@ -90,11 +90,11 @@ fn main() {
   pressing =
     List.filled_by(499, at => post(chief, villages, is_urgent: true, first_deadline + 1s * at).id)
 
-  given = post_amid_edits(chief)
-
   for at in 100..400 { save_village(chief, at, "en") }
   choose_after_an_edit(chief, relays)
   for at in 100..400 { save_village(chief, at, "kw") }
+
+  given = post_amid_edits(chief)
 
   // A relay that can help them all goes to the most pressing.
   suspended = relays.first_where(relay => not given.has(relay)) else panic("there are 1,000")
