@@ -43,7 +43,8 @@ room gets 507, and saves nothing.
 |-|-|-|
 | 50% | Sign-ups, and strangers' listings | Everything else. An officer can still approve those who have applied |
 | 55% | Strangers' logins | All that officers and approved relays do, logins included, and replacements |
-| 75% | Confirmations, failures, replacements and any other write that adds data. The smallest get through a little longer | Reads, and until about 77%, logins and officers' posts and edits |
+| 70% | New idempotency keys from a relay that has used 1,000 in a day | The same, and that relay's writes without a key |
+| 75% | Confirmations, failures, replacements and any other write that adds data. The smallest get through a little longer | Most reads, and until about 77%, logins and officers' posts and edits |
 
 So strangers can't take the memory past about 55%. Only notices, answers and the other writes of officers
 and approved relays can, and the log warns at 60%. Nothing is ever deleted, so **raise the limit and restart
@@ -52,7 +53,7 @@ twelve times the limit, since a full disk refuses writes from everyone.
 
 **Applications have no quota, so a public server needs a limit in front of it.** Anyone can sign up and
 list a relay. One stranger can bury the real applicants in the list of relays, or fill half of the memory, and
-then no new relay can join. With idempotency keys, which last a day, that takes only seconds at 512 MB.
+then no new relay can join. With idempotency keys, which last a day, that takes under a minute at 512 MB.
 
 ## Routes
 | Who | Route | What it does |
@@ -129,9 +130,8 @@ machine's own time never goes back. **Keep that time right:** if it jumps past a
 and is put back, the notice is in no inbox and gets no replacements.
 
 **Nothing is proved about how long the work takes,** and work that takes too long is dropped unsaved. So
-where a rule says that something succeeds, that's only if it finishes in time. Near the quotas, a valid
-choice of a relay can get 422, and a notice can go without relays for as long as the island keeps
-changing. REVIEWS.md has both cases.
+where a rule says that something succeeds, that's only if it finishes in time. The timings below say how
+much there is to spare.
 
 In these rules:
 - A relay *covers*, or *can tell*, only what it both lists and is approved for.
@@ -206,8 +206,8 @@ These are proved of the functions that the routes and the job call:
 
 ## What's only tested
 - That the background job comes to each review that's due, promptly, however often the island changes.
-  The proofs say when a review is due and what it does, but not that it ever runs. Near the quotas it
-  can fail to, as above.
+  The proofs say when a review is due and what it does, but not that it ever runs. Tests limit its
+  work, and a choice's, on islands that fill the quotas.
 - How long a relay has to answer, which of two equally useful relays is picked, and the order of
   `held_back`.
 - That each route passes on what it was sent, accepts a valid request, and replies with what those
@@ -223,16 +223,32 @@ These are proved of the functions that the routes and the job call:
 
 The quotas aren't proved. They're checked before each change is saved.
 
-At the quotas, with 1,000 relays that each reach all 500 settlements, picking relays took about 0.7 s.
-With 480 notices open there and no other capacity, one relay took about 2 s to be given 300 of them.
-On large islands where a relay edited its listing without a pause, such a backlog went at 3 notices a
-second, and other writes waited up to 1.2 s. With about 500 notices that each had many relays or many
-short settlements, they waited up to 10 s.
+## Timings
+These are the worst that were measured on four cores, with 500 settlements, 1,000 relays and up to 600 open
+notices. The islands had relays that each reach one settlement, half of them or all, with up to 1,000 relays
+on every notice, and some had the longest ids and eight languages.
 
-At the quotas, choosing a relay took about 10 ms, or 0.4 s once the notice had 1,000 relays. Straight
-after an edit of the island, with 499 more pressing notices due for a review, it took about 0.7 s. Where
-those had many relays or many short settlements, it took over 4 s, or got 422.
+| What | Worst time |
+|-|-|
+| A post, or an answer that needs replacements | 0.6 s |
+| Finding relays for a post that has to wait, while the island keeps changing and no more pressing notice can be helped | 0.4 s |
+| An officer's choice, straight after an edit of the island or with 1,000 relays on the notice | 0.4 s |
+| An edit, or its wait for the background job | 0.4 s |
+| Each notice of a backlog, as after midnight, a release or the return of power | 0.5 s |
 
-A release hands out its backlog one notice at a time, as midnight does. With 1,000 relays that each
-reach one settlement, 500 held notices took 11 s. Where each reaches about 500, and all are released,
-each notice took 1 to 1.5 s, so a long backlog there takes minutes.
+A backlog goes one notice at a time, most pressing first. So 600 notices to every settlement can take five
+minutes, where every relay reaches everywhere. Where each relay reaches one settlement, 500 took 18 s.
+Notices to one settlement each took under 3 s in all.
+
+The work after an edit also grows with the open notices' confirmations, by about a second for each 30
+million settlements that they name, which take 3 GB of memory. It took 1.3 s at that size, without a server.
+At about five times that size it would be dropped as too slow, and no waiting notice would be served until
+some had closed.
+
+`stet test --scripts` runs the built server on the largest island, and with its memory filled by strangers.
+Two longer scripts are left out of that, and take about 3 and 10 minutes:
+
+    stet build
+    for script in slow/*.stet; do
+      DATA=$(mktemp -d) PROGRAM=$PWD/tmp/main PORT=8091 URL=http://127.0.0.1:8091 stet run $script
+    done
