@@ -4,8 +4,8 @@ import ./sample { church, island_with, monday_morning, notice_for, radio }
 // The radio can tell everyone, so it's the only one asked.
 fn posted() -> State {
   var state = island_with([
-    ("fm", radio(["town", "bay", "hill"], ["en", "kweyol", "fr"])),
-    ("chapel", church(["hill"], ["kweyol"])),
+    ("fm", radio(["town", "bay", "hill"], ["en", "kw", "fr"])),
+    ("chapel", church(["hill"], ["kw"])),
   ])
   dispatch.post(edit state, "n", notice_for(["bay", "hill", "town"]), monday_morning())
   state
@@ -36,7 +36,7 @@ test "a language that nobody uses reaches nobody" {
 
 test "a missed place isn't reached, and a second confirmation adds to the first" {
   var state = posted()
-  state.confirm("fm", ["en", "kweyol"], missed: ["bay"])
+  state.confirm("fm", ["en", "kw"], missed: ["bay"])
   expect state.report().reached == ["hill", "town"]
   state.confirm("fm", ["en"])
   expect state.report().unreached.is_empty()
@@ -46,7 +46,7 @@ test "a failure brings a replacement, which reaches only what it covers" {
   var state = posted()
   state.give_up("fm")
   expect state.report().uncovered == ["bay", "town"]
-  state.confirm("chapel", ["kweyol"])
+  state.confirm("chapel", ["kw"])
   expect state.report().reached == ["hill"]
 }
 
@@ -68,14 +68,14 @@ test "a later listing doesn't change who was reached" {
 test "a place that isn't approved isn't reached, and may be named as missed" {
   var state = posted()
   state.give_up("fm")
-  expect state.relays.update("chapel", it => { it.listing = church(["hill", "town"], ["kweyol"]) })
-  state.confirm("chapel", ["kweyol"], missed: if each(true, false) { ["town"] } else { [] })
+  expect state.relays.update("chapel", it => { it.listing = church(["hill", "town"], ["kw"]) })
+  state.confirm("chapel", ["kw"], missed: if each(true, false) { ["town"] } else { [] })
   expect state.report().reached == ["hill"]
 }
 
 test "an answer is refused if it's unasked, unlisted, late or unapproved" {
   var state = posted()
-  expect state.confirm("chapel", ["kweyol"]) fails error.Error { status: 404, .. }
+  expect state.confirm("chapel", ["kw"]) fails error.Error { status: 404, .. }
   expect state.confirm("fm", ["es"]) fails error.Error { status: 400, .. }
   expect state.confirm("fm", ["en"], missed: ["bya"]) fails error.Error { status: 400, .. }
 

@@ -11,16 +11,14 @@ test "a notice goes to one relay for each settlement, and an urgent one to two" 
 }
 
 test "a relay has to reach the settlement, and share a language with it" {
-  var state = island_with([("a", church(["hill"])), ("b", church(["town"], ["kweyol"]))])
+  var state = island_with([("a", church(["hill"])), ("b", church(["town"], ["kw"]))])
   post(edit state, "n", notice_for(["hill"]), monday_morning())
   expect state.relays_given("n").is_empty()
 }
 
 test "a radio needs power where it's based, and not where it's heard" {
-  var state = island_with([
-    ("dark", radio(["hill"], ["kweyol"])),
-    ("lit", radio(["town", "hill"], ["kweyol"])),
-  ])
+  var state =
+    island_with([("dark", radio(["hill"], ["kw"])), ("lit", radio(["town", "hill"], ["kw"]))])
   post(edit state, "n", notice_for(["hill"], is_urgent: true), monday_morning())
   expect state.relays_given("n") == ["lit"]
 }

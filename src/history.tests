@@ -39,7 +39,7 @@ type Event =
 data Shape { reaches: PlaceMask, languages: LanguageMask, capacity: Few, needs_electricity: Bool }
 
 const places: List<SettlementId> = ["bay", "hill", "town"]
-const languages: List<Language> = ["en", "kweyol"]
+const languages: List<Language> = ["en", "kw"]
 
 fn pick<T: Copy>(all: [T], mask: Int) -> List<T> {
   List.filled_by(all.size, at => at).filter(at => ((mask >> at) & 1) == 1).map(at => all[at])

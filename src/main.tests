@@ -15,7 +15,7 @@ with scenarios
 test "a silent relay is replaced, even across a restart" {
   with_office(chief => {
     save_settlement(chief, "bay")
-    for name in ["ann", "bo"] { _ = enlist(chief, name, church(["bay"])) }
+    for name in ["ann", "bob"] { _ = enlist(chief, name, church(["bay"])) }
     id = post_notice(chief, ["bay"])
     wait(5h + 59m)
     expect stages(chief, id) == "ann waiting"
@@ -23,7 +23,7 @@ test "a silent relay is replaced, even across a restart" {
     kill()
     start([])
     wait(2m)
-    expect stages(chief, id) == "ann overdue, bo waiting"
+    expect stages(chief, id) == "ann overdue, bob waiting"
 
     wait(6h)
     expect chief.get("/notices/{id}").json_at("uncovered") == `["bay"]`
@@ -34,26 +34,26 @@ test "a relay is replaced when it loses power, steps back or is suspended" {
   with_office(chief => {
     save_settlement(chief, "bay")
     _ = enlist(chief, "ann", radio(["bay"]))
-    (bo, cy) = (enlist(chief, "bo", church(["bay"])), enlist(chief, "cy", church(["bay"])))
-    _ = enlist(chief, "di", church(["bay"]))
+    (bob, cat) = (enlist(chief, "bob", church(["bay"])), enlist(chief, "cat", church(["bay"])))
+    _ = enlist(chief, "dan", church(["bay"]))
     id = post_notice(chief, ["bay"])
 
     save_settlement(chief, "bay", has_power: false)
     wait(1s)
-    expect stages(chief, id) == "ann unable, bo waiting"
+    expect stages(chief, id) == "ann unable, bob waiting"
 
-    _ = bo.put("/relay", json.encode(Listing {
+    _ = bob.put("/relay", json.encode(Listing {
       ..church(["bay"]),
-      name: "bo",
+      name: "bob",
       is_available: false,
     }))
 
     wait(1s)
-    expect stages(chief, id) == "ann unable, bo unable, cy waiting"
+    expect stages(chief, id) == "ann unable, bob unable, cat waiting"
 
-    _ = chief.put("/relays/{cy.get("/relay").text_at("id")}/standing", `{"standing":"suspended"}`)
+    _ = chief.put("/relays/{cat.get("/relay").text_at("id")}/standing", `{"standing":"suspended"}`)
     wait(1s)
-    expect stages(chief, id) == "ann unable, bo unable, cy unable, di waiting"
+    expect stages(chief, id) == "ann unable, bob unable, cat unable, dan waiting"
   })
 }
 
@@ -123,15 +123,15 @@ test "nor can a routine notice's replacement, though it gets whatever they leave
   left_over = each(0, 1)
   with_office(chief => {
     save_settlement(chief, "bay")
-    bo = enlist(chief, "bo", church(["bay"], daily_capacity: 1))
+    bob = enlist(chief, "bob", church(["bay"], daily_capacity: 1))
     routine = post_notice(chief, ["bay"])
     urgent = post_urgent_backlog(chief)
     _ = enlist(chief, "ann", church(["bay"], daily_capacity: 10 + left_over))
-    expect bo.post("/inbox/{routine}/fail", `{}`).status() == 200
+    expect bob.post("/inbox/{routine}/fail", `{}`).status() == 200
     wait(10s)
     expect urgent.all(id => stages(chief, id) == "ann waiting")
     expect stages(chief, routine)
-      == if left_over == 0 { "bo failed" } else { "ann waiting, bo failed" }
+      == if left_over == 0 { "bob failed" } else { "ann waiting, bob failed" }
   })
 }
 
@@ -156,15 +156,15 @@ test "a post and a replacement get their relays, though another relay never stop
   with_office(chief => {
     for place in ["bay", "hill", "town"] { save_settlement(chief, place) }
     for _ in 0..10 { _ = post_urgent_backlog(chief) }
-    (ann, _) = (enlist(chief, "ann", church(["hill"])), enlist(chief, "bo", church(["hill"])))
-    cy = enlist(chief, "cy", church(["town"]))
+    (ann, _) = (enlist(chief, "ann", church(["hill"])), enlist(chief, "bob", church(["hill"])))
+    cat = enlist(chief, "cat", church(["town"]))
     wait(2s)
     routine = post_notice(chief, ["hill"])
 
     var urgent = ""
     for turn in 0..60 {
       listing = Listing { ..church(["town"]), is_available: turn % 2 == 0 }
-      expect cy.put("/relay", json.encode(listing)).status() == 200
+      expect cat.put("/relay", json.encode(listing)).status() == 200
       if turn == 2 {
         expect ann.post("/inbox/{routine}/fail", `{}`).status() == 200
         body = notice_body(["hill"], is_urgent: true, deadline: "2027-03-04T09:00:00Z")
@@ -172,8 +172,8 @@ test "a post and a replacement get their relays, though another relay never stop
       }
     }
 
-    expect stages(chief, urgent) == "ann waiting, bo waiting"
-    expect stages(chief, routine) == "ann failed, bo waiting"
+    expect stages(chief, urgent) == "ann waiting, bob waiting"
+    expect stages(chief, routine) == "ann failed, bob waiting"
   })
 }
 
@@ -213,13 +213,13 @@ test "new capacity goes to an urgent notice, though a post and a new date race w
 test "two relays that fail at the same time get two different replacements" {
   with_office(chief => {
     save_settlement(chief, "bay")
-    relays = ["ann", "bo", "cy", "di", "ed"].map(name => enlist(chief, name, church(["bay"])))
+    relays = ["ann", "bob", "cat", "dan", "ed"].map(name => enlist(chief, name, church(["bay"])))
     id = post_notice(chief, ["bay"], is_urgent: true)
     _ = simulate(
       only: [],
       () => tasks.map_index(2, at => relays[at].post("/inbox/{id}/fail", `{}`)),
     )
-    expect stages(chief, id) == "ann failed, bo failed, cy waiting, di waiting"
+    expect stages(chief, id) == "ann failed, bob failed, cat waiting, dan waiting"
   })
 }
 
@@ -231,14 +231,14 @@ test "whatever crashes, a failure is saved with its replacement, and a retry pos
   set_time_limit(5m)
   with_office(chief => {
     save_settlement(chief, "bay")
-    (ann, _) = (enlist(chief, "ann", church(["bay"])), enlist(chief, "bo", church(["bay"])))
+    (ann, _) = (enlist(chief, "ann", church(["bay"])), enlist(chief, "bob", church(["bay"])))
     id = post_notice(chief, ["bay"])
     (failed, posted) = simulate(() => {
       (ann.post("/inbox/{id}/fail", `{}`), post_once(chief, "/notices", notice_body(["bay"])))
     })
 
     outcome = stages(chief, id)
-    expect outcome == "ann failed, bo waiting"
+    expect outcome == "ann failed, bob waiting"
       or (outcome == "ann waiting" and failed.end is not :status(200))
 
     retried = post_once(chief, "/notices", notice_body(["bay"]))

@@ -8,19 +8,15 @@ pub fn monday_morning() -> Moment {
   time.parse("2027-03-01T09:00:00Z") else panic("it's a valid time")
 }
 
-// The bay speaks English, the hill Kweyol and the town both. The hill has no power.
+// The bay uses `en`, the hill `kw` and the town both. The hill has no power.
 pub fn island_with(relays: [(Str, Listing)]) -> State {
   var state = State {}
   state.settlements.put("bay", Settlement { name: "Bay", languages: ["en"], has_power: true })
-  state.settlements.put("hill", Settlement {
-    name: "Hill",
-    languages: ["kweyol"],
-    has_power: false,
-  })
+  state.settlements.put("hill", Settlement { name: "Hill", languages: ["kw"], has_power: false })
 
   state.settlements.put("town", Settlement {
     name: "Town",
-    languages: ["en", "kweyol"],
+    languages: ["en", "kw"],
     has_power: true,
   })
 

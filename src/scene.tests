@@ -97,7 +97,7 @@ pub fn post_notice(officer: TestClient, audience: [Str], is_urgent: Bool = false
   officer.post("/notices", notice_body(audience, is_urgent)).text_at("id")
 }
 
-// The relays that have been given a notice, as in "ann failed, bo waiting".
+// The relays that have been given a notice, as in "ann failed, bob waiting".
 pub fn stages(officer: TestClient, id: Str) -> Text {
   report = officer.get("/notices/{id}")
   List

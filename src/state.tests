@@ -5,10 +5,10 @@ import ./island { ClockTime, ReserveSize }
 import ./notice { Answer }
 import ./sample { approved, church, island_with, monday_morning, notice_for, radio }
 
-// Ann's church takes two notices a day, and has been given "first". Bo's radio has no power.
+// Ann's church takes two notices a day, and has been given "first". Bob's radio has no power.
 fn usual_state() -> State {
   var state =
-    island_with([("ann", church(["bay", "hill"], daily_capacity: 2)), ("bo", radio(["hill"]))])
+    island_with([("ann", church(["bay", "hill"], daily_capacity: 2)), ("bob", radio(["hill"]))])
   give(edit state, "first", "ann")
   state
 }
@@ -55,7 +55,7 @@ test "only an officer changes the clock, the settlements and the notices" {
 }
 
 test "a relay sets its listing, and an officer its standing" {
-  user = each("officer", "ann", "bo")
+  user = each("officer", "ann", "bob")
   expect is_allowed(user, state => {
     _ = state.relays.update("ann", ann => { ann.listing.daily_capacity = 5 })
   }) == (user == "ann")
@@ -75,11 +75,14 @@ test "only an officer gives an approval, for what the relay lists at that moment
   fair = approved(church(["town"]))
   wrong = each(
     Relay { ..fair, approval: church(["town", "bay"]).scope() },
-    Relay { ..fair, approval: church(["town"], ["en", "kweyol"]).scope() },
+    Relay { ..fair, approval: church(["town"], ["en", "kw"]).scope() },
     Relay { ..fair, standing: :suspended },
   )
   expect not before.allows(user, state => state.relays.put("ann", wrong))
-  expect not is_allowed("cy", state => state.relays.put("cy", Relay { ..fair, standing: :applied }))
+  expect not is_allowed("cat", state => state.relays.put("cat", Relay {
+    ..fair,
+    standing: :applied,
+  }))
 }
 
 test "a relay's version rises when, and only when, its settlements or languages change" {
@@ -99,8 +102,8 @@ test "a relay's version rises when, and only when, its settlements or languages 
 
 test "nothing is removed, and a posted notice can only be withdrawn or escalated" {
   var before = usual_state()
-  before.relays.put("cy", Relay { listing: church(["bay"]), standing: :applied })
-  expect not before.allows("cy", state => state.relays.remove("cy"))
+  before.relays.put("cat", Relay { listing: church(["bay"]), standing: :applied })
+  expect not before.allows("cat", state => state.relays.remove("cat"))
   expect not before.allows("officer", state => state.settlements.remove("town"))
   expect not before.allows("officer", state => {
     state.notices.remove("first")
@@ -167,8 +170,8 @@ test "only an officer sets a reserve" {
   }) == (user == "officer")
 
   own_reserve: ReserveSize? = each(none, some(0))
-  expect is_allowed("cy", state => {
-    state.relays.put("cy", Relay { listing: church(["bay"]), own_reserve })
+  expect is_allowed("cat", state => {
+    state.relays.put("cat", Relay { listing: church(["bay"]), own_reserve })
   }) == (own_reserve is none)
 }
 
@@ -215,7 +218,7 @@ test "capacity can't be won back by setting the clock" {
   var before = usual_state()
   turn_back(edit before, count)
   expect not before.allows("officer", state => state.carryovers.remove("ann"))
-  expect not before.allows("bo", state => turn_back(edit state, 3))
+  expect not before.allows("bob", state => turn_back(edit state, 3))
   expect before.allows("officer", state => give(edit state, "second", "ann", later_by: -24h))
     == (count == 1)
 }
@@ -233,9 +236,9 @@ test "no notice takes capacity that a more pressing one may need" {
 test "no notice is given to a relay that can't work" {
   var before = usual_state()
   has_power = each(true, false)
-  before.relays.put("bo", approved(radio(["hill", "bay"])))
+  before.relays.put("bob", approved(radio(["hill", "bay"])))
   expect before.settlements.update("hill", hill => { hill.has_power = has_power })
-  expect before.allows("officer", state => give(edit state, "first", "bo")) == has_power
+  expect before.allows("officer", state => give(edit state, "first", "bob")) == has_power
 }
 
 fn answer_first(edit state: State, answer: Answer) {
@@ -247,7 +250,7 @@ fn confirm_first(edit state: State, place: Text, language: Text) {
 }
 
 test "only a relay answers for itself" {
-  user = each("officer", "ann", "bo", "")
+  user = each("officer", "ann", "bob", "")
   expect is_allowed(user, state => confirm_first(edit state, "bay", "en")) == (user == "ann")
 }
 
@@ -265,15 +268,15 @@ test "a suspended relay can't answer" {
 
 test "a closed notice can't be answered, or given to another relay" {
   var before = usual_state()
-  before.relays.put("cy", approved(church(["bay"])))
-  expect before.allows("", state => give(edit state, "first", "cy"))
+  before.relays.put("cat", approved(church(["bay"])))
+  expect before.allows("", state => give(edit state, "first", "cat"))
 
   first = before.notice("first")
   closed =
     each(Notice { ..first, is_withdrawn: true }, Notice { ..first, deadline: monday_morning() })
   before.notices.put("first", closed)
   expect not before.allows("ann", state => confirm_first(edit state, "bay", "en"))
-  expect not before.allows("", state => give(edit state, "first", "cy"))
+  expect not before.allows("", state => give(edit state, "first", "cat"))
 }
 
 test "a relay reaches only what it covers, in a language used there" {
@@ -282,13 +285,13 @@ test "a relay reaches only what it covers, in a language used there" {
 }
 
 test "a relay is picked for, and reaches, only what it both lists and is approved for" {
-  shapes = [church(["town"], ["kweyol"]), church(["bay"], ["kweyol"]), church(["town"], ["fr"])]
+  shapes = [church(["town"], ["kw"]), church(["bay"], ["kw"]), church(["town"], ["fr"])]
   (listed, vetted) = (each(0..3), each(0..3))
   var before = usual_state()
   before.relays.put("ann", Relay { ..approved(shapes[vetted]), listing: shapes[listed] })
   is_fair = listed == 0 and vetted == 0
   expect before.allows("officer", state => give(edit state, "second", "ann")) == is_fair
-  expect before.allows("ann", state => confirm_first(edit state, "town", "kweyol")) == is_fair
+  expect before.allows("ann", state => confirm_first(edit state, "town", "kw")) == is_fair
 }
 
 test "a confirmation can't name a settlement outside the audience" {
@@ -299,20 +302,20 @@ test "a confirmation can't name a settlement outside the audience" {
 
 test "a confirmation can be added to, but not shrunk, reworded or taken back" {
   var before = usual_state()
-  before.relays.put("ann", approved(church(["bay", "town"], ["en", "kweyol"])))
+  before.relays.put("ann", approved(church(["bay", "town"], ["en", "kw"])))
   confirm_first(edit before, "town", "en")
   more = Answer.confirmed(Map.of_pairs([("bay", "en"), ("town", "en")]))
   expect before.allows("ann", state => answer_first(edit state, more))
 
   expect not before.allows("ann", state => confirm_first(edit state, "bay", "en"))
-  expect not before.allows("ann", state => confirm_first(edit state, "town", "kweyol"))
+  expect not before.allows("ann", state => confirm_first(edit state, "town", "kw"))
   undone = each(Answer.pending, Answer.failed(""), Answer.confirmed(Map()))
   expect not before.allows("ann", state => answer_first(edit state, undone))
 }
 
 test "only an officer strikes, only a confirmation, and only while the notice is open" {
   (user, answer) = (
-    each("officer", "ann", "bo", ""),
+    each("officer", "ann", "bob", ""),
     each(Answer.pending, Answer.failed(""), Answer.confirmed(Map.of_pairs([("bay", "en")]))),
   )
   var before = usual_state()

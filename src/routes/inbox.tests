@@ -12,11 +12,11 @@ with scenarios
 test "a relay sees where to go and what to speak, and its confirmation reaches those places" {
   with_office(chief => {
     save_settlement(chief, "bay", ["en", "fr"])
-    save_settlement(chief, "hill", ["kweyol"])
-    ann = enlist(chief, "ann", church(["bay", "hill"], ["en", "kweyol"]))
+    save_settlement(chief, "hill", ["kw"])
+    ann = enlist(chief, "ann", church(["bay", "hill"], ["en", "kw"]))
     id = post_notice(chief, ["bay", "hill"])
     expect ann.get("/inbox").json_at("notices.0.to_tell")
-      == `[{"settlement":"bay","languages":["en"]},{"settlement":"hill","languages":["kweyol"]}]`
+      == `[{"settlement":"bay","languages":["en"]},{"settlement":"hill","languages":["kw"]}]`
 
     confirmed = ann.post("/inbox/{id}/confirm", `{"languages":["en"]}`)
     expect confirmed.json_at("told") == `{"bay":"en"}` and confirmed.int_at("to_tell.size") == 1
@@ -98,18 +98,18 @@ test "a repeated confirmation gets its first reply only while what it missed is 
 test "a failure puts the notice in another inbox, until nobody is left" {
   with_office(chief => {
     save_settlement(chief, "bay")
-    (ann, bo) = (enlist(chief, "ann", church(["bay"])), enlist(chief, "bo", church(["bay"])))
+    (ann, bob) = (enlist(chief, "ann", church(["bay"])), enlist(chief, "bob", church(["bay"])))
     id = post_notice(chief, ["bay"])
-    expect bo.get("/inbox").int_at("notices.size") == 0
-    expect bo.post("/inbox/{id}/confirm", `{"languages":["en"]}`).status() == 404
-    expect sign_up("cy").get("/inbox").status() == 403
+    expect bob.get("/inbox").int_at("notices.size") == 0
+    expect bob.post("/inbox/{id}/confirm", `{"languages":["en"]}`).status() == 404
+    expect sign_up("cat").get("/inbox").status() == 403
 
     expect ann.post("/inbox/{id}/fail", `{"reason":"The roof is gone"}`).text_at("stage")
       == "failed"
-    expect bo.get("/inbox").text_at("notices.0.id") == id
+    expect bob.get("/inbox").text_at("notices.0.id") == id
 
-    _ = bo.post("/inbox/{id}/fail", `{}`)
-    expect stages(chief, id) == "ann failed, bo failed"
+    _ = bob.post("/inbox/{id}/fail", `{}`)
+    expect stages(chief, id) == "ann failed, bob failed"
     expect chief.get("/notices/{id}").json_at("uncovered") == `["bay"]`
   })
 }
@@ -213,12 +213,12 @@ test "a relay can't tell what's in another's inbox, even from its own pages" {
   two_worlds.run(with_server, worlds => {
     chief = log_in("chief")
     for place in ["bay", "hill"] { save_settlement(chief, place) }
-    (ann, bo) = (enlist(chief, "ann", church(["hill"])), enlist(chief, "bo", church(["bay"])))
+    (ann, bob) = (enlist(chief, "ann", church(["hill"])), enlist(chief, "bob", church(["bay"])))
     for day in [2, 4] {
       _ = chief.post("/notices", notice_body(["bay"], deadline: "2027-03-0{day}T09:00:00Z"))
     }
 
-    _ = worlds.secretly(owner: ann, outsiders: [bo, sign_up("cy"), anonymous()], () => {
+    _ = worlds.secretly(owner: ann, outsiders: [bob, sign_up("cat"), anonymous()], () => {
       _ = chief.post("/notices/{post_notice(chief, ["hill"])}/withdraw", "")
       chief.post("/notices", notice_body(["hill"], deadline: "2027-03-03T09:00:00Z"))
     })
@@ -232,19 +232,19 @@ test "a replacement can't tell why the relay before it failed" {
   two_worlds.run(with_server, worlds => {
     chief = log_in("chief")
     save_settlement(chief, "bay")
-    (ann, bo) = (enlist(chief, "ann", church(["bay"])), enlist(chief, "bo", church(["bay"])))
+    (ann, bob) = (enlist(chief, "ann", church(["bay"])), enlist(chief, "bob", church(["bay"])))
     id = post_notice(chief, ["bay"])
     path = "/inbox/{id}/fail"
     _ = worlds.secretly_either(
       owner: chief,
-      outsiders: [bo, anonymous()],
+      outsiders: [bob, anonymous()],
       () => ann.post(path, `{"reason":"The roof is gone"}`),
       () => ann.post(path, `{"reason":"I'm in hospital"}`),
     )
 
     for action in ["ask", "strike"] {
       on_ann = "/notices/{id}/relays/{scene.id_of(ann)}/{action}"
-      for outsider in [bo, anonymous()] { _ = outsider.post(on_ann, "") }
+      for outsider in [bob, anonymous()] { _ = outsider.post(on_ann, "") }
     }
   })
 }

@@ -81,7 +81,7 @@ test "100 more places are kept for urgent notices, and the rest works as usual w
 test "a withdrawn notice can't be answered, and is given to nobody else" {
   with_office(chief => {
     save_settlement(chief, "bay")
-    (ann, _) = (enlist(chief, "ann", church(["bay"])), enlist(chief, "bo", church(["bay"])))
+    (ann, _) = (enlist(chief, "ann", church(["bay"])), enlist(chief, "bob", church(["bay"])))
     id = post_notice(chief, ["bay"])
     expect ann.post("/notices/{id}/withdraw", "").status() == 403
     expect chief.post("/notices/{id}/withdraw", "").json_at("is_withdrawn") == "true"
@@ -172,7 +172,7 @@ test "suspending a relay strikes nothing, but it can then be struck, on a notice
 
 test "two strikes that race with another confirmation strike once, for good" {
   with_three_places(chief => {
-    relays = ["ann", "bob", "cy"].map(name => enlist(chief, name, church(["bay"])))
+    relays = ["ann", "bob", "cat"].map(name => enlist(chief, name, church(["bay"])))
     id = post_notice(chief, ["bay"])
     expect confirm(relays[0], id).status() == 200
     path = strike_path(id, relays[0])
@@ -242,13 +242,13 @@ test "an escalated notice goes to the top of an inbox, and its silent relay is r
     ann = enlist(chief, "ann", church(["bay"]))
     id = post_notice(chief, ["bay"])
     _ = chief.post("/notices", notice_body(["bay"], deadline: "2027-03-02T09:00:00Z"))
-    for name in ["bob", "cy"] { _ = enlist(chief, name, church(["bay"])) }
+    for name in ["bob", "cat"] { _ = enlist(chief, name, church(["bay"])) }
     expect ann.get("/inbox").text_at("notices.1.id") == id
     expect send_escalation(chief, id).status() == 200
     expect ann.get("/inbox").text_at("notices.0.id") == id
 
     wait(1h + 2s)
-    expect stages(chief, id) == "ann overdue, bob overdue, cy waiting"
+    expect stages(chief, id) == "ann overdue, bob overdue, cat waiting"
   })
 }
 
@@ -267,14 +267,14 @@ test "escalating cuts a suspended relay's time too, and gives no relay more" {
 
 test "two escalations that race with a failure escalate once, and leave two relays" {
   with_reserve_of_one(chief => {
-    relays = ["ann", "bob", "cy", "di"].map(name => enlist(chief, name, church(["bay"])))
+    relays = ["ann", "bob", "cat", "dan"].map(name => enlist(chief, name, church(["bay"])))
     id = post_notice(chief, ["bay"])
     replies = simulate(only: [], () => tasks.map_index(3, at => {
       if at == 0 { relays[0].post("/inbox/{id}/fail", `{}`) } else { send_escalation(chief, id) }
     }))
 
     expect replies.map(reply => reply.status()).sorted() == [200, 200, 409]
-    expect stages(chief, id) == "ann failed, bob waiting, cy waiting"
+    expect stages(chief, id) == "ann failed, bob waiting, cat waiting"
   })
 }
 
@@ -413,8 +413,8 @@ test "only an officer chooses, and only a known relay for a known notice that's 
     expired =
       chief.post("/notices", notice_body(["bay"], deadline: "2027-03-01T09:05:00Z")).text_at("id")
     wait(6m)
-    cy = enlist(chief, "cy", church(["bay"]))
-    expect refusal(chief, expired, cy) == "closed"
+    dan = enlist(chief, "dan", church(["bay"]))
+    expect refusal(chief, expired, dan) == "closed"
     expect chief.post("/notices/{expired}/relays/other/ask", "").status() == 404
   })
 }
@@ -444,12 +444,12 @@ test "a choice can take a reserved place only for an urgent notice, and never ov
     set_reserve(chief, 1)
     routine = List.filled_by(2, _ => post_to_both(chief))
     urgent = List.filled_by(2, _ => post_notice(chief, ["bay"], is_urgent: true))
-    di = enlist(chief, "di", church(["bay"], daily_capacity: 2))
+    dan = enlist(chief, "dan", church(["bay"], daily_capacity: 2))
     wait(2s)
-    expect send_ask(chief, routine[0], di).status() == 200
-    expect refusal(chief, routine[1], di) == "reserved"
-    expect send_ask(chief, urgent[0], di).status() == 200
-    for id in [routine[1], urgent[1]] { expect refusal(chief, id, di) == "full" }
+    expect send_ask(chief, routine[0], dan).status() == 200
+    expect refusal(chief, routine[1], dan) == "reserved"
+    expect send_ask(chief, urgent[0], dan).status() == 200
+    for id in [routine[1], urgent[1]] { expect refusal(chief, id, dan) == "full" }
   })
 }
 
@@ -457,9 +457,9 @@ test "a relay can be chosen straight after its approval, if no more pressing not
   with_three_relays((chief, _, _, _) => {
     id = post_to_both(chief)
     for _ in 0..4 { _ = post_notice(chief, ["bay"], is_urgent: true) }
-    di = enlist(chief, "di", church(["bay"], daily_capacity: 1))
-    expect send_ask(chief, id, di).status() == 200
-    expect stages(chief, id) == "ann waiting, di waiting"
+    dan = enlist(chief, "dan", church(["bay"], daily_capacity: 1))
+    expect send_ask(chief, id, dan).status() == 200
+    expect stages(chief, id) == "ann waiting, dan waiting"
   })
 }
 
@@ -473,8 +473,8 @@ test "a choice can't take the place that a more pressing notice is waiting for" 
       chief.post("/notices", body).text_at("id")
     })
 
-    di = enlist(chief, "di", church(["bay", "hill"], daily_capacity: capacity))
-    reply = send_ask(chief, id, di)
+    dan = enlist(chief, "dan", church(["bay", "hill"], daily_capacity: capacity))
+    reply = send_ask(chief, id, dan)
     if capacity == 4 {
       expect reply.status() == 409 and reply.text_at("error") == "more_pressing"
     } else {
@@ -482,27 +482,27 @@ test "a choice can't take the place that a more pressing notice is waiting for" 
     }
 
     wait(2s)
-    expect pressing.all(other => stages(chief, other) == "di waiting")
-    expect di.get("/relay").int_at("given_today") == capacity
+    expect pressing.all(other => stages(chief, other) == "dan waiting")
+    expect dan.get("/relay").int_at("given_today") == capacity
   })
 }
 
 test "choices that race with each other and with a failure give a relay's last place once" {
   with_three_relays((chief, ann, _, _) => {
     ids = List.filled_by(2, _ => post_notice(chief, ["hill"]))
-    di = enlist(chief, "di", church(["hill"], daily_capacity: 1))
-    paths = [ask_path(ids[0], di), ask_path(ids[0], di), ask_path(ids[1], di)]
+    dan = enlist(chief, "dan", church(["hill"], daily_capacity: 1))
+    paths = [ask_path(ids[0], dan), ask_path(ids[0], dan), ask_path(ids[1], dan)]
     replies = simulate(only: [], () => tasks.map_index(4, at => {
       if at == 3 { ann.post("/inbox/{ids[1]}/fail", `{}`) } else { chief.post(paths[at], "") }
     }))
 
-    expect replies[3].status() == 200 and di.get("/relay").int_at("given_today") == 1
+    expect replies[3].status() == 200 and dan.get("/relay").int_at("given_today") == 1
     statuses = replies[..3].map(reply => reply.status())
-    if stages(chief, ids[0]) == "ann waiting, di waiting" {
+    if stages(chief, ids[0]) == "ann waiting, dan waiting" {
       expect stages(chief, ids[1]) == "ann failed"
       expect statuses == [200, 409, 409] or statuses == [409, 200, 409]
     } else {
-      expect ids.map(id => stages(chief, id)) == ["ann waiting", "ann failed, di waiting"]
+      expect ids.map(id => stages(chief, id)) == ["ann waiting", "ann failed, dan waiting"]
       expect statuses == [409, 409, 200] or statuses == [409, 409, 409]
     }
   })

@@ -7,12 +7,12 @@ const bay = `{"name":"Grand Bay","languages":["en"],"has_power":true}`
 
 test "an officer saves a settlement, and it outlasts a crash" {
   with_office(chief => {
-    save_settlement(chief, "bay", ["en", "kweyol"])
-    save_settlement(chief, "bay", ["kweyol"], has_power: false)
+    save_settlement(chief, "bay", ["en", "kw"])
+    save_settlement(chief, "bay", ["kw"], has_power: false)
     kill()
     start([])
     expect sign_up("ann").get("/settlements").json_at("settlements")
-      == `[{"id":"bay","name":"bay","languages":["kweyol"],"has_power":false}]`
+      == `[{"id":"bay","name":"bay","languages":["kw"],"has_power":false}]`
   })
 }
 
