@@ -8,7 +8,10 @@ import server/scenarios { Reply, TestClient, kill, start, wait }
 import server/store
 import ./island { Listing, Scope, Settlement, Standing }
 import ./sample { church, radio }
-import ./scene { enlist, notice_body, post_notice, save_settlement, stages, with_office }
+import ./scene {
+  enlist, id_of, log_in, notice_body, post_notice, save_settlement, send_confirmation, send_failure,
+  stages, with_office,
+}
 
 with scenarios
 
@@ -127,7 +130,7 @@ test "nor can a routine notice's replacement, though it gets whatever they leave
     routine = post_notice(chief, ["bay"])
     urgent = post_urgent_backlog(chief)
     _ = enlist(chief, "ann", church(["bay"], daily_capacity: 10 + left_over))
-    expect bob.post("/inbox/{routine}/fail", `{}`).status() == 200
+    expect send_failure(bob, routine).status() == 200
     wait(10s)
     expect urgent.all(id => stages(chief, id) == "ann waiting")
     expect stages(chief, routine)
@@ -166,7 +169,7 @@ test "a post and a replacement get their relays, though another relay never stop
       listing = Listing { ..church(["town"]), is_available: turn % 2 == 0 }
       expect cat.put("/relay", json.encode(listing)).status() == 200
       if turn == 2 {
-        expect ann.post("/inbox/{routine}/fail", `{}`).status() == 200
+        expect send_failure(ann, routine).status() == 200
         body = notice_body(["hill"], is_urgent: true, deadline: "2027-03-04T09:00:00Z")
         urgent = chief.post("/notices", body).text_at("id")
       }
@@ -215,10 +218,7 @@ test "two relays that fail at the same time get two different replacements" {
     save_settlement(chief, "bay")
     relays = ["ann", "bob", "cat", "dan", "ed"].map(name => enlist(chief, name, church(["bay"])))
     id = post_notice(chief, ["bay"], is_urgent: true)
-    _ = simulate(
-      only: [],
-      () => tasks.map_index(2, at => relays[at].post("/inbox/{id}/fail", `{}`)),
-    )
+    _ = simulate(only: [], () => tasks.map_index(2, at => send_failure(relays[at], id)))
     expect stages(chief, id) == "ann failed, bob failed, cat waiting, dan waiting"
   })
 }
@@ -234,7 +234,7 @@ test "whatever crashes, a failure is saved with its replacement, and a retry pos
     (ann, _) = (enlist(chief, "ann", church(["bay"])), enlist(chief, "bob", church(["bay"])))
     id = post_notice(chief, ["bay"])
     (failed, posted) = simulate(() => {
-      (ann.post("/inbox/{id}/fail", `{}`), post_once(chief, "/notices", notice_body(["bay"])))
+      (send_failure(ann, id), post_once(chief, "/notices", notice_body(["bay"])))
     })
 
     outcome = stages(chief, id)
@@ -293,7 +293,7 @@ test "data from before there were reserves opens with none" {
     upgrade_earlier_data,
     settings: ["CHIEF_NAME=chief", "CHIEF_PASSWORD=chief password"],
     () => {
-      chief = scene.log_in("chief")
+      chief = log_in("chief")
       expect chief.get("/reserve").body == `{"places":0}`
       relays = chief.get("/relays")
       expect relays.int_at("relays.0.reserve") == 0 and relays.int_at("relays.0.version") == 3
@@ -316,19 +316,18 @@ fn with_island(steps: fn()) {
 // A customer is one relay, with notices that go to no other customer. Its helper is only there for
 // an officer to choose.
 fn set_up_relay(name: Str) -> Customer {
-  chief = scene.log_in("chief")
+  chief = log_in("chief")
   place = "place-{chief.get("/relays").int_at("relays.size") / 2}"
   relay = enlist(chief, name, church([place], daily_capacity: 3))
   body = notice_body([place]).replace("Boil water", "For {name}")
   ids = List.filled_by(3, _ => chief.post("/notices", body).text_at("id"))
-  _ = relay.post("/inbox/{ids[0]}/confirm", `{"languages":["en"]}`)
+  _ = send_confirmation(relay, ids[0])
   helper = enlist(chief, "{name}-helper", church([place], daily_capacity: 3))
-  _ = chief.post("/notices/{ids[2]}/relays/{scene.id_of(helper)}/ask", "")
-  _ = relay.post("/inbox/{ids[1]}/fail", `{}`)
-  missed = json.object().put("languages", ["en"]).put("missed", [place])
-  _ = relay.post("/inbox/{ids[2]}/confirm", missed.finish())
+  _ = chief.post("/notices/{ids[2]}/relays/{id_of(helper)}/ask", "")
+  _ = send_failure(relay, ids[1])
+  _ = send_confirmation(relay, ids[2], missed: [place])
   _ = chief.put("/reserve", `{"places":0,"release_at":"18:00"}`)
-  spare = scene.log_in(name)
+  spare = log_in(name)
   Customer {
     people: [relay],
     leavers: [(spare, spare.new_request("POST", "/logout", ""))],

@@ -1,4 +1,5 @@
 // Helpers for the tests that run the real server on a simulated network, disk and clock.
+// Each `send_` helper makes one request, and leaves the test to judge the reply.
 import json
 import server/scenarios { Reply, TestClient, anonymous, as_user }
 import ./island { Listing }
@@ -95,6 +96,23 @@ pub fn notice_body(
 // Returns the notice's id.
 pub fn post_notice(officer: TestClient, audience: [Str], is_urgent: Bool = false) -> Text {
   officer.post("/notices", notice_body(audience, is_urgent)).text_at("id")
+}
+
+pub fn send_confirmation(
+  relay: TestClient,
+  id: Str,
+  languages: [Str] = ["en"],
+  missed: List<Text>? = none,
+) -> Reply {
+  var body = json.object().put("languages", languages)
+  if missed is some(places) { body = body.put("missed", places) }
+  relay.post("/inbox/{id}/confirm", body.finish())
+}
+
+pub fn send_failure(relay: TestClient, id: Str, reason: Text? = none) -> Reply {
+  var body = json.object()
+  if reason is some(text) { body = body.put("reason", text) }
+  relay.post("/inbox/{id}/fail", body.finish())
 }
 
 // The relays that have been given a notice, as in "ann failed, bob waiting".

@@ -1,10 +1,9 @@
-import json
 import server/scenarios { TestClient, anonymous, kill, start, wait }
 import server/two_worlds
 import /src/sample { church }
 import /src/scene {
-  enlist, post_notice, save_settlement, sign_up, stages, with_office, with_server, log_in,
-  notice_body, with_three_places, with_ann_and_bob,
+  enlist, id_of, log_in, notice_body, post_notice, save_settlement, send_confirmation, send_failure,
+  sign_up, stages, with_ann_and_bob, with_office, with_server, with_three_places,
 }
 
 with scenarios
@@ -18,16 +17,11 @@ test "a relay sees where to go and what to speak, and its confirmation reaches t
     expect ann.get("/inbox").json_at("notices.0.to_tell")
       == `[{"settlement":"bay","languages":["en"]},{"settlement":"hill","languages":["kw"]}]`
 
-    confirmed = ann.post("/inbox/{id}/confirm", `{"languages":["en"]}`)
+    confirmed = send_confirmation(ann, id)
     expect confirmed.json_at("told") == `{"bay":"en"}` and confirmed.int_at("to_tell.size") == 1
     progress = chief.get("/notices/{id}")
     expect progress.json_at("reached") == `["bay"]` and progress.json_at("uncovered") == `["hill"]`
   })
-}
-
-fn send_confirmation(relay: TestClient, id: Str, missed: [Str] = []) -> scenarios.Reply {
-  body = json.object().put("languages", ["en"]).put("missed", missed)
-  relay.post("/inbox/{id}/confirm", body.finish())
 }
 
 test "a relay can't say that it missed what it has confirmed, but an officer can strike that" {
@@ -44,7 +38,7 @@ test "a relay can't say that it missed what it has confirmed, but an officer can
 
     expect chief.get("/notices/{id}").body == before and stages(chief, id) == "ann confirmed"
 
-    struck = chief.post("/notices/{id}/relays/{scene.id_of(ann)}/strike", "")
+    struck = chief.post("/notices/{id}/relays/{id_of(ann)}/strike", "")
     expect struck.json_at("uncovered") == `["bay"]`
     expect stages(chief, id) == "ann struck, bob waiting"
     again = send_confirmation(ann, id, missed: ["hill"])
@@ -65,7 +59,7 @@ test "a settlement stays missed for as long as each confirmation says so" {
     expect refused.status() == 409 and refused.text_at("error") == "already_told"
     expect chief.get("/notices/{id}").body == before.body
 
-    expect send_confirmation(ann, id).status() == 200
+    expect send_confirmation(ann, id, missed: []).status() == 200
     expect chief.get("/notices/{id}").json_at("reached") == `["bay","hill"]`
   })
 }
@@ -101,14 +95,13 @@ test "a failure puts the notice in another inbox, until nobody is left" {
     (ann, bob) = (enlist(chief, "ann", church(["bay"])), enlist(chief, "bob", church(["bay"])))
     id = post_notice(chief, ["bay"])
     expect bob.get("/inbox").int_at("notices.size") == 0
-    expect bob.post("/inbox/{id}/confirm", `{"languages":["en"]}`).status() == 404
+    expect send_confirmation(bob, id).status() == 404
     expect sign_up("cat").get("/inbox").status() == 403
 
-    expect ann.post("/inbox/{id}/fail", `{"reason":"The roof is gone"}`).text_at("stage")
-      == "failed"
+    expect send_failure(ann, id, "The roof is gone").text_at("stage") == "failed"
     expect bob.get("/inbox").text_at("notices.0.id") == id
 
-    _ = bob.post("/inbox/{id}/fail", `{}`)
+    _ = send_failure(bob, id)
     expect stages(chief, id) == "ann failed, bob failed"
     expect chief.get("/notices/{id}").json_at("uncovered") == `["bay"]`
   })
@@ -122,11 +115,11 @@ test "urgent notices come first, and an overdue one can be confirmed until its d
     wait(47h)
     inbox = ann.get("/inbox")
     expect inbox.text_at("notices.0.id") == urgent and inbox.text_at("notices.0.stage") == "overdue"
-    expect ann.post("/inbox/{urgent}/confirm", `{"languages":["en"]}`).status() == 200
+    expect send_confirmation(ann, urgent).status() == 200
 
     wait(1h)
     expect ann.get("/inbox").int_at("notices.size") == 0
-    expect ann.post("/inbox/{plain}/confirm", `{"languages":["en"]}`).text_at("error") == "closed"
+    expect send_confirmation(ann, plain).text_at("error") == "closed"
   })
 }
 
@@ -146,7 +139,7 @@ test "a withdrawn notice stays until its deadline, and says where to take it dow
     ann = enlist(chief, "ann", church(["bay", "hill"]))
     bob = enlist(chief, "bob", church(["port"]))
     id = post_notice(chief, ["bay", "hill"])
-    confirmed = ann.post("/inbox/{id}/confirm", `{"languages":["en"],"missed":["hill"]}`)
+    confirmed = send_confirmation(ann, id, missed: ["hill"])
     expect confirmed.json_at("is_withdrawn") == "false" and confirmed.int_at("to_tell.size") == 1
     expect chief.post("/notices/{id}/withdraw", "").status() == 200
 
@@ -155,7 +148,7 @@ test "a withdrawn notice stays until its deadline, and says where to take it dow
       expect inbox.json_at("notices.0.is_withdrawn") == "true"
       expect inbox.json_at("notices.0.to_tell") == "[]"
       expect inbox.json_at("notices.0.told") == `{"bay":"en"}`
-      expect ann.post("/inbox/{id}/confirm", `{"languages":["en"]}`).status() == 409
+      expect send_confirmation(ann, id).status() == 409
       expect bob.get("/inbox").int_at("notices.size") == 0
       kill()
       start([])
@@ -234,16 +227,15 @@ test "a replacement can't tell why the relay before it failed" {
     save_settlement(chief, "bay")
     (ann, bob) = (enlist(chief, "ann", church(["bay"])), enlist(chief, "bob", church(["bay"])))
     id = post_notice(chief, ["bay"])
-    path = "/inbox/{id}/fail"
     _ = worlds.secretly_either(
       owner: chief,
       outsiders: [bob, anonymous()],
-      () => ann.post(path, `{"reason":"The roof is gone"}`),
-      () => ann.post(path, `{"reason":"I'm in hospital"}`),
+      () => send_failure(ann, id, "The roof is gone"),
+      () => send_failure(ann, id, "I'm in hospital"),
     )
 
     for action in ["ask", "strike"] {
-      on_ann = "/notices/{id}/relays/{scene.id_of(ann)}/{action}"
+      on_ann = "/notices/{id}/relays/{id_of(ann)}/{action}"
       for outsider in [bob, anonymous()] { _ = outsider.post(on_ann, "") }
     }
   })

@@ -4,8 +4,8 @@ import server/scenarios { TestClient, kill, start, wait }
 import /src/island { Listing }
 import /src/sample { church, radio }
 import /src/scene {
-  enlist, id_of, relist, with_three_places, stages, notice_body, post_notice, save_settlement,
-  sign_up, with_office, with_reserve_of_one, approve, set_reserve,
+  approve, enlist, id_of, notice_body, post_notice, relist, save_settlement, send_confirmation,
+  send_failure, set_reserve, sign_up, stages, with_office, with_reserve_of_one, with_three_places,
 }
 
 with scenarios
@@ -54,7 +54,7 @@ test "100 more places are kept for urgent notices, and the rest works as usual w
     ann = enlist(chief, "ann", church(["bay", "hill"], daily_capacity: 1_000))
     (routine_body, urgent_body) = (notice_body(["bay"]), notice_body(["bay"], is_urgent: true))
     routine = List.filled_by(500, _ => post_notice(chief, ["bay"]))
-    for id in routine { expect confirm(ann, id).status() == 200 }
+    for id in routine { expect send_confirmation(ann, id).status() == 200 }
     expect chief.post("/notices", routine_body).status() == 409
 
     urgent = List.filled_by(100, _ => {
@@ -69,7 +69,7 @@ test "100 more places are kept for urgent notices, and the rest works as usual w
 
     kill()
     start([])
-    expect confirm(ann, urgent[0]).status() == 200
+    expect send_confirmation(ann, urgent[0]).status() == 200
     expect send_escalation(chief, routine[0]).status() == 200
     save_settlement(chief, "hill")
     expect chief.post("/notices/{routine[1]}/withdraw", "").status() == 200
@@ -90,14 +90,10 @@ test "a withdrawn notice can't be answered, and is given to nobody else" {
     inbox = ann.get("/inbox")
     expect inbox.text_at("notices.0.stage") == "withdrawn"
     expect inbox.json_at("notices.0.to_tell") == "[]"
-    expect ann.post("/inbox/{id}/confirm", `{"languages":["en"]}`).text_at("error") == "closed"
+    expect send_confirmation(ann, id).text_at("error") == "closed"
     wait(24h)
     expect stages(chief, id) == "ann withdrawn"
   })
-}
-
-fn confirm(relay: TestClient, id: Str) -> scenarios.Reply {
-  relay.post("/inbox/{id}/confirm", `{"languages":["en"]}`)
 }
 
 fn strike_path(id: Str, relay: TestClient) -> Text { "/notices/{id}/relays/{id_of(relay)}/strike" }
@@ -106,7 +102,7 @@ test "a struck relay is replaced, can't answer again, and gets no capacity back"
   with_three_places(chief => {
     ann = enlist(chief, "ann", church(["bay"], daily_capacity: 1))
     id = post_notice(chief, ["bay"])
-    expect confirm(ann, id).status() == 200
+    expect send_confirmation(ann, id).status() == 200
     bob = enlist(chief, "bob", church(["bay"]))
     expect bob.post(strike_path(id, ann), "").status() == 403
 
@@ -117,8 +113,8 @@ test "a struck relay is replaced, can't answer again, and gets no capacity back"
 
     for _ in 0..2 {
       expect stages(chief, id) == "ann struck, bob waiting"
-      expect confirm(ann, id).status() == 409
-      expect ann.post("/inbox/{id}/fail", `{}`).status() == 409
+      expect send_confirmation(ann, id).status() == 409
+      expect send_failure(ann, id).status() == 409
       for relay in [ann, bob] {
         expect chief.post(strike_path(id, relay), "").status() == 409
       }
@@ -143,7 +139,7 @@ test "a strike leaves another relay's confirmation, and is refused once the noti
   with_three_places(chief => {
     (ann, bob) = (enlist(chief, "ann", church(["bay"])), enlist(chief, "bob", church(["bay"])))
     id = post_notice(chief, ["bay"], is_urgent: true)
-    for relay in [ann, bob] { expect confirm(relay, id).status() == 200 }
+    for relay in [ann, bob] { expect send_confirmation(relay, id).status() == 200 }
     struck = chief.post(strike_path(id, ann), "")
     expect struck.json_at("reached") == `["bay"]`
     expect struck.json_at("shortfalls") == `[{"settlement":"bay","missing":1}]`
@@ -158,7 +154,7 @@ test "suspending a relay strikes nothing, but it can then be struck, on a notice
   with_three_places(chief => {
     (ann, bob) = (enlist(chief, "ann", church(["bay"])), enlist(chief, "bob", church(["hill"])))
     id = post_notice(chief, ["bay"])
-    expect confirm(ann, id).status() == 200
+    expect send_confirmation(ann, id).status() == 200
     expect chief.put("/relays/{id_of(ann)}/standing", `{"standing":"suspended"}`).status() == 200
     expect chief.get("/notices/{id}").json_at("reached") == `["bay"]`
 
@@ -174,10 +170,10 @@ test "two strikes that race with another confirmation strike once, for good" {
   with_three_places(chief => {
     relays = ["ann", "bob", "cat"].map(name => enlist(chief, name, church(["bay"])))
     id = post_notice(chief, ["bay"])
-    expect confirm(relays[0], id).status() == 200
+    expect send_confirmation(relays[0], id).status() == 200
     path = strike_path(id, relays[0])
     replies = simulate(only: [], () => tasks.map_index(3, at => {
-      if at == 0 { confirm(relays[0], id) } else { chief.post(path, "") }
+      if at == 0 { send_confirmation(relays[0], id) } else { chief.post(path, "") }
     }))
 
     expect replies[1..].map(reply => reply.status()).sorted() == [200, 409]
@@ -221,7 +217,7 @@ test "an escalated notice keeps its confirmation, and a closed or unknown one is
   with_reserve_of_one(chief => {
     ann = enlist(chief, "ann", church(["bay"], daily_capacity: 5))
     id = post_notice(chief, ["bay"])
-    expect confirm(ann, id).status() == 200
+    expect send_confirmation(ann, id).status() == 200
     escalated = send_escalation(chief, id)
     expect escalated.json_at("reached") == `["bay"]`
     expect escalated.json_at("shortfalls") == `[{"settlement":"bay","missing":1}]`
@@ -270,7 +266,7 @@ test "two escalations that race with a failure escalate once, and leave two rela
     relays = ["ann", "bob", "cat", "dan"].map(name => enlist(chief, name, church(["bay"])))
     id = post_notice(chief, ["bay"])
     replies = simulate(only: [], () => tasks.map_index(3, at => {
-      if at == 0 { relays[0].post("/inbox/{id}/fail", `{}`) } else { send_escalation(chief, id) }
+      if at == 0 { send_failure(relays[0], id) } else { send_escalation(chief, id) }
     }))
 
     expect replies.map(reply => reply.status()).sorted() == [200, 200, 409]
@@ -335,10 +331,10 @@ test "a relay that an officer chooses is given the notice, like one that was pic
 test "a relay can be chosen, and confirm, though every settlement is reached" {
   with_three_relays((chief, ann, bob, _) => {
     id = post_to_both(chief)
-    expect confirm(ann, id).status() == 200
+    expect send_confirmation(ann, id).status() == 200
     expect send_ask(chief, id, bob).json_at("reached") == `["bay","hill"]`
     expect bob.get("/inbox").json_at("notices.0.to_tell") == bay_in_kw
-    expect bob.post("/inbox/{id}/confirm", `{"languages":["kw"]}`).status() == 200
+    expect send_confirmation(bob, id, ["kw"]).status() == 200
     expect stages(chief, id) == "ann confirmed, bob confirmed"
     expect chief.get("/notices/{id}").json_at("reached") == `["bay","hill"]`
   })
@@ -348,10 +344,10 @@ test "a chosen relay counts as cover until it fails" {
   with_three_relays((chief, ann, bob, _) => {
     id = post_to_both(chief)
     expect send_ask(chief, id, bob).status() == 200
-    expect ann.post("/inbox/{id}/fail", `{}`).status() == 200
+    expect send_failure(ann, id).status() == 200
     expect chief.get("/notices/{id}").json_at("uncovered") == `["hill"]`
     expect stages(chief, id) == "ann failed, bob waiting"
-    expect bob.post("/inbox/{id}/fail", `{}`).status() == 200
+    expect send_failure(bob, id).status() == 200
     expect stages(chief, id) == "ann failed, bob failed, cat waiting"
   })
 }
@@ -377,7 +373,7 @@ test "an urgent notice can have a third relay" {
     expect stages(chief, id) == "ann waiting, bob waiting"
     expect send_ask(chief, id, cat).status() == 200 and answer_by(cat) == "10:00"
     expect stages(chief, id) == "ann waiting, bob waiting, cat waiting"
-    expect ann.post("/inbox/{id}/fail", `{}`).status() == 200
+    expect send_failure(ann, id).status() == 200
     expect chief.get("/notices/{id}").json_at("shortfalls") == "[]"
   })
 }
@@ -386,7 +382,7 @@ test "a relay can't be chosen if it has had the notice, or can tell none of the 
   with_three_relays((chief, ann, bob, _) => {
     id = post_notice(chief, ["hill"])
     expect refusal(chief, id, ann) == "already_asked"
-    expect ann.post("/inbox/{id}/fail", `{}`).status() == 200
+    expect send_failure(ann, id).status() == 200
     expect refusal(chief, id, ann) == "already_asked"
     expect refusal(chief, id, bob) == "cannot_tell"
     expect [ann, bob].map(relay => relay.get("/relay").int_at("given_today")) == [1, 0]
@@ -493,7 +489,7 @@ test "choices that race with each other and with a failure give a relay's last p
     dan = enlist(chief, "dan", church(["hill"], daily_capacity: 1))
     paths = [ask_path(ids[0], dan), ask_path(ids[0], dan), ask_path(ids[1], dan)]
     replies = simulate(only: [], () => tasks.map_index(4, at => {
-      if at == 3 { ann.post("/inbox/{ids[1]}/fail", `{}`) } else { chief.post(paths[at], "") }
+      if at == 3 { send_failure(ann, ids[1]) } else { chief.post(paths[at], "") }
     }))
 
     expect replies[3].status() == 200 and dan.get("/relay").int_at("given_today") == 1

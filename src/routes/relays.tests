@@ -2,8 +2,8 @@ import tasks
 import server/scenarios { Reply, TestClient, kill, start, wait }
 import /src/sample { church }
 import /src/scene {
-  approve, enlist, id_of, post_notice, relist, save_settlement, sign_up, stages, with_office,
-  with_three_places,
+  approve, enlist, id_of, post_notice, relist, save_settlement, send_confirmation, sign_up, stages,
+  with_office, with_three_places,
 }
 
 with scenarios
@@ -55,7 +55,7 @@ test "a relay that lists the whole island tells only the place that it was appro
 
     id = post_notice(chief, ["bay", "hill", "port"])
     posted = chief.get("/notices/{id}")
-    confirmed = ann.post("/inbox/{id}/confirm", `{"languages":["en"]}`)
+    confirmed = send_confirmation(ann, id)
     expect chief.get("/notices/{id}").json_at("reached") == `["bay"]`
     expect confirmed.json_at("to_tell") == "[]"
 
@@ -87,14 +87,14 @@ test "a new language counts nowhere, and what was approved can be put back" {
     _ = relist(ann, church(["port"], ["en", "kw"]))
     expect ann.get("/inbox").json_at("notices.0.to_tell")
       == `[{"settlement":"port","languages":["en"]}]`
-    refused = ann.post("/inbox/{id}/confirm", `{"languages":["kw"]}`)
+    refused = send_confirmation(ann, id, ["kw"])
     expect refused.status() == 400 and refused.text_at("error") == "unlisted_language"
     expect chief.get("/notices/{id}").json_at("unreached") == `["port"]`
 
     _ = relist(ann, church(["bay"]))
     expect chief.get("/notices/{id}").json_at("uncovered") == `["port"]`
     expect relist(ann, church(["port"])).json_at("pending") == nothing_pending
-    expect ann.post("/inbox/{id}/confirm", `{"languages":["en"]}`).status() == 200
+    expect send_confirmation(ann, id).status() == 200
     expect chief.get("/notices/{id}").json_at("reached") == `["port"]`
   })
 }

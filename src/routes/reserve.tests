@@ -3,8 +3,8 @@ import tasks
 import server/scenarios { TestClient, kill, start, wait }
 import /src/sample { church }
 import /src/scene {
-  approve, enlist, held_back, id_of, relist, notice_body, post_notice, set_reserve, sign_up, stages,
-  with_office, with_reserve_of_one, with_three_places,
+  approve, enlist, held_back, id_of, notice_body, post_notice, relist, send_confirmation,
+  send_failure, set_reserve, sign_up, stages, with_office, with_reserve_of_one, with_three_places,
 }
 
 with scenarios
@@ -130,8 +130,8 @@ test "a replacement doesn't take a reserved place, and comes at midnight" {
     first = post_notice(chief, ["bay"])
     bob = enlist(chief, "bob", church(["bay"], daily_capacity: 2))
     second = post_notice(chief, ["bay"])
-    expect bob.post("/inbox/{second}/confirm", `{"languages":["en"]}`).status() == 200
-    expect ann.post("/inbox/{first}/fail", `{}`).status() == 200
+    expect send_confirmation(bob, second).status() == 200
+    expect send_failure(ann, first).status() == 200
 
     wait(14h + 59m)
     expect stages(chief, first) == "ann failed" and held_back(chief, first) == `["bay"]`
@@ -145,7 +145,7 @@ test "unused places are released each day, to the nearest deadline first" {
     expect chief.put("/reserve", `{"places":1,"release_at":"18:00"}`).status() == 200
     ann = enlist(chief, "ann", church(["bay"], daily_capacity: 2))
     first = post_notice(chief, ["bay"])
-    expect ann.post("/inbox/{first}/confirm", `{"languages":["en"]}`).status() == 200
+    expect send_confirmation(ann, first).status() == 200
     late =
       chief.post("/notices", notice_body(["bay"], deadline: "2027-03-04T09:00:00Z")).text_at("id")
     soon = post_notice(chief, ["bay"])
