@@ -1,5 +1,4 @@
 // What the whole server does as time passes and things go wrong.
-import json
 import tasks
 import server/access_test { Customer }
 import server/request_search
@@ -9,8 +8,8 @@ import server/store
 import ./island { Listing, Scope, Settlement, Standing }
 import ./sample { church, radio }
 import ./scene {
-  enlist, id_of, log_in, notice_body, post_notice, save_settlement, send_confirmation, send_failure,
-  stages, with_office,
+  enlist, id_of, log_in, notice_body, post_notice, save_settlement, send_clock, send_confirmation,
+  send_failure, send_listing, send_standing, stages, with_office,
 }
 
 with scenarios
@@ -45,16 +44,12 @@ test "a relay is replaced when it loses power, steps back or is suspended" {
     wait(1s)
     expect stages(chief, id) == "ann unable, bob waiting"
 
-    _ = bob.put("/relay", json.encode(Listing {
-      ..church(["bay"]),
-      name: "bob",
-      is_available: false,
-    }))
+    _ = send_listing(bob, Listing { ..church(["bay"]), name: "bob", is_available: false })
 
     wait(1s)
     expect stages(chief, id) == "ann unable, bob unable, cat waiting"
 
-    _ = chief.put("/relays/{cat.get("/relay").text_at("id")}/standing", `{"standing":"suspended"}`)
+    _ = send_standing(chief, id_of(cat), :suspended)
     wait(1s)
     expect stages(chief, id) == "ann unable, bob unable, cat unable, dan waiting"
   })
@@ -167,7 +162,7 @@ test "a post and a replacement get their relays, though another relay never stop
     var urgent = ""
     for turn in 0..60 {
       listing = Listing { ..church(["town"]), is_available: turn % 2 == 0 }
-      expect cat.put("/relay", json.encode(listing)).status() == 200
+      expect send_listing(cat, listing).status() == 200
       if turn == 2 {
         expect send_failure(ann, routine).status() == 200
         body = notice_body(["hill"], is_urgent: true, deadline: "2027-03-04T09:00:00Z")
@@ -198,12 +193,9 @@ test "new capacity goes to an urgent notice, though a post and a new date race w
     ann = enlist(chief, "ann", church(["bay"], daily_capacity: 1))
     (_, urgent) = (post_notice(chief, ["bay"]), post_notice(chief, ["bay"], is_urgent: true))
     replies = simulate(only: [], () => tasks.map_index(3, at => match at {
-      0 => ann.put("/relay", json.encode(Listing {
-        ..church(["bay"], daily_capacity: 2),
-        name: "ann",
-      }))
+      0 => send_listing(ann, Listing { ..church(["bay"], daily_capacity: 2), name: "ann" })
       1 => chief.post("/notices", notice_body(["bay"]))
-      else => chief.put("/clock", `{"utc_offset_minutes":-720}`)
+      else => send_clock(chief, -720)
     }))
 
     wait(10s)

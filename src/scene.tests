@@ -2,7 +2,7 @@
 // Each `send_` helper makes one request, and leaves the test to judge the reply.
 import json
 import server/scenarios { Reply, TestClient, anonymous, as_user }
-import ./island { Listing }
+import ./island { Listing, Standing }
 import ./main
 import ./sample { church }
 
@@ -59,24 +59,44 @@ pub fn set_reserve(officer: TestClient, places: Int) {
   expect officer.put("/reserve", json.object().put("places", places).finish()).status() == 200
 }
 
+pub fn set_own_reserve(officer: TestClient, relay_id: Str, places: Int) {
+  body = json.object().put("places", places)
+  expect officer.put("/relays/{relay_id}/reserve", body.finish()).status() == 200
+}
+
+pub fn send_clock(officer: TestClient, utc_offset_minutes: Int) -> Reply {
+  officer.put("/clock", json.object().put("utc_offset_minutes", utc_offset_minutes).finish())
+}
+
 // Signs up a relay, and has the officer approve it. The relay has the same name as its account.
 pub fn enlist(officer: TestClient, name: Str, listing: Listing) -> TestClient {
   relay = sign_up(name)
-  id = relay.put("/relay", json.encode(Listing { ..listing, name })).text_at("id")
-  expect officer.put("/relays/{id}/standing", `{"standing":"approved"}`).status() == 200
+  id = send_listing(relay, Listing { ..listing, name }).text_at("id")
+  expect send_standing(officer, id, :approved).status() == 200
   relay
 }
 
 pub fn id_of(relay: TestClient) -> Text { relay.get("/relay").text_at("id") }
 
-pub fn approve(officer: TestClient, relay: TestClient) -> Reply {
-  officer.put("/relays/{id_of(relay)}/standing", `{"standing":"approved"}`)
+pub fn send_standing(
+  officer: TestClient,
+  relay_id: Str,
+  standing: Standing,
+  version: Int? = none,
+) -> Reply {
+  var body = json.object().put("standing", standing.name)
+  if version is some(seen) { body = body.put("version", seen) }
+  officer.put("/relays/{relay_id}/standing", body.finish())
+}
+
+pub fn send_listing(relay: TestClient, listing: Listing) -> Reply {
+  relay.put("/relay", json.encode(listing))
 }
 
 // The relay changes its listing, and keeps its name.
 pub fn relist(relay: TestClient, listing: Listing) -> Reply {
   name = relay.get("/relay").text_at("name")
-  relay.put("/relay", json.encode(Listing { ..listing, name }))
+  send_listing(relay, Listing { ..listing, name })
 }
 
 // A scene starts on 1 March 2027, just after 09:00 UTC.

@@ -1,14 +1,14 @@
 import server/scenarios { TestClient, kill, start, wait }
 import /src/sample { church }
-import /src/scene { enlist, post_notice, save_settlement, stages, with_office }
+import /src/scene { enlist, post_notice, save_settlement, send_clock, stages, with_office }
 
 test "capacity comes back at the island's midnight" with scenarios {
   with_office(chief => {
     save_settlement(chief, "bay")
     ann = enlist(chief, "ann", church(["bay"], daily_capacity: 1))
-    expect ann.put("/clock", `{"utc_offset_minutes":-240}`).status() == 403
-    expect chief.put("/clock", `{"utc_offset_minutes":-2400}`).status() == 400
-    expect chief.put("/clock", `{"utc_offset_minutes":-240}`).status() == 200
+    expect send_clock(ann, -240).status() == 403
+    expect send_clock(chief, -2400).status() == 400
+    expect send_clock(chief, -240).status() == 200
     kill()
     start([])
     expect ann.get("/clock").int_at("utc_offset_minutes") == -240
@@ -22,11 +22,6 @@ test "capacity comes back at the island's midnight" with scenarios {
   })
 }
 
-fn set_clock(chief: TestClient, minutes: Int) {
-  expect chief.put("/clock", json.object().put("utc_offset_minutes", minutes).finish()).status()
-    == 200
-}
-
 test "setting the clock to another date gives no capacity back" with scenarios {
   // From 11:00 on Monday, these go back to 23:00 on Sunday, and on to 01:00 on Tuesday.
   (minutes, until_room) = each((-720, 25h), (840, 23h))
@@ -35,7 +30,7 @@ test "setting the clock to another date gives no capacity back" with scenarios {
     _ = enlist(chief, "ann", church(["bay"], daily_capacity: 2))
     wait(2h)
     for _ in 0..2 { _ = post_notice(chief, ["bay"]) }
-    set_clock(chief, minutes)
+    expect send_clock(chief, minutes).status() == 200
     kill()
     start([])
 
@@ -54,7 +49,7 @@ test "a wrong date that's put right costs no capacity, on that day or the next" 
     ann = enlist(chief, "ann", church(["bay"], daily_capacity: 2))
     wait(2h)
     _ = post_notice(chief, ["bay"])
-    for minutes in [840, -720, 840, 0] { set_clock(chief, minutes) }
+    for minutes in [840, -720, 840, 0] { expect send_clock(chief, minutes).status() == 200 }
     for _ in 0..4 { _ = post_notice(chief, ["bay"]) }
     expect ann.get("/inbox").int_at("notices.size") == 2
     wait(13h + 1m)

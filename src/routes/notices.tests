@@ -1,11 +1,11 @@
-import json
 import tasks
 import server/scenarios { TestClient, kill, start, wait }
-import /src/island { Listing }
+import /src/island { Listing, Standing }
 import /src/sample { church, radio }
 import /src/scene {
-  approve, enlist, id_of, notice_body, post_notice, relist, save_settlement, send_confirmation,
-  send_failure, set_reserve, sign_up, stages, with_office, with_reserve_of_one, with_three_places,
+  enlist, id_of, notice_body, post_notice, relist, save_settlement, send_confirmation, send_failure,
+  send_standing, set_own_reserve, set_reserve, sign_up, stages, with_office, with_reserve_of_one,
+  with_three_places,
 }
 
 with scenarios
@@ -155,7 +155,7 @@ test "suspending a relay strikes nothing, but it can then be struck, on a notice
     (ann, bob) = (enlist(chief, "ann", church(["bay"])), enlist(chief, "bob", church(["hill"])))
     id = post_notice(chief, ["bay"])
     expect send_confirmation(ann, id).status() == 200
-    expect chief.put("/relays/{id_of(ann)}/standing", `{"standing":"suspended"}`).status() == 200
+    expect send_standing(chief, id_of(ann), :suspended).status() == 200
     expect chief.get("/notices/{id}").json_at("reached") == `["bay"]`
 
     for path in [strike_path("other", ann), strike_path(id, bob), "/notices/{id}/relays/x/strike"] {
@@ -193,7 +193,7 @@ fn answer_by(relay: TestClient) -> Text {
 test "an escalated notice gets a second relay from a reserve, and both have an hour to answer" {
   with_reserve_of_one(chief => {
     relays = ["ann", "bob"].map(name => enlist(chief, name, church(["bay"], daily_capacity: 2)))
-    expect chief.put("/relays/{id_of(relays[1])}/reserve", `{"places":2}`).status() == 200
+    set_own_reserve(chief, id_of(relays[1]), 2)
     id = post_notice(chief, ["bay"])
     expect stages(chief, id) == "ann waiting" and answer_by(relays[0]) == "15:00"
     expect send_escalation(relays[0], id).status() == 403
@@ -253,10 +253,10 @@ test "escalating cuts a suspended relay's time too, and gives no relay more" {
   with_three_places(chief => {
     ann = enlist(chief, "ann", church(["bay"]))
     id = post_notice(chief, ["bay"])
-    expect chief.put("/relays/{id_of(ann)}/standing", `{"standing":"suspended"}`).status() == 200
+    expect send_standing(chief, id_of(ann), :suspended).status() == 200
     wait(delay)
     expect send_escalation(chief, id).status() == 200
-    _ = approve(chief, ann)
+    _ = send_standing(chief, id_of(ann), :approved)
     expect answer_by(ann) == expected
   })
 }
@@ -418,9 +418,8 @@ test "only an officer chooses, and only a known relay for a known notice that's 
 test "a relay that can't work can't be chosen, and the officer is told why" {
   with_three_relays((chief, _, bob, cat) => {
     id = post_to_both(chief)
-    for standing in ["applied", "suspended"] {
-      body = json.object().put("standing", standing).finish()
-      expect chief.put("/relays/{id_of(bob)}/standing", body).status() == 200
+    for standing in [Standing.applied, Standing.suspended] {
+      expect send_standing(chief, id_of(bob), standing).status() == 200
       wait(2s)
       expect refusal(chief, id, bob) == "not_approved"
     }

@@ -2,8 +2,8 @@ import tasks
 import server/scenarios { Reply, TestClient, kill, start, wait }
 import /src/sample { church }
 import /src/scene {
-  approve, enlist, id_of, post_notice, relist, save_settlement, send_confirmation, sign_up, stages,
-  with_office, with_three_places,
+  enlist, id_of, post_notice, relist, save_settlement, send_confirmation, send_listing,
+  send_standing, sign_up, stages, with_office, with_three_places,
 }
 
 with scenarios
@@ -15,14 +15,14 @@ test "a relay waits for an officer's approval, and its own edits don't change it
     save_settlement(chief, "bay")
     ann = sign_up("ann")
     expect ann.get("/relay").status() == 404
-    listed = ann.put("/relay", json.encode(church(["bay"])))
+    listed = send_listing(ann, church(["bay"]))
     expect listed.text_at("standing") == "applied"
 
-    path = "/relays/{listed.text_at("id")}/standing"
-    expect ann.put(path, `{"standing":"approved"}`).status() == 403
-    for standing in ["approved", "suspended"] {
-      expect chief.put(path, json.object().put("standing", standing).finish()).status() == 200
-      expect ann.put("/relay", json.encode(church(["bay"], ["fr"]))).text_at("standing") == standing
+    id = listed.text_at("id")
+    expect send_standing(ann, id, :approved).status() == 403
+    for (standing, shown) in [(Standing.approved, "approved"), (Standing.suspended, "suspended")] {
+      expect send_standing(chief, id, standing).status() == 200
+      expect send_listing(ann, church(["bay"], ["fr"])).text_at("standing") == shown
     }
 
     expect chief.get("/relays").json_at("relays.0.languages") == `["fr"]`
@@ -38,7 +38,7 @@ test "a listing can't name an unknown settlement, or a negative capacity" {
       church(["bay", "atlantis"]),
       Listing { ..church(["bay"]), based_in: "atlantis" },
     ] {
-      expect ann.put("/relay", json.encode(listing)).text_at("error") == "unknown_settlement"
+      expect send_listing(ann, listing).text_at("error") == "unknown_settlement"
     }
 
     negative = json.encode(church(["bay"])).replace(`"daily_capacity":`, `"daily_capacity":-`)
@@ -74,7 +74,7 @@ test "a new settlement counts once an officer approves the relay again" {
     wait(2s)
     expect chief.get("/notices/{id}").json_at("uncovered") == `["hill"]`
 
-    expect approve(chief, ann).json_at("pending") == nothing_pending
+    expect send_standing(chief, id_of(ann), :approved).json_at("pending") == nothing_pending
     wait(2s)
     expect stages(chief, id) == "ann waiting"
   })
@@ -102,17 +102,17 @@ test "a new language counts nowhere, and what was approved can be put back" {
 test "all is pending at first, and then whatever the last approval wasn't for" {
   with_three_places(chief => {
     ann = sign_up("ann")
-    expect ann.put("/relay", json.encode(church(["bay"], ["en", "en"]))).json_at("pending")
+    expect send_listing(ann, church(["bay"], ["en", "en"])).json_at("pending")
       == `{"reaches":["bay"],"languages":["en"]}`
-    _ = approve(chief, ann)
+    _ = send_standing(chief, id_of(ann), :approved)
     _ = relist(ann, church(["port"], ["kw"]))
-    _ = approve(chief, ann)
+    _ = send_standing(chief, id_of(ann), :approved)
 
     // Any other standing approves nothing, and takes no approval away.
     _ = relist(ann, church(["bay", "port"], ["en", "kw"]))
     pending = `{"reaches":["bay"],"languages":["en"]}`
-    for body in [`{"standing":"suspended"}`, `{"standing":"applied"}`] {
-      expect chief.put("/relays/{id_of(ann)}/standing", body).json_at("pending") == pending
+    for standing in [Standing.suspended, Standing.applied] {
+      expect send_standing(chief, id_of(ann), standing).json_at("pending") == pending
     }
 
     kill()
@@ -122,26 +122,21 @@ test "all is pending at first, and then whatever the last approval wasn't for" {
   })
 }
 
-fn vet(chief: TestClient, id: Str, standing: Str, version: Int) -> Reply {
-  body = json.object().put("standing", standing).put("version", version)
-  chief.put("/relays/{id}/standing", body.finish())
-}
-
 test "a change of standing is refused if the settlements have changed since the officer read them" {
   with_three_places(chief => {
     dan = sign_up("dan")
-    id = dan.put("/relay", json.encode(church(["bay"]))).text_at("id")
+    id = send_listing(dan, church(["bay"])).text_at("id")
     seen = chief.get("/relays").int_at("relays.0.version")
     expect relist(dan, church(["bay"], daily_capacity: 2)).int_at("version") == seen
 
     widened = relist(dan, church(["bay", "hill"]))
     current = widened.int_at("version")
     expect current > seen
-    expect vet(chief, id, "approved", seen).status() == 409
-    expect vet(chief, id, "suspended", current + 1).text_at("error") == "stale_version"
+    expect send_standing(chief, id, :approved, seen).status() == 409
+    expect send_standing(chief, id, :suspended, current + 1).text_at("error") == "stale_version"
     expect widened.text_at("standing") == "applied" and dan.get("/relay").body == widened.body
 
-    accepted = vet(chief, id, "approved", current)
+    accepted = send_standing(chief, id, :approved, current)
     expect accepted.status() == 200 and accepted.int_at("version") == current
   })
 }
@@ -161,10 +156,10 @@ test "a version ignores order, and doesn't come back with an earlier listing" {
 test "an approval that races with a wider listing covers only what the officer read" {
   with_three_places(chief => {
     dan = sign_up("dan")
-    listed = dan.put("/relay", json.encode(church(["bay"])))
+    listed = send_listing(dan, church(["bay"]))
     replies = simulate(only: [], () => tasks.map_index(2, at => match at {
-      0 => vet(chief, listed.text_at("id"), "approved", listed.int_at("version"))
-      else => dan.put("/relay", json.encode(church(["bay", "hill"])))
+      0 => send_standing(chief, listed.text_at("id"), :approved, listed.int_at("version"))
+      else => send_listing(dan, church(["bay", "hill"]))
     }))
 
     outcome = (replies[0].status(), dan.get("/relay").json_at("pending.reaches"))

@@ -3,8 +3,9 @@ import tasks
 import server/scenarios { TestClient, kill, start, wait }
 import /src/sample { church }
 import /src/scene {
-  approve, enlist, held_back, id_of, notice_body, post_notice, relist, send_confirmation,
-  send_failure, set_reserve, sign_up, stages, with_office, with_reserve_of_one, with_three_places,
+  enlist, held_back, id_of, notice_body, post_notice, relist, send_clock, send_confirmation,
+  send_failure, send_standing, set_own_reserve, set_reserve, sign_up, stages, with_office,
+  with_reserve_of_one, with_three_places,
 }
 
 with scenarios
@@ -116,8 +117,9 @@ test "an own reserve needs a known relay and a size in range, and outlasts chang
       expect chief.put(path, body).status() == 400
     }
 
-    suspended = chief.put("/relays/{id_of(ann)}/standing", `{"standing":"suspended"}`)
-    expect suspended.int_at("own_reserve") == 0 and approve(chief, ann).int_at("own_reserve") == 0
+    suspended = send_standing(chief, id_of(ann), :suspended)
+    expect suspended.int_at("own_reserve") == 0
+      and send_standing(chief, id_of(ann), :approved).int_at("own_reserve") == 0
     for _ in 0..2 {
       expect stages(chief, post_notice(chief, ["bay"])) == "ann waiting"
     }
@@ -167,11 +169,11 @@ test "unused places are released each day, to the nearest deadline first" {
 test "a release goes by the island's clock, frees an own reserve too, and outlasts a restart" {
   with_three_places(chief => {
     ann = enlist(chief, "ann", church(["bay"], daily_capacity: 1))
-    expect chief.put("/relays/{id_of(ann)}/reserve", `{"places":1}`).status() == 200
+    set_own_reserve(chief, id_of(ann), 1)
     id = post_notice(chief, ["bay"])
 
     // It's then 05:00 on the island.
-    expect chief.put("/clock", `{"utc_offset_minutes":-240}`).status() == 200
+    expect send_clock(chief, -240).status() == 200
     expect chief.put("/reserve", `{"places":0,"release_at":"05:30"}`).status() == 200
     wait(29m)
     expect held_back(chief, id) == `["bay"]`
