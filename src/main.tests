@@ -8,8 +8,8 @@ import server/store
 import ./island { Listing, Scope, Settlement, Standing }
 import ./sample { church, radio }
 import ./scene {
-  enlist, id_of, log_in, notice_body, post_notice, save_settlement, send_clock, send_confirmation,
-  send_failure, send_listing, send_standing, stages, with_office,
+  enlist, id_of, in_three_days, log_in, post_notice, save_settlement, send_choice, send_clock,
+  send_confirmation, send_failure, send_listing, send_notice, send_standing, stages, with_office,
 }
 
 with scenarios
@@ -59,10 +59,8 @@ test "scarce capacity goes to urgent notices, then to near deadlines, and never 
   with_office(chief => {
     save_settlement(chief, "bay")
     late = post_notice(chief, ["bay"])
-    soon =
-      chief.post("/notices", notice_body(["bay"], deadline: "2027-03-02T12:00:00Z")).text_at("id")
-    closed =
-      chief.post("/notices", notice_body(["bay"], deadline: "2027-03-01T12:00:00Z")).text_at("id")
+    soon = post_notice(chief, ["bay"], deadline: "2027-03-02T12:00:00Z")
+    closed = post_notice(chief, ["bay"], deadline: "2027-03-01T12:00:00Z")
     urgent = post_notice(chief, ["bay"], is_urgent: true)
     _ = enlist(chief, "ann", church(["bay"], daily_capacity: 1))
     wait(1s)
@@ -80,8 +78,8 @@ test "a long backlog is handed out promptly, though its most pressing notices ar
   with_office(chief => {
     save_settlement(chief, "bay")
     for minute in reverse 0..60 {
-      body = notice_body(["bay"], deadline: "2027-03-02T09:{minute.zero_pad(2)}:00.0005Z")
-      expect chief.post("/notices", body).status() == 201
+      deadline = "2027-03-02T09:{minute.zero_pad(2)}:00.0005Z"
+      expect send_notice(chief, ["bay"], deadline: deadline).status() == 201
     }
 
     ann = enlist(chief, "ann", church(["bay"], daily_capacity: 50))
@@ -98,8 +96,7 @@ test "a long backlog is handed out promptly, though its most pressing notices ar
 // Posts ten urgent notices, each with an earlier deadline than the one before.
 fn post_urgent_backlog(chief: TestClient) -> List<Text> {
   List.filled_by(10, at => {
-    body = notice_body(["bay"], is_urgent: true, deadline: "2027-03-03T09:{59 - at}:00Z")
-    chief.post("/notices", body).text_at("id")
+    post_notice(chief, ["bay"], is_urgent: true, deadline: "2027-03-03T09:{59 - at}:00Z")
   })
 }
 
@@ -165,8 +162,7 @@ test "a post and a replacement get their relays, though another relay never stop
       expect send_listing(cat, listing).status() == 200
       if turn == 2 {
         expect send_failure(ann, routine).status() == 200
-        body = notice_body(["hill"], is_urgent: true, deadline: "2027-03-04T09:00:00Z")
-        urgent = chief.post("/notices", body).text_at("id")
+        urgent = post_notice(chief, ["hill"], is_urgent: true, deadline: in_three_days)
       }
     }
 
@@ -179,9 +175,7 @@ test "notices posted at the same time don't overload a relay" {
   with_office(chief => {
     save_settlement(chief, "bay")
     ann = enlist(chief, "ann", church(["bay"], daily_capacity: 2))
-    replies = simulate(only: [], () => tasks.map_index(4, _ => chief.post("/notices", notice_body([
-      "bay",
-    ]))))
+    replies = simulate(only: [], () => tasks.map_index(4, _ => send_notice(chief, ["bay"])))
     expect replies.count(reply => reply.int_at("uncovered.size") == 1) == 2
     expect ann.get("/inbox").int_at("notices.size") == 2
   })
@@ -194,7 +188,7 @@ test "new capacity goes to an urgent notice, though a post and a new date race w
     (_, urgent) = (post_notice(chief, ["bay"]), post_notice(chief, ["bay"], is_urgent: true))
     replies = simulate(only: [], () => tasks.map_index(3, at => match at {
       0 => send_listing(ann, Listing { ..church(["bay"], daily_capacity: 2), name: "ann" })
-      1 => chief.post("/notices", notice_body(["bay"]))
+      1 => send_notice(chief, ["bay"])
       else => send_clock(chief, -720)
     }))
 
@@ -215,25 +209,20 @@ test "two relays that fail at the same time get two different replacements" {
   })
 }
 
-fn post_once(client: TestClient, path: Str, body: Str) -> Reply {
-  client.with_header("idempotency-key", "once").post(path, body)
-}
-
 test "whatever crashes, a failure is saved with its replacement, and a retry posts nothing twice" {
   set_time_limit(5m)
   with_office(chief => {
     save_settlement(chief, "bay")
     (ann, _) = (enlist(chief, "ann", church(["bay"])), enlist(chief, "bob", church(["bay"])))
     id = post_notice(chief, ["bay"])
-    (failed, posted) = simulate(() => {
-      (send_failure(ann, id), post_once(chief, "/notices", notice_body(["bay"])))
-    })
+    retrying = chief.with_header("idempotency-key", "once")
+    (failed, posted) = simulate(() => { (send_failure(ann, id), send_notice(retrying, ["bay"])) })
 
     outcome = stages(chief, id)
     expect outcome == "ann failed, bob waiting"
       or (outcome == "ann waiting" and failed.end is not :status(200))
 
-    retried = post_once(chief, "/notices", notice_body(["bay"]))
+    retried = send_notice(retrying, ["bay"])
     if posted.end is :status(201) { expect retried.text_at("id") == posted.text_at("id") }
     expect chief.get("/notices").int_at("notices.size") == 2
   })
@@ -311,11 +300,10 @@ fn set_up_relay(name: Str) -> Customer {
   chief = log_in("chief")
   place = "place-{chief.get("/relays").int_at("relays.size") / 2}"
   relay = enlist(chief, name, church([place], daily_capacity: 3))
-  body = notice_body([place]).replace("Boil water", "For {name}")
-  ids = List.filled_by(3, _ => chief.post("/notices", body).text_at("id"))
+  ids = List.filled_by(3, _ => post_notice(chief, [place], text: "For {name}"))
   _ = send_confirmation(relay, ids[0])
   helper = enlist(chief, "{name}-helper", church([place], daily_capacity: 3))
-  _ = chief.post("/notices/{ids[2]}/relays/{id_of(helper)}/ask", "")
+  _ = send_choice(chief, ids[2], id_of(helper))
   _ = send_failure(relay, ids[1])
   _ = send_confirmation(relay, ids[2], missed: [place])
   _ = chief.put("/reserve", `{"places":0,"release_at":"18:00"}`)

@@ -6,6 +6,10 @@ import ./island { Listing, Standing }
 import ./main
 import ./sample { church }
 
+// A scene starts on 1 March 2027, just after 09:00 UTC.
+const in_two_days = "2027-03-03T09:00:00Z"
+pub const in_three_days = "2027-03-04T09:00:00Z"
+
 // Starts a new server, and gives the scene its chief officer.
 pub fn with_office(scene: fn(TestClient)) { with_server(() => scene(log_in("chief"))) }
 
@@ -99,23 +103,46 @@ pub fn relist(relay: TestClient, listing: Listing) -> Reply {
   send_listing(relay, Listing { ..listing, name })
 }
 
-// A scene starts on 1 March 2027, just after 09:00 UTC.
-pub fn notice_body(
+pub fn send_notice(
+  officer: TestClient,
   audience: [Str],
   is_urgent: Bool = false,
-  deadline: Str = "2027-03-03T09:00:00Z",
-) -> Text {
-  json.object()
-    .put("text", "Boil water")
+  deadline: Str = in_two_days,
+  text: Str = "Boil water",
+) -> Reply {
+  body = json.object()
+    .put("text", text)
     .put("audience", audience)
     .put("deadline", deadline)
     .put("is_urgent", is_urgent)
-    .finish()
+  officer.post("/notices", body.finish())
 }
 
-// Returns the notice's id.
-pub fn post_notice(officer: TestClient, audience: [Str], is_urgent: Bool = false) -> Text {
-  officer.post("/notices", notice_body(audience, is_urgent)).text_at("id")
+// Sends a notice that has to be accepted, and returns its id.
+pub fn post_notice(
+  officer: TestClient,
+  audience: [Str],
+  is_urgent: Bool = false,
+  deadline: Str = in_two_days,
+  text: Str = "Boil water",
+) -> Text {
+  send_notice(officer, audience, is_urgent, deadline, text).text_at("id")
+}
+
+pub fn send_withdrawal(officer: TestClient, id: Str) -> Reply {
+  officer.post("/notices/{id}/withdraw", "")
+}
+
+pub fn send_escalation(officer: TestClient, id: Str) -> Reply {
+  officer.post("/notices/{id}/escalate", "")
+}
+
+pub fn send_choice(officer: TestClient, id: Str, relay_id: Str) -> Reply {
+  officer.post("/notices/{id}/relays/{relay_id}/ask", "")
+}
+
+pub fn send_strike(officer: TestClient, id: Str, relay_id: Str) -> Reply {
+  officer.post("/notices/{id}/relays/{relay_id}/strike", "")
 }
 
 pub fn send_confirmation(

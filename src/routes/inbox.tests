@@ -2,8 +2,9 @@ import server/scenarios { TestClient, anonymous, kill, start, wait }
 import server/two_worlds
 import /src/sample { church }
 import /src/scene {
-  enlist, id_of, log_in, notice_body, post_notice, save_settlement, send_confirmation, send_failure,
-  sign_up, stages, with_ann_and_bob, with_office, with_server, with_three_places,
+  enlist, id_of, log_in, post_notice, save_settlement, send_choice, send_confirmation, send_failure,
+  send_notice, send_strike, send_withdrawal, sign_up, stages, with_ann_and_bob, with_office,
+  with_server, with_three_places,
 }
 
 with scenarios
@@ -38,7 +39,7 @@ test "a relay can't say that it missed what it has confirmed, but an officer can
 
     expect chief.get("/notices/{id}").body == before and stages(chief, id) == "ann confirmed"
 
-    struck = chief.post("/notices/{id}/relays/{id_of(ann)}/strike", "")
+    struck = send_strike(chief, id, id_of(ann))
     expect struck.json_at("uncovered") == `["bay"]`
     expect stages(chief, id) == "ann struck, bob waiting"
     again = send_confirmation(ann, id, missed: ["hill"])
@@ -141,7 +142,7 @@ test "a withdrawn notice stays until its deadline, and says where to take it dow
     id = post_notice(chief, ["bay", "hill"])
     confirmed = send_confirmation(ann, id, missed: ["hill"])
     expect confirmed.json_at("is_withdrawn") == "false" and confirmed.int_at("to_tell.size") == 1
-    expect chief.post("/notices/{id}/withdraw", "").status() == 200
+    expect send_withdrawal(chief, id).status() == 200
 
     for _ in 0..2 {
       inbox = ann.get("/inbox")
@@ -161,15 +162,11 @@ test "a withdrawn notice stays until its deadline, and says where to take it dow
   })
 }
 
-fn post_due(chief: TestClient, is_urgent: Bool, day: Int) -> Text {
-  chief.post("/notices", notice_body(["bay"], is_urgent, "2027-03-0{day}T09:00:00Z")).text_at("id")
-}
-
 test "a notice keeps its place in the pages, though it's withdrawn between two of them" {
   with_three_places(chief => {
     ann = enlist(chief, "ann", church(["bay"]))
     ids = [(false, 4), (false, 2), (true, 5), (false, 4), (true, 3), (false, 4)].map(
-      ((is_urgent, day)) => post_due(chief, is_urgent, day)
+      ((is_urgent, day)) => post_notice(chief, ["bay"], is_urgent, "2027-03-0{day}T09:00:00Z")
     )
     in_order = [4, 2, 1, 0, 3, 5].map(at => ids[at])
 
@@ -179,7 +176,7 @@ test "a notice keeps its place in the pages, though it's withdrawn between two o
       expect page.text_at("notices.0.id") == id and page.contains("next") == (at < 5)
       if at < 5 { from = page.text_at("next") }
       if at < 3 {
-        expect chief.post("/notices/{in_order[2 * at]}/withdraw", "").status() == 200
+        expect send_withdrawal(chief, in_order[2 * at]).status() == 200
       }
     }
 
@@ -193,7 +190,7 @@ test "a notice that the machine's time has passed stays out of the inbox, unless
   with_three_places(chief => {
     ann = enlist(chief, "ann", church(["bay"]))
     (_, withdrawn) = (post_notice(chief, ["bay"]), post_notice(chief, ["bay"]))
-    expect chief.post("/notices/{withdrawn}/withdraw", "").status() == 200
+    expect send_withdrawal(chief, withdrawn).status() == 200
     wait(49h)
     scenarios.move_clock(-2h)
     inbox = ann.get("/inbox")
@@ -208,12 +205,12 @@ test "a relay can't tell what's in another's inbox, even from its own pages" {
     for place in ["bay", "hill"] { save_settlement(chief, place) }
     (ann, bob) = (enlist(chief, "ann", church(["hill"])), enlist(chief, "bob", church(["bay"])))
     for day in [2, 4] {
-      _ = chief.post("/notices", notice_body(["bay"], deadline: "2027-03-0{day}T09:00:00Z"))
+      _ = post_notice(chief, ["bay"], deadline: "2027-03-0{day}T09:00:00Z")
     }
 
     _ = worlds.secretly(owner: ann, outsiders: [bob, sign_up("cat"), anonymous()], () => {
-      _ = chief.post("/notices/{post_notice(chief, ["hill"])}/withdraw", "")
-      chief.post("/notices", notice_body(["hill"], deadline: "2027-03-03T09:00:00Z"))
+      _ = send_withdrawal(chief, post_notice(chief, ["hill"]))
+      send_notice(chief, ["hill"], deadline: "2027-03-03T09:00:00Z")
     })
 
     worlds.also_get(["/inbox?limit=1", "/inbox?limit=2"])
@@ -234,9 +231,9 @@ test "a replacement can't tell why the relay before it failed" {
       () => send_failure(ann, id, "I'm in hospital"),
     )
 
-    for action in ["ask", "strike"] {
-      on_ann = "/notices/{id}/relays/{id_of(ann)}/{action}"
-      for outsider in [bob, anonymous()] { _ = outsider.post(on_ann, "") }
+    for outsider in [bob, anonymous()] {
+      _ = send_choice(outsider, id, id_of(ann))
+      _ = send_strike(outsider, id, id_of(ann))
     }
   })
 }

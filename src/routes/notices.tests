@@ -3,8 +3,9 @@ import server/scenarios { TestClient, kill, start, wait }
 import /src/island { Listing, Standing }
 import /src/sample { church, radio }
 import /src/scene {
-  enlist, id_of, notice_body, post_notice, relist, save_settlement, send_confirmation, send_failure,
-  send_standing, set_own_reserve, set_reserve, sign_up, stages, with_office, with_reserve_of_one,
+  enlist, id_of, in_three_days, post_notice, relist, save_settlement, send_choice,
+  send_confirmation, send_escalation, send_failure, send_notice, send_standing, send_strike,
+  send_withdrawal, set_own_reserve, set_reserve, sign_up, stages, with_office, with_reserve_of_one,
   with_three_places,
 }
 
@@ -23,13 +24,12 @@ test "notices are listed newest first, a page at a time" {
 test "a notice needs an officer, a known audience and a deadline that's still to come" {
   with_office(chief => {
     save_settlement(chief, "bay")
-    expect sign_up("ann").post("/notices", notice_body(["bay"])).status() == 403
-    expect chief.post("/notices", notice_body([])).text_at("field") == "audience"
-    expect chief.post("/notices", notice_body(["bay", "bay"])).text_at("field") == "audience[1]"
-    expect chief.post("/notices", notice_body(["bay", "atlantis"])).text_at("error")
-      == "unknown_settlement"
-    late = notice_body(["bay"], deadline: "2027-03-01T08:00:00Z")
-    expect chief.post("/notices", late).text_at("error") == "past_deadline"
+    expect send_notice(sign_up("ann"), ["bay"]).status() == 403
+    expect send_notice(chief, []).text_at("field") == "audience"
+    expect send_notice(chief, ["bay", "bay"]).text_at("field") == "audience[1]"
+    expect send_notice(chief, ["bay", "atlantis"]).text_at("error") == "unknown_settlement"
+    expect send_notice(chief, ["bay"], deadline: "2027-03-01T08:00:00Z").text_at("error")
+      == "past_deadline"
     expect chief.get("/notices").int_at("notices.size") == 0
   })
 }
@@ -37,7 +37,7 @@ test "a notice needs an officer, a known audience and a deadline that's still to
 test "an officer is told at once of a place that no relay covers" {
   with_office(chief => {
     save_settlement(chief, "bay")
-    posted = chief.post("/notices", notice_body(["bay"], is_urgent: true))
+    posted = send_notice(chief, ["bay"], is_urgent: true)
     expect posted.status() == 201 and posted.json_at("uncovered") == `["bay"]`
     expect posted.json_at("shortfalls") == `[{"settlement":"bay","missing":2}]`
 
@@ -52,18 +52,17 @@ test "100 more places are kept for urgent notices, and the rest works as usual w
   set_time_limit(5m)
   with_three_places(chief => {
     ann = enlist(chief, "ann", church(["bay", "hill"], daily_capacity: 1_000))
-    (routine_body, urgent_body) = (notice_body(["bay"]), notice_body(["bay"], is_urgent: true))
     routine = List.filled_by(500, _ => post_notice(chief, ["bay"]))
     for id in routine { expect send_confirmation(ann, id).status() == 200 }
-    expect chief.post("/notices", routine_body).status() == 409
+    expect send_notice(chief, ["bay"]).status() == 409
 
     urgent = List.filled_by(100, _ => {
-      posted = chief.post("/notices", urgent_body)
+      posted = send_notice(chief, ["bay"], is_urgent: true)
       expect posted.status() == 201 and posted.text_at("relays.0.name") == "ann"
       posted.text_at("id")
     })
 
-    refused = chief.post("/notices", urgent_body)
+    refused = send_notice(chief, ["bay"], is_urgent: true)
     expect refused.status() == 409
     expect refused.text_at("message") == "There are too many open notices."
 
@@ -72,9 +71,9 @@ test "100 more places are kept for urgent notices, and the rest works as usual w
     expect send_confirmation(ann, urgent[0]).status() == 200
     expect send_escalation(chief, routine[0]).status() == 200
     save_settlement(chief, "hill")
-    expect chief.post("/notices/{routine[1]}/withdraw", "").status() == 200
-    expect chief.post("/notices", routine_body).status() == 409
-    expect chief.post("/notices", urgent_body).status() == 201
+    expect send_withdrawal(chief, routine[1]).status() == 200
+    expect send_notice(chief, ["bay"]).status() == 409
+    expect send_notice(chief, ["bay"], is_urgent: true).status() == 201
   })
 }
 
@@ -83,9 +82,9 @@ test "a withdrawn notice can't be answered, and is given to nobody else" {
     save_settlement(chief, "bay")
     (ann, _) = (enlist(chief, "ann", church(["bay"])), enlist(chief, "bob", church(["bay"])))
     id = post_notice(chief, ["bay"])
-    expect ann.post("/notices/{id}/withdraw", "").status() == 403
-    expect chief.post("/notices/{id}/withdraw", "").json_at("is_withdrawn") == "true"
-    expect chief.post("/notices/{id}/withdraw", "").text_at("error") == "closed"
+    expect send_withdrawal(ann, id).status() == 403
+    expect send_withdrawal(chief, id).json_at("is_withdrawn") == "true"
+    expect send_withdrawal(chief, id).text_at("error") == "closed"
 
     inbox = ann.get("/inbox")
     expect inbox.text_at("notices.0.stage") == "withdrawn"
@@ -96,17 +95,15 @@ test "a withdrawn notice can't be answered, and is given to nobody else" {
   })
 }
 
-fn strike_path(id: Str, relay: TestClient) -> Text { "/notices/{id}/relays/{id_of(relay)}/strike" }
-
 test "a struck relay is replaced, can't answer again, and gets no capacity back" {
   with_three_places(chief => {
     ann = enlist(chief, "ann", church(["bay"], daily_capacity: 1))
     id = post_notice(chief, ["bay"])
     expect send_confirmation(ann, id).status() == 200
     bob = enlist(chief, "bob", church(["bay"]))
-    expect bob.post(strike_path(id, ann), "").status() == 403
+    expect send_strike(bob, id, id_of(ann)).status() == 403
 
-    struck = chief.post(strike_path(id, ann), "")
+    struck = send_strike(chief, id, id_of(ann))
     expect struck.status() == 200 and struck.json_at("unreached") == `["bay"]`
     expect struck.json_at("relays.0.settlements") == "[]"
     second = post_notice(chief, ["bay"])
@@ -115,9 +112,7 @@ test "a struck relay is replaced, can't answer again, and gets no capacity back"
       expect stages(chief, id) == "ann struck, bob waiting"
       expect send_confirmation(ann, id).status() == 409
       expect send_failure(ann, id).status() == 409
-      for relay in [ann, bob] {
-        expect chief.post(strike_path(id, relay), "").status() == 409
-      }
+      for relay in [ann, bob] { expect send_strike(chief, id, id_of(relay)).status() == 409 }
 
       expect chief.get("/notices/{id}").body == struck.body
       expect stages(chief, second) == "bob waiting"
@@ -140,12 +135,12 @@ test "a strike leaves another relay's confirmation, and is refused once the noti
     (ann, bob) = (enlist(chief, "ann", church(["bay"])), enlist(chief, "bob", church(["bay"])))
     id = post_notice(chief, ["bay"], is_urgent: true)
     for relay in [ann, bob] { expect send_confirmation(relay, id).status() == 200 }
-    struck = chief.post(strike_path(id, ann), "")
+    struck = send_strike(chief, id, id_of(ann))
     expect struck.json_at("reached") == `["bay"]`
     expect struck.json_at("shortfalls") == `[{"settlement":"bay","missing":1}]`
 
-    expect chief.post("/notices/{id}/withdraw", "").status() == 200
-    expect chief.post(strike_path(id, bob), "").status() == 409
+    expect send_withdrawal(chief, id).status() == 200
+    expect send_strike(chief, id, id_of(bob)).status() == 409
     expect stages(chief, id) == "ann struck, bob confirmed"
   })
 }
@@ -158,11 +153,10 @@ test "suspending a relay strikes nothing, but it can then be struck, on a notice
     expect send_standing(chief, id_of(ann), :suspended).status() == 200
     expect chief.get("/notices/{id}").json_at("reached") == `["bay"]`
 
-    for path in [strike_path("other", ann), strike_path(id, bob), "/notices/{id}/relays/x/strike"] {
-      expect chief.post(path, "").status() == 404
-    }
-
-    expect chief.post(strike_path(id, ann), "").json_at("uncovered") == `["bay"]`
+    expect send_strike(chief, "other", id_of(ann)).status() == 404
+    expect send_strike(chief, id, id_of(bob)).status() == 404
+    expect send_strike(chief, id, "other").status() == 404
+    expect send_strike(chief, id, id_of(ann)).json_at("uncovered") == `["bay"]`
   })
 }
 
@@ -171,18 +165,14 @@ test "two strikes that race with another confirmation strike once, for good" {
     relays = ["ann", "bob", "cat"].map(name => enlist(chief, name, church(["bay"])))
     id = post_notice(chief, ["bay"])
     expect send_confirmation(relays[0], id).status() == 200
-    path = strike_path(id, relays[0])
+    ann_id = id_of(relays[0])
     replies = simulate(only: [], () => tasks.map_index(3, at => {
-      if at == 0 { send_confirmation(relays[0], id) } else { chief.post(path, "") }
+      if at == 0 { send_confirmation(relays[0], id) } else { send_strike(chief, id, ann_id) }
     }))
 
     expect replies[1..].map(reply => reply.status()).sorted() == [200, 409]
     expect stages(chief, id) == "ann struck, bob waiting"
   })
-}
-
-fn send_escalation(officer: TestClient, id: Str) -> scenarios.Reply {
-  officer.post("/notices/{id}/escalate", "")
 }
 
 // The minute by which the relay has to answer the first notice in its inbox.
@@ -224,9 +214,8 @@ test "an escalated notice keeps its confirmation, and a closed or unknown one is
     expect answer_by(ann) == "15:00"
 
     withdrawn = post_notice(chief, ["bay"])
-    expect chief.post("/notices/{withdrawn}/withdraw", "").status() == 200
-    expired =
-      chief.post("/notices", notice_body(["bay"], deadline: "2027-03-01T09:05:00Z")).text_at("id")
+    expect send_withdrawal(chief, withdrawn).status() == 200
+    expired = post_notice(chief, ["bay"], deadline: "2027-03-01T09:05:00Z")
     wait(5m)
     expect [withdrawn, expired, "other"].map(other => send_escalation(chief, other).status())
       == [409, 409, 404]
@@ -237,7 +226,7 @@ test "an escalated notice goes to the top of an inbox, and its silent relay is r
   with_three_places(chief => {
     ann = enlist(chief, "ann", church(["bay"]))
     id = post_notice(chief, ["bay"])
-    _ = chief.post("/notices", notice_body(["bay"], deadline: "2027-03-02T09:00:00Z"))
+    _ = post_notice(chief, ["bay"], deadline: "2027-03-02T09:00:00Z")
     for name in ["bob", "cat"] { _ = enlist(chief, name, church(["bay"])) }
     expect ann.get("/inbox").text_at("notices.1.id") == id
     expect send_escalation(chief, id).status() == 200
@@ -274,17 +263,11 @@ test "two escalations that race with a failure escalate once, and leave two rela
   })
 }
 
-fn ask_path(id: Str, relay: TestClient) -> Text { "/notices/{id}/relays/{id_of(relay)}/ask" }
-
-fn send_ask(officer: TestClient, id: Str, relay: TestClient) -> scenarios.Reply {
-  officer.post(ask_path(id, relay), "")
-}
-
 // Returns the code that the officer is refused with, and checks that nothing has changed.
 fn refusal(officer: TestClient, id: Str, relay: TestClient) -> Text {
   tables = ["assignments", "workloads", "reviews"]
   before = tables.map(table => scenarios.stored_rows(table))
-  reply = send_ask(officer, id, relay)
+  reply = send_choice(officer, id, id_of(relay))
   expect reply.status() == 409 and not reply.text_at("message").is_blank()
   expect tables.map(table => scenarios.stored_rows(table)) == before
   reply.text_at("error")
@@ -302,17 +285,12 @@ fn with_three_relays(scene: fn(TestClient, TestClient, TestClient, TestClient)) 
   })
 }
 
-fn post_to_both(officer: TestClient) -> Text {
-  body = notice_body(["bay", "hill"], deadline: "2027-03-04T09:00:00Z")
-  officer.post("/notices", body).text_at("id")
-}
-
 const bay_in_kw = `[{"settlement":"bay","languages":["kw"]}]`
 
 test "a relay that an officer chooses is given the notice, like one that was picked" {
   with_three_relays((chief, _, bob, _) => {
-    id = post_to_both(chief)
-    asked = send_ask(chief, id, bob)
+    id = post_notice(chief, ["bay", "hill"], deadline: in_three_days)
+    asked = send_choice(chief, id, id_of(bob))
     expect asked.status() == 200
     expect asked.json_at("relays.0.settlements") == `["bay","hill"]`
     expect asked.json_at("relays.1.settlements") == `["bay"]`
@@ -330,9 +308,9 @@ test "a relay that an officer chooses is given the notice, like one that was pic
 
 test "a relay can be chosen, and confirm, though every settlement is reached" {
   with_three_relays((chief, ann, bob, _) => {
-    id = post_to_both(chief)
+    id = post_notice(chief, ["bay", "hill"], deadline: in_three_days)
     expect send_confirmation(ann, id).status() == 200
-    expect send_ask(chief, id, bob).json_at("reached") == `["bay","hill"]`
+    expect send_choice(chief, id, id_of(bob)).json_at("reached") == `["bay","hill"]`
     expect bob.get("/inbox").json_at("notices.0.to_tell") == bay_in_kw
     expect send_confirmation(bob, id, ["kw"]).status() == 200
     expect stages(chief, id) == "ann confirmed, bob confirmed"
@@ -342,8 +320,8 @@ test "a relay can be chosen, and confirm, though every settlement is reached" {
 
 test "a chosen relay counts as cover until it fails" {
   with_three_relays((chief, ann, bob, _) => {
-    id = post_to_both(chief)
-    expect send_ask(chief, id, bob).status() == 200
+    id = post_notice(chief, ["bay", "hill"], deadline: in_three_days)
+    expect send_choice(chief, id, id_of(bob)).status() == 200
     expect send_failure(ann, id).status() == 200
     expect chief.get("/notices/{id}").json_at("uncovered") == `["hill"]`
     expect stages(chief, id) == "ann failed, bob waiting"
@@ -354,9 +332,9 @@ test "a chosen relay counts as cover until it fails" {
 
 test "a chosen relay has its own time to answer, and is replaced if it stays silent" {
   with_three_relays((chief, ann, bob, _) => {
-    id = post_to_both(chief)
+    id = post_notice(chief, ["bay", "hill"], deadline: in_three_days)
     wait(3h)
-    expect send_ask(chief, id, bob).status() == 200
+    expect send_choice(chief, id, id_of(bob)).status() == 200
     expect answer_by(bob) == "18:00" and answer_by(ann) == "15:00"
 
     wait(3h + 1m)
@@ -371,7 +349,7 @@ test "an urgent notice can have a third relay" {
   with_three_relays((chief, ann, _, cat) => {
     id = post_notice(chief, ["bay"], is_urgent: true)
     expect stages(chief, id) == "ann waiting, bob waiting"
-    expect send_ask(chief, id, cat).status() == 200 and answer_by(cat) == "10:00"
+    expect send_choice(chief, id, id_of(cat)).status() == 200 and answer_by(cat) == "10:00"
     expect stages(chief, id) == "ann waiting, bob waiting, cat waiting"
     expect send_failure(ann, id).status() == 200
     expect chief.get("/notices/{id}").json_at("shortfalls") == "[]"
@@ -396,28 +374,26 @@ test "a relay can't be chosen if it has had the notice, or can tell none of the 
 
 test "only an officer chooses, and only a known relay for a known notice that's open" {
   with_three_relays((chief, _, bob, _) => {
-    id = post_to_both(chief)
-    expect send_ask(bob, id, bob).status() == 403
-    for path in [ask_path("other", bob), "/notices/{id}/relays/other/ask"] {
-      expect chief.post(path, "").status() == 404
-    }
+    id = post_notice(chief, ["bay", "hill"], deadline: in_three_days)
+    expect send_choice(bob, id, id_of(bob)).status() == 403
+    expect send_choice(chief, "other", id_of(bob)).status() == 404
+    expect send_choice(chief, id, "other").status() == 404
 
-    expect chief.post("/notices/{id}/withdraw", "").status() == 200
+    expect send_withdrawal(chief, id).status() == 200
     expect refusal(chief, id, bob) == "closed"
     expect bob.get("/inbox").int_at("notices.size") == 0
 
-    expired =
-      chief.post("/notices", notice_body(["bay"], deadline: "2027-03-01T09:05:00Z")).text_at("id")
+    expired = post_notice(chief, ["bay"], deadline: "2027-03-01T09:05:00Z")
     wait(6m)
     dan = enlist(chief, "dan", church(["bay"]))
     expect refusal(chief, expired, dan) == "closed"
-    expect chief.post("/notices/{expired}/relays/other/ask", "").status() == 404
+    expect send_choice(chief, expired, "other").status() == 404
   })
 }
 
 test "a relay that can't work can't be chosen, and the officer is told why" {
   with_three_relays((chief, _, bob, cat) => {
-    id = post_to_both(chief)
+    id = post_notice(chief, ["bay", "hill"], deadline: in_three_days)
     for standing in [Standing.applied, Standing.suspended] {
       expect send_standing(chief, id_of(bob), standing).status() == 200
       wait(2s)
@@ -437,23 +413,23 @@ test "a relay that can't work can't be chosen, and the officer is told why" {
 test "a choice can take a reserved place only for an urgent notice, and never overloads a relay" {
   with_three_relays((chief, _, _, _) => {
     set_reserve(chief, 1)
-    routine = List.filled_by(2, _ => post_to_both(chief))
+    routine = List.filled_by(2, _ => post_notice(chief, ["bay", "hill"], deadline: in_three_days))
     urgent = List.filled_by(2, _ => post_notice(chief, ["bay"], is_urgent: true))
     dan = enlist(chief, "dan", church(["bay"], daily_capacity: 2))
     wait(2s)
-    expect send_ask(chief, routine[0], dan).status() == 200
+    expect send_choice(chief, routine[0], id_of(dan)).status() == 200
     expect refusal(chief, routine[1], dan) == "reserved"
-    expect send_ask(chief, urgent[0], dan).status() == 200
+    expect send_choice(chief, urgent[0], id_of(dan)).status() == 200
     for id in [routine[1], urgent[1]] { expect refusal(chief, id, dan) == "full" }
   })
 }
 
 test "a relay can be chosen straight after its approval, if no more pressing notice is short" {
   with_three_relays((chief, _, _, _) => {
-    id = post_to_both(chief)
+    id = post_notice(chief, ["bay", "hill"], deadline: in_three_days)
     for _ in 0..4 { _ = post_notice(chief, ["bay"], is_urgent: true) }
     dan = enlist(chief, "dan", church(["bay"], daily_capacity: 1))
-    expect send_ask(chief, id, dan).status() == 200
+    expect send_choice(chief, id, id_of(dan)).status() == 200
     expect stages(chief, id) == "ann waiting, dan waiting"
   })
 }
@@ -464,12 +440,11 @@ test "a choice can't take the place that a more pressing notice is waiting for" 
     _ = enlist(chief, "ann", church(["hill"]))
     id = post_notice(chief, ["hill"])
     pressing = List.filled_by(4, _ => {
-      body = notice_body(["bay"], is_urgent, deadline: "2027-03-02T09:00:00Z")
-      chief.post("/notices", body).text_at("id")
+      post_notice(chief, ["bay"], is_urgent, deadline: "2027-03-02T09:00:00Z")
     })
 
     dan = enlist(chief, "dan", church(["bay", "hill"], daily_capacity: capacity))
-    reply = send_ask(chief, id, dan)
+    reply = send_choice(chief, id, id_of(dan))
     if capacity == 4 {
       expect reply.status() == 409 and reply.text_at("error") == "more_pressing"
     } else {
@@ -486,9 +461,9 @@ test "choices that race with each other and with a failure give a relay's last p
   with_three_relays((chief, ann, _, _) => {
     ids = List.filled_by(2, _ => post_notice(chief, ["hill"]))
     dan = enlist(chief, "dan", church(["hill"], daily_capacity: 1))
-    paths = [ask_path(ids[0], dan), ask_path(ids[0], dan), ask_path(ids[1], dan)]
+    (dan_id, wanted) = (id_of(dan), [ids[0], ids[0], ids[1]])
     replies = simulate(only: [], () => tasks.map_index(4, at => {
-      if at == 3 { send_failure(ann, ids[1]) } else { chief.post(paths[at], "") }
+      if at == 3 { send_failure(ann, ids[1]) } else { send_choice(chief, wanted[at], dan_id) }
     }))
 
     expect replies[3].status() == 200 and dan.get("/relay").int_at("given_today") == 1

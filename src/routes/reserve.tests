@@ -3,9 +3,9 @@ import tasks
 import server/scenarios { TestClient, kill, start, wait }
 import /src/sample { church }
 import /src/scene {
-  enlist, held_back, id_of, notice_body, post_notice, relist, send_clock, send_confirmation,
-  send_failure, send_standing, set_own_reserve, set_reserve, sign_up, stages, with_office,
-  with_reserve_of_one, with_three_places,
+  enlist, held_back, id_of, in_three_days, post_notice, relist, send_clock, send_confirmation,
+  send_failure, send_notice, send_standing, set_own_reserve, set_reserve, sign_up, stages,
+  with_office, with_reserve_of_one, with_three_places,
 }
 
 with scenarios
@@ -50,7 +50,7 @@ test "a relay's last place is kept for an urgent notice" {
     urgent = post_notice(chief, ["bay"], is_urgent: true)
     expect stages(chief, urgent) == "ann waiting"
     expect held_back(chief, urgent) == "[]" and held_back(chief, routine[2]) == "[]"
-    second = chief.post("/notices", notice_body(["bay"], is_urgent: true))
+    second = send_notice(chief, ["bay"], is_urgent: true)
     expect second.json_at("uncovered") == `["bay"]`
   })
 }
@@ -148,8 +148,7 @@ test "unused places are released each day, to the nearest deadline first" {
     ann = enlist(chief, "ann", church(["bay"], daily_capacity: 2))
     first = post_notice(chief, ["bay"])
     expect send_confirmation(ann, first).status() == 200
-    late =
-      chief.post("/notices", notice_body(["bay"], deadline: "2027-03-04T09:00:00Z")).text_at("id")
+    late = post_notice(chief, ["bay"], deadline: in_three_days)
     soon = post_notice(chief, ["bay"])
     for pause in [0s, 8h + 59m] {
       wait(pause)
@@ -191,7 +190,7 @@ test "routine notices that race with an urgent one never take its place" {
   with_reserve_of_one(chief => {
     ann = enlist(chief, "ann", church(["bay"], daily_capacity: 3))
     replies = simulate(only: [], () => tasks.map_index(4, at => {
-      chief.post("/notices", notice_body(["bay"], is_urgent: at == 3))
+      send_notice(chief, ["bay"], is_urgent: at == 3)
     }))
 
     // If the urgent one isn't last, it counts as used, and the reserve is kept besides.
