@@ -176,3 +176,8 @@ pub fn stages(officer: TestClient, id: Str) -> Text {
 pub fn held_back(officer: TestClient, id: Str) -> Text {
   officer.get("/notices/{id}").json_at("held_back")
 }
+
+// The minute by which the relay has to answer the first notice in its inbox.
+pub fn answer_by(relay: TestClient) -> Text {
+  relay.get("/inbox").text_at("notices.0.answer_by")[11..16]
+}
