@@ -162,6 +162,9 @@ pub fn send_failure(relay: TestClient, id: Str, reason: Text? = none) -> Reply {
   relay.post("/inbox/{id}/fail", body.finish())
 }
 
+// A refusal's status and code, as in "409 closed".
+pub fn error_of(reply: Reply) -> Text { "{reply.status()} {reply.text_at("error")}" }
+
 // The relays that have been given a notice, as in "ann failed, bob waiting".
 pub fn stages(officer: TestClient, id: Str) -> Text {
   report = officer.get("/notices/{id}")

@@ -4,9 +4,9 @@ import server/scenarios { TestClient, kill, start, wait }
 import /src/island { Listing, Standing }
 import /src/sample { church, radio }
 import /src/scene {
-  answer_by, enlist, id_of, in_three_days, post_notice, relist, save_settlement, send_choice,
-  send_confirmation, send_failure, send_standing, send_withdrawal, set_reserve, stages, with_office,
-  with_three_places,
+  answer_by, enlist, error_of, id_of, in_three_days, post_notice, relist, save_settlement,
+  send_choice, send_confirmation, send_failure, send_standing, send_withdrawal, set_reserve, stages,
+  with_ann_and_bob, with_office, with_three_places,
 }
 
 with scenarios
@@ -155,6 +155,30 @@ test "a relay that can't work can't be chosen, and the officer is told why" {
       wait(2s)
       expect refusal(chief, id, cat) == code
     }
+  })
+}
+
+test "a choice with several obstacles is refused for each in a fixed order" {
+  with_ann_and_bob((chief, _, bob) => {
+    first = post_notice(chief, ["bay", "hill"], deadline: in_three_days)
+    save_settlement(chief, "hill", has_power: false)
+    second = post_notice(chief, ["bay"])
+    var listing = Listing { ..radio(["hill"]), daily_capacity: 0, is_available: false }
+    expect relist(bob, listing).status() == 200
+    expect send_standing(chief, id_of(bob), :suspended).status() == 200
+    expect error_of(send_choice(chief, second, id_of(bob))) == "409 not_approved"
+
+    expect send_standing(chief, id_of(bob), :approved).status() == 200
+    expect error_of(send_choice(chief, second, id_of(bob))) == "409 cannot_tell"
+    expect error_of(send_choice(chief, first, id_of(bob))) == "409 paused"
+
+    listing.is_available = true
+    expect relist(bob, listing).status() == 200
+    expect error_of(send_choice(chief, first, id_of(bob))) == "409 no_power"
+
+    listing.needs_electricity = false
+    expect relist(bob, listing).status() == 200
+    expect error_of(send_choice(chief, first, id_of(bob))) == "409 full"
   })
 }
 

@@ -2,9 +2,9 @@ import server/scenarios { TestClient, anonymous, kill, start, wait }
 import server/two_worlds
 import /src/sample { church }
 import /src/scene {
-  enlist, id_of, log_in, post_notice, save_settlement, send_choice, send_confirmation, send_failure,
-  send_notice, send_strike, send_withdrawal, sign_up, stages, with_ann_and_bob, with_office,
-  with_server, with_three_places,
+  enlist, error_of, id_of, in_three_days, log_in, post_notice, save_settlement, send_choice,
+  send_confirmation, send_failure, send_notice, send_standing, send_strike, send_withdrawal,
+  sign_up, stages, with_ann_and_bob, with_office, with_server, with_three_places,
 }
 
 with scenarios
@@ -87,6 +87,38 @@ test "a repeated confirmation gets its first reply only while what it missed is 
     expect send_confirmation(ann, id).status() == 200
     refused = send_confirmation(retrying, id, missed: ["hill"])
     expect refused.status() == 409 and refused.text_at("error") == "already_told"
+  })
+}
+
+test "every other refusal of a confirmation comes before already_told, in a fixed order" {
+  with_ann_and_bob((chief, ann, _) => {
+    id = post_notice(chief, ["bay", "hill"], deadline: in_three_days)
+    expect send_confirmation(ann, id).status() == 200
+    expect error_of(send_confirmation(ann, id, ["fr"], missed: ["hill", "port"]))
+      == "400 unlisted_language"
+    expect error_of(send_confirmation(ann, id, ["en"], missed: ["hill", "port"]))
+      == "400 unlisted_settlement"
+
+    expect send_withdrawal(chief, id).status() == 200
+    expect error_of(send_confirmation(ann, id, ["fr"], missed: ["hill"])) == "409 closed"
+
+    expect send_standing(chief, id_of(ann), :suspended).status() == 200
+    expect error_of(send_confirmation(ann, id, ["fr"], missed: ["hill"])) == "403 not_approved"
+  })
+}
+
+test "a failure's reason takes up to 500 bytes, and lasts until the relay's next answer" {
+  with_ann_and_bob((chief, ann, _) => {
+    id = post_notice(chief, ["bay", "hill"], deadline: in_three_days)
+    expect send_failure(ann, id, "a".repeat(501)).status() == 400
+    expect stages(chief, id) == "ann waiting"
+    expect send_failure(ann, id, "a".repeat(500)).status() == 200
+    expect send_failure(ann, id, "road blocked").status() == 200
+    expect chief.get("/notices/{id}").text_at("relays.0.reason") == "road blocked"
+
+    expect send_confirmation(ann, id).status() == 200
+    expect stages(chief, id) == "ann confirmed, bob waiting"
+    expect not chief.get("/notices/{id}").contains("reason")
   })
 }
 

@@ -2,8 +2,9 @@ import tasks
 import server/scenarios { Reply, TestClient, kill, start, wait }
 import /src/sample { church }
 import /src/scene {
-  enlist, id_of, post_notice, relist, save_settlement, send_confirmation, send_listing,
-  send_standing, sign_up, stages, with_office, with_three_places,
+  enlist, id_of, in_three_days, post_notice, relist, save_settlement, send_confirmation,
+  send_listing, send_notice, send_standing, sign_up, stages, with_ann_and_bob, with_office,
+  with_three_places,
 }
 
 with scenarios
@@ -43,6 +44,54 @@ test "a listing can't name an unknown settlement, or a negative capacity" {
 
     negative = json.encode(church(["bay"])).replace(`"daily_capacity":`, `"daily_capacity":-`)
     expect ann.put("/relay", negative).text_at("field") == "daily_capacity"
+  })
+}
+
+test "relays are listed oldest first, up to 100 at a time" {
+  with_ann_and_bob((chief, _, _) => {
+    expect send_listing(sign_up("cat"), Listing { ..church(["bay"]), name: "cat" }).status() == 200
+    first = chief.get("/relays?limit=2")
+    expect first.int_at("relays.size") == 2
+    expect first.text_at("relays.0.name") == "ann" and first.text_at("relays.1.name") == "bob"
+
+    last = chief.get("/relays?limit=2&from={first.text_at("next")}")
+    expect last.int_at("relays.size") == 1 and not last.body.contains(`"next"`)
+    expect last.text_at("relays.0.name") == "cat" and last.text_at("relays.0.standing") == "applied"
+    expect [100, 0, 101].map(limit => chief.get("/relays?limit={limit}").status())
+      == [200, 400, 400]
+  })
+}
+
+test "a relay that lowers its capacity keeps what it was given, and gets no more" {
+  with_ann_and_bob((chief, ann, _) => {
+    id = post_notice(chief, ["bay", "hill"], deadline: in_three_days)
+    expect relist(ann, church(["bay", "hill"], daily_capacity: 0)).int_at("given_today") == 1
+    wait(2s)
+    expect stages(chief, id) == "ann waiting"
+
+    urgent = send_notice(chief, ["bay", "hill"], is_urgent: true)
+    expect stages(chief, urgent.text_at("id")) == "bob waiting"
+    expect urgent.json_at("uncovered") == `["bay"]`
+
+    expect send_confirmation(ann, id).status() == 200
+    expect chief.get("/notices/{id}").json_at("reached") == `["bay","hill"]`
+  })
+}
+
+test "a relay that comes back from a pause counts again, beside its replacement" {
+  with_ann_and_bob((chief, ann, _) => {
+    id = post_notice(chief, ["bay", "hill"], deadline: in_three_days)
+    usual = church(["bay", "hill"], daily_capacity: 5)
+    expect relist(ann, Listing { ..usual, is_available: false }).status() == 200
+    wait(2s)
+    expect stages(chief, id) == "ann unable, bob waiting"
+    expect chief.get("/notices/{id}").json_at("uncovered") == `["bay"]`
+
+    expect relist(ann, usual).status() == 200
+    wait(2s)
+    expect stages(chief, id) == "ann waiting, bob waiting"
+    expect chief.get("/notices/{id}").json_at("uncovered") == "[]"
+    expect ann.get("/relay").int_at("given_today") == 1
   })
 }
 
