@@ -1,20 +1,14 @@
 // Times the built server on a crowded island, where 499 urgent notices are short in settlements
 // that no relay can tell. It takes a few minutes, and README.md says how to run it.
-import json { Json }
 import settings
 import tasks
 import web
-import /test/built { Report, enlist, listing, open_session, post, put, start, stop }
-
-data Item is Json { id: Text }
-data Inbox is Json { notices: List<Item> }
+import /test/built {
+  Report, await_report, choose, church, enlist, inbox_of, open_session, post, put, report_on,
+  save_settlement, start, stop, withdraw,
+}
 
 const villages: List<Text> = List.filled_by(500, at => "village-{at.zero_pad(3)}")
-
-fn save_village(chief: web.Client, at: Int, language: Str, has_power: Bool = true) {
-  body = json.object().put("name", "Cove").put("languages", [language]).put("has_power", has_power)
-  put(chief, "/settlements/{villages[at]}", body.finish())
-}
 
 fn waiting_on(report: Report) -> List<Text> {
   report.relays.filter(asked => asked.stage == "waiting").map(asked => asked.relay)
@@ -28,46 +22,38 @@ fn within_time<E>(limit: Duration, what: Str, work: fn() fails E) {
   if took > limit { panic("that took too long") }
 }
 
-// Returns the relays that are waiting, once there are two, or after a minute.
-fn await_two_relays(chief: web.Client, id: Str) -> List<Text> {
-  var waiting = List<Text>()
-  for _ in 0..600 {
-    waiting = waiting_on(chief.get_json<Report>("/notices/{id}"))
-    if waiting.size == 2 { break }
-    _ = tasks.sleep(100ms)
-  }
-
-  waiting
-}
-
 fn choose_after_an_edit(chief: web.Client, relays: [Text]) {
   routine = post(chief, villages[..1], is_urgent: false, Clock.now() + 72h)
   _ = tasks.sleep(2s)
-  [picked] = waiting_on(chief.get_json<Report>("/notices/{routine.id}"))
-    else panic("the routine notice didn't get one relay")
+  [picked] =
+    waiting_on(report_on(chief, routine.id)) else panic("the routine notice didn't get one relay")
   other = relays.first_where(relay => relay != picked) else panic("there are 1,000")
 
-  save_village(chief, 7, "en", has_power: false)
+  save_settlement(chief, villages[7], ["en"], has_power: false)
   within_time(2s, "the choice", () => {
-    chosen = chief.post_json<Report>("/notices/{routine.id}/relays/{other}/ask", `{}`)
+    chosen = choose(chief, routine.id, other)
     if waiting_on(chosen).size != 2 { panic("the chosen relay wasn't given the notice") }
   })
 
-  _ = chief.post("/notices/{routine.id}/withdraw", :json(`{}`))
+  withdraw(chief, routine.id)
 }
 
 // Returns the relays that the notice gets.
 fn post_amid_edits(chief: web.Client) -> List<Text> {
-  save_village(chief, 7, "en")
+  save_settlement(chief, villages[7], ["en"])
   var given = List<Text>()
   tasks.all(
     () => within_time(10s, "finding two relays", () => {
       urgent = post(chief, villages[..1], is_urgent: true, Clock.now() + 72h)
-      given = await_two_relays(chief, urgent.id)
+      given = waiting_on(await_report(chief, urgent.id, 1m, report => waiting_on(report).size == 2))
     }),
     () => for turn in 0..10 {
       _ = tasks.sleep(5s)
-      within_time(2s, "an edit", () => save_village(chief, 7, "en", has_power: turn % 2 == 1))
+      within_time(
+        2s,
+        "an edit",
+        () => save_settlement(chief, villages[7], ["en"], has_power: turn % 2 == 1),
+      )
     },
   )
   given
@@ -78,30 +64,30 @@ fn main() {
   server = start()
   (_, chief) = open_session(url, "/login", "chief")
   for at in 0..500 {
-    save_village(chief, at, if at < 100 { "en" } else { "kw" })
+    save_settlement(chief, villages[at], [if at < 100 { "en" } else { "kw" }])
   }
 
   relays = tasks.map_index(
     1_000,
     max_tasks: 4,
-    at => enlist(url, chief, "relay{at}", listing("Island FM", villages)).0,
+    at => enlist(url, chief, "relay{at}", church("Island FM", villages)).0,
   )
   first_deadline = Clock.now() + 28h
   pressing =
     List.filled_by(499, at => post(chief, villages, is_urgent: true, first_deadline + 1s * at).id)
 
-  for at in 100..400 { save_village(chief, at, "en") }
+  for at in 100..400 { save_settlement(chief, villages[at], ["en"]) }
   choose_after_an_edit(chief, relays)
-  for at in 100..400 { save_village(chief, at, "kw") }
+  for at in 100..400 { save_settlement(chief, villages[at], ["kw"]) }
 
   given = post_amid_edits(chief)
 
   // A relay that can help them all goes to the most pressing.
   suspended = relays.first_where(relay => not given.has(relay)) else panic("there are 1,000")
   put(chief, "/relays/{suspended}/standing", `{"standing":"suspended"}`)
-  (_, newcomer) = enlist(url, chief, "newcomer", listing("Radio Kweyol", villages, "kw"))
+  (_, newcomer) = enlist(url, chief, "newcomer", church("Radio Kweyol", villages, ["kw"]))
   _ = tasks.sleep(10s)
-  if newcomer.get_json<Inbox>("/inbox").notices.map(item => item.id) != pressing[..5] {
+  if inbox_of(newcomer).map(item => item.id) != pressing[..5] {
     panic("the new relay wasn't given the five nearest deadlines")
   }
 

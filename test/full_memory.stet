@@ -1,20 +1,21 @@
 // Strangers store all that the built server will take. Relays then have to be able to log in and
 // give their largest answers, and replacements have to be picked.
 import exec
+import json
 import settings
-import tasks
 import web
 import ./built {
-  Report, enlist, listing, login_status, open_session, post, put, stages, start, stop,
+  Listing, await_report, church, confirm, enlist, login_status, long_codes, open_session, post,
+  report_failure, report_on, save_listing, save_settlement, start, stop,
 }
 
 // The longest ids, so that a listing or a confirmation takes the most room.
-const villages: List<Text> = List.filled_by(500, at => at.zero_pad(40))
+const villages: List<Text> = long_codes(500)
 
 // Besides its listing, a stranger stores a reply for each idempotency key. The store keeps only
 // short replies once memory is half full, so these alternate with long ones.
 fn store_until_refused(stranger: web.Client) {
-  bodies = [listing("Stranger", villages), listing("Stranger", villages[..15])]
+  bodies = [500, 15].map(count => json.encode(church("Stranger", villages[..count])))
   for number in 0..50_000 {
     key = "{number}"
     sent = stranger.send("/relay", web.Request {
@@ -34,12 +35,10 @@ fn main() {
   url = settings.url("URL") else panic("URL isn't set")
   server = start([exec.EnvVar { name: "STET_MEMORY", value: "128M" }])
   (_, chief) = open_session(url, "/login", "chief")
-  for village in villages {
-    put(chief, "/settlements/{village}", `{"name":"Cove","languages":["en"],"has_power":true}`)
-  }
+  for village in villages { save_settlement(chief, village) }
 
-  (_, ann) = enlist(url, chief, "ann", listing("ann", villages, daily_capacity: 1_000))
-  _ = enlist(url, chief, "bob", listing("bob", villages[..1]))
+  (_, ann) = enlist(url, chief, "ann", church("ann", villages, daily_capacity: 1_000))
+  _ = enlist(url, chief, "bob", church("bob", villages[..1]))
   deadline = Clock.now() + 72h
   [failed, unanswered] = List.filled_by(
     2,
@@ -53,8 +52,8 @@ fn main() {
   // These take about a tenth of the memory.
   for _ in 0..120 {
     id = post(chief, villages, is_urgent: false, deadline).id
-    _ = ann.post("/inbox/{id}/confirm", :json(`{"languages":["en"]}`))
-    if chief.get_json<Report>("/notices/{id}").reached != villages { panic("it wasn't saved") }
+    confirm(ann, id)
+    if report_on(chief, id).reached != villages { panic("it wasn't saved") }
   }
 
   if login_status(url, "/join", "latecomer") != some(507) { panic("a stranger can sign up") }
@@ -62,16 +61,15 @@ fn main() {
 
   _ = open_session(url, "/login", "chief")
   (_, ann_again) = open_session(url, "/login", "ann")
-  _ = ann_again.post("/inbox/{failed}/fail", :json(`{}`))
-  if stages(chief, failed) != "ann failed, bob waiting" { panic("a failure got no replacement") }
-
-  // It's the background job that replaces a relay which pauses.
-  paused = listing("ann", villages).replace(`"kind"`, `"is_available":false,"kind"`)
-  put(ann, "/relay", paused)
-  for _ in 0..100 {
-    if stages(chief, unanswered) == "ann unable, bob waiting" { return stop(server) }
-    _ = tasks.sleep(100ms)
+  report_failure(ann_again, failed)
+  if report_on(chief, failed).stages() != "ann failed, bob waiting" {
+    panic("a failure got no replacement")
   }
 
-  panic("a paused relay got no replacement")
+  // It's the background job that replaces a relay which pauses.
+  save_listing(ann, Listing { ..church("ann", villages), is_available: false })
+  replaced = await_report(chief, unanswered, 10s, report => report.relays.size > 1)
+  if replaced.stages() != "ann unable, bob waiting" { panic("a paused relay got no replacement") }
+
+  stop(server)
 }
