@@ -1,5 +1,5 @@
 // A service that chooses which radio stations, churches and noticeboards relay a recovery notice.
-// NOTES.md lists what must always hold, and `State.rules` enforces it on every change.
+// NOTES.md lists what must always hold, and src/rules.stet says what guards each of those rules.
 
 import cores
 import settings

@@ -1,4 +1,4 @@
-// These tests break each rule in `State.rules` on purpose. The routes never do, so nothing else
+// These tests break each rule on purpose. The routes never do, so nothing else
 // would notice if a rule were weakened or removed.
 import ./dispatch
 import ./island { ClockTime, ReserveSize }
@@ -389,7 +389,7 @@ test "each quota can be filled, but not exceeded" {
   var state = State {}, tx = saved_state.fake_tx("officer", monday_morning())
   for n in 0..1_000 + extra { state.relays.put("{n}", approved(church(["bay"]))) }
 
-  state.guard_quotas(State {}, edit tx)
+  guard_quotas(State {}, state, edit tx)
   expect (tx.broken_rule is none) == (extra == 0)
 }
 
