@@ -241,9 +241,6 @@ fn answerable_assignment(state: State, id: Str, relay: Str, now: Moment) -> Assi
 // A notice that wasn't given to this relay gets 404, as if it didn't exist.
 fn open_assignment(state: State, id: Str, relay: Str, now: Moment) -> Assignment {
   assignment = error.found(state.assignments.get((id, relay)))
-  if not state.notice(id).is_open(now) {
-    fail error.conflict("the notice has closed", code: "closed")
-  }
-
+  state.notice(id).check_open(now)
   assignment
 }

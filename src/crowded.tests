@@ -135,7 +135,7 @@ test "a backlog of small notices on a crowded island doesn't pay for the crowd a
   set_time_limit(5m)
   now = monday_morning()
   var state = crowded_island(:out_of_reach)
-  for id in 0..100 { dispatch.withdraw(edit state, "{id}") }
+  for id in 0..100 { dispatch.withdraw(edit state, "{id}", now) }
   dispatch.review_all_soon(edit state, now)
   for id in 0..100 {
     dispatch.post(edit state, "small-{id}", notice_for(["bay"]), now)

@@ -24,14 +24,16 @@ pub fn post(edit state: State, id: Str, notice: Notice, now: Moment) {
   proof served.others_stay_served(old state, state, now)
 }
 
-pub fn withdraw(edit state: State, id: Str) {
-  claim every now: Moment {
-    if all_stay_served(old state, now) { all_stay_served(state, now) }
+pub fn withdraw(edit state: State, id: Str, now: Moment) {
+  claim every moment: Moment {
+    if all_stay_served(old state, moment) { all_stay_served(state, moment) }
   } by {
-    served.others_stay_served(old state, state, now)
+    served.others_stay_served(old state, state, moment)
   }
 
-  state.notices.put(id, Notice { ..state.notice(id), is_withdrawn: true })
+  notice = error.found(state.notices.get(id))
+  notice.check_open(now)
+  state.notices.put(id, Notice { ..notice, is_withdrawn: true })
   state.reviews.remove(id)
 }
 
@@ -63,7 +65,7 @@ pub fn escalate(edit state: State, id: Str, now: Moment) {
   claim if all_stay_served(old state, now) { all_stay_served(state, now) }
 
   var notice = error.found(state.notices.get(id))
-  if not notice.is_open(now) { fail error.conflict("the notice has closed", code: "closed") }
+  notice.check_open(now)
   if notice.is_urgent {
     fail error.conflict("the notice is already urgent", code: "already_urgent")
   }
@@ -182,7 +184,7 @@ fn chosen_offer(state: State, id: Str, notice: Notice, relay: Str, now: Moment) 
   claim if succeeds { result.relay == relay }
 
   found = error.found(state.relays.get(relay))
-  if not notice.is_open(now) { fail error.conflict("the notice has closed", code: "closed") }
+  notice.check_open(now)
   if state.assignments.has((id, relay)) {
     fail error.conflict("the relay has already had the notice", code: "already_asked")
   }

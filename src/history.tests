@@ -135,9 +135,8 @@ fn World.play(edit self, event: Event) {
     }
     :withdraw(number) => {
       id = "{Int(number) % @state.notices.size()}"
-      if @is_open(id) {
-        _ = @change("officer", (state, _) => dispatch.withdraw(edit state, id))
-      }
+      expected = if @is_open(id) { 200 } else { 409 }
+      expect @change("officer", (state, now) => dispatch.withdraw(edit state, id, now)) == expected
     }
     :escalate(number) => @escalate("{Int(number) % @state.notices.size()}")
     :ask(number, relay) => @ask("{Int(number) % @state.notices.size()}", "{relay}")

@@ -1,4 +1,5 @@
 // A notice, and what each relay has been asked to do with it.
+import error
 import ./island { SettlementIds }
 
 pub type NoticeText = Text
@@ -13,6 +14,10 @@ pub data Notice {
 }
 
 pub fn Notice.is_open(self, now: Moment) -> Bool { now < @deadline and not @is_withdrawn }
+
+pub fn Notice.check_open(self, now: Moment) {
+  if not @is_open(now) { fail error.conflict("the notice has closed", code: "closed") }
+}
 
 pub fn Notice.audience_list(self) -> List<Text> {
   claim every place in result {

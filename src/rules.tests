@@ -397,7 +397,7 @@ test "a withdrawn notice makes room in the quota" {
   var before = usual_state()
   for n in before.reviews.size()..500 { post(edit before, "{n}") }
   expect not before.allows("officer", state => post(edit state, "last"))
-  dispatch.withdraw(edit before, "first")
+  dispatch.withdraw(edit before, "first", monday_morning())
   expect before.allows("officer", state => post(edit state, "last"))
 }
 
@@ -416,7 +416,7 @@ test "the quota refuses only a post, and an urgent one only if 600 notices are o
   }
 
   expect before.allows("officer", state => make_urgent(edit state))
-  expect before.allows("officer", state => dispatch.withdraw(edit state, "first"))
+  expect before.allows("officer", state => dispatch.withdraw(edit state, "first", now))
   expect before.allows("officer", state => dispatch.set_clock(edit state, 60, now))
   expect before.allows("ann", state => confirm_first(edit state, "bay", "en"))
   expect before.allows("", state => dispatch.review_next(edit state, "first", now))

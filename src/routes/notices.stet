@@ -73,11 +73,7 @@ fn post(officer: Staff<Text>, request: Request, form: NoticeForm) -> Response {
 
 fn withdraw(officer: Staff<Text>, request: Request, id: Str) -> Response {
   database.write(request, officer, (state, tx) => {
-    if not error.found(state.notices.get(id)).is_open(tx.now) {
-      fail error.conflict("the notice has closed", code: "closed")
-    }
-
-    dispatch.withdraw(edit state, id)
+    dispatch.withdraw(edit state, id, tx.now)
     http.json_of(200, with_report(state, id, tx.now))
   })
 }
