@@ -85,7 +85,7 @@ fn after_step(state: State, now: Moment) -> State {
     else panic("the notices are still open")
   within_cpu(2s, () => {
     var after = copy state
-    dispatch.review_next(edit after, id, now)
+    dispatch.job_step(edit after, id, now)
     after
   })
 }

@@ -145,7 +145,7 @@ pub fn ask(edit state: State, id: Str, relay: Str, tx: Tx) {
   offer = chosen_offer(state, id, notice, relay, now)
 
   // Any edit of the island makes every review due. That alone mustn't stand in the officer's way.
-  if not leaves_room(state, notice, [offer], now) { clear_needless_rivals(edit state, id, now) }
+  if not leaves_room(state, notice, [offer], now) { finish_needless_reviews(edit state, now) }
   if not leaves_room(state, notice, [offer], now) {
     fail error.conflict(
       "more pressing notices may need the relay's places, so try again shortly",
@@ -157,23 +157,6 @@ pub fn ask(edit state: State, id: Str, relay: Str, tx: Tx) {
   spec cleared = state
   assign(edit state, id, notice, [offer], now)
   proof served.others_stay_served(cleared, state, now)
-}
-
-// Afterward the notice has no rivals, unless a more pressing one really is waiting for a relay.
-fn clear_needless_rivals(edit state: State, id: Str, now: Moment) {
-  claim only_clears(old state, state, now)
-  claim if all_stay_served(old state, now) { all_stay_served(state, now) }
-  claim if terms.has_date(now)
-      and has_true_priorities(old state)
-      and state.notices.row(id) is some(notice)
-      and rivals(state, notice, now) > 0 {
-    any other: Text { is_waiting_ahead(old state, other, id, now) }
-  }
-
-  clear_needless(edit state, now)
-  prove every other: Text {
-    is_served(state, other, now) == is_served(old state, other, now)
-  }
 }
 
 // What the relay could do for the notice. If it can't be given it, this fails and says why.
@@ -304,35 +287,18 @@ pub fn review(edit state: State, id: Str, now: Moment) {
     planned.at <= was.at or is_served(state, id, now)
   }
 
-  if try_review(edit state, id, now) { return }
+  notice = state.notice(id)
+  if not notice.is_open(now) { return state.reviews.remove(id) }
+  if serve_if_room(edit state, id, notice, pick(state, id, notice, now), now) { return }
 
   // It stays due, so the background job comes to it after its rivals.
   at = min(now, state.reviews.get(id)?.at else now)
-  state.reviews.put(id, Review.of(state.notice(id), at))
+  state.reviews.put(id, Review.of(notice, at))
 }
 
-// Returns false, and changes nothing, if the notice has to wait for more pressing ones.
-fn try_review(edit state: State, id: Str, now: Moment) -> Bool {
-  claim if not result {
-    identical(state, old state)
-      and state.notices.row(id) is some(notice)
-      and notice.is_open(now)
-      and rivals(state, notice, now) > 0
-  }
-
-  claim if result { is_reviewed(old state, state, id, now) }
-
-  notice = state.notice(id)
-  if not notice.is_open(now) {
-    state.reviews.remove(id)
-    return true
-  }
-
-  try_picks(edit state, id, notice, pick(state, id, notice, now), now)
-}
-
-// The same, for an open notice whose relays have been picked.
-fn try_picks(edit state: State, id: Str, notice: Notice, picked: [Offer], now: Moment) -> Bool {
+// Gives the notice to the picked relays, and plans its next review. Returns false, and changes
+// nothing, if that would leave one of them too little room for more pressing notices.
+fn serve_if_room(edit state: State, id: Str, notice: Notice, picked: [Offer], now: Moment) -> Bool {
   proved require state.notices.row(id) is some(saved) and identical(saved, notice)
   proved require notice.is_open(now), fills_gaps(state, id, notice, picked, now)
   proved require every offer in picked {
@@ -503,22 +469,23 @@ pub fn review_all_soon(edit state: State, now: Moment) {
   }
 }
 
-// The background step for a review that's due. It serves the most pressing notice that a relay
-// could help, which needn't be this one.
-pub fn review_next(edit state: State, id: Str, now: Moment) {
+// Serves the most pressing notice that a relay could help. The library runs a step for each review
+// that's due, by time and not by priority, so `woken_by` doesn't decide which notice that is.
+pub fn job_step(edit state: State, woken_by: Str, now: Moment) {
   claim if all_stay_served(old state, now) { all_stay_served(state, now) }
   claim terms.passes_over_none(old state, state, now)
 
-  // No step is wasted: it finishes this review, or else serves a notice that was short. That takes
-  // a relay that the notice hasn't had, so it can't go on for ever, however the island changes.
-  claim if terms.has_date(now) and has_true_priorities(old state) and is_due(state, id, now) {
+  // No step is wasted: it finishes the review that woke it, or else serves a notice that was short.
+  // That takes a relay that the notice hasn't had, so it can't go on for ever, however the island
+  // changes.
+  claim if terms.has_date(now) and has_true_priorities(old state) and is_due(state, woken_by, now) {
     any other: Text {
       is_served(state, other, now) and not is_served(old state, other, now)
     }
   }
 
-  // A step has to change its own row's time. An earlier one keeps it due.
-  _ = state.reviews.update(id, planned => { planned.at -= 1ms })
+  // The library saves a step only if it changes this row's time. An earlier time keeps it due.
+  _ = state.reviews.update(woken_by, planned => { planned.at -= 1ms })
   proof served.others_stay_served(old state, state, now)
   prove every other: Text {
     is_served(state, other, now) == is_served(old state, other, now)
@@ -527,7 +494,7 @@ pub fn review_next(edit state: State, id: Str, now: Moment) {
   if serve_most_pressing(edit state, now) is not none { return }
 
   // This is all one change, or an edit of the island could make the rivals due again partway.
-  clear_needless(edit state, now)
+  finish_needless_reviews(edit state, now)
   _ = serve_most_pressing(edit state, now)
 }
 
@@ -550,7 +517,7 @@ fn serve_most_pressing(edit state: State, now: Moment) -> Text? {
   notice = state.notice(id)
   if not notice.is_open(now) { return none }
   picked = pick(state, id, notice, now)
-  if picked.is_empty() or not try_picks(edit state, id, notice, picked, now) { return none }
+  if picked.is_empty() or not serve_if_room(edit state, id, notice, picked, now) { return none }
   proof served.others_stay_served(old state, state, now)
   id
 }
@@ -577,10 +544,20 @@ fn most_pressing_due(state: State, now: Moment) -> Text? {
 }
 
 // Finishes every review that's due but has nobody to ask.
-fn clear_needless(edit state: State, now: Moment) {
+fn finish_needless_reviews(edit state: State, now: Moment) {
   claim only_clears(old state, state, now)
   claim if all_stay_served(old state, now) { all_stay_served(state, now) }
   claim if terms.has_date(now) { all_due_are_in_need(state, now) }
+
+  // So a notice has no rivals afterward, unless a more pressing one really is waiting for a relay.
+  claim every id: Text {
+    if terms.has_date(now)
+        and has_true_priorities(old state)
+        and state.notices.row(id) is some(notice)
+        and rivals(state, notice, now) > 0 {
+      any other: Text { is_waiting_ahead(old state, other, id, now) }
+    }
+  }
 
   roster = Roster.of(state, now)
   ids = state.reviews.all().keys()

@@ -58,7 +58,7 @@ test "a notice waits for the reviews of more pressing ones, unless there's room 
   expect state.relays_given("routine").size == capacity - 1
 
   // The urgent notice has no use for the relay, so nothing is held back for it.
-  for _ in 0..2 { review_next(edit state, "routine", now) }
+  for _ in 0..2 { job_step(edit state, "routine", now) }
   expect state.relays_given("routine") == ["a"]
 }
 
@@ -94,6 +94,6 @@ test "the last place that a reserve leaves open goes to the nearest deadline" {
   state.relays.put("a", approved(church(["bay"], daily_capacity: 2)))
   review_all_soon(edit state, now)
   post(edit state, "late", notice_for(["bay"]), now)
-  for _ in 0..2 { review_next(edit state, "late", now) }
+  for _ in 0..2 { job_step(edit state, "late", now) }
   expect state.relays_given("soon") == ["a"] and state.relays_given("late").is_empty()
 }

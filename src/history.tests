@@ -316,7 +316,7 @@ fn World.settle(edit self) {
 fn World.step_job(edit self) -> Bool {
   due = @state.reviews.all().to_list().filter(((_, review)) => review.at <= @now)
   (id, _) = due.min_by(((_, review)) => review.at) else return false
-  _ = @change("", (state, now) => dispatch.review_next(edit state, id, now))
+  _ = @change("", (state, now) => dispatch.job_step(edit state, id, now))
   true
 }
 

@@ -46,7 +46,7 @@ fn add_routes(edit router: http.Router<Text>) {
       saved => saved.reviews.times(it => it.due),
       (saved, tx, id) => {
         tx.allow_when_full()
-        dispatch.review_next(edit saved, id, tx.now)
+        dispatch.job_step(edit saved, id, tx.now)
       },
     )
   )

@@ -419,5 +419,5 @@ test "the quota refuses only a post, and an urgent one only if 600 notices are o
   expect before.allows("officer", state => dispatch.withdraw(edit state, "first", now))
   expect before.allows("officer", state => dispatch.set_clock(edit state, 60, now))
   expect before.allows("ann", state => confirm_first(edit state, "bay", "en"))
-  expect before.allows("", state => dispatch.review_next(edit state, "first", now))
+  expect before.allows("", state => dispatch.job_step(edit state, "first", now))
 }
