@@ -5,6 +5,7 @@ import tasks
 import server/saved_state
 import ./dispatch
 import ./island { Languages, Settlement, SettlementId }
+import ./job
 import ./notice { Answer, Assignment, Notice }
 import ./sample { approved, church, monday_morning, notice_for }
 import ./state { Review, State, officer_role }
@@ -85,7 +86,7 @@ fn after_step(state: State, now: Moment) -> State {
     else panic("the notices are still open")
   within_cpu(2s, () => {
     var after = copy state
-    dispatch.job_step(edit after, id, now)
+    job.step(edit after, id, now)
     after
   })
 }

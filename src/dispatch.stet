@@ -4,14 +4,14 @@ part proofs/dispatch
 import error
 import time
 import server/saved_state { Tx }
-import ./cover { Gap, Offer }
+import ./cover { Offer }
 import ./island { UtcOffset }
 import ./notice { Assignment, Notice }
-import ./report
+import ./picking { fills_gaps, pick, tellers }
 import ./roster { Roster }
 import ./terms {
-  can_be_chosen, can_tell, could_help, cover_of, has_true_priorities, is_due, is_free, is_relied_on,
-  is_served, is_waiting_ahead, is_working, load, needed, rivals, room_for,
+  can_be_chosen, can_tell, could_help, cover_of, has_true_priorities, is_due, is_relied_on,
+  is_served, is_waiting_ahead, is_working, load, rivals, room_for,
 }
 import ./served { all_stay_served, stays_served }
 import ./state { Carryover, Review, State, officer_role }
@@ -298,7 +298,13 @@ pub fn review(edit state: State, id: Str, now: Moment) {
 
 // Gives the notice to the picked relays, and plans its next review. Returns false, and changes
 // nothing, if that would leave one of them too little room for more pressing notices.
-fn serve_if_room(edit state: State, id: Str, notice: Notice, picked: [Offer], now: Moment) -> Bool {
+pub fn serve_if_room(
+  edit state: State,
+  id: Str,
+  notice: Notice,
+  picked: [Offer],
+  now: Moment,
+) -> Bool {
   proved require state.notices.row(id) is some(saved) and identical(saved, notice)
   proved require notice.is_open(now), fills_gaps(state, id, notice, picked, now)
   proved require every offer in picked {
@@ -341,40 +347,6 @@ fn plan_next(edit state: State, id: Str, notice: Notice, now: Moment) {
     // Those are the only ways in which time alone can leave it short.
     served.lasts(old state, id, now, later)
   }
-}
-
-// The relays to ask, for wherever the notice is short.
-fn pick(state: State, id: Str, notice: Notice, now: Moment) -> List<Offer> {
-  proved require state.notices.row(id) is some(saved) and identical(saved, notice)
-
-  claim fills_gaps(state, id, notice, result, now)
-  claim every offer in result { is_free(state, id, offer.relay, now) }
-  claim result.is_empty() == is_served(state, id, now)
-
-  // Nobody's capacity is spent for nothing: without any one of them, some settlement would be
-  // short.
-  claim every offer in result {
-    any place in notice.audience {
-      can_tell(state, offer.relay, place)
-        and cover_of(state, id, place, now) + tellers(state, result, place) <= needed(notice)
-    }
-  }
-
-  gaps = report.gaps(state, id, notice, now)
-  if gaps.is_empty() { return [] }
-  offers = find_offers(state, id, notice, gaps, now)
-  picked = cover.choose(gaps, offers)
-  prove every gap in gaps {
-    cover.coverage(picked, gap) == tellers(state, picked, gap.settlement)
-  } by {
-    count_same(
-      picked,
-      offer => offer.settlements.has(gap.settlement),
-      offer => can_tell(state, offer.relay, gap.settlement),
-    )
-  }
-
-  picked
 }
 
 // Whether each of the relays could take this notice and then all of its rivals.
@@ -469,82 +441,8 @@ pub fn review_all_soon(edit state: State, now: Moment) {
   }
 }
 
-// Serves the most pressing notice that a relay could help. The library runs a step for each review
-// that's due, by time and not by priority, so `woken_by` doesn't decide which notice that is.
-pub fn job_step(edit state: State, woken_by: Str, now: Moment) {
-  claim if all_stay_served(old state, now) { all_stay_served(state, now) }
-  claim terms.passes_over_none(old state, state, now)
-
-  // No step is wasted: it finishes the review that woke it, or else serves a notice that was short.
-  // That takes a relay that the notice hasn't had, so it can't go on for ever, however the island
-  // changes.
-  claim if terms.has_date(now) and has_true_priorities(old state) and is_due(state, woken_by, now) {
-    any other: Text {
-      is_served(state, other, now) and not is_served(old state, other, now)
-    }
-  }
-
-  // The library saves a step only if it changes this row's time. An earlier time keeps it due.
-  _ = state.reviews.update(woken_by, planned => { planned.at -= 1ms })
-  proof served.others_stay_served(old state, state, now)
-  prove every other: Text {
-    is_served(state, other, now) == is_served(old state, other, now)
-  }
-
-  if serve_most_pressing(edit state, now) is not none { return }
-
-  // This is all one change, or an edit of the island could make the rivals due again partway.
-  finish_needless_reviews(edit state, now)
-  _ = serve_most_pressing(edit state, now)
-}
-
-// Gives relays to the most pressing notice that's due, and returns its id. If no relay can help
-// that one, this changes nothing.
-fn serve_most_pressing(edit state: State, now: Moment) -> Text? {
-  claim if all_stay_served(old state, now) { all_stay_served(state, now) }
-  claim match result {
-    some(id) => is_reviewed(old state, state, id, now)
-      and is_served(state, id, now)
-      and not is_served(old state, id, now)
-    none => identical(state, old state)
-  }
-
-  claim if result is none and has_true_priorities(state) and all_due_are_in_need(state, now) {
-    every id: Text { not is_due(state, id, now) }
-  }
-
-  id = try most_pressing_due(state, now)
-  notice = state.notice(id)
-  if not notice.is_open(now) { return none }
-  picked = pick(state, id, notice, now)
-  if picked.is_empty() or not serve_if_room(edit state, id, notice, picked, now) { return none }
-  proof served.others_stay_served(old state, state, now)
-  id
-}
-
-fn most_pressing_due(state: State, now: Moment) -> Text? {
-  claim match result {
-    some(id) => is_due(state, id, now)
-      and if has_true_priorities(state) and state.notices.row(id) is some(notice) {
-        rivals(state, notice, now) == 0
-      }
-    none => every id: Text { not is_due(state, id, now) }
-  }
-
-  ids = state.reviews.all_by(it => it.priority).keys()
-  prove every id: Text { ids.has(id) == (state.reviews.row(id) is not none) }
-  prove every i in 0..ids.size, j in i..ids.size { not outranks(state, ids[j], ids[i]) }
-
-  first = try ids.first_where(id => state.is_review_due(id, now))
-  prove every other: Text {
-    if is_due(state, other, now) { not outranks(state, other, first) }
-  }
-
-  first
-}
-
 // Finishes every review that's due but has nobody to ask.
-fn finish_needless_reviews(edit state: State, now: Moment) {
+pub fn finish_needless_reviews(edit state: State, now: Moment) {
   claim only_clears(old state, state, now)
   claim if all_stay_served(old state, now) { all_stay_served(state, now) }
   claim if terms.has_date(now) { all_due_are_in_need(state, now) }
@@ -656,31 +554,4 @@ fn assign(edit state: State, id: Str, notice: Notice, picked: [Offer], now: Mome
     state.assignments.insert((id, offer.relay), Assignment { answer_by: notice.answer_by(now) })
     state.workloads.insert((offer.relay, today, id), now)
   }
-}
-
-// What each relay that's free to take the notice could do for the gaps. One that has had it isn't
-// asked again, whatever came of it. Those with the most capacity to spare, reserved or not, come
-// first, and so win ties.
-fn find_offers(state: State, id: Str, notice: Notice, gaps: [Gap], now: Moment) -> List<Offer> {
-  proved require state.notices.row(id) is some(saved) and identical(saved, notice)
-
-  claim every relay: Text {
-    result.any(offer => offer.relay == relay) == is_free(state, id, relay, now)
-  }
-
-  claim every offer in result, gap in gaps {
-    offer.settlements.has(gap.settlement) == can_tell(state, offer.relay, gap.settlement)
-  }
-
-  free = state.approved_relays()
-    .filter(relay => {
-      state.can_work(relay)
-        and state.room_for(relay, notice.is_urgent, now) > 0
-        and not state.assignments.has((id, relay))
-    })
-    .sorted_by(relay => -state.room_for(relay, is_urgent: true, now))
-  prove every relay: Text { free.has(relay) == is_free(state, id, relay, now) }
-
-  places = state.places(gaps.map(gap => gap.settlement))
-  free.map(relay => Offer { relay, settlements: state.told_by(relay, places) })
 }

@@ -1,4 +1,5 @@
 import ./island { Listing, Standing }
+import ./job
 import ./sample { approved, church, island_with, monday_morning, notice_for, radio }
 
 test "a notice goes to one relay for each settlement, and an urgent one to two" {
@@ -58,7 +59,7 @@ test "a notice waits for the reviews of more pressing ones, unless there's room 
   expect state.relays_given("routine").size == capacity - 1
 
   // The urgent notice has no use for the relay, so nothing is held back for it.
-  for _ in 0..2 { job_step(edit state, "routine", now) }
+  for _ in 0..2 { job.step(edit state, "routine", now) }
   expect state.relays_given("routine") == ["a"]
 }
 
@@ -94,6 +95,6 @@ test "the last place that a reserve leaves open goes to the nearest deadline" {
   state.relays.put("a", approved(church(["bay"], daily_capacity: 2)))
   review_all_soon(edit state, now)
   post(edit state, "late", notice_for(["bay"]), now)
-  for _ in 0..2 { job_step(edit state, "late", now) }
+  for _ in 0..2 { job.step(edit state, "late", now) }
   expect state.relays_given("soon") == ["a"] and state.relays_given("late").is_empty()
 }

@@ -6,6 +6,7 @@ import server/saved_state
 import ./answers
 import ./dispatch
 import ./island { ClockTime, Language, Listing, Relay, Reserve, SettlementId, Standing, UtcOffset }
+import ./job
 import ./notice { Notice }
 import ./report
 import ./sample { approved, church, island_with, monday_morning, notice_for }
@@ -316,7 +317,7 @@ fn World.settle(edit self) {
 fn World.step_job(edit self) -> Bool {
   due = @state.reviews.all().to_list().filter(((_, review)) => review.at <= @now)
   (id, _) = due.min_by(((_, review)) => review.at) else return false
-  _ = @change("", (state, now) => dispatch.job_step(edit state, id, now))
+  _ = @change("", (state, now) => job.step(edit state, id, now))
   true
 }
 

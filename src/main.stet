@@ -10,8 +10,8 @@ import server/http
 import server/jobs
 import server/members
 import server/saved_state
-import ./dispatch
 import ./island
+import ./job
 import ./routes/accounts
 import ./routes/relays
 import ./routes/notices
@@ -46,7 +46,7 @@ fn add_routes(edit router: http.Router<Text>) {
       saved => saved.reviews.times(it => it.due),
       (saved, tx, id) => {
         tx.allow_when_full()
-        dispatch.job_step(edit saved, id, tx.now)
+        job.step(edit saved, id, tx.now)
       },
     )
   )

@@ -2,6 +2,7 @@
 // would notice if a rule were weakened or removed.
 import ./dispatch
 import ./island { ClockTime, ReserveSize }
+import ./job
 import ./notice { Answer }
 import ./sample { approved, church, island_with, monday_morning, notice_for, radio }
 
@@ -419,5 +420,5 @@ test "the quota refuses only a post, and an urgent one only if 600 notices are o
   expect before.allows("officer", state => dispatch.withdraw(edit state, "first", now))
   expect before.allows("officer", state => dispatch.set_clock(edit state, 60, now))
   expect before.allows("ann", state => confirm_first(edit state, "bay", "en"))
-  expect before.allows("", state => dispatch.job_step(edit state, "first", now))
+  expect before.allows("", state => job.step(edit state, "first", now))
 }

@@ -31,7 +31,7 @@ spec fn only_assigns(before: State, after: State, id: Str, now: Moment) -> Bool 
 }
 
 // The notice is served and its next review is planned, or else it has closed and has none.
-spec fn is_reviewed(before: State, after: State, id: Str, now: Moment) -> Bool {
+pub spec fn is_reviewed(before: State, after: State, id: Str, now: Moment) -> Bool {
   notice = after.notices.row(id) else return false
   is_planned = if notice.is_open(now) {
     is_served(after, id, now)
@@ -51,17 +51,12 @@ spec fn is_reviewed(before: State, after: State, id: Str, now: Moment) -> Bool {
     and stays_served(after, id, now)
 }
 
-spec fn outranks(state: State, id: Str, other_id: Str) -> Bool {
-  (some(one), some(other)) = (state.reviews.row(id), state.reviews.row(other_id)) else return false
-  if one.is_urgent == other.is_urgent { one.deadline < other.deadline } else { one.is_urgent }
-}
-
 // The notice is open, and is short where a relay could help.
 spec fn is_in_need(state: State, id: Str, now: Moment) -> Bool {
   state.notices.row(id) is some(notice) and notice.is_open(now) and not is_served(state, id, now)
 }
 
-spec fn all_due_are_in_need(state: State, now: Moment) -> Bool {
+pub spec fn all_due_are_in_need(state: State, now: Moment) -> Bool {
   every id: Text {
     if is_due(state, id, now) { is_in_need(state, id, now) }
   }
@@ -101,20 +96,6 @@ spec fn is_cut(earlier: Assignment?, later: Assignment?, answer_by: Moment) -> B
   was = earlier else return later is none
   due = if was.answer is :pending { min(was.answer_by, answer_by) } else { was.answer_by }
   identical(later, some(Assignment { ..was, answer_by: due }))
-}
-
-// How many of the picked relays can tell the place.
-spec fn tellers(state: State, picked: [Offer], place: Str) -> Int {
-  picked.count(offer => can_tell(state, offer.relay, place))
-}
-
-// Wherever a relay that could help is passed over, the picked ones make up what's missing.
-spec fn fills_gaps(state: State, id: Str, notice: Notice, picked: [Offer], now: Moment) -> Bool {
-  every place in notice.audience, relay: Text {
-    if could_help(state, id, relay, place, now) and not picked.any(offer => offer.relay == relay) {
-      cover_of(state, id, place, now) + tellers(state, picked, place) >= needed(notice)
-    }
-  }
 }
 
 // The picked relays are all different, and each has newly been given the notice.
