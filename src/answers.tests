@@ -1,3 +1,4 @@
+import ./office
 import ./report
 import ./sample { church, island_with, monday_morning, notice_for, radio }
 
@@ -7,7 +8,7 @@ fn posted() -> State {
     ("fm", radio(["town", "bay", "hill"], ["en", "kw", "fr"])),
     ("chapel", church(["hill"], ["kw"])),
   ])
-  dispatch.post(edit state, "n", notice_for(["bay", "hill", "town"]), monday_morning())
+  office.post(edit state, "n", notice_for(["bay", "hill", "town"]), monday_morning())
   state
 }
 

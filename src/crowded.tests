@@ -7,6 +7,7 @@ import ./dispatch
 import ./island { Languages, Settlement, SettlementId }
 import ./job
 import ./notice { Answer, Assignment, Notice }
+import ./office
 import ./sample { approved, church, monday_morning, notice_for }
 import ./state { Review, State, officer_role }
 
@@ -109,7 +110,7 @@ fn with_last_notice(plight: Plight, is_urgent: Bool) -> State {
   now = monday_morning()
   dispatch.review_all_soon(edit state, now)
   notice = Notice { ..notice_for(["bay"], is_urgent), deadline: now + 72h }
-  dispatch.post(edit state, "last", notice, now)
+  office.post(edit state, "last", notice, now)
   state
 }
 
@@ -125,7 +126,7 @@ test "a choice soon succeeds on a crowded island, straight after an edit" {
   tx = saved_state.fake_tx("officer", monday_morning(), officer_role)
   chosen = within_cpu(2s, () => {
     var after = copy state
-    dispatch.ask(edit after, "last", "bob", tx)
+    office.ask(edit after, "last", "bob", tx)
     after.relays_given("last")
   })
 
@@ -136,10 +137,10 @@ test "a backlog of small notices on a crowded island doesn't pay for the crowd a
   set_time_limit(5m)
   now = monday_morning()
   var state = crowded_island(:out_of_reach)
-  for id in 0..100 { dispatch.withdraw(edit state, "{id}", now) }
+  for id in 0..100 { office.withdraw(edit state, "{id}", now) }
   dispatch.review_all_soon(edit state, now)
   for id in 0..100 {
-    dispatch.post(edit state, "small-{id}", notice_for(["bay"]), now)
+    office.post(edit state, "small-{id}", notice_for(["bay"]), now)
   }
 
   state.relays.put("ann", approved(church(["bay"], daily_capacity: 100)))

@@ -1,5 +1,6 @@
 import ./island { Listing, Standing }
 import ./job
+import ./office { post }
 import ./sample { approved, church, island_with, monday_morning, notice_for, radio }
 
 test "a notice goes to one relay for each settlement, and an urgent one to two" {

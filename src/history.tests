@@ -8,9 +8,11 @@ import ./dispatch
 import ./island { ClockTime, Language, Listing, Relay, Reserve, SettlementId, Standing, UtcOffset }
 import ./job
 import ./notice { Notice }
+import ./office
 import ./report
 import ./sample { approved, church, island_with, monday_morning, notice_for }
 import ./state { State, officer_role }
+import ./time_zone
 
 type Few = Int where 0 <= it <= 3
 type PlaceMask = Int where 1 <= it <= 7
@@ -131,13 +133,13 @@ fn World.play(edit self, event: Event) {
       notice.deadline = @now + 1h * (lasts.map(hours => Int(hours)) else 100_000)
       _ = @change(
         "officer",
-        (state, now) => dispatch.post(edit state, "{state.notices.size()}", notice, now),
+        (state, now) => office.post(edit state, "{state.notices.size()}", notice, now),
       )
     }
     :withdraw(number) => {
       id = "{Int(number) % @state.notices.size()}"
       expected = if @is_open(id) { 200 } else { 409 }
-      expect @change("officer", (state, now) => dispatch.withdraw(edit state, id, now)) == expected
+      expect @change("officer", (state, now) => office.withdraw(edit state, id, now)) == expected
     }
     :escalate(number) => @escalate("{Int(number) % @state.notices.size()}")
     :ask(number, relay) => @ask("{Int(number) % @state.notices.size()}", "{relay}")
@@ -177,7 +179,7 @@ fn World.play(edit self, event: Event) {
     :set_clock(offset) => {
       @offset = offset
       @count_date()
-      _ = @change("officer", (state, now) => dispatch.set_clock(edit state, offset, now))
+      _ = @change("officer", (state, now) => time_zone.set_clock(edit state, offset, now))
     }
     :reserve(size, release_hour) => {
       @reserved = size
@@ -276,7 +278,7 @@ fn World.escalate(edit self, id: Str) {
     }
   }
 
-  status = @change("officer", (state, now) => dispatch.escalate(edit state, id, now))
+  status = @change("officer", (state, now) => office.escalate(edit state, id, now))
   expect status == if is_allowed { 200 } else { 409 }
   if is_allowed { expect @notice(id).is_urgent }
 }
@@ -295,7 +297,7 @@ fn World.ask(edit self, id: Str, relay: Str) {
 
   before = @state.assignments.all().to_list()
   tx = saved_state.fake_tx("officer", @now, officer_role)
-  status = @change("officer", (state, _) => dispatch.ask(edit state, id, relay, tx))
+  status = @change("officer", (state, _) => office.ask(edit state, id, relay, tx))
   expect before.all(((key, given)) => @state.assignments.get(key) == given)
   if is_possible and may_wait and status == 409 { return }
 

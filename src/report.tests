@@ -1,5 +1,5 @@
-import ./dispatch
 import ./notice { Answer, Assignment }
+import ./office
 import ./sample { approved, church, island_with, monday_morning, notice_for, radio }
 
 fn urgent() -> Notice { notice_for(["bay", "hill", "town"], is_urgent: true) }
@@ -7,7 +7,7 @@ fn urgent() -> Notice { notice_for(["bay", "hill", "town"], is_urgent: true) }
 // The bay has two relays, the town one and the hill none.
 fn posted() -> State {
   var state = island_with([("ann", church(["bay"])), ("fm", radio(["town", "bay", "hill"]))])
-  dispatch.post(edit state, "n", urgent(), monday_morning())
+  office.post(edit state, "n", urgent(), monday_morning())
   state
 }
 
@@ -56,7 +56,7 @@ test "nor does one that has lost its power" {
 fn held(notice: Notice) -> State {
   var state = island_with([("ann", church(["bay", "town", "hill"], daily_capacity: 2))])
   state.reserve.places = 1
-  dispatch.post(edit state, "first", notice_for(["bay"]), monday_morning())
+  office.post(edit state, "first", notice_for(["bay"]), monday_morning())
   state.notices.put("n", notice)
   state
 }

@@ -5,7 +5,7 @@ part of state
 // Some of NOTES.md's rules are about replies, time or memory, which can't be seen from here:
 // - Rule 2 is claimed by `report.on`.
 // - Rule 9 rests on the claims of `job.step`, and is tested in src/history.tests.
-// - Rule 13 is claimed by `dispatch.ask`, whose changes have to keep rules 8 and 11 like any other.
+// - Rule 13 is claimed by `office.ask`, whose changes have to keep rules 8 and 11 like any other.
 // - Rule 14 is claimed by `answers.confirm`.
 // - Rule 15 is kept by src/memory.stet, and tested by test/full_memory.stet.
 pub State is saved_state.Stored {

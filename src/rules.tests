@@ -1,10 +1,11 @@
 // These tests break each rule on purpose. The routes never do, so nothing else
 // would notice if a rule were weakened or removed.
-import ./dispatch
 import ./island { ClockTime, ReserveSize }
 import ./job
 import ./notice { Answer }
+import ./office
 import ./sample { approved, church, island_with, monday_morning, notice_for, radio }
+import ./time_zone
 
 // Ann's church takes two notices a day, and has been given "first". Bob's radio has no power.
 fn usual_state() -> State {
@@ -398,7 +399,7 @@ test "a withdrawn notice makes room in the quota" {
   var before = usual_state()
   for n in before.reviews.size()..500 { post(edit before, "{n}") }
   expect not before.allows("officer", state => post(edit state, "last"))
-  dispatch.withdraw(edit before, "first", monday_morning())
+  office.withdraw(edit before, "first", monday_morning())
   expect before.allows("officer", state => post(edit state, "last"))
 }
 
@@ -407,18 +408,18 @@ test "the quota refuses only a post, and an urgent one only if 600 notices are o
   now = monday_morning()
   var before = usual_state()
   for n in before.reviews.size()..open {
-    dispatch.post(edit before, "{n}", notice_for(["town"], are_urgent), now)
+    office.post(edit before, "{n}", notice_for(["town"], are_urgent), now)
   }
 
   for (is_urgent, quota) in [(false, 500), (true, 600)] {
     notice = notice_for(["town"], is_urgent)
-    expect before.allows("officer", state => dispatch.post(edit state, "last", notice, now))
+    expect before.allows("officer", state => office.post(edit state, "last", notice, now))
       == (open < quota)
   }
 
   expect before.allows("officer", state => make_urgent(edit state))
-  expect before.allows("officer", state => dispatch.withdraw(edit state, "first", now))
-  expect before.allows("officer", state => dispatch.set_clock(edit state, 60, now))
+  expect before.allows("officer", state => office.withdraw(edit state, "first", now))
+  expect before.allows("officer", state => time_zone.set_clock(edit state, 60, now))
   expect before.allows("ann", state => confirm_first(edit state, "bay", "en"))
   expect before.allows("", state => job.step(edit state, "first", now))
 }

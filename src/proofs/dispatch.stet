@@ -80,7 +80,7 @@ spec fn only_clears(before: State, after: State, now: Moment) -> Bool {
 }
 
 // Every review is now due, and that's all that has changed about them.
-spec fn only_makes_due(before: State, after: State, now: Moment) -> Bool {
+pub spec fn only_makes_due(before: State, after: State, now: Moment) -> Bool {
   every id: Text {
     match (before.reviews.row(id), after.reviews.row(id)) {
       (some(was), some(planned)) => {
@@ -89,13 +89,6 @@ spec fn only_makes_due(before: State, after: State, now: Moment) -> Bool {
       (was, planned) => was is none and planned is none
     }
   }
-}
-
-// The assignment is as it was, except that if it has no answer, it's due by `answer_by`.
-spec fn is_cut(earlier: Assignment?, later: Assignment?, answer_by: Moment) -> Bool {
-  was = earlier else return later is none
-  due = if was.answer is :pending { min(was.answer_by, answer_by) } else { was.answer_by }
-  identical(later, some(Assignment { ..was, answer_by: due }))
 }
 
 // The picked relays are all different, and each has newly been given the notice.

@@ -2,9 +2,9 @@
 import json { Json }
 import server/http { Request, Response, SignedIn, Staff }
 import server/verbs { Verbs }
-import /src/dispatch
 import /src/island { UtcOffset }
 import /src/state { database }
+import /src/time_zone
 
 pub fn add_routes(edit router: http.Router<Text>) {
   router.read("GET /clock", show)
@@ -19,7 +19,7 @@ fn show(_: SignedIn<Text>) -> Zone {
 
 fn save(officer: Staff<Text>, request: Request, zone: Zone) -> Response {
   database.write(request, officer, (state, tx) => {
-    dispatch.set_clock(edit state, zone.utc_offset_minutes, tx.now)
+    time_zone.set_clock(edit state, zone.utc_offset_minutes, tx.now)
     http.json_of(200, zone)
   })
 }

@@ -5,9 +5,9 @@ import json { Json }
 import server/http { Created, Reply, Request, Response, Staff }
 import server/verbs { Verbs }
 import /src/answers
-import /src/dispatch
 import /src/island { SettlementIds }
 import /src/notice { Notice, NoticeText }
+import /src/office
 import /src/report { Report }
 import /src/state { State, database }
 import ./paging { Paging }
@@ -66,28 +66,28 @@ fn post(officer: Staff<Text>, request: Request, form: NoticeForm) -> Response {
       code: "unknown_settlement",
     )
     id = tx.new_id()
-    dispatch.post(edit state, id, notice, tx.now)
+    office.post(edit state, id, notice, tx.now)
     Created(with_report(state, id, tx.now)).respond()
   })
 }
 
 fn withdraw(officer: Staff<Text>, request: Request, id: Str) -> Response {
   database.write(request, officer, (state, tx) => {
-    dispatch.withdraw(edit state, id, tx.now)
+    office.withdraw(edit state, id, tx.now)
     http.json_of(200, with_report(state, id, tx.now))
   })
 }
 
 fn escalate(officer: Staff<Text>, request: Request, id: Str) -> Response {
   database.write(request, officer, (state, tx) => {
-    dispatch.escalate(edit state, id, tx.now)
+    office.escalate(edit state, id, tx.now)
     http.json_of(200, with_report(state, id, tx.now))
   })
 }
 
 fn ask(officer: Staff<Text>, request: Request, id: Str, relay: Str) -> Response {
   database.write(request, officer, (state, tx) => {
-    dispatch.ask(edit state, id, relay, tx)
+    office.ask(edit state, id, relay, tx)
     http.json_of(200, with_report(state, id, tx.now))
   })
 }
