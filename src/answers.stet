@@ -6,7 +6,7 @@ import ./island { Language, Place, Relay }
 import ./notice { Answer, Assignment, Reason }
 import ./served { all_stay_served }
 import ./state { State }
-import ./terms { has_confirmed, is_relied_on }
+import ./terms { has_confirmed, is_open, is_relied_on }
 
 // `missed` is any settlements that the relay lists but didn't get to. A relay may confirm again,
 // to add to what it has confirmed, but can't take any of that back.
@@ -84,12 +84,10 @@ pub fn check_untold(state: State, id: Str, relay: Str, missed: [Text]) {
 // The relay is approved and has been given the notice, which is still open, and it hasn't been
 // struck.
 spec fn may_answer(state: State, id: Str, relay: Str, now: Moment) -> Bool {
-  notice = state.notices.row(id) else return false
   state.relays.row(relay)?.standing is some(:approved)
     and state.assignments.row((id, relay)) is some(given)
     and given.answer is not :struck
-    and not notice.is_withdrawn
-    and now < notice.deadline
+    and is_open(state.notices.row(id), now)
 }
 
 // The place is in the audience, the relay is approved for it and got to it, and it uses a language
@@ -194,9 +192,7 @@ pub fn report_failure(edit state: State, id: Str, relay: Str, reason: Reason, no
 pub fn strike(edit state: State, id: Str, relay: Str, now: Moment) {
   claim succeeds
     == ((old state).assignments.row((id, relay))?.answer is some(:confirmed(_))
-      and (old state).notices.row(id) is some(notice)
-      and not notice.is_withdrawn
-      and now < notice.deadline)
+      and is_open((old state).notices.row(id), now))
   claim if succeeds { state.assignments.row((id, relay))?.answer is some(:struck) }
 
   // The relay counts for no settlement, and every other confirmation stands.

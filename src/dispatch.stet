@@ -9,8 +9,8 @@ import ./notice { Assignment, Notice }
 import ./picking { fills_gaps, pick, tellers }
 import ./roster { Roster }
 import ./terms {
-  can_tell, could_help, cover_of, has_true_priorities, is_due, is_relied_on, is_served,
-  is_waiting_ahead, is_working, load, rivals, room_for,
+  can_tell, could_help, cover_of, has_true_priorities, is_due, is_in_need, is_open, is_relied_on,
+  is_served, is_waiting_ahead, is_working, load, rivals, room_for,
 }
 import ./served { all_stay_served, stays_served }
 import ./state { Review, State }
@@ -29,7 +29,7 @@ pub fn review(edit state: State, id: Str, now: Moment) {
   claim only_adds(old state, state)
   claim state.reviews.differs_only_at((old state).reviews, id)
   claim state.notices.row(id) is some(notice)
-    and if notice.is_open(now) {
+    and if is_open(notice, now) {
       state.reviews.row(id) is some(planned)
         and planned.at <= notice.deadline
         and planned.deadline == notice.deadline
@@ -72,7 +72,7 @@ pub fn serve_if_room(
   now: Moment,
 ) -> Bool {
   proved require state.notices.row(id) is some(saved) and identical(saved, notice)
-  proved require notice.is_open(now), fills_gaps(state, id, notice, picked, now)
+  proved require is_open(notice, now), fills_gaps(state, id, notice, picked, now)
   proved require every offer in picked {
     any place in notice.audience { could_help(state, id, offer.relay, place, now) }
   }
@@ -255,7 +255,7 @@ pub fn finish_needless_reviews(edit state: State, now: Moment) {
 
 pub fn assign(edit state: State, id: Str, notice: Notice, picked: [Offer], now: Moment) {
   proved require state.notices.row(id) is some(saved) and identical(saved, notice)
-  proved require notice.is_open(now)
+  proved require is_open(notice, now)
   proved require every offer in picked {
     is_working(state, offer.relay)
       and room_for(state, offer.relay, notice.is_urgent, now) > rivals(state, notice, now)

@@ -3,7 +3,7 @@ import ./dispatch { all_due_are_in_need, is_reviewed }
 import ./picking { pick }
 import ./served { all_stay_served }
 import ./state { State }
-import ./terms { has_true_priorities, is_due, is_served, rivals }
+import ./terms { has_true_priorities, is_due, is_more_pressing, is_served, rivals }
 
 // Serves the most pressing notice that a relay could help. The library runs a step for each review
 // that's due, by time and not by priority, so `woken_by` doesn't decide which notice that is.
@@ -84,5 +84,5 @@ fn most_pressing_due(state: State, now: Moment) -> Text? {
 
 spec fn outranks(state: State, id: Str, other_id: Str) -> Bool {
   (some(one), some(other)) = (state.reviews.row(id), state.reviews.row(other_id)) else return false
-  if one.is_urgent == other.is_urgent { one.deadline < other.deadline } else { one.is_urgent }
+  is_more_pressing((one.is_urgent, one.deadline), (other.is_urgent, other.deadline))
 }

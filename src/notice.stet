@@ -19,6 +19,13 @@ pub fn Notice.check_open(self, now: Moment) {
   if not @is_open(now) { fail error.conflict("the notice has closed", code: "closed") }
 }
 
+// The lower is the more pressing: urgent notices come first, and then the nearest deadlines.
+pub type Rank = (Int, Moment)
+
+pub fn rank(is_urgent: Bool, deadline: Moment) -> Rank {
+  (if is_urgent { 0 } else { 1 }, deadline)
+}
+
 pub fn Notice.audience_list(self) -> List<Text> {
   claim every place in result {
     any id in @audience { id == place }

@@ -7,7 +7,9 @@ import ./dispatch
 import ./notice { Assignment, Notice }
 import ./served { all_stay_served }
 import ./state { State, officer_role }
-import ./terms { can_be_chosen, can_tell, has_true_priorities, is_relied_on, is_waiting_ahead }
+import ./terms {
+  can_be_chosen, can_tell, has_true_priorities, is_open, is_relied_on, is_waiting_ahead,
+}
 
 pub fn post(edit state: State, id: Str, notice: Notice, now: Moment) {
   claim if all_stay_served(old state, now) { all_stay_served(state, now) }
@@ -18,6 +20,7 @@ pub fn post(edit state: State, id: Str, notice: Notice, now: Moment) {
 }
 
 pub fn withdraw(edit state: State, id: Str, now: Moment) {
+  claim succeeds == is_open((old state).notices.row(id), now)
   claim every moment: Moment {
     if all_stay_served(old state, moment) { all_stay_served(state, moment) }
   } by {
@@ -33,10 +36,7 @@ pub fn withdraw(edit state: State, id: Str, now: Moment) {
 // Makes an open routine notice urgent. The relays that have it keep it, with less time to answer.
 pub fn escalate(edit state: State, id: Str, now: Moment) {
   claim succeeds
-    == ((old state).notices.row(id) is some(was)
-      and not was.is_urgent
-      and not was.is_withdrawn
-      and now < was.deadline)
+    == ((old state).notices.row(id) is some(was) and not was.is_urgent and is_open(was, now))
 
   claim if succeeds and (old state).notices.row(id) is some(was) {
     identical(state.notices.row(id), some(Notice { ..was, is_urgent: true }))

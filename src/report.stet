@@ -5,7 +5,7 @@ import ./cover { Gap }
 import ./island { Place }
 import ./notice { Notice }
 import ./state { State }
-import ./terms { cover_of, has_confirmed, is_held_from, is_relied_on }
+import ./terms { cover_of, has_confirmed, is_held_from, is_open, is_relied_on }
 
 // A relay is `unable` if it can't work at present, and `overdue` if it has been silent for too
 // long.
@@ -57,8 +57,7 @@ pub fn on(state: State, id: Str, notice: Notice, now: Moment) -> Report {
   claim every place in notice.audience {
     result.held_back.has(place)
       == (not notice.is_urgent
-        and not notice.is_withdrawn
-        and now < notice.deadline
+        and is_open(notice, now)
         and cover_of(state, id, place, now) == 0
         and any relay: Text { is_held_from(state, id, relay, place, now) })
   }
@@ -67,7 +66,7 @@ pub fn on(state: State, id: Str, notice: Notice, now: Moment) -> Report {
   // it's routine, and then the officer is told.
   claim if state.notices.row(id) is some(saved)
       and identical(saved, notice)
-      and notice.is_open(now)
+      and is_open(notice, now)
       and terms.is_served(state, id, now) {
     every place in notice.audience, relay: Text {
       if result.shortfalls.any(gap => gap.settlement == place)

@@ -3,7 +3,7 @@
 // alone or makes its review due, and `State.rules` proves that of every route.
 import time
 import ./state { State }
-import ./terms { is_released, is_served, is_working, load }
+import ./terms { is_open, is_released, is_served, is_working, load }
 
 // From now on, the notice is served whenever its review isn't due.
 pub spec fn stays_served(state: State, id: Str, now: Moment) -> Bool {
@@ -17,9 +17,8 @@ pub spec fn stays_served(state: State, id: Str, now: Moment) -> Bool {
 // What every change has to keep true.
 pub spec fn all_stay_served(state: State, now: Moment) -> Bool {
   every id: Text {
-    is_open =
-      state.notices.row(id) is some(notice) and not notice.is_withdrawn and now < notice.deadline
-    stays_served(state, id, now) and (not is_open or state.reviews.row(id) is not none)
+    stays_served(state, id, now)
+      and (not is_open(state.notices.row(id), now) or state.reviews.row(id) is not none)
   }
 }
 
@@ -31,9 +30,7 @@ pub proof fn time_passes(state: State, now: Moment, later: Moment) {
 
   claim all_stay_served(state, later)
   claim every id: Text {
-    if state.notices.row(id) is some(notice)
-        and not notice.is_withdrawn
-        and later < notice.deadline {
+    if is_open(state.notices.row(id), later) {
       state.reviews.row(id) is some(review) and (review.at <= later or is_served(state, id, later))
     }
   }

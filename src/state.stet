@@ -5,7 +5,7 @@ import time
 import server/saved_state { Tx }
 import server/store
 import ./island { Place, Relay, Reserve, Scope, Settlement, Standing, UtcOffset }
-import ./notice { Assignment, Notice }
+import ./notice { Assignment, Notice, Rank, rank }
 import ./served { all_stay_served }
 import ./terms
 
@@ -34,17 +34,12 @@ pub fn Review.of(notice: Notice, at: Moment) -> Review {
   Review { at, is_urgent: notice.is_urgent, deadline: notice.deadline }
 }
 
-// Priority goes by this, so that urgent notices come first, and then by the nearest deadline.
-pub fn rank(is_urgent: Bool) -> Int {
-  if is_urgent { 0 } else { 1 }
-}
-
-pub data ReviewIndexes { due: store.Due, priority: store.Index<(Int, Moment)> }
+pub data ReviewIndexes { due: store.Due, priority: store.Index<Rank> }
 
 pub ReviewIndexes is store.Indexes<Text, Review> {
   fn add_keys(edit self, _id: Text, review: Review) {
     @due.add(review.at)
-    @priority.add((rank(review.is_urgent), review.deadline))
+    @priority.add(rank(review.is_urgent, review.deadline))
   }
 }
 
@@ -198,14 +193,9 @@ pub fn State.room_for(self, relay_id: Str, is_urgent: Bool, now: Moment) -> Int 
 pub fn State.rivals_of(self, notice: Notice, now: Moment) -> Size {
   claim result == terms.rivals(self, notice, now)
 
+  own_rank = rank(notice.is_urgent, notice.deadline)
   @reviews.all().to_list().count(((_, other)) => {
-    is_more_pressing = if other.is_urgent == notice.is_urgent {
-      other.deadline < notice.deadline
-    } else {
-      other.is_urgent
-    }
-
-    other.at <= now and is_more_pressing
+    other.at <= now and rank(other.is_urgent, other.deadline) < own_rank
   })
 }
 

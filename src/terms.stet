@@ -62,6 +62,11 @@ pub spec fn room_for(state: State, relay: Str, is_urgent: Bool, now: Moment) -> 
   }
 }
 
+// There is such a notice, and it's neither withdrawn nor past its deadline.
+pub spec fn is_open(notice: Notice?, now: Moment) -> Bool {
+  notice is some(found) and not found.is_withdrawn and now < found.deadline
+}
+
 pub spec fn is_due(state: State, id: Str, now: Moment) -> Bool {
   state.reviews.row(id) is some(review) and review.at <= now
 }
@@ -75,11 +80,17 @@ pub spec fn has_true_priorities(state: State) -> Bool {
   }
 }
 
+// Each is a notice's `(is_urgent, deadline)`.
+pub spec fn is_more_pressing(one: (Bool, Moment), other: (Bool, Moment)) -> Bool {
+  ((is_urgent, deadline), (is_other_urgent, other_deadline)) = (one, other)
+  if is_urgent == is_other_urgent { deadline < other_deadline } else { is_urgent }
+}
+
 // How many more pressing notices are due for a review.
 pub spec fn rivals(state: State, notice: Notice, now: Moment) -> Int {
   state.reviews.entries().count(((_, other)) => {
-    is_sooner = other.is_urgent == notice.is_urgent and other.deadline < notice.deadline
-    other.at <= now and ((other.is_urgent and not notice.is_urgent) or is_sooner)
+    other.at <= now
+      and is_more_pressing((other.is_urgent, other.deadline), (notice.is_urgent, notice.deadline))
   })
 }
 
@@ -136,9 +147,7 @@ pub spec fn could_help(state: State, id: Str, relay: Str, place: Str, now: Momen
 // The notice is open, and the relay is free to take it and can tell some of its audience.
 pub spec fn can_be_chosen(state: State, id: Str, relay: Str, now: Moment) -> Bool {
   notice = state.notices.row(id) else return false
-  not notice.is_withdrawn
-    and now < notice.deadline
-    and any place in notice.audience { could_help(state, id, relay, place, now) }
+  is_open(notice, now) and any place in notice.audience { could_help(state, id, relay, place, now) }
 }
 
 // The relay could be asked to tell the place now, but for its reserve.
@@ -163,14 +172,16 @@ pub spec fn is_served(state: State, id: Str, now: Moment) -> Bool {
   }
 }
 
+// The notice is open, and is short where a relay could help.
+pub spec fn is_in_need(state: State, id: Str, now: Moment) -> Bool {
+  is_open(state.notices.row(id), now) and not is_served(state, id, now)
+}
+
 // The notice is more pressing than the other, and is short while a relay could help it.
 pub spec fn is_waiting_ahead(state: State, id: Str, other_id: Str, now: Moment) -> Bool {
   (some(one), some(other)) = (state.notices.row(id), state.notices.row(other_id)) else return false
-  is_sooner = one.is_urgent == other.is_urgent and one.deadline < other.deadline
-  ((one.is_urgent and not other.is_urgent) or is_sooner)
-    and not one.is_withdrawn
-    and now < one.deadline
-    and not is_served(state, id, now)
+  is_more_pressing((one.is_urgent, one.deadline), (other.is_urgent, other.deadline))
+    and is_in_need(state, id, now)
 }
 
 // A change that gives out a notice puts off another's review only if that one had closed, or no
@@ -178,10 +189,8 @@ pub spec fn is_waiting_ahead(state: State, id: Str, other_id: Str, now: Moment) 
 pub spec fn passes_over_none(before: State, after: State, now: Moment) -> Bool {
   every key: (Text, Text), other: Text {
     is_new = before.assignments.row(key) is none and after.assignments.row(key) is not none
-    is_open = before.notices.row(other) is some(notice)
-      and not notice.is_withdrawn
-      and now < notice.deadline
+    was_open = is_open(before.notices.row(other), now)
     is_put_off = is_due(before, other, now) and not is_due(after, other, now)
-    if is_new and other != key.0 and is_open and is_put_off { is_served(before, other, now) }
+    if is_new and other != key.0 and was_open and is_put_off { is_served(before, other, now) }
   }
 }

@@ -24,7 +24,7 @@ spec fn only_assigns(before: State, after: State, id: Str, now: Moment) -> Bool 
         and after.workloads.row((key.1, after.today(now), key.0)) is not none
         and is_working(after, key.1)
         and after.notices.row(id) is some(notice)
-        and notice.is_open(now)
+        and is_open(notice, now)
         and (any place in notice.audience { can_tell(after, key.1, place) })
         and room_for(after, key.1, notice.is_urgent, now) >= rivals(after, notice, now))
   }
@@ -33,7 +33,7 @@ spec fn only_assigns(before: State, after: State, id: Str, now: Moment) -> Bool 
 // The notice is served and its next review is planned, or else it has closed and has none.
 pub spec fn is_reviewed(before: State, after: State, id: Str, now: Moment) -> Bool {
   notice = after.notices.row(id) else return false
-  is_planned = if notice.is_open(now) {
+  is_planned = if is_open(notice, now) {
     is_served(after, id, now)
       and after.reviews.row(id) is some(planned)
       and planned == Review.of(notice, planned.at)
@@ -51,11 +51,6 @@ pub spec fn is_reviewed(before: State, after: State, id: Str, now: Moment) -> Bo
     and stays_served(after, id, now)
 }
 
-// The notice is open, and is short where a relay could help.
-spec fn is_in_need(state: State, id: Str, now: Moment) -> Bool {
-  state.notices.row(id) is some(notice) and notice.is_open(now) and not is_served(state, id, now)
-}
-
 pub spec fn all_due_are_in_need(state: State, now: Moment) -> Bool {
   every id: Text {
     if is_due(state, id, now) { is_in_need(state, id, now) }
@@ -68,7 +63,7 @@ spec fn only_clears(before: State, after: State, now: Moment) -> Bool {
     after.reviews.row(id) == before.reviews.row(id)
       or (is_due(before, id, now)
         and before.notices.row(id) is some(notice)
-        and if notice.is_open(now) {
+        and if is_open(notice, now) {
           is_served(before, id, now)
             and after.reviews.row(id) is some(planned)
             and planned == Review.of(notice, planned.at)

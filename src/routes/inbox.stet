@@ -5,9 +5,9 @@ import server/store
 import server/verbs { Verbs }
 import /src/answers
 import /src/island { Language, Languages }
-import /src/notice { Assignment, Reason }
+import /src/notice { Assignment, Reason, rank }
 import /src/report { Stage }
-import /src/state { State, database, rank }
+import /src/state { State, database }
 import ./paging { Paging }
 
 pub fn add_routes(edit router: http.Router<Text>) {
@@ -90,7 +90,8 @@ fn gather(state: State, relay: Str, now: Moment) -> store.Table<(Int, Moment, Te
   var ids = store.Table<(Int, Moment, Text), Text>()
   for (id, is_urgent, deadline) in open + withdrawn {
     if now < deadline and state.assignments.has((id, relay)) {
-      ids.put((rank(is_urgent), deadline, id), id)
+      (urgency, due) = rank(is_urgent, deadline)
+      ids.put((urgency, due, id), id)
     }
   }
 
