@@ -9,8 +9,8 @@ import ./notice { Assignment, Notice }
 import ./picking { fills_gaps, pick, tellers }
 import ./roster { Roster }
 import ./terms {
-  can_tell, could_help, cover_of, has_true_priorities, is_due, is_in_need, is_open, is_relied_on,
-  is_served, is_waiting_ahead, is_working, load, rivals, room_for,
+  can_tell, cover_of, has_true_priorities, is_due, is_free_to_tell, is_in_need, is_open,
+  is_relied_on, is_served, is_waiting_ahead, is_working, load, rivals, room_for,
 }
 import ./served { all_stay_served, stays_served }
 import ./state { Review, State }
@@ -74,7 +74,7 @@ pub fn serve_if_room(
   proved require state.notices.row(id) is some(saved) and identical(saved, notice)
   proved require is_open(notice, now), fills_gaps(state, id, notice, picked, now)
   proved require every offer in picked {
-    any place in notice.audience { could_help(state, id, offer.relay, place, now) }
+    any place in notice.audience { is_free_to_tell(state, id, offer.relay, place, now) }
   }
 
   claim if not result {
@@ -243,7 +243,7 @@ pub fn finish_needless_reviews(edit state: State, now: Moment) {
     notice = state.notice(id)
     if not notice.is_open(now) {
       state.reviews.remove(id)
-    } else if not roster.could_help(state, id, notice, now) {
+    } else if roster.is_served(state, id, notice, now) {
       plan_next(edit state, id, notice, now)
     }
 

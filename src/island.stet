@@ -130,7 +130,7 @@ pub fn Relay.pending(self) -> Scope {
 }
 
 // The ids of the places that the relay covers and shares a language with.
-pub fn Relay.tells(self, places: [Place]) -> Set<Text> {
+pub fn Relay.tellable(self, places: [Place]) -> Set<Text> {
   claim every id: Text {
     result.has(id) == any place in places {
       place.id == id and @covers(id) and any language in @listing.languages {
@@ -140,14 +140,14 @@ pub fn Relay.tells(self, places: [Place]) -> Set<Text> {
   }
 
   spoken = @listing.languages.filter(language => @speaks(language))
-  var told = Set<Text>()
+  var tellable = Set<Text>()
   for place in places {
     if @covers(place.id) and spoken.any(language => place.languages.has(language)) {
-      told.add(place.id)
+      tellable.add(place.id)
     }
   }
 
-  told
+  tellable
 }
 
 pub Relay is store.Row {

@@ -179,7 +179,7 @@ fn chosen_offer(state: State, id: Str, notice: Notice, relay: Str, now: Moment) 
     fail error.conflict("the relay is suspended, or isn't yet approved", code: "not_approved")
   }
 
-  settlements = found.tells(state.places(notice.audience_list()))
+  settlements = found.tellable(state.places(notice.audience_list()))
   if settlements.is_empty() {
     fail error.conflict(
       "the relay can tell none of the audience, with the settlements and languages approved for it",

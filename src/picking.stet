@@ -3,7 +3,7 @@ import ./cover { Gap, Offer }
 import ./notice { Notice }
 import ./report
 import ./state { State }
-import ./terms { can_tell, could_help, cover_of, is_free, is_served, needed }
+import ./terms { can_tell, cover_of, is_free, is_free_to_tell, is_served, needed }
 
 // The relays to ask, for wherever the notice is short.
 pub fn pick(state: State, id: Str, notice: Notice, now: Moment) -> List<Offer> {
@@ -63,7 +63,7 @@ fn find_offers(state: State, id: Str, notice: Notice, gaps: [Gap], now: Moment) 
   prove every relay: Text { free.has(relay) == is_free(state, id, relay, now) }
 
   places = state.places(gaps.map(gap => gap.settlement))
-  free.map(relay => Offer { relay, settlements: state.told_by(relay, places) })
+  free.map(relay => Offer { relay, settlements: state.tellable_by(relay, places) })
 }
 
 // How many of the picked relays can tell the place.
@@ -80,7 +80,8 @@ pub spec fn fills_gaps(
   now: Moment,
 ) -> Bool {
   every place in notice.audience, relay: Text {
-    if could_help(state, id, relay, place, now) and not picked.any(offer => offer.relay == relay) {
+    if is_free_to_tell(state, id, relay, place, now)
+        and not picked.any(offer => offer.relay == relay) {
       cover_of(state, id, place, now) + tellers(state, picked, place) >= needed(notice)
     }
   }

@@ -63,7 +63,7 @@ pub fn on(state: State, id: Str, notice: Notice, now: Moment) -> Report {
   }
 
   // Whatever the reserves are, a notice that's served has passed over a relay with capacity only if
-  // it's routine, and then the officer is told.
+  // it's routine, and then the officer is tellable.
   claim if state.notices.row(id) is some(saved)
       and identical(saved, notice)
       and is_open(notice, now)
@@ -135,8 +135,8 @@ fn held_back(state: State, id: Str, short: [Text], now: Moment) -> List<Text> {
 
     if others.is_empty() { break }
     if not is_held(state, id, relay, now) { continue }
-    told = state.told_by(relay, others)
-    others.retain(place => not told.has(place.id))
+    tellable = state.tellable_by(relay, others)
+    others.retain(place => not tellable.has(place.id))
   }
 
   short.filter(place => not others.any(other => other.id == place))
@@ -186,6 +186,8 @@ fn progress_of_all(state: State, id: Str, audience: [Text], now: Moment) -> List
   state.relays_given(id).map(relay => progress(state, id, relay, places, now))
 }
 
+// `terms.is_relied_on` says what counts as cover. This is proved to follow it, and so is
+// `Roster.counted_for`, which finds the same settlements faster when every notice is looked at.
 pub fn progress(state: State, id: Str, relay: Str, places: [Place], now: Moment) -> Progress {
   proved require every place in places {
     state.settlements.row(place.id)?.languages == place.languages
@@ -223,7 +225,7 @@ pub fn progress(state: State, id: Str, relay: Str, places: [Place], now: Moment)
     :pending if state.is_withdrawn(id) => progress.stage = :withdrawn
     :pending if now >= assignment.answer_by => progress.stage = :overdue
     :pending if not state.can_work(relay) => progress.stage = :unable
-    :pending => progress.settlements = found.tells(places)
+    :pending => progress.settlements = found.tellable(places)
   }
 
   progress

@@ -6,7 +6,7 @@ import ./notice { Notice }
 import ./state { State }
 import ./terms { can_tell, cover_of, is_relied_on, is_served, is_working, needed, room_for }
 
-data WorkingRelay { tells: BitSet, has_urgent_room: Bool, has_routine_room: Bool }
+data WorkingRelay { tellable: BitSet, has_urgent_room: Bool, has_routine_room: Bool }
 
 // A settlement's bit is its position in `places`.
 pub type Roster { places: Set<Text>, relays: Map<Text, WorkingRelay> }
@@ -26,7 +26,9 @@ spec fn WorkingRelay.is_true_of(
 ) -> Bool {
   @has_urgent_room == (room_for(state, id, true, now) > 0)
     and @has_routine_room == (room_for(state, id, false, now) > 0)
-    and every place: Text { has_bit(places, @tells, place) == can_tell(state, id, place) }
+    and every place: Text {
+      has_bit(places, @tellable, place) == can_tell(state, id, place)
+    }
 }
 
 spec fn has_bit(places: Set<Text>, bits: BitSet, place: Str) -> Bool {
@@ -47,12 +49,15 @@ pub fn Roster.of(state: State, now: Moment) -> Roster {
     invariant every other: Text { relays.has(other) == working[..done].has(other) }
     invariant every other, relay in relays { relay.is_true_of(state, other, places, now) }
 
-    told = state.told_by(id, settlements)
-    prove every place: Text { told.has(place) == can_tell(state, id, place) }
-    tells = bits_of(places, told.keys())
-    prove every place: Text { has_bit(places, tells, place) == can_tell(state, id, place) }
+    tellable_ids = state.tellable_by(id, settlements)
+    prove every place: Text { tellable_ids.has(place) == can_tell(state, id, place) }
+    tellable = bits_of(places, tellable_ids.keys())
+    prove every place: Text {
+      has_bit(places, tellable, place) == can_tell(state, id, place)
+    }
+
     relays.put(id, WorkingRelay {
-      tells,
+      tellable,
       has_urgent_room: state.room_for(id, is_urgent: true, now) > 0,
       has_routine_room: state.room_for(id, is_urgent: false, now) > 0,
     })
@@ -61,18 +66,18 @@ pub fn Roster.of(state: State, now: Moment) -> Roster {
   Roster { places, relays }
 }
 
-// Whether the notice is short somewhere that a relay which hasn't had it could be asked to tell.
-pub fn Roster.could_help(self, state: State, id: Str, notice: Notice, now: Moment) -> Bool {
+// Whether no relay that's free to take the notice can tell any settlement where it's short.
+pub fn Roster.is_served(self, state: State, id: Str, notice: Notice, now: Moment) -> Bool {
   proved require @is_true_of(state, now)
   proved require state.notices.row(id) is some(saved) and identical(saved, notice)
   proved require not notice.is_withdrawn
 
-  claim result == not is_served(state, id, now)
+  claim result == is_served(state, id, now)
 
   short = @short_places(state, id, notice, now)
-  @relays.any((relay, found) => {
+  not @relays.any((relay, found) => {
     has_room = if notice.is_urgent { found.has_urgent_room } else { found.has_routine_room }
-    has_room and found.tells.has_any(short) and not state.assignments.has((id, relay))
+    has_room and found.tellable.has_any(short) and not state.assignments.has((id, relay))
   })
 }
 
@@ -96,7 +101,9 @@ fn Roster.short_places(self, state: State, id: Str, notice: Notice, now: Moment)
   short
 }
 
-// The settlements that the relay has confirmed, or can still be expected to tell.
+// The settlements that the relay counts as cover for. This is the `settlements` of
+// `report.progress`, as bits, without reading the relay again. Both are proved to follow
+// `terms.is_relied_on`.
 fn Roster.counted_for(self, state: State, id: Str, relay: Str, now: Moment) -> BitSet {
   proved require @is_true_of(state, now)
   proved require state.notices.row(id)?.is_withdrawn != true
@@ -107,7 +114,7 @@ fn Roster.counted_for(self, state: State, id: Str, relay: Str, now: Moment) -> B
 
   state.assignments.read((id, relay), given => match given.answer {
     :confirmed(heard) => bits_of(@places, heard.keys())
-    :pending if now < given.answer_by => @relays.get(relay)?.tells else BitSet.new()
+    :pending if now < given.answer_by => @relays.get(relay)?.tellable else BitSet.new()
     else => BitSet.new()
   }) else panic("the relay was given this notice")
 }

@@ -117,14 +117,14 @@ pub fn State.can_work(self, relay_id: Str) -> Bool {
 }
 
 // The ids of the places that the relay can tell. This reads the row in place too.
-pub fn State.told_by(self, relay_id: Str, places: [Place]) -> Set<Text> {
+pub fn State.tellable_by(self, relay_id: Str, places: [Place]) -> Set<Text> {
   proved require every place in places { @settlements.row(place.id)?.languages == place.languages }
 
   claim every id: Text {
     result.has(id) == (places.any(place => place.id == id) and terms.can_tell(self, relay_id, id))
   }
 
-  @relays.read(relay_id, relay => relay.tells(places)) else panic("relays are never removed")
+  @relays.read(relay_id, relay => relay.tellable(places)) else panic("relays are never removed")
 }
 
 pub fn State.today(self, now: Moment) -> time.Date {

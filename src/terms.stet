@@ -109,7 +109,8 @@ pub spec fn has_confirmed(state: State, id: Str, relay: Str, place: Str) -> Bool
     and heard.has(place)
 }
 
-// The relay has told the place, or has the notice and can still be expected to.
+// The relay counts as cover: it has told the place, or has the notice and can still be expected to.
+// The running code works this out in `report.progress` and `Roster.counted_for`.
 pub spec fn is_relied_on(state: State, id: Str, relay: Str, place: Str, now: Moment) -> Bool {
   if has_confirmed(state, id, relay, place) { return true }
   given = state.assignments.row((id, relay)) else return false
@@ -140,14 +141,15 @@ pub spec fn is_free(state: State, id: Str, relay: Str, now: Moment) -> Bool {
     and room_for(state, relay, notice.is_urgent, now) > 0
 }
 
-pub spec fn could_help(state: State, id: Str, relay: Str, place: Str, now: Moment) -> Bool {
+pub spec fn is_free_to_tell(state: State, id: Str, relay: Str, place: Str, now: Moment) -> Bool {
   is_free(state, id, relay, now) and can_tell(state, relay, place)
 }
 
 // The notice is open, and the relay is free to take it and can tell some of its audience.
 pub spec fn can_be_chosen(state: State, id: Str, relay: Str, now: Moment) -> Bool {
   notice = state.notices.row(id) else return false
-  is_open(notice, now) and any place in notice.audience { could_help(state, id, relay, place, now) }
+  is_open(notice, now)
+    and any place in notice.audience { is_free_to_tell(state, id, relay, place, now) }
 }
 
 // The relay could be asked to tell the place now, but for its reserve.
@@ -166,7 +168,7 @@ pub spec fn needed(notice: Notice) -> Int {
 pub spec fn is_served(state: State, id: Str, now: Moment) -> Bool {
   notice = state.notices.row(id) else return true
   every place in notice.audience, relay: Text {
-    if could_help(state, id, relay, place, now) {
+    if is_free_to_tell(state, id, relay, place, now) {
       cover_of(state, id, place, now) >= needed(notice)
     }
   }

@@ -36,10 +36,10 @@ fn find_item(state: State, id: Str, relay: Str, now: Moment) -> Item? {
   assignment = try state.assignments.get((id, relay))
   (notice, found) = (state.notice(id), state.relay(relay))
   places = state.places(notice.audience_list())
-  (covered, told) = (found.tells(places), assignment.answer.heard())
+  (tellable, told) = (found.tellable(places), assignment.answer.heard())
   is_called_off = notice.is_withdrawn or assignment.answer is :struck
   to_tell = places
-    .filter(place => not is_called_off and covered.has(place.id) and not told.has(place.id))
+    .filter(place => not is_called_off and tellable.has(place.id) and not told.has(place.id))
     .map(place => Stop {
       settlement: place.id,
       languages: place.languages.filter(language => found.speaks(language)),
