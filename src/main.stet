@@ -12,6 +12,7 @@ import server/members
 import server/saved_state
 import ./island
 import ./job
+import ./memory
 import ./routes/accounts
 import ./routes/relays
 import ./routes/notices
@@ -45,7 +46,7 @@ fn add_routes(edit router: http.Router<Text>) {
       database,
       saved => saved.reviews.times(it => it.due),
       (saved, tx, id) => {
-        tx.allow_when_full()
+        memory.allow_last_room(edit tx)
         job.step(edit saved, id, tx.now)
       },
     )

@@ -5,6 +5,10 @@ import serving
 import server/saved_state { Tx }
 import ./state { State, officer_role }
 
+// A route asks these two before its write, since the code inside a write can't read the memory in
+// use. It acts on the answer inside, since only there does it know whether the caller is a
+// stranger.
+
 // Half of the limit. That leaves room for notices and answers, and for the work of picking relays.
 pub fn is_full_for_applications() -> Bool { serving.lasts_past(50, 0) }
 
@@ -20,3 +24,8 @@ pub fn is_stranger(state: State, tx: Tx) -> Bool {
 pub fn no_room() -> error.Error {
   error.new(507, "memory is too full for strangers", code: "memory")
 }
+
+// Past 75%, or on a full disk, the store keeps a little room for sign-ins and officers' writes. A
+// relay's answer and a step of the job are neither, but a settlement may go untold without them, so
+// they ask for that room too. It's small, and doesn't replace refusing strangers early.
+pub fn allow_last_room(edit tx: Tx) { tx.allow_when_full() }

@@ -1,5 +1,7 @@
 // The terms that the claims are stated in. They read the saved rows themselves, and not through the
-// program's helpers, so that a slip in one of those can't change what's claimed.
+// program's helpers, so that a slip in one of those can't change what's claimed. The exception is
+// `State.today`, which they do call. Its own claim ties it to `on_clock`, wherever `has_date`
+// holds.
 import time
 import ./island { Relay }
 import ./notice { Notice }

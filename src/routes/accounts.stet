@@ -26,6 +26,7 @@ fn join(_: Anyone<NoLimit>, request: Request) -> Response {
 }
 
 fn log_in(_: Anyone<NoLimit>, request: Request) -> Response {
+  // The write can't read the memory in use, but only it knows who has logged in.
   is_full = memory.is_full_for_applicants_logins()
   login = members.login_in(request, "name")
   members.log_in(request, login, database, (Draft { state, tx }, member) => {

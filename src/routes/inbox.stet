@@ -5,6 +5,7 @@ import server/store
 import server/verbs { Verbs }
 import /src/answers
 import /src/island { Language, Languages }
+import /src/memory
 import /src/notice { Assignment, Reason, rank }
 import /src/report { Stage }
 import /src/state { State, database }
@@ -113,7 +114,7 @@ data Confirmation is Json { languages: Languages, missed: List<Text> = [] }
 
 fn confirm(caller: SignedIn<Text>, request: Request, id: Str, form: Confirmation) -> Response {
   response = database.write(request, caller, (state, tx) => {
-    tx.allow_when_full()
+    memory.allow_last_room(edit tx)
     answers.confirm(edit state, id, tx.user_id, form.languages, form.missed, tx.now)
     answered(state, id, tx.user_id, tx.now)
   })
@@ -130,7 +131,7 @@ data Failure is Json { reason: Reason = "" }
 
 fn report_failure(caller: SignedIn<Text>, request: Request, id: Str, form: Failure) -> Response {
   database.write(request, caller, (state, tx) => {
-    tx.allow_when_full()
+    memory.allow_last_room(edit tx)
     answers.report_failure(edit state, id, tx.user_id, form.reason, tx.now)
     answered(state, id, tx.user_id, tx.now)
   })

@@ -53,6 +53,8 @@ fn show_own(caller: SignedIn<Text>, request: Request) -> RelayView {
 }
 
 fn save_own(caller: SignedIn<Text>, request: Request, listing: Listing) -> Response {
+  // The write can't read the memory in use. The refusal belongs inside it, to go by the caller's
+  // latest standing, and so that a repeat under an idempotency key isn't refused.
   is_full = memory.is_full_for_applications()
   database.write(request, caller, (state, tx) => {
     error.check(
