@@ -157,6 +157,10 @@ pub fn State.release_time(self, now: Moment) -> Moment? {
 
 // The relay's reserve that's now in force.
 pub fn State.reserve_of(self, relay: Relay, now: Moment) -> Int {
+  claim every id: Text {
+    if identical(@relays.row(id), some(relay)) { result == terms.reserve(self, id, now) }
+  }
+
   is_released = @release_time(now) is some(release) and release <= now
   if is_released { 0 } else { relay.reserve(@reserve.places) }
 }
