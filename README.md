@@ -1,254 +1,227 @@
 # Getting Word Around the Island
 
-An HTTP service that chooses which radio stations, churches and noticeboards should relay a recovery
-notice so that every affected settlement hears it. An officer posts a notice, and the service picks
-a small set of relays. It replaces any that fail, fall silent or lose power, and reports the places
-that are still uncovered.
+After a hurricane, an island's recovery office depends on radio stations, churches and noticeboards to
+repeat its news. These are its *relays*. This HTTP service chooses which of them should carry each notice,
+so that every affected settlement hears it, and tells the office which places haven't.
 
-## Running it
-    stet build
-    CHIEF_NAME=chief CHIEF_PASSWORD='a long password' tmp/main
+## How it works
+1. An *officer* enters the settlements, with their languages and whether they have power.
+2. A relay signs up, and lists the settlements that it reaches, its languages, whether it needs
+   electricity, and its *capacity*, which is how many notices it can take in a day.
+3. An officer approves the settlements and languages that it lists. Any that it adds later are *pending*,
+   and count nowhere until it's approved again. A relay *can tell* a settlement if it lists, and is
+   approved for, both that settlement and a language used there.
+4. An officer posts a notice, with an *audience* of settlements and a deadline. The notice is *open* until
+   then, unless it's withdrawn. Each settlement needs one relay for a *routine* notice, and two for an
+   *urgent* one. The service picks a small set from the *working* relays, which are those that are
+   approved, aren't paused, and have any power that they need.
+5. Each of them finds the notice in its inbox, and answers by confirming it or reporting a failure. A
+   settlement is *reached* once a relay has confirmed it.
+6. A settlement is *short* if too few relays have confirmed it or are still expected to, as when one
+   fails, stays silent or loses power. A *review* of the notice then asks more relays. A background job
+   does the reviews that are due, and any edit of a settlement or an approved relay makes them all due.
 
-That makes the chief officer's account, who can appoint others. It listens on 127.0.0.1:8080 and
-saves to data/, unless you set `HOST`, `PORT` or `DATA`. In another shell:
+When capacity is scarce, the *more pressing* notice gets it: urgent ones come first, and then those with
+the nearest deadlines. An officer can also set a *reserve*, which is how many places of its daily capacity
+a relay keeps for urgent notices.
+
+## Trying it
+Build and start the server. This makes an account for the chief officer, who can appoint others.
 
 ```sh
-api() { curl -s -X "$2" "127.0.0.1:8080$3" -H "Authorization: Bearer $1" ${4:+--json "$4"}; echo; }
+stet build
+CHIEF_NAME=chief CHIEF_PASSWORD='a long password' tmp/main
+```
+
+In another shell, with curl and Python 3, add a settlement and a relay, and send a notice through them.
+
+```sh
+api() { curl -s -X "$2" "127.0.0.1:8080$3" -H "Authorization: Bearer $1" ${4:+--json} ${4:+"$4"}; echo; }
 field() { python3 -c "import json, sys; print(json.load(sys.stdin)['$1'])"; }
 chief=$(curl -s 127.0.0.1:8080/login --json '{"name":"chief","password":"a long password"}' | field token)
 ann=$(curl -s 127.0.0.1:8080/join --json '{"name":"ann","password":"another password"}' | field token)
 
-api $chief PUT /settlements/bay '{"name":"Grand Bay","languages":["en","kweyol"],"has_power":false}'
+api $chief PUT /settlements/bay '{"name":"Grand Bay","languages":["en","kw"],"has_power":false}'
 relay=$(api $ann PUT /relay '{"name":"St Anne","kind":"church","based_in":"bay","reaches":["bay"],
-  "languages":["kweyol"],"daily_capacity":3,"needs_electricity":false}' | field id)
-api $chief GET /relays  # Check what's pending, and approve the version that you read.
+  "languages":["kw"],"daily_capacity":3,"needs_electricity":false}' | field id)
 api $chief PUT /relays/$relay/standing '{"standing":"approved","version":1}'
 
 notice=$(api $chief POST /notices '{"text":"Boil all water.","audience":["bay"],
   "deadline":"2099-01-01T00:00:00Z","is_urgent":true}' | field id)
 api $ann GET /inbox
-api $ann POST /inbox/$notice/confirm '{"languages":["kweyol"]}'
-api $chief GET /notices/$notice  # The bay is reached, but is one relay short.
+api $ann POST /inbox/$notice/confirm '{"languages":["kw"]}'
+api $chief GET /notices/$notice
 ```
 
-Back up data/ before you upgrade from a build that has no reserves. Don't count on that build to open
-the data afterward.
+The last reply is the notice's *report*. It says that the bay is reached, but is one relay short.
 
-## When memory fills
-Everything is kept in memory, up to a limit that's `STET_MEMORY`, as in `STET_MEMORY=2G`, or else the
-machine's. A *stranger* is anyone but an officer or an approved relay. A write that's refused for lack of
-room gets 507, and saves nothing.
-
-| Memory in use | What's refused from then on | What still works |
-|-|-|-|
-| 50% | Sign-ups, and strangers' listings | Everything else. An officer can still approve those who have applied |
-| 55% | Strangers' logins | All that officers and approved relays do, logins included, and replacements |
-| 70% | New idempotency keys from a relay that has used 1,000 in a day | The same, and that relay's writes without a key |
-| 75% | Confirmations, failures, replacements and any other write that adds data. The smallest get through a little longer | Most reads, and until about 77%, logins and officers' posts and edits |
-
-So strangers can't take the memory past about 55%. Only notices, answers and the other writes of officers
-and approved relays can, and the log warns at 60%. Nothing is ever deleted, so **raise the limit and restart
-before it reaches 75%.** Do that too if strangers had already filled an earlier build's data. Keep the disk at
-twelve times the limit, since a full disk refuses writes from everyone.
-
-**Applications have no quota, so a public server needs a limit in front of it.** Anyone can sign up and
-list a relay. One stranger can bury the real applicants in the list of relays, or fill half of the memory, and
-then no new relay can join. With idempotency keys, which last a day, that takes under a minute at 512 MB.
+| Field | What it lists |
+|-|-|
+| `reached`, `unreached` | The settlements with a confirmation, and those without |
+| `uncovered` | The unreached ones that no relay is expected to tell |
+| `shortfalls` | Each short settlement, and how many relays are `missing` |
+| `held_back` | The shortfalls of an open routine notice that a relay could be asked to tell now, but for its reserve |
+| `relays` | Each relay that was asked, and its `stage`: `waiting`, `confirmed`, `failed`, `struck` (by an officer), `overdue`, `unable` (not working) or `withdrawn`. Only the first two count as cover |
 
 ## Routes
+A *member* is anyone who is signed in. The inbox and the lists of relays and notices take a `limit` of up
+to 100. If there's more, pass the reply's `next` as `from`.
+
 | Who | Route | What it does |
 |-|-|-|
 | Anyone | `POST /join`, `POST /login` | Takes `name` and `password`, and returns an `id` and a bearer `token` |
 | Anyone | `GET /healthz` | Says whether the server is ready |
 | Member | `POST /logout` | Ends the session |
-| Member | `GET /settlements`, `GET /clock`, `GET /reserve` | Shows the settlements, the time zone, or the island's reserve |
-| Member | `PUT /relay`, `GET /relay` | Their own relay. `kind` is `radio`, `church` or `noticeboard`, and `"is_available":false` pauses it |
-| Relay | `GET /inbox` | Its open and withdrawn notices until their deadlines, most pressing first, with where to tell each and in which languages |
+| Member | `GET /settlements`, `GET /clock`, `GET /reserve` | Shows what the officers have set |
+| Member | `PUT /relay`, `GET /relay` | Saves or shows their own relay. `kind` is `radio`, `church` or `noticeboard`, and `"is_available":false` pauses it |
+| Relay | `GET /inbox` | Lists its notices until their deadlines, most pressing first, with the settlements `to_tell`. If one `is_withdrawn`, `told` says where to take it down |
 | Relay | `POST /inbox/:id/confirm` | Takes the `languages` that it used, and any settlements that it `missed` |
 | Relay | `POST /inbox/:id/fail` | Takes `{}` or a `reason` |
-| Officer | `PUT /settlements/:id` | Adds or changes a settlement, as when its power goes or comes back |
+| Officer | `PUT /settlements/:id` | Adds or changes a settlement |
 | Officer | `PUT /clock` | Sets `utc_offset_minutes`, which starts at 0 and decides when a day begins |
-| Officer | `PUT /reserve` | Sets the `places` that each relay keeps for urgent notices, from 0 to 1,000, and an optional `release_at`, such as `"18:00"` |
-| Officer | `GET /relays`, `PUT /relays/:id/standing` | Lists relays, or makes one `applied`, `approved` or `suspended` |
-| Officer | `PUT /relays/:id/reserve`, `DELETE /relays/:id/reserve` | Gives one relay its own `places`, or goes back to the island's, and returns the relay |
-| Officer | `POST /notices`, `GET /notices` | Posts a notice and returns its report, or lists them, newest first |
-| Officer | `GET /notices/:id` | A notice's report |
-| Officer | `POST /notices/:id/escalate` | Makes an open routine notice urgent for good, and returns the report |
+| Officer | `PUT /reserve` | Sets the island's reserve, as 0 to 1,000 `places`. From an optional `release_at`, such as `"18:00"`, until midnight, every reserve is 0 |
+| Officer | `GET /relays` | Lists the relays, with what's `pending`, their `reserve` and how many notices they were `given_today` |
+| Officer | `PUT /relays/:id/standing` | Makes a relay `applied`, `approved` or `suspended`. Send the `version` that you read, to get 409 if its settlements or languages have changed since |
+| Officer | `PUT /relays/:id/reserve`, `DELETE /relays/:id/reserve` | Gives one relay its `own_reserve` of `places`, or goes back to the island's |
+| Officer | `POST /notices`, `GET /notices` | Posts a notice, or lists them, newest first |
+| Officer | `GET /notices/:id` | Returns the report, as each `POST` under `/notices` does |
+| Officer | `POST /notices/:id/escalate` | Makes an open routine notice urgent for good |
 | Officer | `POST /notices/:id/withdraw` | Closes a notice before its deadline |
-| Officer | `POST /notices/:id/relays/:relay/ask` | Gives an open notice to that relay, even if no settlement needs it, and returns the report |
-| Officer | `POST /notices/:id/relays/:relay/strike` | Strikes out a relay's confirmation of an open notice, for good, and returns the report |
+| Officer | `POST /notices/:id/relays/:relay/ask` | Chooses that relay for the notice, even if no settlement needs it |
+| Officer | `POST /notices/:id/relays/:relay/strike` | Strikes out a false confirmation of an open notice, for good |
 | Chief | `PUT /officers/:id`, `DELETE /officers/:id` | Appoints or dismisses an officer |
 
-An approval is for the settlements and languages that the relay lists at that moment. Any others that
-it lists later are in its `pending`, under `reaches` and `languages`, and count nowhere until an
-officer sets it to `approved` again. Lifting a suspension approves them too. A relay's `version` rises
-whenever its settlements or languages change. Send the one that you read with a change of standing,
-which then gets 409 if it's no longer current.
-
-A routine post gets 409 once 500 notices are open, and an urgent one only once 600 are. A notice is open
-until its deadline or its withdrawal, even if everyone has heard it. That quota refuses nothing but posts.
-
-A routine notice is given to a relay only if that leaves the relay's reserve unused that day, and an
-urgent one may use all of its capacity. The island's reserve starts at 0, and always leaves a relay one
-place for routine notices. A relay's own may take them all. From `release_at` until midnight, on the
-island's clock, every reserve is 0. Each view of a relay has `given_today`, the `reserve` now in force,
-and `own_reserve` if one is set.
-
-A relay that an officer asks is from then on like one that the service picked. If it can't be given the
-notice, the reply is 409, with a `message` and one of these as its `error`:
+A choice that's refused gets 409, and its `error` is the first of these that applies.
 
 | `error` | Why |
 |-|-|
-| `closed` | The notice is withdrawn, or past its deadline |
+| `closed` | The notice isn't open |
 | `already_asked` | The relay has had the notice, whatever came of it |
-| `cannot_tell` | It lists, and is approved for, no settlement of the audience with a language used there |
-| `not_approved`, `paused`, `no_power` | It can't work |
+| `not_approved` | It's suspended, or has only applied |
+| `cannot_tell` | It can tell none of the audience |
+| `paused`, `no_power` | It isn't working |
 | `full` | It has no capacity left today |
-| `reserved` | The notice is routine, and only the relay's reserve is left. Escalate the notice, or lower the reserve |
-| `more_pressing` | More pressing notices are about to get relays, and may need this one's places. Try again shortly |
+| `reserved` | The notice is routine, and only the reserve is left. Escalate it, or lower the reserve |
+| `more_pressing` | More pressing notices may need the relay's places. Try again shortly |
 
-A relay may confirm again, to add to what it has reached, but **it can't take a settlement back.** If
-`missed` names one that it has already confirmed for that notice, it gets 409 `already_told`, and nothing
-changes. If the confirmation was wrong, an officer has to strike it. **Repeat `missed` in each
-confirmation for as long as it's true,** since one that leaves a settlement out of `missed` reaches it.
-
-A notice in an inbox that `is_withdrawn` has nothing in `to_tell`, and `told` says where to take it down.
-
-The inbox and the lists of relays and notices take a `limit` of up to 100. If there's more, pass the
-reply's `next` as `from`. A notice's report has:
-- `reached` and `unreached`: the settlements with a confirmation, and those without.
-- `uncovered`: the unreached ones that no relay is expected to tell.
-- `shortfalls`: each settlement with too few relays, and how many are `missing`.
-- `held_back`: the shortfalls that some relay could be asked to tell now, but for its reserve. If they
-  can't wait, escalate the notice. It's empty for an urgent or a closed one.
-- `relays`: each one that was asked, and its `stage`. Only `waiting` and `confirmed` count as cover.
-  The others are `failed`, `struck`, `overdue`, `unable` (no power, paused or suspended) and `withdrawn`.
+## Limits to know about
+- A relay may confirm again to add settlements, but it can't take one back. If `missed` names one that it
+  has confirmed, it gets 409 `already_told`, and only an officer's strike can put that right.
+- A relay has to repeat `missed` in each confirmation while it's true, or the settlement counts as reached.
+- A confirmation goes by the island as it is then, so it can reach a settlement that wasn't in the inbox
+  when the relay read it.
+- One language is enough to reach a settlement. A report doesn't show that another of its languages went untold.
+- Lifting a suspension approves whatever is pending.
+- No route lists the officers, so the chief has to keep an officer's id to dismiss them.
+- There can be 500 settlements and 1,000 approved relays. A routine post is refused once 500 notices of
+  either kind are open, and an urgent one at 600. A write past one of these quotas gets 409.
 
 ## What's proved
 The proofs trust the library's store and sign-in. They start from an empty store, and assume that the
-machine's own time never goes back. **Keep that time right:** if it jumps past an open notice's deadline
-and is put back, the notice is in no inbox and gets no replacements.
-
-**Nothing is proved about how long the work takes,** and work that takes too long is dropped unsaved. So
-where a rule says that something succeeds, that's only if it finishes in time. The timings below say how
-much there is to spare.
-
-In these rules:
-- A relay *covers*, or *can tell*, only what it both lists and is approved for.
-- A relay is *working* if it's approved, isn't paused, and has any power that it needs.
-- A settlement is *short* if fewer than two different relays (one, if the notice isn't urgent) have
-  confirmed it or are expected to. A relay is *expected to* while it's `waiting` and can tell it.
-- A *review* looks for a notice's short settlements, and asks more relays. A background job does the
-  reviews that are due. Any edit of a settlement, an approved relay or a reserve makes them all due.
-- Urgent notices are *more pressing* than routine ones. After that, the nearer deadline is.
+machine's time never goes back. They say nothing of how long work takes, and work that takes too long is
+dropped unsaved.
 
 These hold for every route and the background job, and are checked again before each change is saved:
-- No relay is given a notice that would take its count for the day over its capacity, and setting
-  the clock never lowers that count. This is for each date on the island's clock, and not for any
-  24 hours: an officer who sets the clock to 23:59 brings the next day's capacity a minute later.
-- No routine notice is given a place that a reserve holds, and only an officer changes a reserve.
-- No notice is given to a relay that's unapproved, paused or without the power that it needs, or
-  that isn't approved for any settlement of the audience together with a language used there.
-- Only an officer changes what a relay is approved for, and only to what it lists at that moment.
-  Its `version` rises when, and only when, its settlements or languages change.
-- A notice is given to a relay only if that leaves it room for every more pressing notice that's
-  still due for a review. For a routine notice, that's besides the relay's reserve.
+- No relay is given a notice that would take its count for the day over its capacity, and setting the
+  clock never lowers that count. This is for each date on the island's clock, and not for any 24 hours.
+- A notice goes only to a working relay that can tell some of its audience. It leaves that relay room for
+  every more pressing notice that's due for a review. A routine notice leaves its reserve unused too.
 - Every open notice has a review planned, by its deadline.
-- Only an approved relay answers, for itself, while the notice is open. Its answer adds only
-  settlements of the audience, each with a language used there, and the relay both lists and is
-  approved for that settlement and that language.
-- A confirmation never shrinks, or turns into a failure. It's lost only when an officer strikes it
-  while the notice is open, and that relay's answer to the notice then stays `struck` for good.
-- Only an officer changes a notice, a settlement, the clock or a relay's standing. No notice,
-  settlement or relay is removed, and a posted notice can only be withdrawn, or escalated while it's
-  open. Neither is ever undone.
-- A relay's time to answer never gets longer. It's cut only by the change that escalates the notice,
-  and only if the relay hasn't answered.
+- Only an approved relay answers, for itself, while the notice is open. Its answer adds only settlements
+  of the audience that it can tell.
+- A confirmation is lost only when an officer strikes it while the notice is open, and it then stays struck.
+- Only an officer changes a notice, a settlement, the clock, a reserve or a relay's standing, or gives an
+  approval, which is for just what the relay lists then.
+- A relay's `version` rises when, and only when, its settlements or languages change.
+- No notice, settlement or relay is removed. A posted notice can only be withdrawn or escalated, for good.
+- A relay's time to answer never gets longer, and only an escalation cuts it.
 
-These are proved for every route and the job too, but aren't checked as the server runs:
-- If a settlement is short, and a working relay with capacity could tell it but hasn't been asked, then
-  the open notice is due for a review. The one exception is a routine notice's settlement that's
-  reported as held back, so no reserve keeps a relay from an urgent notice.
-- Giving out one notice never costs another its turn. The other's review is put off only if no relay
-  could have helped it, or it had closed.
+These also hold for every route and the job, but aren't checked as the server runs:
+- If a settlement is short, and a working relay with capacity can tell it but hasn't been asked, then the
+  open notice is due for a review, unless it's routine and the settlement is held back.
+- Giving out one notice puts off another's review only if no relay could have helped that one, or it had closed.
 
 These are proved of the functions that the routes and the job call:
-- A review asks relays until no settlement is short, or no other working relay with room can help. It
-  may wait while a more pressing notice is due for its own. The picker chooses no relay that could be
-  left out, though its set isn't always the smallest possible.
-- Each step of the job finishes the review that it was run for, or gives a short notice the relays that
-  can help it. An edit of a settlement, a relay or a reserve never makes a review due later, and nor
-  does an answer whose replacements have to wait.
-- A valid answer is never refused, and a confirmation reaches every settlement of the audience that
-  the relay covers and didn't miss, and that uses a language that it named.
-- A confirmation is refused, and changes nothing, if it misses a settlement that the relay has already
-  confirmed. After one that succeeds, the relay has confirmed none of those that it missed.
+- A report lists as reached exactly the settlements in a saved confirmation. Its shortfalls, and what's
+  uncovered or held back, are exactly as described above.
+- A review asks relays until no settlement is short, or no other working relay with room can help. It may
+  wait while a more pressing notice is due for its own. It picks no relay that could be left out, though
+  its set isn't always the smallest possible.
+- Each step of the job finishes a review that's due, or gives a short notice the relays that can help it.
+- A valid answer is never refused. A confirmation reaches each settlement of the audience that the relay
+  can tell in a language that it named, and didn't miss. One that misses what the relay has already
+  confirmed is refused, and changes nothing.
 - A strike succeeds exactly when the relay has confirmed and the notice is open. That relay then counts
-  for no settlement, and every other confirmation stands.
-- An escalation succeeds exactly when the notice is open and routine. Its text, audience, deadline and
-  answers stay. Each relay that hasn't answered gets an urgent notice's time, if that ends earlier.
-- Only an officer can choose a relay, and that changes no assignment that was already made: no other
-  relay loses the notice, or has its answer or its time to answer changed. A refusal changes no
-  notice, relay, answer or count.
-- A choice succeeds only if the notice is open, and the relay is working, hasn't had it, has room for
-  it and can tell some of its audience. Such a choice gets 409 only while a more pressing notice is
-  short, and some relay could help that one.
-- A chosen relay has the time to answer of one that's picked then, and counts as cover for exactly the
-  settlements that it can tell.
+  for none of the notice's settlements, and every other confirmation stands.
+- An escalation succeeds exactly when the notice is open and routine, and changes no answer.
+- An officer's choice changes nothing for the relays that already have the notice. If the notice is open,
+  a working relay that hasn't had it, has room for it and can tell some of its audience is refused only
+  while a more pressing notice is short and could be helped.
 - What's pending is exactly what the relay lists but isn't approved for.
-- A settlement is reported as reached exactly when some relay's saved confirmation has it.
-- A shortfall is reported exactly when a settlement is short. It's uncovered exactly when no relay has
-  confirmed it or is expected to.
-- A settlement is reported as held back exactly when it's short, the notice is open and routine, and
-  some relay could be asked to tell it but for its reserve.
 - A day runs from midnight to midnight on the island's clock, for dates from 1970 to 9999.
 - A relay's view of one notice doesn't depend on what any other relay was given or has answered.
 
 ## What's only tested
-- That the background job comes to each review that's due, promptly, however often the island changes.
-  The proofs say when a review is due and what it does, but not that it ever runs. Tests limit its
-  work, and a choice's, on islands that fill the quotas.
-- How long a relay has to answer, which of two equally useful relays is picked, and the order of
-  `held_back`.
-- That each route passes on what it was sent, accepts a valid request, and replies with what those
-  functions return. That includes each `stage`, which notices an inbox lists and what it says to
-  tell, that approving a relay clears what's pending, that an old `version` is refused, which values
-  a reserve may have, which reason a refused choice gives, and what a relay's view says of its
-  reserve and its day.
-- That a confirmation which is repeated with its idempotency key gets `already_told` too.
-- That relays in older data are approved for what they list, and that older data has no reserves.
-- Who may read what, and that no reply to a relay gives away another's notices or reasons.
-- What survives races, crashes and a full disk.
-- That strangers leave memory for relays to log in and answer, and for their replacements.
+- The background job comes promptly to each review that's due, however often the island changes. The
+  proofs say when a review is due and what it does, but not that it ever runs.
+- Each route passes on what it was sent, and replies with what those functions return. That includes each
+  `stage`, what an inbox lists, which `error` a refusal gives, and that an old `version` is refused.
+- A relay gets the time to answer, and ties between relays are broken, as NOTES.md says.
+- Callers read only what they may, and no reply to a relay gives away another's notices or reasons.
+- Races, crashes and retries don't overload a relay, post a notice twice or lose a replacement.
+- Data from older builds opens, and those who merely sign up leave enough memory for relays to answer.
+- The quotas hold. They're also checked before each change is saved.
 
-The quotas aren't proved. They're checked before each change is saved.
+`stet prove` checks the proofs, and `stet test --scripts` runs the tests. NOTES.md has the finer rules,
+and AGENTS.md says where the code is.
 
-## Timings
-These are the worst that were measured on four cores, with 500 settlements, 1,000 relays and up to 600 open
-notices. The islands had relays that each reach one settlement, half of them or all, with up to 1,000 relays
-on every notice, and some had the longest ids and eight languages.
+## For the operator
+The server listens on 127.0.0.1:8080 and saves to data/, unless you set `HOST`, `PORT` or `DATA`.
+
+- **Don't change the data's files by hand.** That can lose saved writes, with little or no warning.
+- **Back up the data before an upgrade,** since an older build may not open it afterward.
+- **Keep the machine's time right.** If it jumps past an open notice's deadline and is put back, the notice
+  is in no inbox and gets no replacements.
+
+### Memory
+Everything is kept in memory, up to `STET_MEMORY` (such as `2G`) or else the machine's limit. A *stranger*
+is anyone but an officer or an approved relay. A write that's refused for lack of room gets 507, and saves nothing.
+
+| Memory in use | What's refused from then on |
+|-|-|
+| 50% | Sign-ups, and strangers' listings |
+| 55% | Strangers' logins |
+| 70% | A new `idempotency-key` header, which makes a retry safe, from a relay that has used 1,000 in a day |
+| 75% | Answers, replacements and other writes that add data, though the smallest get through a little longer |
+| About 77% | Logins, and officers' posts and edits |
+
+The log warns at 60%. Nothing is ever deleted, so **raise the limit and restart before it reaches 75%.** Do
+that too if strangers filled an older build's data. Keep the disk at twelve times the limit, since a full
+one refuses everyone's writes.
+
+**A public server needs a rate limit in front of it.** One stranger can bury the real applicants, or fill
+half of 512 MB in under a minute, and then no new relay can join.
+
+### Timings
+These are the worst that were measured on four cores, with the quotas full.
 
 | What | Worst time |
 |-|-|
 | A post, or an answer that needs replacements | 0.6 s |
-| Finding relays for a post that has to wait, while the island keeps changing and no more pressing notice can be helped | 0.4 s |
-| An officer's choice, straight after an edit of the island or with 1,000 relays on the notice | 0.4 s |
-| An edit, or its wait for the background job | 0.4 s |
-| Each notice of a backlog, as after midnight, a release or the return of power | 0.5 s |
+| An edit, a choice, or finding relays for a post that waited behind notices that no relay can help | 0.4 s |
+| Each notice of a backlog, as after midnight or the return of power | 0.5 s |
 
-A backlog goes one notice at a time, most pressing first. So 600 notices to every settlement can take five
-minutes, where every relay reaches everywhere. Where each relay reaches one settlement, 500 took 18 s.
-Notices to one settlement each took under 3 s in all.
+A backlog goes one notice at a time, so 600 notices to every settlement can take five minutes.
 
-The work after an edit also grows with the open notices' confirmations, by about a second for each 30
-million settlements that they name, which take 3 GB of memory. It took 1.3 s at that size, without a server.
-At about five times that size it would be dropped as too slow, and no waiting notice would be served until
-some had closed.
+The work after an edit also grows by about a second for each 30 million settlements in open notices'
+confirmations, which take 3 GB. At about five times that size it would be dropped as too slow, and no
+waiting notice would get relays until some had closed.
 
-`stet test --scripts` runs the built server on the largest island, and with its memory filled by strangers.
-Two longer scripts are left out of that, and take about 3 and 10 minutes:
+Two scripts that `stet test` leaves out try a crowded island and a full memory. They take about 3 and 10 minutes.
 
-    stet build
-    for script in slow/*.stet; do
-      DATA=$(mktemp -d) PROGRAM=$PWD/tmp/main PORT=8091 URL=http://127.0.0.1:8091 stet run $script
-    done
+```sh
+stet build
+for script in slow/*.stet; do
+  DATA=$(mktemp -d) PROGRAM=$PWD/tmp/main PORT=8091 URL=http://127.0.0.1:8091 stet run $script
+done
+```
