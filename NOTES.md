@@ -1,7 +1,6 @@
 # Notes
 
-## Open questions
-None.
+README.md explains the terms, and src/rules.stet says what guards each numbered rule.
 
 ## Rules that must always hold
 1. A settlement counts as reached only after a relay that covers it confirms in a language used there.
@@ -31,78 +30,58 @@ None.
 15. Nothing that strangers store keeps an approved relay from answering.
 
 ## Other rules
-- One account speaks for one relay. Anyone can sign up and list one, but it's given nothing until an
-  officer approves it.
-- Applications have no quota, but for the memory that README.md gives them. Sign-ups are limited to
-  2,000 an hour from one address.
-- A suspended relay counts as a stranger when memory fills.
-- An approval is for the settlements and languages listed at that moment, and replaces the one before.
-  Any others that the relay lists are pending, and count nowhere. Its other edits apply at once, and
-  it can put back anything from its last approval.
-- A relay's `version` starts at 1, and rises only when the settlements or languages that it lists
-  change. Putting them in another order, or repeating a language, isn't a change.
+### Relays
+- One account speaks for one relay. Applications have no quota, but sign-ups are limited to 2,000 an
+  hour from one address.
+- An approval replaces the one before. A relay's edits apply at once, but for what's pending, and it
+  can put back anything from its last approval.
+- A `version` starts at 1. Reordering a list, repeating a language or setting a reserve doesn't raise it.
 - A relay that was saved before approvals were recorded is approved for what it listed then, if its
   standing was `approved`, and otherwise for nothing.
 - A relay that needs electricity depends on the power where it's based, and not where it's heard.
-- Daily capacity counts the notices given to a relay on one calendar day of the island, however many
-  settlements and languages each takes. One that fails, is struck or is withdrawn still counts.
-- A relay's reserve is the island's `places`, but at most its daily capacity less one, and never below
-  0. Its own `places` replaces that, and may take its whole capacity. Relisting and changes of
-  standing keep it, and no reserve changes a `version`.
-- A routine notice, or its replacement, goes to a relay only if that leaves the relay's reserve unused
-  that day. Urgent notices count as used too, so one that's given early doesn't use up the reserve.
-- Nothing is taken back from a relay, for an urgent notice or for a higher reserve.
-- From `release_at` until midnight every reserve is 0, a relay's own included. It goes by what the
-  island's clock shows, so setting the clock or the release can end one, and "00:00" lasts all day.
-- A settlement is held back if it's short, and some relay could be asked to tell it now but for its
-  reserve. A full relay holds nothing back, and nor does one that has had the notice.
+- A suspended relay has no inbox, so it isn't told of a withdrawal. Its confirmations stand, and can
+  still be struck.
+
+### Capacity, reserves and the clock
+- Each notice that a relay is given uses one place that day, even if it then fails. Nothing is taken
+  back from a relay, for an urgent notice, a higher reserve or a lower capacity.
+- The island's reserve starts at 0, and holds at most a relay's capacity less one. A relay's own may
+  hold all of it, and outlasts relisting and changes of standing.
+- Urgent notices use the unreserved places first, so one that's given early doesn't use up the reserve.
+- A release goes by what the island's clock shows, so setting the clock or `release_at` can end one,
+  and "00:00" lasts all day.
+- If setting the clock changes the date, each relay keeps its count until the next midnight, or takes
+  that date's if it's higher. What it was given under a date still counts if that date comes again. But
+  setting it to 23:59 brings the next day a minute later. It doesn't follow daylight saving.
+- The machine's time is trusted, so putting it back to an earlier date gives fresh capacity. If it's put
+  back across a deadline, the report may still say `waiting`, but only a withdrawn notice is in inboxes again.
+
+### Picking and replacing
+- Of two equally useful relays, the one with more capacity to spare is picked, counting its reserve as
+  spare, and then the older account.
+- A post, an escalation or an answer gets its relays at once, unless more pressing notices are due for
+  a review and could need them, as just after a change to the island or a reserve, at the release or at
+  midnight. Then it waits its turn, and its report shows the gap meanwhile.
+- A choice never waits. While a more pressing notice is about to be given relays, it's refused unless the
+  relay would keep a place for each more pressing one that's due, even those that turn out not to need
+  it. Once chosen, a relay is like one that the service picked at that moment.
 - A relay has half of the time to the deadline to answer, but at least 10 minutes (or until the
-  deadline), and at most 6 hours, or 1 hour if the notice is urgent. Then it's overdue, and replaced,
-  even at night.
+  deadline), and at most 6 hours, or 1 hour if the notice is urgent. Then it's overdue, even at night.
 - Escalating gives each relay that hasn't answered, even a suspended one, the time that it would have
   for an urgent notice given then, if that ends earlier. Relays that have the notice count toward its
   two, and use no more capacity.
 - A relay is given each notice once at most. If it's replaced it keeps the notice, and may still
   confirm while that's open, unless it's struck or no longer approved.
-- One language is enough where several are used.
-- An urgent notice's settlement is reached after one confirmation, and is reported as a shortfall
-  unless a second relay has confirmed or is expected to.
-- A confirmation or a strike after the deadline is refused, so the report is then final.
-- Later edits don't change what a confirmation reached. It's refused if it names a language or a
-  missed settlement that the relay doesn't list, or a pending language. Every other refusal comes
-  before `already_told`.
-- A confirmation that's repeated with its idempotency key gets `already_told`, and not its first reply,
-  if the relay has since confirmed a settlement that it missed.
-- The settlements that a confirmation leaves out get replacements, as after a failure. So do those
-  of one that's struck.
-- Suspending a relay strikes nothing, and a suspended relay's confirmation can still be struck.
-- A withdrawn notice stays until its deadline in the inbox of each relay that was given it. It's
-  closed in every other way, and doesn't count toward the quota.
-- A suspended relay has no inbox, so it isn't told of a withdrawal.
-- Of two equally useful relays, the one with more capacity to spare is picked, counting its
-  reserve as spare, and then the older account.
-- A post, an escalation or an answer gets its relays at once, unless more pressing notices are due for
-  a review and could need them, as just after a change to the island or a reserve, at the release or at
-  midnight. Then it waits its turn, usually for seconds at most, and its report shows the gap meanwhile.
-- An officer may choose a relay that no settlement needs. It's then like one that the service picked
-  at that moment: it uses a place, counts as cover, and is replaced only where a settlement is short.
-- A choice gets 409 if the notice has closed, or the relay has had it, can tell none of the audience,
-  can't work or is full, or if the notice is routine and the relay has only its reserve left.
-- A choice is never queued. While a more pressing notice is about to be given relays, it gets 409
-  unless the relay would keep a place for each more pressing one that's due for a review, even those
-  that turn out not to need it. The officer can try again, usually in a second or two.
-- A relay that lowers its capacity keeps what it was already given that day.
-- Setting the clock doesn't start a new day. If it changes the date, each relay keeps its count until
-  the next midnight, or takes that date's if it's higher. What it was given under a date still counts
-  if that date comes again. But setting it to 23:59 brings the next day a minute later.
-- The clock doesn't follow daylight saving.
-- The machine's time is trusted. If it passes a notice's deadline and is put back, the notice stays out
-  of the inboxes and the reviews, though its report may still say `waiting`. Only a withdrawn one
-  is listed again. Going back to an earlier date gives fresh capacity.
+
+### Confirmations
+- Later edits don't change what a confirmation reached.
+- A confirmation is refused if it names a language or a missed settlement that the relay doesn't list,
+  or a pending language.
+- Every other refusal comes before `already_told`. A repeat under an idempotency key gets that too, and
+  not its first reply, if the relay has since confirmed a settlement that it missed.
+
+### Input
 - Settlement ids and languages are 1 to 40 of `a-z`, `0-9` and `-`. An audience or a listing that
   names a settlement twice is refused.
-- Settlements, relays, accounts and notices are never deleted, and a notice's text can't be edited.
-- The quotas are 500 settlements and 1,000 approved relays, past which a write gets 409. A settlement
-  or a relay has up to 8 languages. A name takes up to 200 bytes, a notice 8,000 and a failure's
-  reason 500.
-- Open notices of both kinds count toward both quotas on posts. So 500 urgent ones keep a routine one out.
+- A settlement or a relay has up to 8 languages. A name takes up to 200 bytes, a notice 8,000 and a
+  failure's reason 500.
