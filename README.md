@@ -17,13 +17,14 @@ so that every affected settlement hears it, and tells the office which places ha
    approved, aren't paused, and have any power that they need.
 5. Each of them finds the notice in its inbox, and answers by confirming it or reporting a failure. A
    settlement is *reached* once a relay has confirmed it.
-6. A settlement is *short* if too few relays have confirmed it or are still expected to, as when one
-   fails, stays silent or loses power. A *review* of the notice then asks more relays. A background job
-   does the reviews that are due, and any edit of a settlement or an approved relay makes them all due.
+6. A settlement is *short* if too few relays have confirmed it or are still expected to. A relay stops
+   being expected to once it answers, runs out of time, stops working or can no longer tell the settlement.
+7. A *review* of a notice asks more relays wherever it's short. A background job does the reviews that are
+   due, and any edit of a settlement or an approved relay makes them all due.
 
 When capacity is scarce, the *more pressing* notice gets it: urgent ones come first, and then those with
 the nearest deadlines. An officer can also set a *reserve*, which is how many places of its daily capacity
-a relay keeps for urgent notices.
+a relay keeps for urgent notices. Changing one makes every review due too.
 
 ## Trying it
 Build and start the server. This makes an account for the chief officer, who can appoint others.

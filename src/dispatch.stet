@@ -1,6 +1,5 @@
-// Reviews. A review gives a notice to more relays wherever it's short, and plans the next review. A
-// notice's rivals are the more pressing ones that are due for theirs, and it has to leave them
-// room.
+// A review gives a notice to more relays wherever it's short, and plans the next review. It has to
+// leave room for the notice's rivals, which are the more pressing ones that are due for theirs.
 part proofs/dispatch
 
 import time

@@ -5,9 +5,8 @@ import serving
 import server/saved_state { Tx }
 import ./state { State, officer_role }
 
-// A route asks these two before its write, since the code inside a write can't read the memory in
-// use. It acts on the answer inside, since only there does it know whether the caller is a
-// stranger.
+// The code inside a write can't read the memory in use, so a route asks these two beforehand. If it
+// has to know who the caller is, it acts on the answer inside the write, by `is_stranger`.
 
 // Half of the limit. That leaves room for notices and answers, and for the work of picking relays.
 pub fn is_full_for_applications() -> Bool { serving.lasts_past(50, 0) }
